@@ -28,3 +28,8 @@
 .sign-in-again > .row { order: -1 }
 .sign-in-again::backdrop { background: var(--background) }
 fieldset[name=code] { display: contents }
+
+/* The pipeline */
+.field { --gap: .375rem }
+.stage-summary { display: grid; flex: 1; min-width: 0 }
+.stage-summary small { color: var(--muted-foreground) }

@@ -1,16 +1,127 @@
 // The stages that requests pass through, and who is on each one's team.
-import server/backend { User }
+import calls { Edit }
+import unicode
+import server/backend { Tx, User }
 import ./access
 import ./account
-import ./stage { StageId, Title }
+import ./stage { Stage, StageId, Title }
 import ./state { State }
 
-pub data ListedStage { key id: StageId, name: Title, team: Title, members: List<Text> }
+pub data StageDetails { name: Title, team: Title, member_ids: List<Text> = [] }
+pub data ListedStage { key id: StageId, details: StageDetails, member_names: List<Text> }
+pub data Colleague { key id: Text, name: Text }
 
-export query stages(_: User, db: State) -> List<ListedStage> {
-  db.pipeline.map(id => {
-    saved = access.stage(db, id)
-    members = saved.member_ids.map(member_id => account.name_of(db, member_id))
-    ListedStage { id, name: saved.name, team: saved.team, members }
+pub data Pipeline {
+  stages: List<ListedStage>,
+  retired: List<ListedStage>,
+  colleagues: List<Colleague>,
+  may_change: Bool,
+}
+
+export query current(user: User, db: State) -> Pipeline {
+  retired_ids = db.stages.all().keys().filter(id => not db.pipeline.has(id))
+  Pipeline {
+    stages: db.pipeline.map(id => listed(db, id)),
+    retired: retired_ids.map(id => listed(db, id)),
+    colleagues: db.names.all().map(row => Colleague { id: row.key(), name: row.value() }),
+    may_change: access.may_change_pipeline(user.role),
+  }
+}
+
+fn listed(db: State, id: StageId) -> ListedStage {
+  details = details_of(db, access.stage(db, id))
+  member_names = details.member_ids.map(member_id => account.name_of(db, member_id))
+  ListedStage { id, details, member_names }
+}
+
+// This leaves out anyone whose invitation has been withdrawn since they were put on the team.
+fn details_of(db: State, saved: Stage) -> StageDetails {
+  member_ids = saved.member_ids.filter(id => db.names.has(id))
+  StageDetails { name: saved.name, team: saved.team, member_ids }
+}
+
+// Adds a stage at the end of the pipeline.
+export mutation add_stage(edit db: State, edit tx: Tx, details: StageDetails) {
+  access.check_may_change_pipeline(tx)
+  append_stage(edit db, details)
+}
+
+const typical_stages = [
+  StageDetails { name: "Arrival", team: "Edge" },
+  StageDetails { name: "Filtering", team: "Traffic Quality" },
+  StageDetails { name: "Auction", team: "Marketplace" },
+  StageDetails { name: "Delivery", team: "Ad Serving" },
+  StageDetails { name: "Billing", team: "Revenue Systems" },
+]
+
+export mutation add_typical_stages(edit db: State, edit tx: Tx) {
+  access.check_may_change_pipeline(tx)
+  if db.stages.size() > 0 { fail calls.invalid("The pipeline has already been started.") }
+  for details in typical_stages { append_stage(edit db, details) }
+}
+
+// Stages are retired and never removed, so the next number is always free.
+fn append_stage(edit db: State, details: StageDetails) {
+  id = db.stages.size() + 1
+  save_stage(edit db, id, details)
+  db.pipeline.push(id)
+}
+
+export mutation update_stage(
+  edit db: State,
+  edit tx: Tx,
+  id: StageId,
+  change: Edit<StageDetails>,
+) -> StageDetails {
+  access.check_may_change_pipeline(tx)
+  save_stage(edit db, id, change.over(details_of(db, access.stage(db, id))))
+  details_of(db, access.stage(db, id))
+}
+
+fn save_stage(edit db: State, id: StageId, details: StageDetails) {
+  StageDetails { name, team, member_ids } = details
+  if is_name_taken(db, name, by_other_than: id) {
+    fail calls.invalid("Another stage, which may be retired, has that name.", field: "name")
+  }
+
+  if not member_ids.all(member_id => db.names.has(member_id)) {
+    fail calls.invalid("Someone on that team no longer has an account.")
+  }
+
+  db.stages.put(id, Stage { name, team, member_ids: without_repeats(member_ids) })
+}
+
+fn is_name_taken(db: State, name: Str, by_other_than: StageId) -> Bool {
+  db.stages.all().to_list().any(((id, other)) => {
+    id != by_other_than and unicode.name_key(other.name) == unicode.name_key(name)
   })
+}
+
+fn without_repeats(ids: [Text]) -> List<Text> {
+  var distinct = List<Text>()
+  for id in Set.of(ids) { distinct.push(id) }
+  distinct
+}
+
+// Puts a stage just before another, or last.
+export mutation move_stage(edit db: State, edit tx: Tx, id: StageId, before: StageId?) {
+  access.check_may_change_pipeline(tx)
+  _ = db.pipeline.remove(position_of(db, id))
+  position = if before is some(next) { position_of(db, next) } else { db.pipeline.size }
+  db.pipeline.insert(position, id)
+}
+
+fn position_of(db: State, id: StageId) -> Size {
+  db.pipeline.find(id) else fail calls.invalid("That stage is no longer in the pipeline.")
+}
+
+// Takes a stage out of the pipeline, or puts it back at the end.
+export mutation set_retired(edit db: State, edit tx: Tx, id: StageId, is_retired: Bool) {
+  access.check_may_change_pipeline(tx)
+  _ = access.stage(db, id)
+  if is_retired {
+    db.pipeline.retain(other => other != id)
+  } else if not db.pipeline.has(id) {
+    db.pipeline.push(id)
+  }
 }

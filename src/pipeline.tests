@@ -1,13 +1,19 @@
-import test_tabs { open_tab }
-import server/scenarios { anonymous }
-import ./account { join_by_form }
+import test_tabs { css, open_tab, role }
+import server/scenarios { TestClient, anonymous }
+import ./account { join_by_form, joined, signed_in }
+import ./exchange { arrival, auction, billing, set_up }
 import ./main { play }
+import ./people
 
 with scenarios
 
+fn stage_names(viewer: TestClient) -> List<Text> {
+  viewer.send(Server.pipeline.current()).stages.map(it => Text(it.details.name))
+}
+
 test "a new server has no stages, and a visitor can't ask for them" with test_tabs {
   play(() => {
-    expect anonymous().send(Server.pipeline.stages()) fails e and e.kind is :signed_out
+    expect anonymous().send(Server.pipeline.current()) fails e and e.kind is :signed_out
     tab = open_tab("/")
     join_by_form(tab, "ann")
     expect tab.is_visible("There are no stages yet.")
@@ -21,5 +27,82 @@ test "signing out clears every tab" with test_tabs {
     expect tab.is_visible("Sign out")
     open_tab("/").click("Sign out")
     expect tab.is_visible("Sign in") and not tab.is_visible("Sign out")
+  })
+}
+
+test "an admin starts from the typical stages, staffs one, and adds another" with test_tabs {
+  play(() => {
+    _ = joined("ann")
+    tab = signed_in("admin").open_tab("/")
+    tab.click("Start with five typical stages")
+    tab.click("Edit Auction")
+    tab.type("Members", "an")
+    tab.click(role(:option, "ann"))
+    tab.click("Save")
+
+    tab.click("Add a stage")
+    tab.type("Stage", "auction")
+    tab.type("Team", "Finance")
+    tab.click("Add")
+    expect tab.is_visible("Another stage, which may be retired, has that name.")
+    tab.type("Stage", "Invoicing")
+    tab.click("Add")
+
+    expect tab.texts(css(".stage-summary strong"))
+      == ["Arrival", "Filtering", "Auction", "Delivery", "Billing", "Invoicing"]
+    teams = tab.texts(css(".stage-summary small"))
+    expect teams[2] == "Marketplace: ann" and teams[5] == "Finance: nobody can enter its counts yet"
+  })
+}
+
+test "an admin moves, retires and restores a stage" with test_tabs {
+  play(() => {
+    admin = set_up().admin
+    admin.send(Server.pipeline.move_stage(billing, arrival))
+    expect stage_names(admin) == ["Billing", "Arrival", "Auction"]
+    admin.send(Server.pipeline.move_stage(arrival, none))
+    expect stage_names(admin) == ["Billing", "Auction", "Arrival"]
+
+    tab = admin.open_tab("/")
+    tab.click("Retire Auction")
+    tab.click("Retire")
+    expect admin.send(Server.pipeline.move_stage(billing, auction)) fails e and e.kind is :invalid
+    expect stage_names(admin) == ["Billing", "Arrival"]
+    tab.click("Restore Auction")
+    admin.send(Server.pipeline.set_retired(auction, false))
+    expect stage_names(admin) == ["Billing", "Arrival", "Auction"]
+  })
+}
+
+test "a lead can read the pipeline, but can't change it or join a team" with test_tabs {
+  play(() => {
+    lena = set_up().lena
+    tab = lena.open_tab("/")
+    expect tab.is_visible("Edge: ann") and tab.count(css("main button")) == 0
+
+    seen = lena.send(Server.pipeline.current())
+    was = copy seen.stages[0].details
+    with_everyone = StageDetails { ..was, member_ids: seen.colleagues.map(it => it.id) }
+    replies = [
+      lena.post_call(Server.pipeline.update_stage(arrival, Edit.of(was, with_everyone))),
+      lena.post_call(Server.pipeline.add_stage(StageDetails { name: "Mine", team: "Me" })),
+      lena.post_call(Server.pipeline.add_typical_stages()),
+      lena.post_call(Server.pipeline.move_stage(arrival, none)),
+      lena.post_call(Server.pipeline.set_retired(arrival, true)),
+    ]
+    expect replies.all(reply => reply.contains("Only an admin can change the pipeline"))
+  })
+}
+
+test "someone whose invitation is withdrawn is no longer on their team" {
+  play(() => {
+    admin = signed_in("admin")
+    admin.send(Server.people.invite("Di", "di@example.com", :engineer))
+    di = admin.send(Server.people.list()).first_where(it => it.is_invited)?.id else never
+    details = StageDetails { name: "Arrival", team: "Edge", member_ids: [di, di] }
+    admin.send(Server.pipeline.add_stage(details))
+    expect admin.send(Server.pipeline.current()).stages[0].member_names == ["Di"]
+    admin.send(Server.people.withdraw(di))
+    expect admin.send(Server.pipeline.current()).stages[0].member_names.is_empty()
   })
 }
