@@ -1,0 +1,113 @@
+// One day's counts along the pipeline, and the gaps between them.
+//
+// A gap is the earlier count minus the later one. So it's positive where events were lost, and
+// negative where more turned up than were handed over.
+import ./stage { StageId }
+
+pub type Count = Int
+  where 0 <= it <= 999_999_999_999_999, "Enter a whole number of up to 15 digits, with no sign."
+
+// None is a count that hasn't been entered, which is not the same as 0.
+pub data Counts { received: Count? = none, sent: Count? = none }
+
+pub type Side = received | sent
+
+// Somewhere that events are counted.
+pub data Point { stage: StageId, side: Side }
+
+// Where a gap can be: inside one stage, or in the handover from one to the next.
+pub data Place { from: Point, to: Point }
+
+pub fn inside(stage: StageId) -> Place {
+  Place { from: Point { stage, side: :received }, to: Point { stage, side: :sent } }
+}
+
+pub fn between(sender: StageId, receiver: StageId) -> Place {
+  Place {
+    from: Point { stage: sender, side: :sent },
+    to: Point { stage: receiver, side: :received },
+  }
+}
+
+// The change across a run of missing counts, from the known one at `since` to the next that's
+// known. Its size is certain, though nobody can tell which of those steps it happened in.
+pub data BlindSpot { since: Point, size: Int }
+
+// `gap` is none if a count at either end is missing. A blind spot goes with its last step.
+pub data Step { place: Place, gap: Int?, blind_spot: BlindSpot? }
+
+pub fn Step.known_change(self) -> Int { (@gap else 0) + (@blind_spot?.size else 0) }
+
+pub data Tally { stages: List<StageId>, counts: Map<StageId, Counts> = Map() }
+
+pub fn Tally.counts_of(self, stage: StageId) -> Counts { @counts.get(stage) else Counts {} }
+
+pub fn Tally.count(self, point: Point) -> Count? {
+  claim match @counts.get(point.stage) {
+    some(entered) => result == if point.side is :received { entered.received } else { entered.sent }
+    none => result is none
+  }
+
+  match point.side {
+    :received => @counts_of(point.stage).received
+    :sent => @counts_of(point.stage).sent
+  }
+}
+
+pub fn Tally.gap(self, place: Place) -> Int? {
+  // A missing count is never treated as zero.
+  claim (result is none) == (@count(place.from) is none or @count(place.to) is none)
+  claim if @count(place.from) is some(earlier) and @count(place.to) is some(later) {
+    result == some(earlier - later)
+  }
+
+  Int(try @count(place.from)) - (try @count(place.to))
+}
+
+pub fn Tally.first_count(self) -> Count? { @counts_of(try @stages.first()).received }
+pub fn Tally.last_count(self) -> Count? { @counts_of(try @stages.last()).sent }
+
+pub fn Tally.missing_counts(self) -> Int { @points().count(point => @count(point) is none) }
+
+fn Tally.points(self) -> List<Point> {
+  List.filled_by(@stages.size * 2, i => Point {
+    stage: @stages[i / 2],
+    side: if i % 2 == 0 { :received } else { :sent },
+  })
+}
+
+pub fn Tally.places(self) -> List<Place> { @steps().map(step => step.place) }
+
+// Every step from the first count to the last, in order.
+pub fn Tally.steps(self) -> List<Step> {
+  // The signed gaps add up to the difference between the first count and the last.
+  claim if @first_count() is some(first) and @last_count() is some(last) {
+    result.sum(step => step.known_change()) == first - last
+  }
+
+  claim every step in result { step.gap == @gap(step.place) }
+  claim every step in result { step.gap is none or step.blind_spot is none }
+
+  points = @points()
+  var steps = List<Step>()
+  var last_known = points.first() else return steps
+  for i in 1..points.size {
+    invariant if @count(points[i - 1]) is not none { last_known == points[i - 1] }
+    invariant if @first_count() is some(first) {
+      @count(last_known) is some(latest)
+        and steps.sum(step => step.known_change()) == first - latest
+    }
+
+    place = Place { from: points[i - 1], to: points[i] }
+    gap = @gap(place)
+    blind_spot = if gap is none { @blind_spot(last_known, place.to) } else { none }
+    steps.push(Step { place, gap, blind_spot })
+    if @count(place.to) is not none { last_known = place.to }
+  }
+
+  steps
+}
+
+fn Tally.blind_spot(self, since: Point, end: Point) -> BlindSpot? {
+  BlindSpot { since, size: try @gap(Place { from: since, to: end }) }
+}
