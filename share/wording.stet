@@ -1,0 +1,16 @@
+// How counts and gaps are put into words, on the page and in the server's refusals.
+
+pub fn count_text(count: Int?) -> Text { count?.with_commas() else "missing" }
+
+pub fn gap_text(gap: Int?) -> Text {
+  match gap {
+    none => "unknown"
+    some(0) => "0"
+    some(size) => "{size.abs().with_commas()} {if size > 0 { "lost" } else { "extra" }}"
+  }
+}
+
+expect [gap_text(1200), gap_text(-5), gap_text(0), gap_text(none)]
+  == ["1,200 lost", "5 extra", "0", "unknown"]
+
+expect count_text(0) == "0" and count_text(none) == "missing"

@@ -1,0 +1,50 @@
+// An engineer's claim on part of a gap.
+import ../share/reasons { Reason }
+import ./tally { Place }
+
+pub type Amount = Int
+  where 1 <= it <= 999_999_999_999_999, "Enter a whole number of events, from 1 up."
+
+pub type Note = Text
+  where not it.is_blank() and it.char_count() <= 2_000, "Say why, in up to 2,000 characters."
+
+// What its author writes.
+pub data Details { amount: Amount, reason: Reason, note: Note }
+
+pub type Direction = lost | extra
+
+pub fn direction_of(gap: Int) -> Direction {
+  if gap < 0 { :extra } else { :lost }
+}
+
+pub type Status = waiting | reopened | accepted | rejected | withdrawn
+
+// Whether a lead has yet to decide.
+pub fn Status.is_open(self) -> Bool { self is :waiting | :reopened }
+
+pub fn Status.can_be_reworded(self) -> Bool { self is :waiting | :reopened | :rejected }
+
+// Who did something, and when.
+pub data Stamp { user_id: Text, at: Moment }
+
+pub data Explanation {
+  place: Place,
+  author_id: Text,
+  details: Details,
+  direction: Direction,  // the way that the gap pointed when this was written
+  status: Status = :waiting,
+  changed: Stamp,
+  comment: Text = "",  // why it was rejected or reopened
+
+  // This goes up at each change, so that a late decision can't undo a newer one.
+  revision: Int = 1,
+}
+
+pub fn Explanation.moved_to(self, status: Status, stamp: Stamp, comment: Str = "") -> Explanation {
+  Explanation { ..self, status, changed: stamp, comment, revision: @revision + 1 }
+}
+
+// How much of the gap at `place` this accounts for.
+pub fn Explanation.accepted_at(self, place: Place) -> Int {
+  if @status is :accepted and @place == place { @details.amount } else { 0 }
+}

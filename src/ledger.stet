@@ -1,0 +1,156 @@
+// One day's counts and the explanations of its gaps. They're one value, which only these methods
+// can change, so the two can't disagree. access.stet says who may call each.
+import calls
+import ../share/wording { gap_text }
+import ./explanation { Details, Direction, Explanation, Note, Stamp, direction_of }
+import ./stage { StageId }
+import ./tally { Counts, Place, Tally }
+
+// Explanations are never removed, so each is known by its position, which is its `number`.
+pub type Ledger { pub readonly tally: Tally, pub readonly explanations: List<Explanation> = [] }
+  // An accepted explanation is of a gap that's known, and points the same way as it does.
+  claim every one in @explanations {
+    if one.status is :accepted {
+      @tally.gap(one.place) is some(gap) and one.direction == direction_of(gap)
+    }
+  }
+  // No gap is explained by more than its size.
+  claim every place: Place {
+    @explanations.sum(one => one.accepted_at(place)) <= (@tally.gap(place) else 0).abs()
+  }
+
+pub fn Ledger.new(stages: [StageId]) -> Ledger { Ledger { tally: Tally { stages: copy stages } } }
+
+pub fn Ledger.explanation(self, number: Int) -> Explanation {
+  copy (@explanations.get(number) else fail calls.not_found("There's no such explanation."))
+}
+
+pub fn Ledger.explained(self, place: Place) -> Int {
+  @explanations.sum(one => one.accepted_at(place))
+}
+
+// ## Counts
+
+pub fn Ledger.set_counts(edit self, stage: StageId, counts: Counts, stamp: Stamp) {
+  claim @tally.counts_of(stage) == counts and @tally.stages == old @tally.stages
+  claim every other: StageId {
+    other == stage or @tally.counts.get(other) == (old @tally).counts.get(other)
+  }
+
+  // Accepted explanations are reopened if their gap has changed, and the rest are left alone.
+  claim @explanations.size == old @explanations.size
+  claim every number, was in old @explanations {
+    if was.status is :accepted and @tally.gap(was.place) != (old @tally).gap(was.place) {
+      @explanations[number].status is :reopened
+    } else {
+      @explanations[number] == was
+    }
+  }
+
+  before = copy @tally
+  @tally.counts[stage] = counts
+  @explanations = @explanations.map(one => after_recount(one, before, @tally, stamp))
+}
+
+fn after_recount(one: Explanation, before: Tally, after: Tally, stamp: Stamp) -> Explanation {
+  (old_gap, new_gap) = (before.gap(one.place), after.gap(one.place))
+  if one.status is not :accepted or old_gap == new_gap { return one }
+  one.moved_to(:reopened, stamp, "The gap went from {gap_text(old_gap)} to {gap_text(new_gap)}.")
+}
+
+// ## What an author does
+
+pub fn Ledger.propose(edit self, place: Place, details: Details, stamp: Stamp) {
+  if not @tally.places().has(place) { fail calls.not_found("That day has no such gap.") }
+  direction = @direction_for(place, details)
+  @explanations.push(Explanation {
+    place,
+    author_id: stamp.user_id,
+    details,
+    direction,
+    changed: stamp,
+  })
+}
+
+// Rewords an explanation, and sends it for review again.
+pub fn Ledger.revise(edit self, number: Int, details: Details, stamp: Stamp) {
+  was = @rewordable(number)
+  direction = @direction_for(was.place, details)
+  @explanations[number] = Explanation { ..was.moved_to(:waiting, stamp), details, direction }
+}
+
+pub fn Ledger.withdraw(edit self, number: Int, stamp: Stamp) {
+  was = @rewordable(number)
+  @explanations[number] = was.moved_to(:withdrawn, stamp)
+}
+
+fn Ledger.rewordable(self, number: Int) -> Explanation {
+  found = @explanation(number)
+  if not found.status.can_be_reworded() {
+    fail calls.invalid("That explanation has been {found.status.name}, so it can't be changed.")
+  }
+
+  found
+}
+
+// Returns the way that a gap points, if it has room for this claim.
+fn Ledger.direction_for(self, place: Place, details: Details) -> Direction {
+  direction = direction_of(@tally.gap(place) else 0)
+  if @misfit(place, direction, details.amount) is some(why) {
+    fail calls.invalid(why, field: "amount")
+  }
+
+  direction
+}
+
+// Returns why that many events can't be explained at this place, or none if they can.
+pub fn Ledger.misfit(self, place: Place, direction: Direction, amount: Int) -> Text? {
+  gap = @tally.gap(place) else return "A count is missing, so this gap's size isn't known."
+  left = gap.abs() - @explained(place)
+  if gap == 0 { return "The counts agree, so there's nothing to explain." }
+  if direction != direction_of(gap) { return "The gap now points the other way: {gap_text(gap)}." }
+  if left == 0 { return "This gap is already fully explained." }
+  if amount > left {
+    return "Only {left.with_commas()} of this gap is left to explain."
+  }
+
+  none
+}
+
+// ## What a lead does
+
+pub fn Ledger.accept(edit self, number: Int, stamp: Stamp) {
+  // The claims on Ledger would hold if nothing were ever accepted, so this says just when one is.
+  claim succeeds
+    == ((old @explanations).get(number) is some(one)
+      and one.status is :waiting | :reopened
+      and (old @tally).gap(one.place) is some(gap)
+      and (gap < 0) == (one.direction is :extra)
+      and (old self).explained(one.place) + one.details.amount <= gap.abs())
+  claim if succeeds { @explanations[number].status is :accepted }
+
+  was = @undecided(number)
+  if @misfit(was.place, was.direction, was.details.amount) is some(why) { fail calls.invalid(why) }
+  @explanations[number] = was.moved_to(:accepted, stamp)
+}
+
+pub fn Ledger.reject(edit self, number: Int, comment: Note, stamp: Stamp) {
+  was = @undecided(number)
+  @explanations[number] = was.moved_to(:rejected, stamp, comment)
+}
+
+// Takes back an acceptance.
+pub fn Ledger.reopen(edit self, number: Int, stamp: Stamp) {
+  was = @explanation(number)
+  if was.status is not :accepted { fail calls.invalid("That explanation isn't accepted.") }
+  @explanations[number] = was.moved_to(:reopened, stamp)
+}
+
+fn Ledger.undecided(self, number: Int) -> Explanation {
+  found = @explanation(number)
+  if not found.status.is_open() {
+    fail calls.invalid("That explanation has already been {found.status.name}.")
+  }
+
+  found
+}

@@ -1,0 +1,97 @@
+import ./explanation { Amount, Status }
+import ./tally { between, inside, tally_of }
+
+const stamp = Stamp { user_id: "ann", at: Moment.epoch() }
+
+pub fn duplicates(amount: Amount) -> Details {
+  Details { amount, reason: :duplicates, note: "Seen in the logs." }
+}
+
+// The gaps are 100, -20, 220, 10 and 40, and each has an accepted explanation of 5.
+fn explained_day() -> Ledger {
+  var ledger = Ledger { tally: tally_of([(1000, 900), (920, 700), (690, 650)]) }
+  for number, place in ledger.tally.places() {
+    ledger.propose(place, duplicates(5), stamp)
+    ledger.accept(number, stamp)
+  }
+
+  ledger
+}
+
+fn reopened_by(received: Int?, sent: Int?) -> List<Place> {
+  var ledger = explained_day()
+  ledger.set_counts(2, Counts { received, sent }, stamp)
+  ledger.explanations.filter(it => it.status is :reopened).map(it => it.place)
+}
+
+test "a new count reopens the explanations of just the gaps that it changes" {
+  expect reopened_by(920, 700).is_empty()
+  expect reopened_by(921, 700) == [between(1, 2), inside(2)]
+  expect reopened_by(920, 699) == [inside(2), between(2, 3)]
+  expect reopened_by(930, 710) == [between(1, 2), between(2, 3)]
+  expect reopened_by(none, 700) == [between(1, 2), inside(2)]
+}
+
+test "changing a count back doesn't accept its explanations again" {
+  var ledger = explained_day()
+  ledger.set_counts(1, Counts { received: 1001, sent: 900 }, stamp)
+  expect ledger.explanations[0].comment == "The gap went from 100 lost to 101 lost."
+  ledger.set_counts(1, Counts { received: 1000, sent: 900 }, stamp)
+  expect ledger.explanations[0].status is :reopened and ledger.explained(inside(1)) == 0
+}
+
+test "claims may compete for what's left of a gap, but can't both be accepted" {
+  var ledger = explained_day()
+  expect ledger.propose(inside(1), duplicates(96), stamp) fails e
+    and e.message == "Only 95 of this gap is left to explain."
+  ledger.propose(inside(1), duplicates(95), stamp)
+  ledger.propose(inside(1), duplicates(1), stamp)
+  ledger.accept(5, stamp)
+  expect ledger.accept(6, stamp) fails e and e.message == "This gap is already fully explained."
+}
+
+test "an explanation of a loss isn't accepted for a surplus until its author revises it" {
+  var ledger = explained_day()
+  ledger.set_counts(1, Counts { received: 800, sent: 900 }, stamp)
+  expect ledger.accept(0, stamp) fails e
+    and e.message == "The gap now points the other way: 100 extra."
+  ledger.revise(0, duplicates(5), stamp)
+  ledger.accept(0, stamp)
+  expect ledger.explanations[0].direction is :extra
+}
+
+test "there's nothing to explain in a gap that's unknown, is zero or isn't a step" {
+  var ledger = Ledger { tally: tally_of([(1000, 1000), (none, 700), (690, 650)]) }
+  expect ledger.propose(inside(1), duplicates(1), stamp) fails e and e.message.contains("agree")
+  expect ledger.propose(inside(2), duplicates(1), stamp) fails e and e.message.contains("missing")
+  expect ledger.propose(between(1, 3), duplicates(1), stamp) fails e and e.kind is :not_found
+}
+
+type Move = accept | reject | reopen | revise | withdraw
+
+fn make_move(move: Move, from: Status) {
+  start = explained_day()
+  var ledger = Ledger {
+    tally: start.tally,
+    explanations: [start.explanations[0].moved_to(from, stamp)],
+  }
+
+  match move {
+    :accept => ledger.accept(0, stamp)
+    :reject => ledger.reject(0, "No.", stamp)
+    :reopen => ledger.reopen(0, stamp)
+    :revise => ledger.revise(0, duplicates(6), stamp)
+    :withdraw => ledger.withdraw(0, stamp)
+  }
+}
+
+fn moves_from(status: Status) -> List<Move> {
+  Move.all.filter(move => make_move(move, status) succeeds)
+}
+
+test "each status allows just these moves" {
+  expect moves_from(each(Status.waiting, Status.reopened)) == [:accept, :reject, :revise, :withdraw]
+  expect moves_from(:accepted) == [:reopen]
+  expect moves_from(:rejected) == [:revise, :withdraw]
+  expect moves_from(:withdrawn).is_empty()
+}
