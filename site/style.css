@@ -33,3 +33,22 @@ fieldset[name=code] { display: contents }
 .field { --gap: .375rem }
 .stage-summary { display: grid; flex: 1; min-width: 0 }
 .stage-summary small { color: var(--muted-foreground) }
+
+/* Figures */
+:root {
+  --explained: var(--success-mark);
+  --lost: light-dark(#d9442e, #f0715c);
+  --extra: light-dark(#7a4fd6, #ab8cf5);
+}
+.stats dd:first-of-type { font-variant-numeric: tabular-nums }
+.stats dd small { font-size: .875rem; font-weight: 400 }
+.meter { display: flex; overflow: hidden; height: .375rem; border-radius: 1rem; background: var(--lost) }
+.meter .explained { background: var(--explained) }
+.meter .in-review { background: var(--warning-mark) }
+
+/* A day */
+.day-picker { --gap: .375rem; flex-wrap: nowrap }
+.day-picker input { width: auto }
+.pair { display: grid; grid-template-columns: 1fr 1fr; gap: 1rem }
+.gap-changes { margin: 0; padding: .5rem .75rem; border-radius: var(--radius); background: var(--muted); font-size: .875rem }
+.gap-changes li { display: flex; flex-wrap: wrap; justify-content: space-between; gap: 0 1rem; margin: 0; padding-block: .125rem }

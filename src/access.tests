@@ -2,8 +2,10 @@ import server/access_test { Customer }
 import server/scenarios { anonymous }
 import server/two_worlds
 import ./account { joined, signed_in }
+import ./exchange { engineer_of, enter, sunday }
 import ./main { play }
 import ./people { invited }
+import ./pipeline
 
 // This fails if a user can see or change what's another's, or use what's only for staff. It finds
 // each export by itself, so keep it when you replace the example. If the app is meant to share
@@ -14,6 +16,11 @@ test "each route keeps users apart" with scenarios {
     :shared("/_calls/account/join"),
     :shared("/_calls/reset/*"),
     :shared("/_calls/pipeline/*"),
+    :shared("/_calls/days/*"),
+    :shared("/_calls/counts/preview"),
+
+    // Its refusal names the team that may save, and everyone can see the teams anyway.
+    :shared_reply("/_calls/counts/save"),
   ])
 }
 
@@ -42,7 +49,14 @@ const only_for_admins = """
 // This is called for each of two users, on one server. If the test can't make an export work, it
 // prints a line to add here, and a release waits for that.
 fn set_up_users(name: Str) -> Customer {
-  (user, signed_out, admin) = (joined(name), joined("old-{name}"), signed_in("admin"))
+  user = engineer_of("Stage {name}", "Team {name}", name)
+  (signed_out, admin) = (joined("old-{name}"), signed_in("admin"))
+  stage = admin.send(Server.pipeline.current()).stages.size
+
+  // Each has a day of their own, since a day doesn't take a stage that's added after its first
+  // count.
+  day = sunday.plus_days(-stage) else never
+  enter(user, stage, 100, 90, day: day)
   expect signed_out.post("/_calls/sign_out", "").status() == 204
   ((clerk, _), (leaver, leaver_id)) =
     (invited("clerk-{name}", :lead), invited("left-{name}", :lead))

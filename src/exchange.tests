@@ -1,8 +1,16 @@
 // A small exchange, which most scenes start from.
+import calls { Edit }
+import time { Date }
 import server/scenarios { TestClient }
 import ./account { signed_in }
+import ./counts
+import ./days
 import ./people { invited }
 import ./pipeline { StageDetails }
+import ./tally { Count, Counts }
+
+pub const today = Date { year: 2027, month: 3, day: 1 }
+pub const sunday = Date { year: 2027, month: 2, day: 28 }
 
 pub const arrival = 1
 pub const auction = 2
@@ -33,4 +41,17 @@ pub fn engineer_of(stage_name: Str, team: Str, name: Str) -> TestClient {
   details = StageDetails { name: stage_name, team, member_ids: [id] }
   signed_in("admin").send(Server.pipeline.add_stage(details))
   engineer
+}
+
+pub fn enter(engineer: TestClient, stage: Int, received: Count?, sent: Count?, day: Date = sunday) {
+  shown = engineer.send(Server.days.report(day)).stages.first_where(it => it.id == stage)?.counts
+  change = Edit.of(shown else Counts {}, Counts { received, sent })
+  _ = engineer.send(Server.counts.save(day, stage, change))
+}
+
+// The gaps are 1,000 lost, 200 extra, 2,200 lost, none, and 500 lost.
+pub fn enter_usual_counts(us: Exchange, day: Date = sunday) {
+  enter(us.ann, arrival, 10_000, 9_000, day: day)
+  enter(us.bo, auction, 9_200, 7_000, day: day)
+  enter(us.cy, billing, 7_000, 6_500, day: day)
 }

@@ -1,6 +1,7 @@
 // One day's counts and the explanations of its gaps. They're one value, which only these methods
 // can change, so the two can't disagree. access.stet says who may call each.
 import calls
+import server/store
 import ../share/wording { gap_text }
 import ./explanation { Details, Direction, Explanation, Note, Stamp, direction_of }
 import ./stage { StageId }
@@ -18,6 +19,8 @@ pub type Ledger { pub readonly tally: Tally, pub readonly explanations: List<Exp
   claim every place: Place {
     @explanations.sum(one => one.accepted_at(place)) <= (@tally.gap(place) else 0).abs()
   }
+
+pub Ledger is store.Row
 
 pub fn Ledger.new(stages: [StageId]) -> Ledger { Ledger { tally: Tally { stages: copy stages } } }
 

@@ -1,9 +1,12 @@
 // What the server saves, and the rules that it follows. Rows are held in memory, and each change is
 // synced to a log on disk before the reply is sent.
+import time { Date }
 import server/members
 import server/saved_state
 import server/store
+import ./ledger { Ledger }
 import ./roles { Role }
+import ./rules as day_rules
 import ./stage { Stage, StageId }
 
 // A form shows the message that follows each `where`.
@@ -17,7 +20,11 @@ pub type State {
 
   // The stages that requests pass through now, in order. Any other stage is retired.
   pub pipeline: List<StageId> = [],
+  pub days: store.Table<Date, Ledger> = store.Table(),
 }
+
+// A day follows the pipeline until its first count is saved, and from then on keeps its stages.
+pub fn State.ledger_for(self, day: Date) -> Ledger { @days.get(day) else Ledger(@pipeline) }
 
 pub State is store.Tables
 
@@ -40,7 +47,7 @@ pub State is saved_state.Stored {
 
   // This runs after every change. If a rule is broken, nothing is saved.
   fn rules(before: State, after: State, edit tx: saved_state.Tx) {
-    State { names, stages, pipeline } = after
+    State { names, stages, pipeline, days } = after
 
     only_own_name = names.all_changes(before.names, (member_id, _, _) => member_id == tx.user_id)
     tx.guard_rule(
@@ -54,5 +61,27 @@ pub State is saved_state.Stored {
       "only an admin can change the pipeline or its teams",
       is_same_pipeline or tx.role >= Role.admin.rank(),
     )
+
+    only_own_counts = all_days(before, after, (was, now) => {
+      day_rules.only_own_counts(was, now, before, tx.user_id)
+    })
+
+    tx.guard_rule("only a stage's team can change its counts", only_own_counts)
+
+    is_reopened = all_days(before, after, day_rules.reopens_changed_gaps)
+    tx.guard_rule("no explanation stays accepted when its gap changes", is_reopened)
+
+    has_begun = days.all_changes(before.days, (day, was, _) => {
+      was is not none or day <= time.date(tx.now)
+    })
+
+    tx.guard_rule("a day that hasn't begun has no counts", has_begun)
   }
+}
+
+// Whether no day was removed, and `rule` is true of each one that was added or changed.
+inline fn all_days(before: State, after: State, rule: fn(Ledger, Ledger) -> Bool) -> Bool {
+  after.days.all_changes(before.days, (day, _, saved) => {
+    saved is some(now) and rule(before.ledger_for(day), now)
+  })
 }

@@ -1,12 +1,28 @@
 // These tests break each rule in `State.rules` on purpose. The mutations never do, so nothing else
 // would notice if a rule were weakened or removed.
+import ./explanation { Stamp }
+import ./tally { Counts }
+
+// The rules are run on this day.
+const first_day = Date { year: 1970, month: 1, day: 1 }
 
 // Ann's team runs Arrival, and Bo's runs Billing.
 fn sample_state() -> State {
   var sample = State { pipeline: [1, 2] }
   sample.stages.insert(1, Stage { name: "Arrival", team: "Edge", member_ids: ["ann"] })
   sample.stages.insert(2, Stage { name: "Billing", team: "Finance", member_ids: ["bo"] })
+  var ledger = Ledger([1, 2])
+  ledger.set_counts(1, Counts { received: 100, sent: 90 }, by("ann"))
+  sample.days.insert(first_day, ledger)
   sample
+}
+
+fn by(user_id: Str) -> Stamp { Stamp { user_id, at: Moment.epoch() } }
+
+fn change_day(edit current: State, day: Date = first_day, change: fn(edit Ledger)) {
+  var ledger = current.ledger_for(day)
+  change(edit ledger)
+  current.days.put(day, ledger)
 }
 
 // Returns whether the rules let this person make the edit.
@@ -29,4 +45,25 @@ test "only an admin can change the pipeline or its teams" {
   taken_over = Stage { name: "Arrival", team: "Edge", member_ids: ["bo"] }
   expect is_allowed("bo", role, current => current.stages.put(1, taken_over)) == (role is :admin)
   expect is_allowed("bo", role, current => current.pipeline.reverse()) == (role is :admin)
+}
+
+fn may_count(user_id: Str, role: Role, stage: StageId, day: Date = first_day) -> Bool {
+  is_allowed(user_id, role, current => {
+    change_day(edit current, day: day, it => it.set_counts(stage, Counts { sent: 5 }, by(user_id)))
+  })
+}
+
+test "only a stage's team can change its counts" {
+  expect may_count("ann", :engineer, 1) and may_count("bo", :engineer, 2)
+  expect not may_count("bo", each(Role.engineer, Role.admin), 1)
+  expect not may_count("ann", :engineer, 2)
+  expect not is_allowed("bo", :admin, current => current.days.remove(first_day))
+  expect not is_allowed("bo", :admin, current => change_day(edit current, it => {
+    it = Ledger([1, 2])
+  }))
+}
+
+test "a day that hasn't begun has no counts" {
+  expect may_count("ann", :engineer, 1, day: Date { year: 1969, month: 12, day: 31 })
+  expect not may_count("ann", :engineer, 1, day: Date { year: 1970, month: 1, day: 2 })
 }

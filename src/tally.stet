@@ -67,6 +67,8 @@ pub fn Tally.gap(self, place: Place) -> Int? {
 pub fn Tally.first_count(self) -> Count? { @counts_of(try @stages.first()).received }
 pub fn Tally.last_count(self) -> Count? { @counts_of(try @stages.last()).sent }
 
+pub fn Tally.difference(self) -> Int? { Int(try @first_count()) - (try @last_count()) }
+
 pub fn Tally.missing_counts(self) -> Int { @points().count(point => @count(point) is none) }
 
 fn Tally.points(self) -> List<Point> {

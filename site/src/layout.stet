@@ -5,6 +5,7 @@ import router
 import widgets/dialog
 import widgets/toasts
 import ../../src/account
+import ../../src/days
 import ./sign_in { SignInAgain }
 
 // Goes around every screen.
@@ -25,7 +26,7 @@ pub view NarrowLayout(children: view()) in Layout { <main class="flow narrow">ch
 // Goes around the screens that need an account, and keeps them up to date.
 pub view Shell(children: view()) in Layout {
   live me = await Server.account.me()
-  live section = router.segments().first() else ""
+  live today = await Server.days.today()
 
   task live { await Server.follow_changes() }
 
@@ -33,15 +34,14 @@ pub view Shell(children: view()) in Layout {
     <header>
       <a class="brand" href="/"><Icon name={icons.waypoints}/>"Where the Events Went"</a>
       <nav>
-        <a href="/" aria-current={if @section == "" { "page" }}>
-          <Icon name={icons.workflow}/>
-          "Pipeline"
-        </a>
+        // Yesterday is the latest day that's over.
+        <NavLink section="days" href="/days/{@today.plus_days(-1) else @today}">
+          <Icon name={icons.calendar_days}/>
+          "Day by day"
+        </NavLink>
+        <NavLink section="" href="/"><Icon name={icons.workflow}/>"Pipeline"</NavLink>
         if @me.role is not :engineer {
-          <a href="/people" aria-current={if @section == "people" { "page" }}>
-            <Icon name={icons.users}/>
-            "People"
-          </a>
+          <NavLink section="people" href="/people"><Icon name={icons.users}/>"People"</NavLink>
         }
       </nav>
       <div class="row">
@@ -56,6 +56,13 @@ pub view Shell(children: view()) in Layout {
   </div>
   <dialog.ConfirmDialog/>
   <toasts.ToastList/>
+}
+
+// It's marked as current while the address begins with `section`.
+view NavLink(section: Str, children: view(), ...a) {
+  <a aria-current={if (router.segments().first() else "") == section { "page" }} ...>
+    children()
+  </a>
 }
 
 // An input and its label. If what's typed is refused, Stet puts the reason after the label, inside

@@ -1,0 +1,101 @@
+// One day along the whole pipeline.
+import icons { Icon }
+import locale
+import router
+import time { Date }
+import ../../share/wording { count_text, gap_text }
+import ../../src/days { DayReport }
+import ./counts_dialog { CountsDialog }
+import ./flow { Flow }
+import ./layout { Shell }
+import ./parts { RemainderStat }
+
+pub view DayLayout(day: Date, children: view()) at "/days/{day}" in Shell {
+  live today = await Server.days.today()
+  live report = await Server.days.report(day)
+  var counting_id: Int? = none
+
+  <title>{locale.date(day)}</title>
+  <header>
+    <hgroup>
+      <h1>{locale.date(day, :full)}</h1>
+      <p>{completeness(@report, is_today: day == @today)}</p>
+    </hgroup>
+    <DayPicker day={day} today={@today}/>
+  </header>
+  if @report.stages.is_empty() {
+    <p class="empty"><a href="/">"There are no stages yet."</a></p>
+  } else {
+    <DayStats report={@report}/>
+    <section>
+      <h2>"Counts and gaps"</h2>
+      <Flow report={@report} on.count={@counting_id = value}/>
+    </section>
+  }
+  if @report.stages.first_where(it => it.id == @counting_id) is some(stage) {
+    <CountsDialog
+      key={stage.id}
+      day={day}
+      stage_id={stage.id}
+      stage_name={stage.name}
+      counts={stage.counts}
+      on.close={@counting_id = none}
+    />
+  }
+  children()
+}
+
+view DayScreen(day: Date) at "/days/{day}" in DayLayout {}
+
+fn completeness(report: DayReport, is_today: Bool) -> Text {
+  counts = match report.missing_counts {
+    0 => "Every count is in."
+    1 => "1 count is missing."
+    else => "{report.missing_counts} counts are missing."
+  }
+
+  if is_today { "{counts} The day isn't over in UTC." } else { counts }
+}
+
+view DayPicker(day: Date, today: Date) {
+  <nav class="row day-picker" aria-label="Days">
+    if day.plus_days(-1) is some(earlier) {
+      <a class="button icon" href="/days/{earlier}" aria-label="Previous day">
+        <Icon name={icons.chevron_left}/>
+      </a>
+    }
+    <input
+      type="date"
+      aria-label="Day"
+      value={day}
+      max="{today}"
+      on.change={if value.year >= 1970 and value <= today { router.push("/days/{value}") }}
+    />
+    if day.plus_days(1) is some(later) and later <= today {
+      <a class="button icon" href="/days/{later}" aria-label="Next day">
+        <Icon name={icons.chevron_right}/>
+      </a>
+    }
+  </nav>
+}
+
+view DayStats(report: DayReport) {
+  <dl class="stats">
+    <div>
+      <dt>"First count"</dt>
+      <dd class.muted={report.first_count is none}>{count_text(report.first_count)}</dd>
+      <dd>"received by {report.stages.first()?.name else ""}"</dd>
+    </div>
+    <div>
+      <dt>"Last count"</dt>
+      <dd class.muted={report.last_count is none}>{count_text(report.last_count)}</dd>
+      <dd>"sent by {report.stages.last()?.name else ""}"</dd>
+    </div>
+    <div>
+      <dt>"Difference"</dt>
+      <dd class.muted={report.difference is none}>{gap_text(report.difference)}</dd>
+      <dd>"from first to last"</dd>
+    </div>
+    <RemainderStat remainder={report.remainder} is_complete={report.missing_counts == 0}/>
+  </dl>
+}

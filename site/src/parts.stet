@@ -1,0 +1,37 @@
+// Small pieces that several screens draw.
+import ../../src/figures { GapFigures, Remainder }
+
+// With counts missing, the figure is only a lower limit, and a zero would say nothing.
+pub view RemainderStat(remainder: Remainder, is_complete: Bool) {
+  live total = remainder.lost + remainder.extra
+
+  <div>
+    <dt>"Unexplained"</dt>
+    if @total == 0 and is_complete {
+      <dd class="success">"0"</dd>
+      <dd>"fully reconciled"</dd>
+    } else if @total == 0 {
+      <dd class="muted">"unknown"</dd>
+      <dd>"until every count is in"</dd>
+    } else {
+      <dd class="danger">
+        if not is_complete { <small>"at least "</small> }
+        {@total.with_commas()}
+      </dd>
+      <dd>"{remainder.lost.with_commas()} lost, {remainder.extra.with_commas()} extra"</dd>
+    }
+  </div>
+}
+
+// Shows how much of a gap is explained, and how much more is in review.
+pub view Meter(gap: GapFigures) {
+  <span class="meter" aria-hidden="true">
+    <span class="explained" style.width="{percent(gap.explained, gap.size.abs())}%"></span>
+    <span class="in-review" style.width="{percent(gap.in_review, gap.size.abs())}%"></span>
+  </span>
+}
+
+// To a tenth of a percent, which is as fine as a bar can be drawn.
+pub fn percent(part: Int, whole: Int) -> F64 {
+  if whole == 0 { 0.0 } else { (F64(part) / F64(whole) * 1000.0).round() / 10.0 }
+}

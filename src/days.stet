@@ -1,0 +1,55 @@
+// One day along the whole pipeline.
+import time { Date }
+import server/backend { Now, Tx, User }
+import ./access
+import ./explanation { Stamp }
+import ./figures { Remainder, ShownStep }
+import ./ledger { Ledger }
+import ./stage { StageId }
+import ./state { State }
+import ./tally { Counts }
+
+pub data ShownStage { key id: StageId, name: Text, team: Text, counts: Counts, may_count: Bool }
+
+// Step 2n is inside stage n, and the step after it is the handover to the next stage.
+pub data DayReport {
+  stages: List<ShownStage>,
+  steps: List<ShownStep>,
+  first_count: Int?,
+  last_count: Int?,
+  difference: Int?,
+  missing_counts: Int,
+  remainder: Remainder,
+}
+
+export query today(_: User, now: Now) -> Date { time.date(now) }
+
+export query report(user: User, db: State, now: Now, day: Date) -> DayReport {
+  access.check_has_begun(day, now)
+  ledger = db.ledger_for(day)
+  steps = figures.shown_steps(db, ledger)
+  DayReport {
+    stages: ledger.tally.stages.map(id => shown_stage(db, user, ledger, id)),
+    first_count: ledger.tally.first_count(),
+    last_count: ledger.tally.last_count(),
+    difference: ledger.tally.difference(),
+    missing_counts: ledger.tally.missing_counts(),
+    remainder: figures.remainder_of(steps),
+    steps,
+  }
+}
+
+fn shown_stage(db: State, user: User, ledger: Ledger, id: StageId) -> ShownStage {
+  stage = access.stage(db, id)
+  ShownStage {
+    id,
+    name: stage.name,
+    team: stage.team,
+    counts: ledger.tally.counts_of(id),
+    may_count: access.may_count(user.id, stage),
+  }
+}
+
+pub fn stamp(tx: Tx) -> Stamp { Stamp { user_id: tx.user_id, at: tx.now } }
+
+pub fn save(edit db: State, day: Date, ledger: Ledger) { db.days.put(day, ledger) }

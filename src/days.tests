@@ -1,0 +1,101 @@
+import test_tabs { BrowserTab, css }
+import server/scenarios { becomes_true }
+import ./exchange { arrival, auction, billing, enter, enter_usual_counts, set_up }
+import ./main { play }
+
+with scenarios, test_tabs
+
+pub const sunday_path = "/days/2027-02-28"
+
+pub fn stats(tab: BrowserTab) -> List<Text> { tab.texts(css(".stats dd:first-of-type")) }
+
+fn gap_sizes(tab: BrowserTab) -> List<Text> { tab.texts(css(".gap .size")) }
+
+test "a day shows each count and each signed gap, and that they add up" {
+  play(() => {
+    us = set_up()
+    enter_usual_counts(us)
+    tab = us.lena.open_tab(sunday_path)
+    expect tab.texts(css(".count span")) == ["10,000", "9,000", "9,200", "7,000", "7,000", "6,500"]
+    expect gap_sizes(tab) == ["1,000 lost", "200 extra", "2,200 lost", "counts agree", "500 lost"]
+    expect stats(tab) == ["10,000", "6,500", "3,500 lost", "3,900"]
+    expect tab.is_visible("3,700 lost, 200 extra") and tab.is_visible("Every count is in.")
+    expect tab.is_visible("1,000 − 200 + 2,200 + 0 + 500 = 10,000 − 6,500")
+    expect tab.count(css(".stage button")) == 0
+  })
+}
+
+test "missing counts show as missing, and the loss across them still adds up" {
+  play(() => {
+    us = set_up()
+    tab = us.lena.open_tab(sunday_path)
+    expect stats(tab) == ["missing", "missing", "unknown", "unknown"]
+    expect tab.is_visible("6 counts are missing.")
+
+    enter(us.ann, arrival, 10_000, 9_000)
+    enter(us.cy, billing, 7_000, 6_500)
+    expect becomes_true(5s, () => tab.is_visible("2 counts are missing."))
+    expect gap_sizes(tab) == ["1,000 lost", "unknown", "unknown", "unknown", "500 lost"]
+    expect tab.texts(css(".blind-spot"))
+      == ["2,000 lost somewhere since Arrival sent. The missing counts would show where."]
+    expect stats(tab) == ["10,000", "6,500", "3,500 lost", "at least 3,500"]
+    expect tab.is_visible("1,000 + 2,000 + 500 = 10,000 − 6,500")
+  })
+}
+
+test "an engineer sees what their counts will do, saves them, and clears one" {
+  play(() => {
+    us = set_up()
+    enter(us.ann, arrival, 10_000, 9_000)
+    tab = us.bo.open_tab(sunday_path)
+    tab.click("Enter counts for Auction")
+    tab.type("Received", "9,200")
+    tab.type("Sent", "0")
+    expect tab.texts(css(".gap-changes strong")) == ["200 extra", "9,200 lost"]
+    tab.click("Save")
+    expect tab.texts(css(".count span"))[2..4] == ["9,200", "0"]
+
+    tab.click("Enter counts for Auction")
+    tab.type("Sent", "")
+    tab.click("Save")
+    expect tab.texts(css(".count span"))[2..4] == ["9,200", "missing"]
+  })
+}
+
+test "a count that isn't a whole number of events is refused, and stays in its field" {
+  play(() => {
+    tab = set_up().ann.open_tab(sunday_path)
+    tab.click("Enter counts for Arrival")
+    typed = each("-5", "1.5", "lots", "1000000000000000")
+    tab.type("Received", typed)
+    tab.click("Save")
+    expect tab.count(css(".field-error")) == 1 and tab.value("Received") == typed
+    expect tab.is_visible("6 counts are missing.")
+  })
+}
+
+test "a form that's behind doesn't overwrite a newer count unasked" {
+  play(() => {
+    us = set_up()
+    enter_usual_counts(us)
+    tab = us.bo.open_tab(sunday_path)
+    tab.click("Enter counts for Auction")
+    tab.type("Sent", "7100")
+    enter(us.bo, auction, 9_200, 6_900)
+    tab.click("Save")
+    expect tab.has_text(css("dialog"), "while you were editing")
+    expect tab.texts(css(".count span"))[3] == "6,900"
+  })
+}
+
+test "the picker moves between days, and stops at today" {
+  play(() => {
+    tab = set_up().ann.open_tab(sunday_path)
+    tab.click("Next day")
+    expect tab.address() == "/days/2027-03-01" and not tab.is_visible("Next day")
+    tab.click("Previous day")
+    expect tab.address() == sunday_path
+    tab.visit("/days/2027-03-02")
+    expect tab.is_visible("That day hasn't begun yet. Days run on UTC.")
+  })
+}
