@@ -2,11 +2,13 @@
 // Everyone who is signed in may read everything about the pipeline.
 import calls
 import time { Date }
-import server/backend { Tx }
+import server/backend { Tx, User }
+import ./explanation { Explanation }
 import ./ledger { Ledger }
 import ./roles { Role }
 import ./stage { Stage, StageId }
 import ./state { State }
+import ./tally { Step }
 
 pub fn stage(db: State, id: StageId) -> Stage {
   db.stages.get(id) else fail calls.not_found("There's no such stage.")
@@ -41,6 +43,49 @@ pub fn ledger_to_count(db: State, tx: Tx, day: Date, stage_id: StageId) -> Ledge
   ledger = db.ledger_for(day)
   if not ledger.tally.stages.has(stage_id) {
     fail calls.invalid("{saved.name} isn't in the pipeline on that day.")
+  }
+
+  ledger
+}
+
+// ## Explanations
+// Anyone may explain any gap.
+
+pub fn started_ledger(db: State, day: Date) -> Ledger {
+  db.days.get(day) else fail calls.not_found("That day has no counts yet.")
+}
+
+pub fn step(ledger: Ledger, id: Str) -> Step {
+  found = ledger.tally.steps().first_where(it => it.place.id() == id)
+  found else fail calls.not_found("That day has no such gap.")
+}
+
+// To reword includes withdrawing, and to decide is to accept or reject.
+pub type Action = reword | decide | reopen
+
+// The first row that matches wins.
+table refusal(action: Action, is_author: Bool, is_lead: Bool) -> Str? {
+  :reword            | true  | _     => none
+  :reword            | false | _     => "Only its author can change an explanation."
+  :decide or :reopen | _     | false => "Only a lead can review an explanation."
+  :decide            | true  | true  => "Another lead has to review your own explanation."
+  :decide or :reopen | _     | true  => none
+}
+
+fn refusal_for(user_id: Str, rank: Int, action: Action, one: Explanation) -> Str? {
+  refusal(action, is_author: one.author_id == user_id, is_lead: rank >= Role.lead.rank())
+}
+
+// The screens ask this, so that they offer only what the server would allow.
+pub fn may(user: User, action: Action, one: Explanation) -> Bool {
+  refusal_for(user.id, user.role, action, one) is none
+}
+
+// Returns a day's ledger, if the caller may do `action` to the explanation with this number.
+pub fn ledger_to(db: State, tx: Tx, action: Action, day: Date, number: Int) -> Ledger {
+  ledger = started_ledger(db, day)
+  if refusal_for(tx.user_id, tx.role, action, ledger.explanation(number)) is some(reason) {
+    fail calls.forbidden(reason)
   }
 
   ledger

@@ -1,8 +1,12 @@
+import calls { Edit, Seen }
 import server/access_test { Customer }
-import server/scenarios { anonymous }
+import server/scenarios { TestClient, anonymous }
 import server/two_worlds
 import ./account { joined, signed_in }
-import ./exchange { engineer_of, enter, sunday }
+import ./exchange { accept, engineer_of, enter, gap_at, propose, sunday }
+import ./explain
+import ./ledger { duplicates }
+import ./review
 import ./main { play }
 import ./people { invited }
 import ./pipeline
@@ -18,6 +22,8 @@ test "each route keeps users apart" with scenarios {
     :shared("/_calls/pipeline/*"),
     :shared("/_calls/days/*"),
     :shared("/_calls/counts/preview"),
+    :shared("/_calls/gaps/*"),
+    :shared("/_calls/explain/propose"),
 
     // Its refusal names the team that may save, and everyone can see the teams anyway.
     :shared_reply("/_calls/counts/save"),
@@ -41,9 +47,11 @@ test "only leads and admins can tell what someone's email address is" with scena
 }
 
 // List what a lower role may use after `except`, so that a route that's added later is refused too.
+const only_for_leads = "/_calls/review/*"
+
 const only_for_admins = """
-  /_calls/people/* except /_calls/people/list /_calls/people/invite /_calls/people/withdraw
-  /_calls/people/set_disabled
+  /_calls/people/* /_calls/pipeline/* except /_calls/people/list /_calls/people/invite
+  /_calls/people/withdraw /_calls/people/set_disabled /_calls/pipeline/current
   """
 
 // This is called for each of two users, on one server. If the test can't make an export work, it
@@ -51,20 +59,32 @@ const only_for_admins = """
 fn set_up_users(name: Str) -> Customer {
   user = engineer_of("Stage {name}", "Team {name}", name)
   (signed_out, admin) = (joined("old-{name}"), signed_in("admin"))
-  stage = admin.send(Server.pipeline.current()).stages.size
-
-  // Each has a day of their own, since a day doesn't take a stage that's added after its first
-  // count.
-  day = sunday.plus_days(-stage) else never
-  enter(user, stage, 100, 90, day: day)
   expect signed_out.post("/_calls/sign_out", "").status() == 204
   ((clerk, _), (leaver, leaver_id)) =
     (invited("clerk-{name}", :lead), invited("left-{name}", :lead))
+  use_each_route(user, clerk)
   Customer {
-    people: [user],
+    people: [copy user],
     staff: [copy admin, copy clerk],  // They may see every user's data.
     staff_only: ["/_calls/people/*"],
-    refused: [(signed_out, "/_calls/account/me"), (clerk, only_for_admins)],
+    refused: [(signed_out, "/_calls/account/me"), (user, only_for_leads), (clerk, only_for_admins)],
     leavers: [(leaver, admin.new_call(Server.people.set_disabled(leaver_id, true)))],
   }
+}
+
+// The engineer runs the newest stage. They get a day of their own, since one that has counts
+// doesn't take new stages.
+fn use_each_route(engineer: TestClient, lead: TestClient) {
+  stage = lead.send(Server.pipeline.current()).stages.size
+  (day, step) = (sunday.plus_days(-stage) else never, "{stage}-{stage}")
+  enter(engineer, stage, 1_000, 100, day: day)
+  seen = [1, 2, 3, 4, 5].map(amount => propose(engineer, step, amount, day: day))
+
+  accept(lead, seen[1])
+  gap = gap_at(lead, step, day: day)
+  lead.send(Server.review.reopen(Seen.of(gap.explanations[1].version)))
+  lead.send(Server.review.reject(Seen.of(seen[2]), "No."))
+  engineer.send(Server.explain.withdraw(Seen.of(seen[3])))
+  change = Edit.of(duplicates(5), duplicates(6))
+  _ = engineer.send(Server.explain.revise(Seen.of(gap.version), 4, change))
 }

@@ -1,12 +1,17 @@
 // A small exchange, which most scenes start from.
-import calls { Edit }
+import calls { Edit, Seen }
 import time { Date }
 import server/scenarios { TestClient }
 import ./account { signed_in }
 import ./counts
 import ./days
+import ./explain
+import ./explanation { Amount }
+import ./gaps { GapReport, Version }
+import ./ledger { duplicates }
 import ./people { invited }
 import ./pipeline { StageDetails }
+import ./review
 import ./tally { Count, Counts }
 
 pub const today = Date { year: 2027, month: 3, day: 1 }
@@ -55,3 +60,16 @@ pub fn enter_usual_counts(us: Exchange, day: Date = sunday) {
   enter(us.bo, auction, 9_200, 7_000, day: day)
   enter(us.cy, billing, 7_000, 6_500, day: day)
 }
+
+// A step's id is its two stages' numbers, as in "1-1" inside Arrival, or "1-2" for its handover.
+pub fn gap_at(viewer: TestClient, step_id: Str, day: Date = sunday) -> GapReport {
+  viewer.send(Server.gaps.report(day, step_id))
+}
+
+pub fn propose(author: TestClient, step_id: Str, amount: Amount, day: Date = sunday) -> Version {
+  gap = gap_at(author, step_id, day: day)
+  author.send(Server.explain.propose(Seen.of(gap.version), duplicates(amount)))
+  gap_at(author, step_id, day: day).explanations[gap.explanations.size].version
+}
+
+pub fn accept(lead: TestClient, seen: Version) { lead.send(Server.review.accept(Seen.of(seen))) }

@@ -59,9 +59,9 @@ pub fn shown_steps(db: State, ledger: Ledger) -> List<ShownStep> {
   ledger.tally.steps().map(step => shown_step(db, ledger, step))
 }
 
-fn shown_step(db: State, ledger: Ledger, step: Step) -> ShownStep {
+pub fn shown_step(db: State, ledger: Ledger, step: Step) -> ShownStep {
   ShownStep {
-    id: step_id(step.place),
+    id: step.place.id(),
     title: title_of(db, step.place),
     is_inside: step.place.from.stage == step.place.to.stage,
     gap: gap_figures(ledger, step.place),
@@ -83,14 +83,11 @@ pub fn remainder_of(steps: [ShownStep]) -> Remainder {
   remainder
 }
 
-// This is how a step is named in an address.
-pub fn step_id(place: Place) -> Text { "{place.from.stage}-{place.to.stage}" }
-
 pub fn title_of(db: State, place: Place) -> Text {
   (from, to) = (access.stage(db, place.from.stage), access.stage(db, place.to.stage))
   if place.from.stage == place.to.stage { "Inside {from.name}" } else { "{from.name} → {to.name}" }
 }
 
-fn point_name(db: State, point: Point) -> Text {
+pub fn point_name(db: State, point: Point) -> Text {
   "{access.stage(db, point.stage).name} {point.side.name}"
 }

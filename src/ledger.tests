@@ -7,6 +7,11 @@ pub fn duplicates(amount: Amount) -> Details {
   Details { amount, reason: :duplicates, note: "Seen in the logs." }
 }
 
+// This lets a test of the rules make a change that no method would.
+pub fn forged(tally: Tally, explanations: List<Explanation>) -> Ledger {
+  Ledger { tally, explanations }
+}
+
 // The gaps are 100, -20, 220, 10 and 40, and each has an accepted explanation of 5.
 fn explained_day() -> Ledger {
   var ledger = Ledger { tally: tally_of([(1000, 900), (920, 700), (690, 650)]) }

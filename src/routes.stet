@@ -5,9 +5,12 @@ import ./account
 import ./account_mail
 import ./counts
 import ./days
+import ./explain
+import ./gaps
 import ./people
 import ./pipeline
 import ./reset
+import ./review
 import ./state { database }
 
 // To keep one user from filling the server, add `calls_per_tenant` (`stet doc OVERLOAD`).
@@ -22,9 +25,12 @@ pub fn add(edit router: backend.Router) {
   account.add_routes(edit router)
   counts.add_routes(edit router)
   days.add_routes(edit router)
+  explain.add_routes(edit router)
+  gaps.add_routes(edit router)
   people.add_routes(edit router)
   pipeline.add_routes(edit router)
   reset.add_routes(edit router)
+  review.add_routes(edit router)
   backend.add_sign_out(edit router, database)
   router.background(() => account_mail.send_codes(database))
   router.background(() => account_mail.send_links(database))

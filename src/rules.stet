@@ -1,5 +1,6 @@
 // What `State.rules` asks of each change to a day. Each function compares its ledger as it `was`
 // with how it is `now`. They're written apart from the mutations, so that one slip can't fool both.
+import ./explanation { Explanation }
 import ./ledger { Ledger }
 import ./state { State }
 
@@ -15,4 +16,39 @@ pub fn reopens_changed_gaps(was: Ledger, now: Ledger) -> Bool {
   now.explanations.all(one => {
     one.status is not :accepted or now.tally.gap(one.place) == was.tally.gap(one.place)
   })
+}
+
+pub fn only_authors_write(was: Ledger, now: Ledger, user_id: Str) -> Bool {
+  all_changed_explanations(was, now, (earlier, one) => {
+    previous = earlier else return one.author_id == user_id and one.status is :waiting
+    is_same_claim = one.author_id == previous.author_id and one.place == previous.place
+    is_same_wording = one.details == previous.details and one.direction == previous.direction
+    if one.status is :waiting | :withdrawn {
+      is_same_claim and one.author_id == user_id and previous.status is not :accepted
+    } else {
+      is_same_claim and is_same_wording
+    }
+  })
+}
+
+pub fn only_leads_decide(was: Ledger, now: Ledger, user_id: Str, is_lead: Bool) -> Bool {
+  all_changed_explanations(was, now, (_, one) => match one.status {
+    :accepted | :rejected => is_lead and one.author_id != user_id and one.changed.user_id == user_id
+    :reopened => is_lead or now.tally.gap(one.place) != was.tally.gap(one.place)
+    :waiting | :withdrawn => true
+  })
+}
+
+// Whether no explanation was removed, and `rule` is true of each one that was added or changed.
+inline fn all_changed_explanations(
+  was: Ledger,
+  now: Ledger,
+  rule: fn(Explanation?, Explanation) -> Bool,
+) -> Bool {
+  for number, one in now.explanations {
+    earlier: Explanation? = was.explanations.get(number)
+    if earlier != one and not rule(earlier, one) { return false }
+  }
+
+  now.explanations.size >= was.explanations.size
 }

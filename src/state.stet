@@ -71,6 +71,19 @@ pub State is saved_state.Stored {
     is_reopened = all_days(before, after, day_rules.reopens_changed_gaps)
     tx.guard_rule("no explanation stays accepted when its gap changes", is_reopened)
 
+    only_authors_write =
+      all_days(before, after, (was, now) => { day_rules.only_authors_write(was, now, tx.user_id) })
+    tx.guard_rule(
+      "only its author can word an explanation, until it's accepted",
+      only_authors_write,
+    )
+
+    only_leads_decide = all_days(before, after, (was, now) => {
+      day_rules.only_leads_decide(was, now, tx.user_id, is_lead: tx.role >= Role.lead.rank())
+    })
+
+    tx.guard_rule("only a lead decides on an explanation, and never their own", only_leads_decide)
+
     has_begun = days.all_changes(before.days, (day, was, _) => {
       was is not none or day <= time.date(tx.now)
     })

@@ -1,18 +1,23 @@
 // These tests break each rule in `State.rules` on purpose. The mutations never do, so nothing else
 // would notice if a rule were weakened or removed.
-import ./explanation { Stamp }
-import ./tally { Counts }
+import ./explanation { Explanation, Stamp }
+import ./ledger { duplicates, forged }
+import ./tally { Counts, Tally, inside }
 
 // The rules are run on this day.
 const first_day = Date { year: 1970, month: 1, day: 1 }
 
-// Ann's team runs Arrival, and Bo's runs Billing.
+// Ann's team runs Arrival, and Bo's runs Billing. Bo has explained Arrival's gap twice, and the
+// second was accepted.
 fn sample_state() -> State {
   var sample = State { pipeline: [1, 2] }
   sample.stages.insert(1, Stage { name: "Arrival", team: "Edge", member_ids: ["ann"] })
   sample.stages.insert(2, Stage { name: "Billing", team: "Finance", member_ids: ["bo"] })
   var ledger = Ledger([1, 2])
   ledger.set_counts(1, Counts { received: 100, sent: 90 }, by("ann"))
+  ledger.propose(inside(1), duplicates(4), by("bo"))
+  ledger.propose(inside(1), duplicates(3), by("bo"))
+  ledger.accept(1, by("lena"))
   sample.days.insert(first_day, ledger)
   sample
 }
@@ -66,4 +71,44 @@ test "only a stage's team can change its counts" {
 test "a day that hasn't begun has no counts" {
   expect may_count("ann", :engineer, 1, day: Date { year: 1969, month: 12, day: 31 })
   expect not may_count("ann", :engineer, 1, day: Date { year: 1970, month: 1, day: 2 })
+}
+
+fn may_change(user_id: Str, role: Role, change: fn(edit Ledger)) -> Bool {
+  is_allowed(user_id, role, current => change_day(edit current, change))
+}
+
+// Edits the explanations directly, as no method of Ledger would.
+fn may_forge(user_id: Str, role: Role, change: fn(edit List<Explanation>)) -> Bool {
+  may_change(user_id, role, ledger => {
+    var explanations = copy ledger.explanations
+    change(edit explanations)
+    ledger = forged(ledger.tally, explanations)
+  })
+}
+
+test "no explanation stays accepted when its gap changes" {
+  recount = Counts { received: 101, sent: 90 }
+  expect may_change("ann", :engineer, it => it.set_counts(1, recount, by("ann")))
+  expect not may_change("ann", :engineer, it => {
+    it = forged(Tally { stages: [1, 2], counts: Map.of([1], id => (id, recount)) }, it.explanations)
+  })
+}
+
+test "only its author can word an explanation, until it's accepted" {
+  expect may_change("bo", :engineer, it => it.revise(0, duplicates(5), by("bo")))
+  expect not may_change("lena", :admin, it => it.revise(0, duplicates(5), by("lena")))
+  expect not may_change("lena", :admin, it => it.withdraw(0, by("lena")))
+  expect not may_change("ann", :engineer, it => it.propose(inside(1), duplicates(1), by("bo")))
+  expect not may_forge("lena", :lead, all => { all[1].details = duplicates(9) })
+  expect not may_forge("bo", :engineer, all => { all[1].status = :withdrawn })
+  expect not may_forge("ann", :engineer, all => { all[0].author_id = "ann" })
+  expect not may_forge("bo", :admin, all => all.truncate(1))
+}
+
+test "only a lead decides on an explanation, and never their own" {
+  (user_id, role) = each(("lena", Role.lead), ("ann", Role.engineer), ("bo", Role.admin))
+  expect may_change(user_id, role, it => it.accept(0, by(user_id))) == (user_id == "lena")
+  expect may_change(user_id, role, it => it.reject(0, "No.", by(user_id))) == (user_id == "lena")
+  expect may_change(user_id, role, it => it.reopen(1, by(user_id))) == (user_id != "ann")
+  expect not may_change(user_id, role, it => it.accept(0, by("someone else")))
 }

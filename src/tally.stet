@@ -18,6 +18,9 @@ pub data Point { stage: StageId, side: Side }
 // Where a gap can be: inside one stage, or in the handover from one to the next.
 pub data Place { from: Point, to: Point }
 
+// This is how a step is named in an address.
+pub fn Place.id(self) -> Text { "{@from.stage}-{@to.stage}" }
+
 pub fn inside(stage: StageId) -> Place {
   Place { from: Point { stage, side: :received }, to: Point { stage, side: :sent } }
 }

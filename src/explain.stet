@@ -1,0 +1,42 @@
+// What an explanation's author does.
+import calls { Edit, Seen }
+import server/backend { Tx }
+import ./access
+import ./days
+import ./explanation { Details }
+import ./gaps { GapVersion, Version }
+import ./state { State }
+
+export mutation propose(edit db: State, edit tx: Tx, gap: Seen<GapVersion>, details: Details) {
+  day = gap.value.day
+  var ledger = access.started_ledger(db, day)
+  place = access.step(ledger, gap.value.step_id).place
+  gaps.check_same_gap(gap, ledger, place)
+  ledger.propose(place, details, days.stamp(tx))
+  days.save(edit db, day, ledger)
+}
+
+export mutation revise(
+  edit db: State,
+  edit tx: Tx,
+  gap: Seen<GapVersion>,
+  number: Int,
+  change: Edit<Details>,
+) -> Details {
+  day = gap.value.day
+  var ledger = access.ledger_to(db, tx, :reword, day, number)
+  saved = ledger.explanation(number)
+  gaps.check_same_gap(gap, ledger, saved.place)
+  details = change.over(saved.details)
+  ledger.revise(number, details, days.stamp(tx))
+  days.save(edit db, day, ledger)
+  details
+}
+
+export mutation withdraw(edit db: State, edit tx: Tx, seen: Seen<Version>) {
+  Version { day, number, .. } = seen.value
+  var ledger = access.ledger_to(db, tx, :reword, day, number)
+  gaps.check_unchanged(seen, ledger)
+  ledger.withdraw(number, days.stamp(tx))
+  days.save(edit db, day, ledger)
+}
