@@ -52,3 +52,12 @@ fieldset[name=code] { display: contents }
 .pair { display: grid; grid-template-columns: 1fr 1fr; gap: 1rem }
 .gap-changes { margin: 0; padding: .5rem .75rem; border-radius: var(--radius); background: var(--muted); font-size: .875rem }
 .gap-changes li { display: flex; flex-wrap: wrap; justify-content: space-between; gap: 0 1rem; margin: 0; padding-block: .125rem }
+
+/* A gap */
+dialog.gap-sheet { width: min(34rem, 100vw); max-width: none }
+.gap-sheet header.row { flex-wrap: nowrap; align-items: start }
+.workings { display: grid; gap: .25rem; margin: 0; font-variant-numeric: tabular-nums }
+.workings > div { display: flex; justify-content: space-between; gap: 1rem }
+.workings :is(dt, dd) { margin: 0; color: inherit; font: inherit }
+.workings .total { margin-bottom: .25rem; padding-top: .25rem; border-top: 1px solid var(--border); font-weight: 600 }
+.new-explanation { padding-top: 1rem; border-top: 1px solid var(--border) }

@@ -5,6 +5,7 @@ import site
 import ./layout { Layout }
 import ./account_screen
 import ./day_screen
+import ./gap_sheet
 import ./people_screen
 import ./pipeline_screen
 import ./reset_screens

@@ -29,7 +29,7 @@ pub view DayLayout(day: Date, children: view()) at "/days/{day}" in Shell {
     <DayStats report={@report}/>
     <section>
       <h2>"Counts and gaps"</h2>
-      <Flow report={@report} on.count={@counting_id = value}/>
+      <Flow day={day} report={@report} on.count={@counting_id = value}/>
     </section>
   }
   if @report.stages.first_where(it => it.id == @counting_id) is some(stage) {

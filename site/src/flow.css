@@ -22,6 +22,8 @@ small { color: var(--muted-foreground) }
   text-decoration: none;
 }
 .stage .gap { border-top: 1px solid var(--border); background: var(--muted) }
+.gap:hover, .stage .gap:hover { background: var(--selected) }
+.gap:focus-visible { outline-offset: -2px }
 .handover { padding: .25rem 1px }
 .handover .gap { border-radius: var(--radius) }
 .where { display: flex; align-items: center; gap: .375rem; color: var(--muted-foreground) }

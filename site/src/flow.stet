@@ -1,21 +1,22 @@
 // A day's stages from top to bottom, with the gap inside each and the gaps between them.
 import icons { Icon }
+import time { Date }
 import ../../share/wording { count_text, gap_text }
 import ../../src/days { DayReport, ShownStage }
 import ../../src/figures { ShownStep }
 import ./parts { Meter }
 
 // `on.count` is given the id of a stage whose counts the person wants to enter.
-pub view Flow(report: DayReport, on.count: Int) {
+pub view Flow(day: Date, report: DayReport, on.count: Int) {
   <ol class="stages">
     for i, stage in report.stages {
       <li>
         <div class="stage">
           <StageCounts stage={stage} on.count={on.count(stage.id)}/>
-          if report.steps.get(2 * i) is some(step) { <GapRow step={step}/> }
+          if report.steps.get(2 * i) is some(step) { <GapRow day={day} step={step}/> }
         </div>
         if report.steps.get(2 * i + 1) is some(step) {
-          <div class="handover"><GapRow step={step}/></div>
+          <div class="handover"><GapRow day={day} step={step}/></div>
         }
       </li>
     }
@@ -85,8 +86,8 @@ view Count(label: Str, count: Int?) {
   </div>
 }
 
-view GapRow(step: ShownStep) {
-  <div class="gap">
+view GapRow(day: Date, step: ShownStep) {
+  <a class="gap" href="/days/{day}/gaps/{step.id}">
     <span class="where">
       <Icon name={if step.is_inside { icons.funnel } else { icons.arrow_down }}/>
       if step.is_inside { "Inside" } else { "Handover" }
@@ -104,7 +105,7 @@ view GapRow(step: ShownStep) {
         }
       }
     }
-  </div>
+  </a>
   if step.blind_spot is some(spot) {
     <p class="blind-spot">
       if spot.size == 0 {

@@ -1,0 +1,108 @@
+// An explanation, with whatever this person may do to it.
+import calls
+import widgets/dialog
+import widgets/relative_time { RelativeTime }
+import ../../src/explain
+import ../../src/explanation { Status }
+import ../../src/gaps { ShownExplanation }
+import ../../src/review
+import ./explanation_forms { RejectionForm, RevisionForm }
+
+table status_label(status: Status) -> Str {
+  :waiting   => "In review"
+  :reopened  => "Reopened"
+  :accepted  => "Accepted"
+  :rejected  => "Rejected"
+  :withdrawn => "Withdrawn"
+}
+
+table status_tone(status: Status) -> Literal {
+  :waiting or :reopened => "warning"
+  :accepted             => "success"
+  :rejected             => "danger"
+  :withdrawn            => "muted"
+}
+
+pub view StatusBadge(status: Status) {
+  <span class="badge {status_tone(status)}">{status_label(status)}</span>
+}
+
+type OpenForm = rejection | revision
+
+pub view ExplanationCard(one: ShownExplanation) {
+  live decision = calls.deciding_on(one.version)
+  live summary = "{one.details.amount.with_commas()} {one.direction.name}"
+  var open_form: OpenForm? = none
+
+  fn withdraw() {
+    if await dialog.confirm("Withdraw your explanation of {@summary}?", accept: "Withdraw") {
+      await Server.explain.withdraw(@decision.seen)
+    }
+  }
+
+  <article class="explanation" class.withdrawn={one.status is :withdrawn} tabindex="-1">
+    <header>
+      <h3>"{@summary}: {one.details.reason.label}"</h3>
+      <StatusBadge status={one.status}/>
+    </header>
+    <p class="note">{one.details.note}</p>
+    <Byline one={one}/>
+    if one.misfit is some(why) {
+      <p class="alert warning">"This can't be accepted as it stands. {why}"</p>
+    }
+    if @open_form is some(:revision) and one.may_reword {
+      <RevisionForm key={one.id} one={one} on.close={@open_form = none}/>
+    } else if @open_form is some(:rejection) and one.may_decide {
+      <RejectionForm
+        key={one.id}
+        on.reject={
+          await Server.review.reject(@decision.seen, value)
+          @open_form = none
+        }
+        on.close={@open_form = none}
+      />
+    } else if one.may_decide or one.may_reopen or one.may_reword {
+      <div class="row actions">
+        if one.may_decide {
+          <button
+            class="primary small"
+            aria-label="Accept {@summary}"
+            disabled={one.misfit is not none}
+            on.click={await Server.review.accept(@decision.seen)}
+          >
+            "Accept"
+          </button>
+          <button class="small" aria-label="Reject {@summary}" on.click={@open_form = :rejection}>
+            "Reject"
+          </button>
+        }
+        if one.may_reopen {
+          <button
+            class="small"
+            aria-label="Reopen {@summary}"
+            on.click={await Server.review.reopen(@decision.seen)}
+          >
+            "Reopen"
+          </button>
+        }
+        if one.may_reword {
+          <button class="small" aria-label="Revise {@summary}" on.click={@open_form = :revision}>
+            "Revise"
+          </button>
+          <button class="ghost small" aria-label="Withdraw {@summary}" on.click={await withdraw()}>
+            "Withdraw"
+          </button>
+        }
+      </div>
+    }
+  </article>
+}
+
+view Byline(one: ShownExplanation) {
+  <p class="byline">
+    "By {one.author}"
+    if one.status is :waiting { ", " } else { ". {status_label(one.status)} by {one.changed_by} " }
+    <RelativeTime at={one.changed_at} is_past/>
+  </p>
+  if not one.comment.is_empty() { <p class="comment">{one.comment}</p> }
+}

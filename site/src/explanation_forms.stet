@@ -1,0 +1,101 @@
+// The forms for writing an explanation, revising it, and rejecting it.
+import calls
+import editing { Draft }
+import ../../share/reasons { Reason }
+import ../../src/explain
+import ../../src/explanation { Amount, Details, Note }
+import ../../src/figures { GapFigures }
+import ../../src/gaps { GapVersion, ShownExplanation }
+import ./layout { Field }
+
+pub view NewExplanationForm(version: GapVersion, gap: GapFigures) {
+  live decision = calls.deciding_on(version)
+  live unclaimed = Amount.of(gap.unexplained.abs() - gap.in_review)
+  var draft = Draft<Details>.blank()
+
+  <form
+    class="new-explanation"
+    edits={edit @draft}
+    key={(version.day, version.step_id)}
+    on.submit={
+      await Server.explain.propose(@decision.seen, form)
+      form.reset()
+    }
+  >
+    <h3>"Explain part of this gap"</h3>
+    <DetailFields details={edit @draft} is_loss={gap.size > 0}/>
+    <div class="row">
+      <button class="primary">"Send for review"</button>
+      if @unclaimed is some(amount) {
+        <button type="button" class="ghost" on.click={@draft.amount.set(amount)}>
+          "Fill in the unclaimed {amount.with_commas()}"
+        </button>
+      }
+    </div>
+  </form>
+}
+
+pub view RevisionForm(one: ShownExplanation, on.close) {
+  live gap = GapVersion { day: one.version.day, step_id: one.step_id, size: one.version.gap }
+  live decision = calls.deciding_on(@gap)
+  var draft = Draft.of(one.details)
+
+  <form
+    class="revision"
+    edits={edit @draft}
+    key={one.id}
+    on.submit={
+      await Server.explain.revise(@decision.seen, one.version.number, form)
+      await on.close()
+    }
+  >
+    <DetailFields details={edit @draft} is_loss={(@gap.size else 0) >= 0}/>
+    <div class="row">
+      <button class="primary small">"Send again"</button>
+      <button type="button" class="small" on.click={on.close()}>"Cancel"</button>
+    </div>
+  </form>
+}
+
+view DetailFields(edit details: Draft<Details>, is_loss: Bool) {
+  <div class="pair">
+    <Field
+      label={if is_loss { "Events lost" } else { "Extra events" }}
+      inputmode="numeric"
+      autocomplete="off"
+      value={edit @details.amount}
+      required
+    />
+    <div>
+      <label>
+        "Reason"
+        <select value={edit @details.reason} required>
+          <option value="" disabled>"Choose one"</option>
+          for reason in Reason.all { <option value={reason.name}>{reason.label}</option> }
+        </select>
+      </label>
+    </div>
+  </div>
+  <div>
+    <label>
+      "Evidence"
+      <textarea
+        value={edit @details.note}
+        placeholder="What happened, and where can a lead check it?"
+        required
+      ></textarea>
+    </label>
+  </div>
+}
+
+pub view RejectionForm(on.reject: Note, on.close) {
+  fn reject(comment: Note) { await on.reject(comment) }
+
+  <form on.submit={await reject(form)}>
+    <div><label>"Why not?" <textarea name="comment" required autofocus></textarea></label></div>
+    <div class="row">
+      <button class="danger small">"Reject it"</button>
+      <button type="button" class="small" on.click={on.close()}>"Cancel"</button>
+    </div>
+  </form>
+}
