@@ -4,6 +4,8 @@
 
 /* The frame */
 .me { display: flex; align-items: center; gap: .5rem; color: inherit; text-decoration: none }
+.halves { display: grid; grid-template-columns: minmax(0, 6fr) minmax(0, 5fr); align-items: start; gap: 2.5rem; margin-top: 2.5rem }
+@media (width < 66rem) { .halves { grid-template-columns: minmax(0, 1fr) } }
 .short-form { max-width: 28rem }
 
 /* Signing in */
@@ -38,13 +40,15 @@ fieldset[name=code] { display: contents }
 :root {
   --explained: var(--success-mark);
   --lost: light-dark(#d9442e, #f0715c);
+  --in-review: light-dark(#f0b23c, #e3ab45);
   --extra: light-dark(#7a4fd6, #ab8cf5);
 }
-.stats dd:first-of-type { font-variant-numeric: tabular-nums }
+.stats dd:first-of-type { font-size: 1.5rem; font-variant-numeric: tabular-nums }
 .stats dd small { font-size: .875rem; font-weight: 400 }
 .meter { display: flex; overflow: hidden; height: .375rem; border-radius: 1rem; background: var(--lost) }
+.meter.extra { background: var(--extra) }
 .meter .explained { background: var(--explained) }
-.meter .in-review { background: var(--warning-mark) }
+.meter .in-review { background: var(--in-review) }
 
 /* A day */
 .day-picker { --gap: .375rem; flex-wrap: nowrap }

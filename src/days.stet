@@ -2,6 +2,7 @@
 import time { Date }
 import server/backend { Now, Tx, User }
 import ./access
+import ./chart { Chart, chart_of }
 import ./explanation { Stamp }
 import ./figures { Remainder, ShownStep }
 import ./ledger { Ledger }
@@ -20,6 +21,7 @@ pub data DayReport {
   difference: Int?,
   missing_counts: Int,
   remainder: Remainder,
+  chart: Chart,
 }
 
 export query today(_: User, now: Now) -> Date { time.date(now) }
@@ -35,6 +37,7 @@ export query report(user: User, db: State, now: Now, day: Date) -> DayReport {
     difference: ledger.tally.difference(),
     missing_counts: ledger.tally.missing_counts(),
     remainder: figures.remainder_of(steps),
+    chart: chart_of([steps]),
     steps,
   }
 }

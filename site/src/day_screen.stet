@@ -9,6 +9,7 @@ import ./counts_dialog { CountsDialog }
 import ./flow { Flow }
 import ./layout { Shell }
 import ./parts { RemainderStat }
+import ./unexplained_chart { UnexplainedChart }
 
 pub view DayLayout(day: Date, children: view()) at "/days/{day}" in Shell {
   live today = await Server.days.today()
@@ -27,10 +28,16 @@ pub view DayLayout(day: Date, children: view()) at "/days/{day}" in Shell {
     <p class="empty"><a href="/">"There are no stages yet."</a></p>
   } else {
     <DayStats report={@report}/>
-    <section>
-      <h2>"Counts and gaps"</h2>
-      <Flow day={day} report={@report} on.count={@counting_id = value}/>
-    </section>
+    <div class="halves">
+      <section class="stack">
+        <h2>"Counts and gaps"</h2>
+        <Flow day={day} report={@report} on.count={@counting_id = value}/>
+      </section>
+      <section class="stack">
+        <h2>"Unexplained at each step"</h2>
+        <UnexplainedChart chart={@report.chart}/>
+      </section>
+    </div>
   }
   if @report.stages.first_where(it => it.id == @counting_id) is some(stage) {
     <CountsDialog

@@ -57,7 +57,7 @@ pub view ExplanationCard(one: ShownExplanation) {
         key={one.id}
         on.reject={
           await Server.review.reject(@decision.seen, value)
-          @open_form = none
+          if @open_form is some(:rejection) { @open_form = none }
         }
         on.close={@open_form = none}
       />

@@ -12,7 +12,7 @@ small { color: var(--muted-foreground) }
 
 .gap {
   display: grid;
-  grid-template-columns: 6.5rem 8.5rem 1fr 11.5rem;
+  grid-template-columns: 6rem 8.5rem 1fr 11rem 1rem;
   align-items: center;
   gap: .25rem .75rem;
   padding: .4375rem .875rem;
@@ -27,6 +27,7 @@ small { color: var(--muted-foreground) }
 .handover { padding: .25rem 1px }
 .handover .gap { border-radius: var(--radius) }
 .where { display: flex; align-items: center; gap: .375rem; color: var(--muted-foreground) }
+.open { display: flex; grid-area: 1 / -2; color: var(--muted-foreground) }
 .size, .left { text-align: end; white-space: nowrap }
 .blind-spot { margin: 0; padding: .4375rem .875rem; background: var(--warning-soft); color: var(--warning); font-size: .875rem }
 .handover .blind-spot { border-radius: var(--radius) }
@@ -38,5 +39,5 @@ small { color: var(--muted-foreground) }
   .stage-head { grid-template-columns: 1fr 1fr }
   .stage-action { grid-area: 1 / 2 }
   .stage-name + .count { justify-items: start }
-  .gap { grid-template-columns: 1fr auto }
+  .gap { grid-template-columns: 1fr auto 1rem }
 }

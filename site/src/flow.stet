@@ -105,6 +105,7 @@ view GapRow(day: Date, step: ShownStep) {
         }
       }
     }
+    <span class="open"><Icon name={icons.chevron_right}/></span>
   </a>
   if step.blind_spot is some(spot) {
     <p class="blind-spot">

@@ -25,7 +25,7 @@ pub view RemainderStat(remainder: Remainder, is_complete: Bool) {
 
 // Shows how much of a gap is explained, and how much more is in review.
 pub view Meter(gap: GapFigures) {
-  <span class="meter" aria-hidden="true">
+  <span class="meter" class.extra={gap.size < 0} aria-hidden="true">
     <span class="explained" style.width="{percent(gap.explained, gap.size.abs())}%"></span>
     <span class="in-review" style.width="{percent(gap.in_review, gap.size.abs())}%"></span>
   </span>

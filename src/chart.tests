@@ -1,0 +1,52 @@
+import test_tabs { BrowserTab, css }
+import server/scenarios
+import ./days { sunday_path }
+import ./exchange { accept, arrival, billing, enter, enter_usual_counts, propose, set_up }
+import ./main { play }
+
+with scenarios, test_tabs
+
+pub fn readings(tab: BrowserTab) -> List<Text> { tab.texts(css(".chart .amount")) }
+
+// Where a bar starts and ends, in whole percents of the room that the bars have.
+fn extent(tab: BrowserTab, row: Int, selector: Str) -> (Int, Int) {
+  track = tab.bounding_box(css(".chart li:nth-child({row}) .track"))
+  bar = tab.bounding_box(css(".chart li:nth-child({row}) {selector}"))
+  edges = [bar.x, bar.x + bar.width].map(
+    x => ((x - track.x) / track.width * 100.0).round().to_int() else never
+  )
+  (edges[0], edges[1])
+}
+
+test "the chart draws what's unexplained at every step, to one scale" {
+  play(() => {
+    us = set_up()
+    enter_usual_counts(us)
+    accept(us.lena, propose(us.bo, "2-2", 1_400))
+    accept(us.lena, propose(us.cy, "3-3", 500))
+    _ = propose(us.ann, "1-1", 250)
+    accept(us.lena, propose(us.ann, "1-1", 400))
+    tab = us.ann.open_tab(sunday_path)
+    expect tab.texts(css(".chart .step")) == [
+      "Inside Arrival", "Arrival → Auction", "Inside Auction", "Auction → Billing",
+      "Inside Billing",
+    ]
+    expect readings(tab) == ["600 lost", "200 extra", "800 lost", "0", "0"]
+
+    // The scale runs from 200 extra to 800 lost, so zero is a fifth of the way along.
+    expect extent(tab, 1, ".bar") == (20, 80) and extent(tab, 1, ".in-review") == (55, 80)
+    expect extent(tab, 2, ".bar") == (0, 20) and extent(tab, 3, ".bar") == (20, 100)
+    expect tab.count(css(".chart .bar")) == 3
+  })
+}
+
+test "a step with a missing count is unknown and not zero, and the loss across it is drawn apart" {
+  play(() => {
+    us = set_up()
+    enter(us.ann, arrival, 10_000, 9_000)
+    enter(us.cy, billing, 7_000, 7_000)
+    tab = us.ann.open_tab(sunday_path)
+    expect readings(tab) == ["1,000 lost", "unknown", "unknown", "unknown", "0", "2,000 lost"]
+    expect tab.texts(css(".chart .step"))[5] == "Across missing counts"
+  })
+}
