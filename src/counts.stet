@@ -3,8 +3,8 @@ import calls { Edit }
 import time { Date }
 import server/backend { Tx, User }
 import ./access
-import ./days
 import ./figures
+import ./history
 import ./stage { StageId }
 import ./state { State }
 import ./tally { Counts }
@@ -20,8 +20,8 @@ export mutation save(
   saved = ledger.tally.counts_of(stage_id)
   counts = change.over(saved)
   if counts != saved {
-    ledger.set_counts(stage_id, counts, days.stamp(tx))
-    days.save(edit db, day, ledger)
+    ledger.set_counts(stage_id, counts, history.stamp(tx))
+    history.save_day(edit db, edit tx, day, ledger)
   }
 
   counts

@@ -3,6 +3,7 @@ import server/scenarios { anonymous, kill, start, wait }
 import ./exchange { arrival, auction, billing, enter, set_up, sunday, today }
 import ./main { play }
 import ./pipeline
+import ./days
 
 with scenarios
 

@@ -1,9 +1,8 @@
 // One day along the whole pipeline.
 import time { Date }
-import server/backend { Now, Tx, User }
+import server/backend { Now, User }
 import ./access
 import ./chart { Chart, chart_of }
-import ./explanation { Stamp }
 import ./figures { Remainder, ShownStep }
 import ./ledger { Ledger }
 import ./stage { StageId }
@@ -52,7 +51,3 @@ fn shown_stage(db: State, user: User, ledger: Ledger, id: StageId) -> ShownStage
     may_count: access.may_count(user.id, stage),
   }
 }
-
-pub fn stamp(tx: Tx) -> Stamp { Stamp { user_id: tx.user_id, at: tx.now } }
-
-pub fn save(edit db: State, day: Date, ledger: Ledger) { db.days.put(day, ledger) }

@@ -2,9 +2,9 @@
 import calls { Edit, Seen }
 import server/backend { Tx }
 import ./access
-import ./days
 import ./explanation { Details }
 import ./gaps { GapVersion, Version }
+import ./history
 import ./state { State }
 
 export mutation propose(edit db: State, edit tx: Tx, gap: Seen<GapVersion>, details: Details) {
@@ -12,8 +12,8 @@ export mutation propose(edit db: State, edit tx: Tx, gap: Seen<GapVersion>, deta
   var ledger = access.started_ledger(db, day)
   place = access.step(ledger, gap.value.step_id).place
   gaps.check_same_gap(gap, ledger, place)
-  ledger.propose(place, details, days.stamp(tx))
-  days.save(edit db, day, ledger)
+  ledger.propose(place, details, history.stamp(tx))
+  history.save_day(edit db, edit tx, day, ledger)
 }
 
 export mutation revise(
@@ -28,8 +28,8 @@ export mutation revise(
   saved = ledger.explanation(number)
   gaps.check_same_gap(gap, ledger, saved.place)
   details = change.over(saved.details)
-  ledger.revise(number, details, days.stamp(tx))
-  days.save(edit db, day, ledger)
+  ledger.revise(number, details, history.stamp(tx))
+  history.save_day(edit db, edit tx, day, ledger)
   details
 }
 
@@ -37,6 +37,6 @@ export mutation withdraw(edit db: State, edit tx: Tx, seen: Seen<Version>) {
   Version { day, number, .. } = seen.value
   var ledger = access.ledger_to(db, tx, :reword, day, number)
   gaps.check_unchanged(seen, ledger)
-  ledger.withdraw(number, days.stamp(tx))
-  days.save(edit db, day, ledger)
+  ledger.withdraw(number, history.stamp(tx))
+  history.save_day(edit db, edit tx, day, ledger)
 }

@@ -7,6 +7,7 @@ import ./counts
 import ./days
 import ./explain
 import ./gaps
+import ./history
 import ./people
 import ./pipeline
 import ./reset
@@ -27,6 +28,7 @@ pub fn add(edit router: backend.Router) {
   days.add_routes(edit router)
   explain.add_routes(edit router)
   gaps.add_routes(edit router)
+  history.add_routes(edit router)
   people.add_routes(edit router)
   pipeline.add_routes(edit router)
   reset.add_routes(edit router)

@@ -4,6 +4,7 @@ import time { Date }
 import server/members
 import server/saved_state
 import server/store
+import ./history_entry { Entry }
 import ./ledger { Ledger }
 import ./roles { Role }
 import ./rules as day_rules
@@ -21,6 +22,7 @@ pub type State {
   // The stages that requests pass through now, in order. Any other stage is retired.
   pub pipeline: List<StageId> = [],
   pub days: store.Table<Date, Ledger> = store.Table(),
+  pub history: store.Table<(Date, Text), Entry> = store.Table(),  // by day, and then in order
 }
 
 // A day follows the pipeline until its first count is saved, and from then on keeps its stages.
@@ -47,7 +49,7 @@ pub State is saved_state.Stored {
 
   // This runs after every change. If a rule is broken, nothing is saved.
   fn rules(before: State, after: State, edit tx: saved_state.Tx) {
-    State { names, stages, pipeline, days } = after
+    State { names, stages, pipeline, days, history } = after
 
     only_own_name = names.all_changes(before.names, (member_id, _, _) => member_id == tx.user_id)
     tx.guard_rule(
@@ -89,6 +91,18 @@ pub State is saved_state.Stored {
     })
 
     tx.guard_rule("a day that hasn't begun has no counts", has_begun)
+
+    is_recorded = days.all_changes(before.days, (day, _, _) => {
+      history.count_under(day) > before.history.count_under(day)
+    })
+
+    tx.guard_rule("every change to a day is in its history", is_recorded)
+
+    is_only_added_to = history.all_changes(before.history, (_, was, now) => {
+      was is none and now?.stamp.user_id == tx.user_id
+    })
+
+    tx.guard_rule("the history is only added to, in the caller's name", is_only_added_to)
   }
 }
 

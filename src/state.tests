@@ -1,6 +1,7 @@
 // These tests break each rule in `State.rules` on purpose. The mutations never do, so nothing else
 // would notice if a rule were weakened or removed.
 import ./explanation { Explanation, Stamp }
+import ./history_entry { Recount }
 import ./ledger { duplicates, forged }
 import ./tally { Counts, Tally, inside }
 
@@ -19,12 +20,22 @@ fn sample_state() -> State {
   ledger.propose(inside(1), duplicates(3), by("bo"))
   ledger.accept(1, by("lena"))
   sample.days.insert(first_day, ledger)
+  sample.history.insert((first_day, "1"), entry_by("ann"))
   sample
 }
 
 fn by(user_id: Str) -> Stamp { Stamp { user_id, at: Moment.epoch() } }
 
-fn change_day(edit current: State, day: Date = first_day, change: fn(edit Ledger)) {
+fn entry_by(user_id: Str) -> Entry {
+  Entry {
+    stamp: by(user_id),
+    change: :counted(Recount { stage: 1, was: Counts {}, now: Counts {} }),
+  }
+}
+
+// Changes a day, and adds to its history so that only the rule under test can object.
+fn change_day(edit current: State, user_id: Str, day: Date = first_day, change: fn(edit Ledger)) {
+  current.history.put((day, "2"), entry_by(user_id))
   var ledger = current.ledger_for(day)
   change(edit ledger)
   current.days.put(day, ledger)
@@ -54,7 +65,12 @@ test "only an admin can change the pipeline or its teams" {
 
 fn may_count(user_id: Str, role: Role, stage: StageId, day: Date = first_day) -> Bool {
   is_allowed(user_id, role, current => {
-    change_day(edit current, day: day, it => it.set_counts(stage, Counts { sent: 5 }, by(user_id)))
+    change_day(
+      edit current,
+      user_id,
+      day: day,
+      it => it.set_counts(stage, Counts { sent: 5 }, by(user_id)),
+    )
   })
 }
 
@@ -62,8 +78,12 @@ test "only a stage's team can change its counts" {
   expect may_count("ann", :engineer, 1) and may_count("bo", :engineer, 2)
   expect not may_count("bo", each(Role.engineer, Role.admin), 1)
   expect not may_count("ann", :engineer, 2)
-  expect not is_allowed("bo", :admin, current => current.days.remove(first_day))
-  expect not is_allowed("bo", :admin, current => change_day(edit current, it => {
+  expect not is_allowed("bo", :admin, current => {
+    change_day(edit current, "bo", _ => {})
+    current.days.remove(first_day)
+  })
+
+  expect not is_allowed("bo", :admin, current => change_day(edit current, "bo", it => {
     it = Ledger([1, 2])
   }))
 }
@@ -74,7 +94,7 @@ test "a day that hasn't begun has no counts" {
 }
 
 fn may_change(user_id: Str, role: Role, change: fn(edit Ledger)) -> Bool {
-  is_allowed(user_id, role, current => change_day(edit current, change))
+  is_allowed(user_id, role, current => change_day(edit current, user_id, change))
 }
 
 // Edits the explanations directly, as no method of Ledger would.
@@ -111,4 +131,26 @@ test "only a lead decides on an explanation, and never their own" {
   expect may_change(user_id, role, it => it.reject(0, "No.", by(user_id))) == (user_id == "lena")
   expect may_change(user_id, role, it => it.reopen(1, by(user_id))) == (user_id != "ann")
   expect not may_change(user_id, role, it => it.accept(0, by("someone else")))
+}
+
+test "every change to a day is in its history" {
+  expect not is_allowed("bo", :engineer, current => {
+    change_day(edit current, "bo", it => it.withdraw(0, by("bo")))
+    current.history.remove((first_day, "2"))
+  })
+}
+
+test "the history is only added to, in the caller's name" {
+  expect is_allowed("bo", :admin, current => current.history.put((first_day, "2"), entry_by("bo")))
+  expect not is_allowed(
+    "bo",
+    :admin,
+    current => current.history.put((first_day, "2"), entry_by("ann")),
+  )
+  expect not is_allowed(
+    "bo",
+    :admin,
+    current => current.history.put((first_day, "1"), entry_by("bo")),
+  )
+  expect not is_allowed("ann", :admin, current => current.history.remove((first_day, "1")))
 }

@@ -5,8 +5,10 @@ import router
 import time { Date }
 import ../../share/wording { count_text, gap_text }
 import ../../src/days { DayReport }
+import ../../src/history
 import ./counts_dialog { CountsDialog }
 import ./flow { Flow }
+import ./history_list { HistoryList }
 import ./layout { Shell }
 import ./parts { RemainderStat }
 import ./unexplained_chart { UnexplainedChart }
@@ -14,6 +16,7 @@ import ./unexplained_chart { UnexplainedChart }
 pub view DayLayout(day: Date, children: view()) at "/days/{day}" in Shell {
   live today = await Server.days.today()
   live report = await Server.days.report(day)
+  live lines = await Server.history.of_day(day)
   var counting_id: Int? = none
 
   <title>{locale.date(day)}</title>
@@ -36,6 +39,8 @@ pub view DayLayout(day: Date, children: view()) at "/days/{day}" in Shell {
       <section class="stack">
         <h2>"Unexplained at each step"</h2>
         <UnexplainedChart chart={@report.chart}/>
+        <h2>"History"</h2>
+        <HistoryList lines={@lines}/>
       </section>
     </div>
   }

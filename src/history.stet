@@ -1,0 +1,75 @@
+// Who has done what to a day.
+import time { Date }
+import server/backend { Tx, User }
+import ../share/wording { count_text }
+import ./access
+import ./account
+import ./explanation { Explanation, Stamp }
+import ./figures
+import ./history_entry { Entry, Recount, changes_between }
+import ./ledger { Ledger }
+import ./state { State }
+
+pub fn stamp(tx: Tx) -> Stamp { Stamp { user_id: tx.user_id, at: tx.now } }
+
+// Saves a day, along with an entry for each thing that has changed in it.
+pub fn save_day(edit db: State, edit tx: Tx, day: Date, ledger: Ledger) {
+  for change in changes_between(db.ledger_for(day), ledger) {
+    db.history.insert((day, tx.new_id()), Entry { stamp: stamp(tx), change })
+  }
+
+  db.days.put(day, ledger)
+}
+
+// `what` follows the person's name in a sentence.
+pub data Line { key id: Text, who: Text, at: Moment, what: Text, detail: Text }
+
+// The newest comes first.
+export query of_day(_: User, db: State, day: Date) -> List<Line> {
+  entries = db.history.all().under(day).reversed().to_list()
+  entries.map(((key, entry)) => line(db, key.1, entry))
+}
+
+fn line(db: State, id: Text, entry: Entry) -> Line {
+  (what, detail) = match entry.change {
+    :counted(recount) => describe_recount(db, recount)
+    :explained(one) => describe_explanation(db, one)
+  }
+
+  Line { id, who: account.name_of(db, entry.stamp.user_id), at: entry.stamp.at, what, detail }
+}
+
+fn describe_recount(db: State, recount: Recount) -> (Text, Text) {
+  Recount { stage, was, now } = recount
+  is_correction = was.received is not none and was.received != now.received
+    or was.sent is not none and was.sent != now.sent
+  parts = [
+    count_change("Received", was.received, now.received),
+    count_change("Sent", was.sent, now.sent),
+  ]
+  verb = if is_correction { "corrected" } else { "entered" }
+  ("{verb} {access.stage(db, stage).name}'s counts", parts.filter_map(part => part).join(" "))
+}
+
+fn count_change(label: Str, was: Int?, now: Int?) -> Text? {
+  if was == now { return none }
+  if was is none {
+    "{label} {count_text(now)}."
+  } else {
+    "{label} {count_text(was)} → {count_text(now)}."
+  }
+}
+
+fn describe_explanation(db: State, one: Explanation) -> (Text, Text) {
+  (verb, detail) = match one.status {
+    :waiting => (
+      if one.revision == 1 { "explained" } else { "revised an explanation of" },
+      "{one.details.reason.label}: {one.details.note}",
+    )
+    :withdrawn => ("withdrew an explanation of", one.comment)
+    else => ("{one.status.name} an explanation of", one.comment)
+  }
+
+  amount = "{one.details.amount.with_commas()} {one.direction.name}"
+  ("{verb} {amount} ({figures.title_of(db, one.place)})", detail)
+}
