@@ -65,3 +65,17 @@ dialog.gap-sheet { width: min(34rem, 100vw); max-width: none }
 .workings :is(dt, dd) { margin: 0; color: inherit; font: inherit }
 .workings .total { margin-bottom: .25rem; padding-top: .25rem; border-top: 1px solid var(--border); font-weight: 600 }
 .new-explanation { padding-top: 1rem; border-top: 1px solid var(--border) }
+
+/* The overview */
+.period-picker label { display: flex; align-items: center; gap: .5rem; font-weight: 400; white-space: nowrap }
+.period-picker input { width: auto }
+.reasons { display: grid; gap: .875rem; margin: 0; padding: .375rem 0 0; list-style: none; font-size: .875rem }
+.reasons li { display: grid; grid-template-columns: 1fr auto; gap: .25rem 1rem; margin: 0; font-variant-numeric: tabular-nums }
+.reasons .share { grid-column: 1 / -1; min-width: 2px; height: .5rem; border-radius: 2px; background: var(--explained) }
+.day-grid th { white-space: normal; vertical-align: bottom }
+.day-grid .step-cell { min-width: 5.25rem; padding: 2px; text-align: center }
+.heat { display: grid; place-items: center; height: 2rem; border-radius: 4px; color: var(--muted-foreground); font-size: .8125rem; text-decoration: none }
+.heat:hover { outline: 2px solid var(--ring); outline-offset: -2px }
+.heat.lost { background: color-mix(in oklab, var(--lost) var(--heat), transparent); color: var(--foreground) }
+.heat.extra { background: color-mix(in oklab, var(--extra) var(--heat), transparent); color: var(--foreground) }
+.heat.unknown { background: repeating-linear-gradient(135deg, var(--warning-soft) 0 4px, transparent 4px 8px); color: var(--warning); font-weight: 600 }

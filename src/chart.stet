@@ -1,5 +1,6 @@
 // What remains unexplained at every step, over one day or several.
-import ./figures { Remainder, ShownStep }
+import ../share/remainder { Remainder }
+import ./figures { ShownStep }
 
 // `in_review` is part of `unexplained`. A day on which the gap is unknown adds to neither.
 pub data Bar {

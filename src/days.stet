@@ -1,9 +1,10 @@
 // One day along the whole pipeline.
 import time { Date }
 import server/backend { Now, User }
+import ../share/remainder { Remainder }
 import ./access
 import ./chart { Chart, chart_of }
-import ./figures { Remainder, ShownStep }
+import ./figures { ShownStep }
 import ./ledger { Ledger }
 import ./stage { StageId }
 import ./state { State }

@@ -1,4 +1,5 @@
 // How much of each gap has been explained. Every screen gets its figures from here.
+import ../share/remainder { Remainder }
 import ./access
 import ./explanation { direction_of }
 import ./ledger { Ledger }
@@ -18,17 +19,6 @@ pub data ShownStep {
   is_inside: Bool,
   gap: GapFigures?,
   blind_spot: ShownBlindSpot?,
-}
-
-// What remains unexplained. The two directions are kept apart, so that a loss in one place can't
-// hide behind a surplus in another.
-pub data Remainder { lost: Int = 0, extra: Int = 0 }
-
-pub fn Remainder.add(edit self, signed: Int) {
-  claim @lost - @extra == old @lost - old @extra + signed
-  claim @lost + @extra == old @lost + old @extra + signed.abs()
-
-  if signed > 0 { @lost += signed } else { @extra -= signed }
 }
 
 pub fn gap_figures(ledger: Ledger, place: Place) -> GapFigures? {

@@ -14,7 +14,7 @@ fn stage_names(viewer: TestClient) -> List<Text> {
 test "a new server has no stages, and a visitor can't ask for them" with test_tabs {
   play(() => {
     expect anonymous().send(Server.pipeline.current()) fails e and e.kind is :signed_out
-    tab = open_tab("/")
+    tab = open_tab("/pipeline")
     join_by_form(tab, "ann")
     expect tab.is_visible("There are no stages yet.")
   })
@@ -22,10 +22,10 @@ test "a new server has no stages, and a visitor can't ask for them" with test_ta
 
 test "signing out clears every tab" with test_tabs {
   play(() => {
-    tab = open_tab("/")
+    tab = open_tab("/pipeline")
     join_by_form(tab, "ann")
     expect tab.is_visible("Sign out")
-    open_tab("/").click("Sign out")
+    open_tab("/pipeline").click("Sign out")
     expect tab.is_visible("Sign in") and not tab.is_visible("Sign out")
   })
 }
@@ -33,7 +33,7 @@ test "signing out clears every tab" with test_tabs {
 test "an admin starts from the typical stages, staffs one, and adds another" with test_tabs {
   play(() => {
     _ = joined("ann")
-    tab = signed_in("admin").open_tab("/")
+    tab = signed_in("admin").open_tab("/pipeline")
     tab.click("Start with five typical stages")
     tab.click("Edit Auction")
     tab.type("Members", "an")
@@ -63,7 +63,7 @@ test "an admin moves, retires and restores a stage" with test_tabs {
     admin.send(Server.pipeline.move_stage(arrival, none))
     expect stage_names(admin) == ["Billing", "Auction", "Arrival"]
 
-    tab = admin.open_tab("/")
+    tab = admin.open_tab("/pipeline")
     tab.click("Retire Auction")
     tab.click("Retire")
     expect admin.send(Server.pipeline.move_stage(billing, auction)) fails e and e.kind is :invalid
@@ -77,7 +77,7 @@ test "an admin moves, retires and restores a stage" with test_tabs {
 test "a lead can read the pipeline, but can't change it or join a team" with test_tabs {
   play(() => {
     lena = set_up().lena
-    tab = lena.open_tab("/")
+    tab = lena.open_tab("/pipeline")
     expect tab.is_visible("Edge: ann") and tab.count(css("main button")) == 0
 
     seen = lena.send(Server.pipeline.current())

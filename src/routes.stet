@@ -8,6 +8,7 @@ import ./days
 import ./explain
 import ./gaps
 import ./history
+import ./overview
 import ./people
 import ./pipeline
 import ./reset
@@ -29,6 +30,7 @@ pub fn add(edit router: backend.Router) {
   explain.add_routes(edit router)
   gaps.add_routes(edit router)
   history.add_routes(edit router)
+  overview.add_routes(edit router)
   people.add_routes(edit router)
   pipeline.add_routes(edit router)
   reset.add_routes(edit router)

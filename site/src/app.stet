@@ -6,6 +6,7 @@ import ./layout { Layout }
 import ./account_screen
 import ./day_screen
 import ./gap_sheet
+import ./overview_screen
 import ./people_screen
 import ./pipeline_screen
 import ./reset_screens

@@ -28,7 +28,7 @@ pub view DayLayout(day: Date, children: view()) at "/days/{day}" in Shell {
     <DayPicker day={day} today={@today}/>
   </header>
   if @report.stages.is_empty() {
-    <p class="empty"><a href="/">"There are no stages yet."</a></p>
+    <p class="empty"><a href="/pipeline">"There are no stages yet."</a></p>
   } else {
     <DayStats report={@report}/>
     <div class="halves">

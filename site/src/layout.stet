@@ -3,7 +3,7 @@ import avatar { Avatar }
 import icons { Icon }
 import router
 import widgets/dialog
-import widgets/toasts
+import widgets/tooltips
 import ../../src/account
 import ../../src/days
 import ./sign_in { SignInAgain }
@@ -34,12 +34,16 @@ pub view Shell(children: view()) in Layout {
     <header>
       <a class="brand" href="/"><Icon name={icons.waypoints}/>"Where the Events Went"</a>
       <nav>
+        <NavLink section="" href="/"><Icon name={icons.gauge}/>"Overview"</NavLink>
+
         // Yesterday is the latest day that's over.
         <NavLink section="days" href="/days/{@today.plus_days(-1) else @today}">
           <Icon name={icons.calendar_days}/>
           "Day by day"
         </NavLink>
-        <NavLink section="" href="/"><Icon name={icons.workflow}/>"Pipeline"</NavLink>
+        <NavLink section="pipeline" href="/pipeline">
+          <Icon name={icons.workflow}/>"Pipeline"
+        </NavLink>
         if @me.role is not :engineer {
           <NavLink section="people" href="/people"><Icon name={icons.users}/>"People"</NavLink>
         }
@@ -55,7 +59,7 @@ pub view Shell(children: view()) in Layout {
     <main class="flow">children()</main>
   </div>
   <dialog.ConfirmDialog/>
-  <toasts.ToastList/>
+  <tooltips.Tooltips/>
 }
 
 // It's marked as current while the address begins with `section`.

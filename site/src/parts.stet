@@ -1,9 +1,10 @@
 // Small pieces that several screens draw.
-import ../../src/figures { GapFigures, Remainder }
+import ../../share/remainder { Remainder }
+import ../../src/figures { GapFigures }
 
 // With counts missing, the figure is only a lower limit, and a zero would say nothing.
 pub view RemainderStat(remainder: Remainder, is_complete: Bool) {
-  live total = remainder.lost + remainder.extra
+  live total = remainder.total()
 
   <div>
     <dt>"Unexplained"</dt>

@@ -7,7 +7,7 @@ import ../../src/pipeline { ListedStage }
 import ./layout { Shell }
 import ./stage_dialogs { NewStageDialog, StageEditor }
 
-view PipelineScreen() at "/" in Shell {
+view PipelineScreen() at "/pipeline" in Shell {
   live current = await Server.pipeline.current()
   var is_adding = false
   var editing_id: Int? = none

@@ -1,7 +1,7 @@
 // A bar for each step. Losses go one way from a zero line, and extra events the other.
+import ../../share/remainder { Remainder }
 import ../../share/wording { gap_text }
 import ../../src/chart { Bar, Chart }
-import ../../src/figures { Remainder }
 import ./parts { percent }
 
 pub view UnexplainedChart(chart: Chart) {
@@ -39,7 +39,7 @@ pub view UnexplainedChart(chart: Chart) {
 }
 
 view Track(unexplained: Remainder, in_review: Remainder, reach: Remainder) {
-  live width = reach.lost + reach.extra
+  live width = reach.total()
   live zero = percent(reach.extra, @width)
 
   <span class="track" aria-hidden="true">

@@ -1,0 +1,110 @@
+// How well the latest days have been reconciled, and where the rest went.
+import locale
+import time { Date }
+import ../../src/overview { Overview, ReasonTotal }
+import ../../src/period { Length, Period }
+import ./day_grid { DayGrid }
+import ./layout { Shell }
+import ./parts { RemainderStat, percent }
+import ./period_picker { PeriodPicker }
+import ./unexplained_chart { UnexplainedChart }
+
+view OverviewScreen(edit length: Length = 14, edit until: Date? = none) at "/" in Shell {
+  live summary = await Server.overview.of_period(Period { length: @length, until: @until })
+
+  <title>"Overview"</title>
+  <header>
+    <hgroup>
+      <h1>"Overview"</h1>
+      if @summary.days.last() is some(first) and @summary.days.first() is some(last) {
+        <p>"{locale.date(first.day)} to {locale.date(last.day)}"</p>
+      }
+    </hgroup>
+    <PeriodPicker length={edit @length} until={edit @until}/>
+  </header>
+  if @summary.days.is_empty() {
+    <NothingCounted/>
+  } else {
+    <PeriodStats summary={@summary}/>
+    <div class="halves">
+      <section class="stack">
+        <h2>"Unexplained at each step"</h2>
+        <UnexplainedChart chart={@summary.chart}/>
+      </section>
+      <section class="stack">
+        <h2>"Where the rest went"</h2>
+        <Reasons totals={@summary.reasons}/>
+      </section>
+    </div>
+    <section>
+      <h2>"Unexplained on each day"</h2>
+      <DayGrid days={@summary.days} steps={@summary.chart.bars}/>
+    </section>
+  }
+}
+
+view NothingCounted() {
+  <div class="empty">
+    <p>"There are no counts for these days."</p>
+    <p>
+      "An admin sets up "
+      <a href="/pipeline">"the pipeline"</a>
+      " and gives each stage a team. Each team then enters what it received and sent."
+    </p>
+  </div>
+}
+
+view PeriodStats(summary: Overview) {
+  live explained = summary.reasons.sum(it => it.events)
+  live known = @explained + summary.remainder.total()
+  live missing = summary.days.sum(day => day.missing_counts)
+  live reconciled =
+    summary.days.count(day => day.missing_counts == 0 and day.remainder.total() == 0)
+
+  <dl class="stats">
+    <RemainderStat remainder={summary.remainder} is_complete={@missing == 0}/>
+    <div>
+      <dt>"Explained"</dt>
+      <dd>
+        if @known == 0 { "—" } else { {share_text(@explained, @known)} }
+      </dd>
+      <dd>"of the gaps that are known"</dd>
+    </div>
+    <div>
+      <dt>"Days reconciled"</dt>
+      <dd>"{@reconciled} of {summary.days.size}"</dd>
+      <dd>"every count in, every gap explained"</dd>
+    </div>
+    <div>
+      <dt>"Missing counts"</dt>
+      <dd class.warning={@missing > 0}>"{@missing}"</dd>
+      <dd>"on {summary.days.count(day => day.missing_counts > 0).with_noun("day", "days")}"</dd>
+    </div>
+  </dl>
+}
+
+// This rounds down, so that it only says 100% when nothing at all is left.
+fn share_text(part: Int, whole: Int) -> Text {
+  if part == whole { return "100%" }
+  tenths = min((F64(part) * 1_000.0 / F64(whole)).floor(), 999.0)
+  "{(tenths / 10.0).to_fixed(1)}%"
+}
+
+expect share_text(999_999, 1_000_000) == "99.9%" and share_text(1, 8) == "12.5%"
+
+view Reasons(totals: List<ReasonTotal>) {
+  live most = totals.first()?.events else 0
+
+  if totals.is_empty() {
+    <p class="muted">"No explanation has been accepted for these days."</p>
+  }
+  <ul class="reasons">
+    for total in totals {
+      <li>
+        <span>{total.reason.label}</span>
+        <span class="events">{total.events.with_commas()}</span>
+        <span class="share" style.width="{percent(total.events, @most)}%"></span>
+      </li>
+    }
+  </ul>
+}

@@ -1,0 +1,107 @@
+import calls { Seen }
+import test_tabs { css }
+import server/scenarios
+import ./chart { readings }
+import ./days { stats }
+import ./exchange {
+  Exchange, accept, arrival, auction, billing, enter, enter_usual_counts, gap_at, propose, set_up,
+  today,
+}
+import ./explain
+import ./explanation { Details }
+import ./main { play }
+import ./pipeline
+
+with scenarios, test_tabs
+
+fn february(day: Int) -> Date { Date.of(2027, 2, day) else never }
+
+// Sunday the 28th has the usual counts, and Saturday has none. Friday has a surplus inside Arrival,
+// and Thursday is reconciled.
+pub fn enter_four_days(us: Exchange) {
+  enter_usual_counts(us)
+  accept(us.lena, propose(us.ann, "1-1", 600))
+  _ = propose(us.bo, "2-2", 2_000)
+
+  for day in [february(25), february(26)] {
+    enter(us.bo, auction, 500, 500, day: day)
+    enter(us.cy, billing, 500, 500, day: day)
+  }
+
+  enter(us.ann, arrival, 430, 500, day: february(26))
+  enter(us.ann, arrival, 1_300, 500, day: february(25))
+  gap = gap_at(us.ann, "1-1", day: february(25)).version
+  us.ann.send(Server.explain.propose(Seen.of(gap), Details {
+    amount: 800,
+    reason: :outage,
+    note: "Power cut.",
+  }))
+
+  accept(us.lena, gap_at(us.ann, "1-1", day: february(25)).explanations[0].version)
+}
+
+test "the overview adds up a period, without letting a surplus cancel a loss" {
+  play(() => {
+    us = set_up()
+    enter_four_days(us)
+    tab = us.lena.open_tab("/")
+    expect tab.is_visible("Feb 25, 2027 to Feb 28, 2027")
+
+    // 1,400 is explained and 3,370 isn't, so that's 29.35%.
+    expect stats(tab) == ["at least 3,370", "29.3%", "1 of 4", "6"]
+    expect tab.is_visible("3,100 lost, 270 extra")
+    expect readings(tab) == ["400 lost, 70 extra", "200 extra", "2,200 lost", "0", "500 lost"]
+    expect tab.texts(css(".chart small")) == List.filled(5, Text("unknown on 1 day"))
+    expect tab.texts(css(".reasons span:not(.share)"))
+      == ["Outage", "800", "Duplicates removed", "600"]
+  })
+}
+
+test "the grid has each day's steps, and leads to their gaps" {
+  play(() => {
+    us = set_up()
+    enter_four_days(us)
+    tab = us.lena.open_tab("/")
+    expect tab.texts(css(".day-total")) == ["3,300", "unknown", "70", "0"]
+    expect tab.texts(css(".heat")).chunks(5).map(row => row.join(" | ")) == [
+      "400 | 200 extra | 2.2K | · | 500",
+      "? | ? | ? | ? | ?",
+      "70 extra | · | · | · | ·",
+      " | · | · | · | ·",
+    ]
+    tab.click("Inside Arrival, Thu, Feb 25: fully explained")
+    expect tab.address() == "/days/2027-02-25/gaps/1-1"
+  })
+}
+
+test "a period has just the days that were chosen, and today once it has a count" {
+  play(() => {
+    us = set_up()
+    tab = us.lena.open_tab("/")
+    expect tab.is_visible("There are no counts for these days.")
+    enter_four_days(us)
+    enter(us.ann, arrival, 9, 0, day: february(1))
+    tab.click("7 days")
+    expect tab.is_visible("Feb 22, 2027 to Feb 28, 2027")
+    enter(us.ann, arrival, 1, 0, day: today)
+    tab.visit("/?length=7&until=2099-01-01")
+    expect tab.is_visible("Feb 23, 2027 to Mar 1, 2027")
+    tab.type("Up to", "2027-02-03")
+    tab.press("tab")
+    expect stats(tab) == ["at least 9", "0.0%", "0 of 3", "16"]
+  })
+}
+
+test "a period in which the pipeline changed has the steps of both" {
+  play(() => {
+    us = set_up()
+    enter_usual_counts(us, day: february(27))
+    us.admin.send(Server.pipeline.set_retired(auction, true))
+    enter(us.ann, arrival, 100, 100)
+    enter(us.cy, billing, 90, 90)
+    tab = us.lena.open_tab("/")
+    expect tab.texts(css(".chart .step"))[1] == "Arrival → Billing"
+    expect readings(tab) == ["1,000 lost", "10 lost", "500 lost", "200 extra", "2,200 lost", "0"]
+    expect tab.count(css(".heat")) == 8
+  })
+}
