@@ -79,3 +79,12 @@ dialog.gap-sheet { width: min(34rem, 100vw); max-width: none }
 .heat.lost { background: color-mix(in oklab, var(--lost) var(--heat), transparent); color: var(--foreground) }
 .heat.extra { background: color-mix(in oklab, var(--extra) var(--heat), transparent); color: var(--foreground) }
 .heat.unknown { background: repeating-linear-gradient(135deg, var(--warning-soft) 0 4px, transparent 4px 8px); color: var(--warning); font-weight: 600 }
+
+/* Explanations */
+.queue { display: grid; gap: 1rem; margin: 0; padding: 0; list-style: none }
+.queue > li { display: grid; grid-template-columns: 19rem minmax(0, 1fr); align-items: start; gap: .5rem 2rem; margin: 0 }
+@media (width < 48rem) { .queue > li { grid-template-columns: minmax(0, 1fr) } }
+.gap-context { display: grid; gap: .25rem; padding-top: .75rem; font-variant-numeric: tabular-nums }
+.gap-context a { font-weight: 600 }
+.gap-context .meter { margin-top: .25rem }
+.excerpt { display: -webkit-box; overflow: hidden; -webkit-box-orient: vertical; -webkit-line-clamp: 1; color: var(--muted-foreground); overflow-wrap: anywhere }

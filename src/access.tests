@@ -24,6 +24,7 @@ test "each route keeps users apart" with scenarios {
     :shared("/_calls/counts/preview"),
     :shared("/_calls/gaps/*"),
     :shared("/_calls/history/*"),
+    :shared("/_calls/inbox/*"),
     :shared("/_calls/overview/*"),
     :shared("/_calls/explain/propose"),
 

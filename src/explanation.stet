@@ -22,7 +22,8 @@ pub type Status = waiting | reopened | accepted | rejected | withdrawn
 // Whether a lead has yet to decide.
 pub fn Status.is_open(self) -> Bool { self is :waiting | :reopened }
 
-pub fn Status.can_be_reworded(self) -> Bool { self is :waiting | :reopened | :rejected }
+// Whether its author can still reword or withdraw it.
+pub fn Status.is_unsettled(self) -> Bool { self is :waiting | :reopened | :rejected }
 
 // Who did something, and when.
 pub data Stamp { user_id: Text, at: Moment }

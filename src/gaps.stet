@@ -86,7 +86,7 @@ fn shown(db: State, user: User, day: Date, ledger: Ledger, number: Int) -> Shown
     } else {
       none
     },
-    may_reword: one.status.can_be_reworded() and access.may(user, :reword, one),
+    may_reword: one.status.is_unsettled() and access.may(user, :reword, one),
     may_decide: is_open and access.may(user, :decide, one),
     may_reopen: one.status is :accepted and access.may(user, :reopen, one),
   }

@@ -89,7 +89,7 @@ pub fn Ledger.withdraw(edit self, number: Int, stamp: Stamp) {
 
 fn Ledger.rewordable(self, number: Int) -> Explanation {
   found = @explanation(number)
-  if not found.status.can_be_reworded() {
+  if not found.status.is_unsettled() {
     fail calls.invalid("That explanation has been {found.status.name}, so it can't be changed.")
   }
 

@@ -8,6 +8,7 @@ import ./days
 import ./explain
 import ./gaps
 import ./history
+import ./inbox
 import ./overview
 import ./people
 import ./pipeline
@@ -30,6 +31,7 @@ pub fn add(edit router: backend.Router) {
   explain.add_routes(edit router)
   gaps.add_routes(edit router)
   history.add_routes(edit router)
+  inbox.add_routes(edit router)
   overview.add_routes(edit router)
   people.add_routes(edit router)
   pipeline.add_routes(edit router)

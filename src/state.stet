@@ -14,6 +14,15 @@ import ./stage { Stage, StageId }
 pub type UserName = Text
   where not it.is_blank() and it.char_count() <= 100, "Enter a name of up to 100 characters."
 
+// A day is unsettled while one of its explanations waits for a lead or for its author.
+pub data DayIndexes { unsettled: store.Index<Date> }
+
+pub DayIndexes is store.Indexes<Date, Ledger> {
+  fn add_keys(edit self, day: Date, ledger: Ledger) {
+    if ledger.explanations.any(one => one.status.is_unsettled()) { @unsettled.add(day) }
+  }
+}
+
 pub type State {
   // By user id. Show these to others, and not email addresses.
   pub names: store.Table<Text, UserName> = store.Table(),
@@ -21,7 +30,7 @@ pub type State {
 
   // The stages that requests pass through now, in order. Any other stage is retired.
   pub pipeline: List<StageId> = [],
-  pub days: store.Table<Date, Ledger> = store.Table(),
+  pub days: store.Table<Date, Ledger, store.InMemory, DayIndexes> = store.Table(),
   pub history: store.Table<(Date, Text), Entry> = store.Table(),  // by day, and then in order
 }
 

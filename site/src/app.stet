@@ -5,6 +5,7 @@ import site
 import ./layout { Layout }
 import ./account_screen
 import ./day_screen
+import ./explanations_screen
 import ./gap_sheet
 import ./overview_screen
 import ./people_screen

@@ -8,6 +8,7 @@ import ../../share/wording { gap_text }
 import ../../src/chart { Bar }
 import ../../src/figures { ShownStep }
 import ../../src/overview { DaySummary }
+import ./parts { day_text }
 
 data DayRow { day: Date, unexplained: Int, missing_counts: Int }
 DayRow is fields.Fields
@@ -40,10 +41,6 @@ pub view DayGrid(days: List<DaySummary>, steps: List<Bar>) {
     }
   </data_table.Table>
   if @table.page_count > 1 { <data_table.Footer table={@table}/> }
-}
-
-pub fn day_text(day: Date) -> Text {
-  "{locale.date(day, :short_weekday)}, {locale.date(day, :month_and_day)}"
 }
 
 // It's none if the pipeline didn't have that step on that day.

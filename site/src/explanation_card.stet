@@ -8,7 +8,7 @@ import ../../src/gaps { ShownExplanation }
 import ../../src/review
 import ./explanation_forms { RejectionForm, RevisionForm }
 
-table status_label(status: Status) -> Str {
+pub table status_label(status: Status) -> Str {
   :waiting   => "In review"
   :reopened  => "Reopened"
   :accepted  => "Accepted"

@@ -6,6 +6,7 @@ import widgets/dialog
 import widgets/tooltips
 import ../../src/account
 import ../../src/days
+import ../../src/inbox
 import ./sign_in { SignInAgain }
 
 // Goes around every screen.
@@ -27,6 +28,7 @@ pub view NarrowLayout(children: view()) in Layout { <main class="flow narrow">ch
 pub view Shell(children: view()) in Layout {
   live me = await Server.account.me()
   live today = await Server.days.today()
+  live waiting = await Server.inbox.waiting_for_me()
 
   task live { await Server.follow_changes() }
 
@@ -40,6 +42,11 @@ pub view Shell(children: view()) in Layout {
         <NavLink section="days" href="/days/{@today.plus_days(-1) else @today}">
           <Icon name={icons.calendar_days}/>
           "Day by day"
+        </NavLink>
+        <NavLink section="explanations" href="/explanations">
+          <Icon name={icons.list_checks}/>
+          "Explanations"
+          if @waiting > 0 { <span class="badge primary">"{@waiting}"</span> }
         </NavLink>
         <NavLink section="pipeline" href="/pipeline">
           <Icon name={icons.workflow}/>"Pipeline"

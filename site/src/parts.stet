@@ -1,4 +1,6 @@
 // Small pieces that several screens draw.
+import locale
+import time { Date }
 import ../../share/remainder { Remainder }
 import ../../src/figures { GapFigures }
 
@@ -35,4 +37,8 @@ pub view Meter(gap: GapFigures) {
 // To a tenth of a percent, which is as fine as a bar can be drawn.
 pub fn percent(part: Int, whole: Int) -> F64 {
   if whole == 0 { 0.0 } else { (F64(part) / F64(whole) * 1000.0).round() / 10.0 }
+}
+
+pub fn day_text(day: Date) -> Text {
+  "{locale.date(day, :short_weekday)}, {locale.date(day, :month_and_day)}"
 }

@@ -1,0 +1,75 @@
+// Every explanation of a period, to search, sort and filter.
+import fields
+import time { Date }
+import extra/data_table { DataTable, FilterOption, column }
+import ../../src/explanation { Status }
+import ../../src/gaps { ShownExplanation }
+import ../../src/inbox
+import ../../src/period { Length, Period }
+import ./explanation_card { StatusBadge, status_label }
+import ./parts { day_text }
+import ./period_picker { PeriodPicker }
+
+data Row {
+  id: Text,
+  day: Date,
+  step_id: Text,
+  step: Text,
+  events: Int,
+  direction: Text,
+  reason: Text,
+  note: Text,
+  author: Text,
+  status: Status,
+}
+
+Row is fields.Fields
+
+fn row_of(one: ShownExplanation) -> Row {
+  Row {
+    id: one.id,
+    day: one.version.day,
+    step_id: one.step_id,
+    step: one.step_title,
+    events: one.details.amount,
+    direction: one.direction.name,
+    reason: one.details.reason.label,
+    note: one.details.note,
+    author: one.author,
+    status: one.status,
+  }
+}
+
+pub view ExplanationTable(edit length: Length, edit until: Date?) {
+  live found = Server.inbox.of_period(Period { length: @length, until: @until })
+  live rows = @found.map(all => all.map(row_of))
+  live statuses = Status.all.map(it => FilterOption { value: it.name, label: status_label(it) })
+  live columns = [
+    column("day", "Day"),
+    column("step", "Step", filter: true),
+    column("events", "Events"),
+    column("reason", "Reason", filter: true, cell_class: "wrap", also_shows: ["note"]),
+    column("author", "By", filter: true),
+    column("status", "Status", options: @statuses),
+  ]
+  live table = data_table.table(@rows, row => row.id, @columns, default_sort: "-day")
+
+  <PeriodPicker length={edit @length} until={edit @until}/>
+  if @found.failure is some(error) {
+    <p class="alert danger">{error.message}</p>
+  } else {
+    <DataTable table={@table} label="Explanations" empty="These days have no explanations.">
+      view cell(row, field) {
+        match field {
+          "day" => <a class="row-link" href="/days/{row.day}/gaps/{row.step_id}">
+            {day_text(row.day)}
+          </a>
+          "events" => <span class="events">"{row.events.with_commas()} {row.direction}"</span>
+          "reason" => <div>{row.reason}<small class="excerpt">{row.note}</small></div>
+          "status" => <StatusBadge status={row.status}/>
+          else => "{@table.cell_text(row, field)}"
+        }
+      }
+    </DataTable>
+  }
+}

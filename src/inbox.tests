@@ -1,0 +1,72 @@
+import calls { Seen }
+import test_tabs { BrowserTab, css }
+import server/scenarios { TestClient, wait }
+import ./exchange { accept, arrival, enter, enter_usual_counts, propose, set_up, today }
+import ./main { play }
+import ./overview { enter_four_days }
+import ./review
+
+with scenarios, test_tabs
+
+fn headings(tab: BrowserTab) -> List<Text> { tab.texts(css(".explanation h3")) }
+fn waiting_for(person: TestClient) -> Int { person.send(Server.inbox.waiting_for_me()) }
+
+test "a lead works through what's in review, oldest day first" {
+  play(() => {
+    us = set_up()
+    enter(us.ann, arrival, 50, 20, day: today)
+    _ = propose(us.ann, "1-1", 30, day: today)
+    enter_usual_counts(us)
+    accept(us.lena, propose(us.ann, "1-1", 600))
+    _ = propose(us.bo, "1-1", 100)
+    _ = propose(us.lena, "1-2", 200)
+
+    tab = us.lena.open_tab("/explanations")
+    expect headings(tab) == [
+      "100 lost: Duplicates removed",
+      "200 extra: Duplicates removed",
+      "30 lost: Duplicates removed",
+    ]
+    expect tab.texts(css(".gap-context small"))[0] == "1,000 lost, 400 unexplained"
+
+    // Her own is in review, but isn't hers to decide.
+    expect tab.texts(css("nav .badge")) == ["2"] and tab.is_visible("In review (3)")
+    tab.click("Accept 100 lost")
+    wait(1s)
+    tab.click("Accept 30 lost")
+    expect headings(tab) == ["200 extra: Duplicates removed"] and tab.count(css("nav .badge")) == 0
+  })
+}
+
+test "an author is shown what was rejected or no longer fits, even weeks later" {
+  play(() => {
+    us = set_up()
+    enter_usual_counts(us)
+    accept(us.lena, propose(us.bo, "1-1", 600))
+    accept(us.lena, propose(us.bo, "1-1", 100))
+    us.lena.send(Server.review.reject(Seen.of(propose(us.bo, "3-3", 70)), "No."))
+    expect [waiting_for(us.bo), waiting_for(us.ann), waiting_for(us.lena)] == [1, 0, 0]
+
+    enter(us.ann, arrival, 9_500, 9_000)
+    expect [waiting_for(us.bo), waiting_for(us.ann), waiting_for(us.lena)] == [2, 0, 2]
+    wait(480h)
+    tab = us.bo.open_tab("/explanations")
+    tab.click("Sent back to you (2)")
+    expect headings(tab) == ["600 lost: Duplicates removed", "70 lost: Duplicates removed"]
+  })
+}
+
+test "the table lists a period's explanations, and finds one by its evidence" {
+  play(() => {
+    us = set_up()
+    enter_four_days(us)
+    tab = us.cy.open_tab("/explanations?tab=everything")
+    expect tab.texts(css("td .events")) == ["600 lost", "2,000 lost", "800 lost"]
+    expect tab.texts(css("td .badge")) == ["Accepted", "In review", "Accepted"]
+    tab.type(css("input[type=search]"), "power")
+    wait(1s)
+    expect tab.texts(css("td .events")) == ["800 lost"]
+    tab.click("Thu, Feb 25")
+    expect tab.address() == "/days/2027-02-25/gaps/1-1"
+  })
+}
