@@ -88,3 +88,7 @@ dialog.gap-sheet { width: min(34rem, 100vw); max-width: none }
 .gap-context a { font-weight: 600 }
 .gap-context .meter { margin-top: .25rem }
 .excerpt { display: -webkit-box; overflow: hidden; -webkit-box-orient: vertical; -webkit-line-clamp: 1; color: var(--muted-foreground); overflow-wrap: anywhere }
+
+/* A team's counts */
+.team-count { font-weight: 550 }
+.team-count.warning { font-style: italic; font-weight: 400 }

@@ -1,6 +1,7 @@
 import tasks
+import test_tabs { css }
 import server/scenarios { anonymous, kill, start, wait }
-import ./exchange { arrival, auction, billing, enter, set_up, sunday, today }
+import ./exchange { arrival, auction, billing, enter, enter_usual_counts, set_up, sunday, today }
 import ./main { play }
 import ./pipeline
 import ./days
@@ -77,5 +78,24 @@ test "a day keeps the stages that it had at its first count, through a restart" 
       == ["Inside Arrival", "Arrival → Billing", "Inside Billing"]
     expect us.bo.send(Server.counts.save(today, auction, some_counts)) fails e
       and e.message == "Auction isn't in the pipeline on that day."
+  })
+}
+
+test "an engineer sees their own stage's days, and fills in one that they missed" with test_tabs {
+  play(() => {
+    us = set_up()
+    enter_usual_counts(us)
+    tab = us.bo.open_tab("/counts")
+    expect tab.texts(css("h2")) == ["Auction"] and tab.count(css("tbody tr")) == 7
+    tab.click("Enter Auction's counts for Sat, Feb 27")
+    tab.type("Received", "80")
+    tab.type("Sent", "50")
+    tab.click("Save")
+    expect tab.texts(css(".figure"))[..15].chunks(5).map(row => row.join(" | ")) == [
+      "missing | missing | — | — | —",
+      "9,200 | 7,000 | 200 extra | 2,200 lost | 0",
+      "80 | 50 | — | 30 lost | —",
+    ]
+    expect us.lena.open_tab("/counts").has_text(css("main"), "Ask an admin to put you on yours.")
   })
 }

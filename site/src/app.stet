@@ -11,6 +11,7 @@ import ./overview_screen
 import ./people_screen
 import ./pipeline_screen
 import ./reset_screens
+import ./team_counts_screen
 import ./sign_in { Welcome }
 
 // The page's settings, which an ordinary app leaves as they are.

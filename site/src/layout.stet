@@ -43,6 +43,9 @@ pub view Shell(children: view()) in Layout {
           <Icon name={icons.calendar_days}/>
           "Day by day"
         </NavLink>
+        <NavLink section="counts" href="/counts">
+          <Icon name={icons.pencil_line}/>"Your counts"
+        </NavLink>
         <NavLink section="explanations" href="/explanations">
           <Icon name={icons.list_checks}/>
           "Explanations"
