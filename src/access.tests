@@ -3,13 +3,14 @@ import server/access_test { Customer }
 import server/scenarios { TestClient, anonymous }
 import server/two_worlds
 import ./account { joined, signed_in }
+import ./days
 import ./exchange { accept, engineer_of, enter, gap_at, propose, sunday }
 import ./explain
 import ./ledger { duplicates }
 import ./review
 import ./main { play }
 import ./people { invited }
-import ./pipeline
+import ./pipeline { StageDetails }
 
 // This fails if a user can see or change what's another's, or use what's only for staff. It finds
 // each export by itself, so keep it when you replace the example. If the app is meant to share
@@ -53,7 +54,8 @@ test "only leads and admins can tell what someone's email address is" with scena
 const only_for_leads = "/_calls/review/*"
 
 const only_for_admins = """
-  /_calls/people/* /_calls/pipeline/* except /_calls/people/list /_calls/people/invite
+  /_calls/people/* /_calls/pipeline/* /_calls/days/use_current_pipeline
+  except /_calls/people/list /_calls/people/invite
   /_calls/people/withdraw /_calls/people/set_disabled /_calls/pipeline/current
   """
 
@@ -65,7 +67,7 @@ fn set_up_users(name: Str) -> Customer {
   expect signed_out.post("/_calls/sign_out", "").status() == 204
   ((clerk, _), (leaver, leaver_id)) =
     (invited("clerk-{name}", :lead), invited("left-{name}", :lead))
-  use_each_route(user, clerk)
+  use_each_route(user, clerk, admin)
   Customer {
     people: [copy user],
     staff: [copy admin, copy clerk],  // They may see every user's data.
@@ -77,11 +79,15 @@ fn set_up_users(name: Str) -> Customer {
 
 // The engineer runs the newest stage. They get a day of their own, since one that has counts
 // doesn't take new stages.
-fn use_each_route(engineer: TestClient, lead: TestClient) {
+fn use_each_route(engineer: TestClient, lead: TestClient, admin: TestClient) {
   stage = lead.send(Server.pipeline.current()).stages.size
   (day, step) = (sunday.plus_days(-stage) else never, "{stage}-{stage}")
   enter(engineer, stage, 1_000, 100, day: day)
   seen = [1, 2, 3, 4, 5].map(amount => propose(engineer, step, amount, day: day))
+
+  admin.send(Server.pipeline.add_stage(StageDetails { name: "After {stage}", team: "Nobody" }))
+  route = admin.send(Server.days.report(day)).new_route else never
+  admin.send(Server.days.use_current_pipeline(Seen.of(route)))
 
   accept(lead, seen[1])
   gap = gap_at(lead, step, day: day)

@@ -1,16 +1,21 @@
 // One day along the whole pipeline.
+import calls { Seen }
 import time { Date }
-import server/backend { Now, User }
+import server/backend { Now, Tx, User }
 import ../share/remainder { Remainder }
 import ./access
 import ./chart { Chart, chart_of }
 import ./figures { ShownStep }
+import ./history
 import ./ledger { Ledger }
 import ./stage { StageId }
 import ./state { State }
 import ./tally { Counts }
 
 pub data ShownStage { key id: StageId, name: Text, team: Text, counts: Counts, may_count: Bool }
+
+// The pipeline as it is now, for a day that has other stages.
+pub data NewRoute { day: Date, route: Text }
 
 // Step 2n is inside stage n, and the step after it is the handover to the next stage.
 pub data DayReport {
@@ -22,6 +27,8 @@ pub data DayReport {
   missing_counts: Int,
   remainder: Remainder,
   chart: Chart,
+  new_route: NewRoute?,
+  may_restage: Bool,
 }
 
 export query today(_: User, now: Now) -> Date { time.date(now) }
@@ -38,6 +45,8 @@ export query report(user: User, db: State, now: Now, day: Date) -> DayReport {
     missing_counts: ledger.tally.missing_counts(),
     remainder: figures.remainder_of(steps),
     chart: chart_of([steps]),
+    new_route: if ledger.tally.stages == db.pipeline { none } else { new_route(db, day) },
+    may_restage: access.may_change_pipeline(user.role),
     steps,
   }
 }
@@ -51,4 +60,19 @@ fn shown_stage(db: State, user: User, ledger: Ledger, id: StageId) -> ShownStage
     counts: ledger.tally.counts_of(id),
     may_count: access.may_count(user.id, stage),
   }
+}
+
+fn new_route(db: State, day: Date) -> NewRoute {
+  NewRoute { day, route: figures.route_text(db, db.pipeline) }
+}
+
+// This is for a day whose first count came in before the pipeline was put right.
+export mutation use_current_pipeline(edit db: State, edit tx: Tx, seen: Seen<NewRoute>) {
+  access.check_may_change_pipeline(tx)
+  day = seen.value.day
+  var ledger = access.started_ledger(db, day)
+  seen.check_unchanged(new_route(db, day))
+  if db.pipeline.is_empty() { fail calls.invalid("The pipeline has no stages.") }
+  ledger.set_stages(db.pipeline)
+  history.save_day(edit db, edit tx, day, ledger)
 }

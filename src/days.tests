@@ -1,7 +1,11 @@
+import calls { Seen }
 import test_tabs { BrowserTab, css }
-import server/scenarios { becomes_true }
-import ./exchange { arrival, auction, billing, enter, enter_usual_counts, set_up }
+import server/scenarios { TestClient, becomes_true }
+import ./exchange {
+  arrival, auction, billing, engineer_of, enter, enter_usual_counts, propose, set_up, sunday,
+}
 import ./main { play }
+import ./pipeline
 
 with scenarios, test_tabs
 
@@ -97,5 +101,39 @@ test "the picker moves between days, and stops at today" {
     expect tab.address() == sunday_path
     tab.visit("/days/2027-03-02")
     expect tab.is_visible("That day hasn't begun yet. Days run on UTC.")
+  })
+}
+
+fn restage(caller: TestClient) {
+  route = caller.send(Server.days.report(sunday)).new_route else never
+  caller.send(Server.days.use_current_pipeline(Seen.of(route)))
+}
+
+test "an admin gives a day the stage that was added after its first count" {
+  play(() => {
+    us = set_up()
+    enter_usual_counts(us)
+    di = engineer_of("Invoicing", "Accounts", "di")
+    expect not us.lena.open_tab(sunday_path).is_visible("Use the current pipeline")
+    expect restage(us.lena) fails e and e.kind is :forbidden
+
+    tab = us.admin.open_tab(sunday_path)
+    tab.click("Use the current pipeline")
+    tab.click("Change them")
+    expect tab.texts(css(".history .detail"))[0] == "Arrival → Auction → Billing → Invoicing"
+    enter(di, 4, 6_500, 6_400)
+    expect becomes_true(3s, () => stats(tab)[..3] == ["10,000", "6,400", "3,600 lost"])
+  })
+}
+
+test "a day's stages aren't changed if that would hide a count or an explanation" {
+  play(() => {
+    us = set_up()
+    enter_usual_counts(us)
+    _ = propose(us.bo, "1-2", 200)
+    us.admin.send(Server.pipeline.set_retired(auction, true))
+    expect restage(us.admin) fails e and e.message.contains("A retired stage has counts")
+    enter(us.bo, auction, none, none)
+    expect restage(us.admin) fails e and e.message.contains("a gap that has an explanation")
   })
 }

@@ -3,6 +3,7 @@ import ../share/remainder { Remainder }
 import ./access
 import ./explanation { direction_of }
 import ./ledger { Ledger }
+import ./stage { StageId }
 import ./state { State }
 import ./tally { Place, Point, Step }
 
@@ -76,6 +77,10 @@ pub fn remainder_of(steps: [ShownStep]) -> Remainder {
 pub fn title_of(db: State, place: Place) -> Text {
   (from, to) = (access.stage(db, place.from.stage), access.stage(db, place.to.stage))
   if place.from.stage == place.to.stage { "Inside {from.name}" } else { "{from.name} → {to.name}" }
+}
+
+pub fn route_text(db: State, stages: [StageId]) -> Text {
+  stages.map(id => Text(access.stage(db, id).name)).join(" → ")
 }
 
 pub fn point_name(db: State, point: Point) -> Text {

@@ -34,6 +34,7 @@ fn line(db: State, id: Text, entry: Entry) -> Line {
   (what, detail) = match entry.change {
     :counted(recount) => describe_recount(db, recount)
     :explained(one) => describe_explanation(db, one)
+    :restaged(stages) => ("changed the day's stages", figures.route_text(db, stages))
   }
 
   Line { id, who: account.name_of(db, entry.stamp.user_id), at: entry.stamp.at, what, detail }

@@ -61,6 +61,22 @@ fn after_recount(one: Explanation, before: Tally, after: Tally, stamp: Stamp) ->
   one.moved_to(:reopened, stamp, "The gap went from {gap_text(old_gap)} to {gap_text(new_gap)}.")
 }
 
+// ## Stages
+
+// Gives the day other stages, unless that would leave a count or an explanation with no place.
+pub fn Ledger.set_stages(edit self, stages: [StageId]) {
+  if @tally.counts.any((stage, counts) => counts != Counts {} and not stages.has(stage)) {
+    fail calls.invalid("A retired stage has counts for this day. Its team has to clear them first.")
+  }
+
+  places = Tally { stages: copy stages }.places()
+  if not @explanations.all(one => places.has(one.place)) {
+    fail calls.invalid("That would take away a gap that has an explanation.")
+  }
+
+  @tally.stages = copy stages
+}
+
 // ## What an author does
 
 pub fn Ledger.propose(edit self, place: Place, details: Details, stamp: Stamp) {

@@ -3,6 +3,7 @@
 import ./explanation { Explanation }
 import ./ledger { Ledger }
 import ./state { State }
+import ./tally { Counts }
 
 pub fn only_own_counts(was: Ledger, now: Ledger, db: State, user_id: Str) -> Bool {
   was.tally.counts.all((stage, _) => now.tally.counts.has(stage))
@@ -16,6 +17,14 @@ pub fn reopens_changed_gaps(was: Ledger, now: Ledger) -> Bool {
   now.explanations.all(one => {
     one.status is not :accepted or now.tally.gap(one.place) == was.tally.gap(one.place)
   })
+}
+
+pub fn has_place_for_everything(ledger: Ledger) -> Bool {
+  places = ledger.tally.places()
+  ledger.explanations.all(one => places.has(one.place))
+    and ledger.tally.counts.all(
+      (stage, counts) => ledger.tally.stages.has(stage) or counts == Counts {}
+    )
 }
 
 pub fn only_authors_write(was: Ledger, now: Ledger, user_id: Str) -> Bool {

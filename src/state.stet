@@ -66,12 +66,16 @@ pub State is saved_state.Stored {
       only_own_name or tx.role >= Role.lead.rank(),
     )
 
-    is_same_pipeline =
-      pipeline == before.pipeline and stages.all_changes(before.stages, (_, _, _) => false)
+    is_same_pipeline = pipeline == before.pipeline
+      and stages.all_changes(before.stages, (_, _, _) => false)
+      and all_days(before, after, (was, now) => was.tally.stages == now.tally.stages)
     tx.guard_rule(
       "only an admin can change the pipeline or its teams",
       is_same_pipeline or tx.role >= Role.admin.rank(),
     )
+
+    has_places = all_days(before, after, (_, now) => day_rules.has_place_for_everything(now))
+    tx.guard_rule("every count and explanation has a place in its day's stages", has_places)
 
     only_own_counts = all_days(before, after, (was, now) => {
       day_rules.only_own_counts(was, now, before, tx.user_id)

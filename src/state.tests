@@ -61,6 +61,15 @@ test "only an admin can change the pipeline or its teams" {
   taken_over = Stage { name: "Arrival", team: "Edge", member_ids: ["bo"] }
   expect is_allowed("bo", role, current => current.stages.put(1, taken_over)) == (role is :admin)
   expect is_allowed("bo", role, current => current.pipeline.reverse()) == (role is :admin)
+  expect may_change("bo", role, it => it.set_stages([2, 1])) == (role is :admin)
+}
+
+test "every count and explanation has a place in its day's stages" {
+  expect not may_change("bo", :admin, it => {
+    it = forged(Tally { ..it.tally, stages: [2] }, it.explanations)
+  })
+
+  expect not may_forge("bo", :admin, all => all.push(Explanation { ..all[0], place: inside(9) }))
 }
 
 fn may_count(user_id: Str, role: Role, stage: StageId, day: Date = first_day) -> Bool {

@@ -1,10 +1,12 @@
 // One day along the whole pipeline.
+import calls
 import icons { Icon }
 import locale
 import router
 import time { Date }
+import widgets/dialog
 import ../../share/wording { count_text, gap_text }
-import ../../src/days { DayReport }
+import ../../src/days { DayReport, NewRoute }
 import ../../src/history
 import ./counts_dialog { CountsDialog }
 import ./flow { Flow }
@@ -35,6 +37,9 @@ pub view DayLayout(day: Date, children: view()) at "/days/{day}" in Shell {
       <section class="stack">
         <h2>"Counts and gaps"</h2>
         <Flow day={day} report={@report} on.count={@counting_id = value}/>
+        if @report.new_route is some(route) {
+          <OlderStages route={route} may_restage={@report.may_restage}/>
+        }
       </section>
       <section class="stack">
         <h2>"Unexplained at each step"</h2>
@@ -110,4 +115,25 @@ view DayStats(report: DayReport) {
     </div>
     <RemainderStat remainder={report.remainder} is_complete={report.missing_counts == 0}/>
   </dl>
+}
+
+view OlderStages(route: NewRoute, may_restage: Bool) {
+  live decision = calls.deciding_on(route)
+
+  fn restage() {
+    if await dialog.confirm(
+      "Change this day's stages?",
+      detail: route.route,
+      accept: "Change them",
+    ) {
+      await Server.days.use_current_pipeline(@decision.seen)
+    }
+  }
+
+  <div class="row">
+    <small class="muted">"The pipeline has changed since this day's first count."</small>
+    if may_restage {
+      <button class="small" on.click={await restage()}>"Use the current pipeline"</button>
+    }
+  </div>
 }
