@@ -27,6 +27,7 @@ test "each route keeps users apart" with scenarios {
     :shared("/_calls/history/*"),
     :shared("/_calls/inbox/*"),
     :shared("/_calls/overview/*"),
+    :shared("/_calls/spreadsheet/*"),
     :shared("/_calls/explain/propose"),
 
     // Its refusal names the team that may save, and everyone can see the teams anyway.

@@ -1,8 +1,11 @@
 // How well the latest days have been reconciled, and where the rest went.
+import browser
+import icons { Icon }
 import locale
 import time { Date }
 import ../../src/overview { Overview, ReasonTotal }
 import ../../src/period { Length, Period }
+import ../../src/spreadsheet
 import ./day_grid { DayGrid }
 import ./layout { Shell }
 import ./parts { RemainderStat, percent }
@@ -11,6 +14,14 @@ import ./unexplained_chart { UnexplainedChart }
 
 view OverviewScreen(edit length: Length = 14, edit until: Date? = none) at "/" in Shell {
   live summary = await Server.overview.of_period(Period { length: @length, until: @until })
+
+  fn download() {
+    last_day = @summary.days.first()?.day else return
+    text = await Server.spreadsheet.of_period(Period { length: @length, until: last_day })
+
+    // Without the mark at the start, Excel misreads the arrows in the steps' names.
+    Files.download(File(["\u{feff}{text}"], "gaps-{last_day}.csv"))
+  }
 
   <title>"Overview"</title>
   <header>
@@ -37,7 +48,12 @@ view OverviewScreen(edit length: Length = 14, edit until: Date? = none) at "/" i
       </section>
     </div>
     <section>
-      <h2>"Unexplained on each day"</h2>
+      <header>
+        <h2>"Unexplained on each day"</h2>
+        <button class="ghost small" on.click={await download()}>
+          <Icon name={icons.download}/>"Download as CSV"
+        </button>
+      </header>
       <DayGrid days={@summary.days} steps={@summary.chart.bars}/>
     </section>
   }

@@ -1,0 +1,52 @@
+// A period's gaps as CSV.
+import csv
+import time { Date }
+import server/backend { Now, User }
+import ./figures
+import ./ledger { Ledger }
+import ./overview
+import ./period { Period }
+import ./state { State }
+import ./tally { Place, Step }
+
+const headings: List<Text> = ["Day", "Step", "Earlier count", "Later count", "Gap", "Unexplained"]
+
+// The days are those of the overview, with the oldest first. What isn't known is left blank.
+export query of_period(_: User, db: State, now: Now, period: Period) -> Text {
+  var sheet = csv.Writer.for_people(',', [:general, :words])
+  sheet.write_row(headings)
+  for day in reverse overview.days_due(db, period, time.date(now)) {
+    ledger = db.ledger_for(day)
+    for step in ledger.tally.steps() { write_step(edit sheet, db, day, ledger, step) }
+  }
+
+  sheet.take_text()
+}
+
+// A blind spot gets a row of its own, so that each day's Gap column adds up.
+fn write_step(edit sheet: csv.Writer, db: State, day: Date, ledger: Ledger, step: Step) {
+  unexplained = figures.gap_figures(ledger, step.place)?.unexplained
+  sheet.write_row(row(day, figures.title_of(db, step.place), ledger, step.place, unexplained))
+  if step.blind_spot is some(spot) {
+    title = "Across missing counts since {figures.point_name(db, spot.since)}"
+    sheet.write_row(
+      row(day, title, ledger, Place { from: spot.since, to: step.place.to }, spot.size)
+    )
+  }
+}
+
+fn row(day: Date, title: Str, ledger: Ledger, place: Place, unexplained: Int?) -> List<Text> {
+  tally = ledger.tally
+  [
+    "{day}",
+    title,
+    cell(tally.count(place.from)),
+    cell(tally.count(place.to)),
+    cell(tally.gap(place)),
+    cell(unexplained),
+  ]
+}
+
+fn cell(number: Int?) -> Text {
+  if number is some(known) { "{known}" } else { "" }
+}
