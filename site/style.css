@@ -6,6 +6,9 @@
 .me { display: flex; align-items: center; gap: .5rem; color: inherit; text-decoration: none }
 .halves { display: grid; grid-template-columns: minmax(0, 6fr) minmax(0, 5fr); align-items: start; gap: 2.5rem; margin-top: 2.5rem }
 @media (width < 66rem) { .halves { grid-template-columns: minmax(0, 1fr) } }
+@media (width < 80rem) { .me .wide-only { display: none } }
+@media (48rem < width < 70rem) { .shell > header nav svg { display: none } }
+.shell nav .badge { background: var(--primary); color: var(--primary-foreground) }
 .short-form { max-width: 28rem }
 
 /* Signing in */
@@ -44,7 +47,8 @@ fieldset[name=code] { display: contents }
   --extra: light-dark(#7a4fd6, #ab8cf5);
 }
 .stats dd:first-of-type { font-size: 1.5rem; font-variant-numeric: tabular-nums }
-.stats dd small { font-size: .875rem; font-weight: 400 }
+@media (width < 66rem) { .stats dd:first-of-type { font-size: 1.1875rem } }
+.stats dd small { display: inline; color: inherit; font-size: .875rem; font-weight: 400 }
 .meter { display: flex; overflow: hidden; height: .375rem; border-radius: 1rem; background: var(--lost) }
 .meter.extra { background: var(--extra) }
 .meter .explained { background: var(--explained) }
@@ -53,6 +57,8 @@ fieldset[name=code] { display: contents }
 /* A day */
 .day-picker { --gap: .375rem; flex-wrap: nowrap }
 .day-picker input { width: auto }
+/* The form grows as it previews a change, so it hangs from the top and its fields stay put. */
+dialog.counts { margin-top: 14vh }
 .pair { display: grid; grid-template-columns: 1fr 1fr; gap: 1rem }
 .gap-changes { margin: 0; padding: .5rem .75rem; border-radius: var(--radius); background: var(--muted); font-size: .875rem }
 .gap-changes li { display: flex; flex-wrap: wrap; justify-content: space-between; gap: 0 1rem; margin: 0; padding-block: .125rem }
@@ -67,13 +73,16 @@ dialog.gap-sheet { width: min(34rem, 100vw); max-width: none }
 .new-explanation { padding-top: 1rem; border-top: 1px solid var(--border) }
 
 /* The overview */
+.first-steps { padding: 0; list-style: none }
+.first-steps li { margin: 0 }
 .period-picker label { display: flex; align-items: center; gap: .5rem; font-weight: 400; white-space: nowrap }
 .period-picker input { width: auto }
 .reasons { display: grid; gap: .875rem; margin: 0; padding: .375rem 0 0; list-style: none; font-size: .875rem }
 .reasons li { display: grid; grid-template-columns: 1fr auto; gap: .25rem 1rem; margin: 0; font-variant-numeric: tabular-nums }
 .reasons .share { grid-column: 1 / -1; min-width: 2px; height: .5rem; border-radius: 2px; background: var(--explained) }
-.day-grid th { white-space: normal; vertical-align: bottom }
-.day-grid .step-cell { min-width: 5.25rem; padding: 2px; text-align: center }
+.day-grid th { padding-block: .375rem; white-space: normal; vertical-align: bottom }
+.day-grid th:nth-child(n + 3) { padding-inline: .25rem; text-align: center }
+.day-grid td.step-cell { min-width: 4.75rem; padding: 2px; text-align: center }
 .heat { display: grid; place-items: center; height: 2rem; border-radius: 4px; color: var(--muted-foreground); font-size: .8125rem; text-decoration: none }
 .heat:hover { outline: 2px solid var(--ring); outline-offset: -2px }
 .heat.lost { background: color-mix(in oklab, var(--lost) var(--heat), transparent); color: var(--foreground) }
@@ -92,3 +101,6 @@ dialog.gap-sheet { width: min(34rem, 100vw); max-width: none }
 /* A team's counts */
 .team-count { font-weight: 550 }
 .team-count.warning { font-style: italic; font-weight: 400 }
+
+/* People */
+.people { align-items: start }

@@ -14,7 +14,7 @@ pub view CountsDialog(day: Date, stage_id: Int, stage_name: Str, counts: Counts,
   live preview = Server.counts.preview(day, stage_id, @draft.value() else counts)
   live changes = calls.keep_previous(@preview)
 
-  <Dialog aria-label="Counts" on.close={on.close()}>
+  <Dialog class="counts" aria-label="Counts" on.close={on.close()}>
     <form
       edits={edit @draft}
       key={(day, stage_id)}

@@ -20,11 +20,10 @@ pub view DayGrid(days: List<DaySummary>, steps: List<Bar>) {
     missing_counts: it.missing_counts,
   })
 
-  live columns = [data_table.column("day", "Day")]
+  live columns = [data_table.column("day", "Day"), data_table.column("unexplained", "In all")]
     + steps.map(
       step => data_table.column(step.id, step.title, cell_class: "step-cell", has_data: false)
     )
-    + [data_table.column("unexplained", "In all")]
   live table = data_table.table(@rows, row => "{row.day}", @columns, default_sort: "-day")
   live largest =
     days.flat_map(it => it.steps).map(it => (it.gap?.unexplained else 0).abs()).max() else 0

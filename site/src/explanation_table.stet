@@ -40,7 +40,7 @@ fn row_of(one: ShownExplanation) -> Row {
   }
 }
 
-pub view ExplanationTable(edit length: Length, edit until: Date?) {
+pub view ExplanationTable(edit length: Length, edit until: Date?, today: Date) {
   live found = Server.inbox.of_period(Period { length: @length, until: @until })
   live rows = @found.map(all => all.map(row_of))
   live statuses = Status.all.map(it => FilterOption { value: it.name, label: status_label(it) })
@@ -54,7 +54,7 @@ pub view ExplanationTable(edit length: Length, edit until: Date?) {
   ]
   live table = data_table.table(@rows, row => row.id, @columns, default_sort: "-day")
 
-  <PeriodPicker length={edit @length} until={edit @until}/>
+  <PeriodPicker length={edit @length} until={edit @until} latest={today}/>
   if @found.failure is some(error) {
     <p class="alert danger">{error.message}</p>
   } else {

@@ -3,6 +3,7 @@ import locale
 import time { Date }
 import widgets/tabs
 import ../../share/wording { gap_text }
+import ../../src/days
 import ../../src/inbox { Item }
 import ../../src/period { Length }
 import ./explanation_card { ExplanationCard }
@@ -17,6 +18,7 @@ view ExplanationsScreen(
   edit length: Length = 30,
   edit until: Date? = none,
 ) at "/explanations" in Shell {
+  live today = await Server.days.today()
   live waiting = await Server.inbox.current()
 
   <title>"Explanations"</title>
@@ -47,7 +49,7 @@ view ExplanationsScreen(
     match @tab {
       :in_review => <Queue items={@waiting.in_review} empty="Nothing is waiting for a lead."/>
       :sent_back => <Queue items={@waiting.sent_back} empty="None of yours needs rewording."/>
-      :everything => <ExplanationTable length={edit @length} until={edit @until}/>
+      :everything => <ExplanationTable length={edit @length} until={edit @until} today={@today}/>
     }
   </tabs.Panel>
 }

@@ -1,7 +1,7 @@
 .stages { container-type: inline-size; margin: 0; padding: 0; list-style: none }
 .stages > li { margin: 0 }
 .stage { overflow: hidden; border: 1px solid var(--border); border-radius: var(--radius); background: var(--card) }
-.stage-head { display: grid; grid-template-columns: 1fr 8rem 8rem 3.75rem; align-items: center; gap: .25rem .75rem; padding: .625rem .875rem }
+.stage-head { display: grid; grid-template-columns: 1fr repeat(2, minmax(8rem, max-content)) 3.75rem; align-items: center; gap: .25rem .75rem; padding: .625rem .875rem }
 .stage-name { min-width: 0; overflow-wrap: anywhere }
 .stage-name h3 { margin: 0; font-size: 1rem }
 .stage-action { justify-self: end }
@@ -12,7 +12,7 @@ small { color: var(--muted-foreground) }
 
 .gap {
   display: grid;
-  grid-template-columns: 6rem 8.5rem 1fr 11rem 1rem;
+  grid-template-columns: 6rem minmax(8.5rem, max-content) 1fr minmax(11rem, max-content) 1rem;
   align-items: center;
   gap: .25rem .75rem;
   padding: .4375rem .875rem;

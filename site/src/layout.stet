@@ -41,15 +41,15 @@ pub view Shell(children: view()) in Layout {
         // Yesterday is the latest day that's over.
         <NavLink section="days" href="/days/{@today.plus_days(-1) else @today}">
           <Icon name={icons.calendar_days}/>
-          "Day by day"
+          "Days"
         </NavLink>
         <NavLink section="counts" href="/counts">
-          <Icon name={icons.pencil_line}/>"Your counts"
+          <Icon name={icons.pencil_line}/>"Counts"
         </NavLink>
         <NavLink section="explanations" href="/explanations">
           <Icon name={icons.list_checks}/>
           "Explanations"
-          if @waiting > 0 { <span class="badge primary">"{@waiting}"</span> }
+          if @waiting > 0 { <span class="badge">"{@waiting}"</span> }
         </NavLink>
         <NavLink section="pipeline" href="/pipeline">
           <Icon name={icons.workflow}/>"Pipeline"

@@ -31,7 +31,7 @@ view OverviewScreen(edit length: Length = 14, edit until: Date? = none) at "/" i
         <p>"{locale.date(first.day)} to {locale.date(last.day)}"</p>
       }
     </hgroup>
-    <PeriodPicker length={edit @length} until={edit @until}/>
+    <PeriodPicker length={edit @length} until={edit @until} latest={@summary.days.first()?.day}/>
   </header>
   if @summary.days.is_empty() {
     <NothingCounted/>
@@ -55,19 +55,33 @@ view OverviewScreen(edit length: Length = 14, edit until: Date? = none) at "/" i
         </button>
       </header>
       <DayGrid days={@summary.days} steps={@summary.chart.bars}/>
+      <small class="muted">
+        "A tick is a gap that's fully explained, a dot means that the counts agree, and a question mark means that one is missing."
+      </small>
     </section>
   }
 }
 
 view NothingCounted() {
-  <div class="empty">
-    <p>"There are no counts for these days."</p>
-    <p>
-      "An admin sets up "
-      <a href="/pipeline">"the pipeline"</a>
-      " and gives each stage a team. Each team then enters what it received and sent."
-    </p>
-  </div>
+  <p class="alert">"There are no counts for these days."</p>
+  <ol class="columns first-steps">
+    <li class="card stack">
+      <h2><a href="/pipeline">"1. Lay out the pipeline"</a></h2>
+      <p>
+        "An admin invites people, lists the stages from arrival to billing, and gives each a team."
+      </p>
+    </li>
+    <li class="card stack">
+      <h2><a href="/counts">"2. Enter the counts"</a></h2>
+      <p>
+        "Each team types in what its stage received and sent on each day. The gaps follow from those."
+      </p>
+    </li>
+    <li class="card stack">
+      <h2><a href="/explanations">"3. Explain the gaps"</a></h2>
+      <p>"Engineers claim part of a gap and say why, and a lead accepts or rejects each claim."</p>
+    </li>
+  </ol>
 }
 
 view PeriodStats(summary: Overview) {

@@ -4,7 +4,8 @@ import ../../src/period { Length }
 
 const lengths: List<Length> = [7, 14, 30, 90]
 
-pub view PeriodPicker(edit length: Length, edit until: Date?) {
+// `latest` is where the period ends until the person chooses otherwise.
+pub view PeriodPicker(edit length: Length, edit until: Date?, latest: Date?) {
   <div class="row period-picker">
     <div class="segmented" role="group" aria-label="Period">
       for choice in lengths {
@@ -13,6 +14,13 @@ pub view PeriodPicker(edit length: Length, edit until: Date?) {
         </button>
       }
     </div>
-    <label>"Up to" <input type="date" value={@until} on.change={@until = value}/></label>
+    <label>
+      "Up to"
+      <input
+        type="date"
+        value={if @until is none { latest } else { @until }}
+        on.change={@until = value}
+      />
+    </label>
   </div>
 }

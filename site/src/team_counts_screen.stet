@@ -4,6 +4,7 @@ import time { Date }
 import extra/data_table { column }
 import ../../share/wording { count_text, gap_text }
 import ../../src/counts { StageLog, TeamDay }
+import ../../src/days
 import ../../src/period { Length, Period }
 import ./counts_dialog { CountsDialog }
 import ./layout { Shell }
@@ -11,6 +12,7 @@ import ./parts { day_text }
 import ./period_picker { PeriodPicker }
 
 view TeamCountsScreen(edit length: Length = 7, edit until: Date? = none) at "/counts" in Shell {
+  live today = await Server.days.today()
   live logs = await Server.counts.of_my_teams(Period { length: @length, until: @until })
 
   <title>"Your counts"</title>
@@ -19,7 +21,7 @@ view TeamCountsScreen(edit length: Length = 7, edit until: Date? = none) at "/co
       <h1>"Your counts"</h1>
       <p>"What your stage received and sent, from midnight to midnight in UTC."</p>
     </hgroup>
-    <PeriodPicker length={edit @length} until={edit @until}/>
+    <PeriodPicker length={edit @length} until={edit @until} latest={@today}/>
   </header>
   if @logs.is_empty() {
     <p class="empty">

@@ -2,7 +2,7 @@
 ol { display: grid; grid-template-columns: fit-content(35%) 1fr fit-content(9rem); margin: 0; padding: 0; list-style: none }
 li { display: grid; grid-column: 1 / -1; grid-template-columns: subgrid; align-items: center; column-gap: .875rem; min-height: 2.125rem; margin: 0 }
 .step { overflow-wrap: anywhere }
-.reading { display: grid; text-align: end; line-height: 1.25; font-variant-numeric: tabular-nums }
+.reading { display: grid; padding-block: .25rem; text-align: end; line-height: 1.25; font-variant-numeric: tabular-nums }
 
 .track { position: relative; align-self: stretch; min-height: 1.5rem }
 .axis { position: absolute; inset-block: 0; border-inline-start: 1px solid var(--input) }
