@@ -47,5 +47,9 @@ pub fn Explanation.moved_to(self, status: Status, stamp: Stamp, comment: Str = "
 
 // How much of the gap at `place` this accounts for.
 pub fn Explanation.accepted_at(self, place: Place) -> Int {
+  // Ledger's claims add these up, so only this one would notice a mistake here.
+  claim result == 0 or result == @details.amount
+  claim (result > 0) == (@status is :accepted and @place == place)
+
   if @status is :accepted and @place == place { @details.amount } else { 0 }
 }

@@ -15,6 +15,11 @@ pub fn stamp(tx: Tx) -> Stamp { Stamp { user_id: tx.user_id, at: tx.now } }
 // Saves a day, along with an entry for each thing that has changed in it.
 pub fn save_day(edit db: State, edit tx: Tx, day: Date, ledger: Ledger) {
   for change in changes_between(db.ledger_for(day), ledger) {
+    invariant every key: (Date, Text) {
+      db.history.row(key) == (old db).history.row(key)
+        or ((old db).history.row(key) is none and db.history.row(key)?.stamp.user_id == tx.user_id)
+    }
+
     db.history.insert((day, tx.new_id()), Entry { stamp: stamp(tx), change })
   }
 

@@ -12,12 +12,16 @@ pub type Ledger { pub readonly tally: Tally, pub readonly explanations: List<Exp
   // An accepted explanation is of a gap that's known, and points the same way as it does.
   claim every one in @explanations {
     if one.status is :accepted {
-      @tally.gap(one.place) is some(gap) and one.direction == direction_of(gap)
+      @tally.gap(one.place) is some(gap) and (one.direction is :extra) == (gap < 0)
     }
   }
   // No gap is explained by more than its size.
-  claim every place: Place {
-    @explanations.sum(one => one.accepted_at(place)) <= (@tally.gap(place) else 0).abs()
+  // allow(slow-guard): a lead accepts each of these by hand, so a day has only tens of them.
+  claim every one in @explanations {
+    if one.status is :accepted {
+      @explanations.sum(other => other.accepted_at(one.place))
+        <= (@tally.gap(one.place) else 0).abs()
+    }
   }
 
 pub Ledger is store.Row

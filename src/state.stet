@@ -56,10 +56,12 @@ pub State is saved_state.Stored {
   keeps_jobs = true
   staff_role = Role.lead.rank()  // The lowest rank for an export that takes `Staff`.
 
-  // This runs after every change. If a rule is broken, nothing is saved.
+  // This runs after every change. If a rule is broken, nothing is saved. A rule that has a
+  // `proved require` is also proved never to be broken, by any mutation.
   fn rules(before: State, after: State, edit tx: saved_state.Tx) {
     State { names, stages, pipeline, days, history } = after
 
+    // People and the pipeline.
     only_own_name = names.all_changes(before.names, (member_id, _, _) => member_id == tx.user_id)
     tx.guard_rule(
       "only a lead or an admin can set someone else's name",
@@ -69,42 +71,52 @@ pub State is saved_state.Stored {
     is_same_pipeline = pipeline == before.pipeline
       and stages.all_changes(before.stages, (_, _, _) => false)
       and all_days(before, after, (was, now) => was.tally.stages == now.tally.stages)
-    tx.guard_rule(
+    kept_pipeline = tx.keeps_rule(
       "only an admin can change the pipeline or its teams",
       is_same_pipeline or tx.role >= Role.admin.rank(),
     )
+    proved require kept_pipeline
 
     has_places = all_days(before, after, (_, now) => day_rules.has_place_for_everything(now))
     tx.guard_rule("every count and explanation has a place in its day's stages", has_places)
 
+    // Counts and explanations.
     only_own_counts = all_days(before, after, (was, now) => {
       day_rules.only_own_counts(was, now, before, tx.user_id)
     })
 
-    tx.guard_rule("only a stage's team can change its counts", only_own_counts)
+    kept_counts = tx.keeps_rule("only a stage's team can change its counts", only_own_counts)
+    proved require kept_counts
 
     is_reopened = all_days(before, after, day_rules.reopens_changed_gaps)
-    tx.guard_rule("no explanation stays accepted when its gap changes", is_reopened)
+    kept_reopening =
+      tx.keeps_rule("no explanation stays accepted when its gap changes", is_reopened)
+    proved require kept_reopening
 
     only_authors_write =
       all_days(before, after, (was, now) => { day_rules.only_authors_write(was, now, tx.user_id) })
-    tx.guard_rule(
+    kept_wording = tx.keeps_rule(
       "only its author can word an explanation, until it's accepted",
       only_authors_write,
     )
+    proved require kept_wording
 
     only_leads_decide = all_days(before, after, (was, now) => {
       day_rules.only_leads_decide(was, now, tx.user_id, is_lead: tx.role >= Role.lead.rank())
     })
 
-    tx.guard_rule("only a lead decides on an explanation, and never their own", only_leads_decide)
+    kept_decisions =
+      tx.keeps_rule("only a lead decides on an explanation, and never their own", only_leads_decide)
+    proved require kept_decisions
 
     has_begun = days.all_changes(before.days, (day, was, _) => {
       was is not none or day <= time.date(tx.now)
     })
 
-    tx.guard_rule("a day that hasn't begun has no counts", has_begun)
+    kept_dates = tx.keeps_rule("a day that hasn't begun has no counts", has_begun)
+    proved require kept_dates
 
+    // The history.
     is_recorded = days.all_changes(before.days, (day, _, _) => {
       history.count_under(day) > before.history.count_under(day)
     })
@@ -115,7 +127,9 @@ pub State is saved_state.Stored {
       was is none and now?.stamp.user_id == tx.user_id
     })
 
-    tx.guard_rule("the history is only added to, in the caller's name", is_only_added_to)
+    kept_history =
+      tx.keeps_rule("the history is only added to, in the caller's name", is_only_added_to)
+    proved require kept_history
   }
 }
 

@@ -86,8 +86,18 @@ pub fn Tally.places(self) -> List<Place> { @steps().map(step => step.place) }
 // Every step from the first count to the last, in order.
 pub fn Tally.steps(self) -> List<Step> {
   // The signed gaps add up to the difference between the first count and the last.
-  claim if @first_count() is some(first) and @last_count() is some(last) {
+  claim if @stages.first() is some(start)
+      and @stages.last() is some(end)
+      and @count(inside(start).from) is some(first)
+      and @count(inside(end).to) is some(last) {
     result.sum(step => step.known_change()) == first - last
+  }
+
+  // There's a step inside each stage, and one between each two neighbors.
+  claim result.size == max(0, 2 * @stages.size - 1)
+  claim every i, stage in @stages { result[2 * i].place == inside(stage) }
+  claim every i in 1..@stages.size {
+    result[2 * i - 1].place == between(@stages[i - 1], @stages[i])
   }
 
   claim every step in result { step.gap == @gap(step.place) }
@@ -97,6 +107,11 @@ pub fn Tally.steps(self) -> List<Step> {
   var steps = List<Step>()
   var last_known = points.first() else return steps
   for i in 1..points.size {
+    invariant steps.size == i - 1
+    invariant every at, step in steps {
+      step.place == Place { from: points[at], to: points[at + 1] }
+    }
+
     invariant if @count(points[i - 1]) is not none { last_known == points[i - 1] }
     invariant if @first_count() is some(first) {
       @count(last_known) is some(latest)

@@ -63,7 +63,7 @@ view OverviewScreen(edit length: Length = 14, edit until: Date? = none) at "/" i
 }
 
 view NothingCounted() {
-  <p class="alert">"There are no counts for these days."</p>
+  <p class="muted">"There are no counts for these days."</p>
   <ol class="columns first-steps">
     <li class="card stack">
       <h2><a href="/pipeline">"1. Lay out the pipeline"</a></h2>
