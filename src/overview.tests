@@ -105,3 +105,15 @@ test "a period in which the pipeline changed has the steps of both" {
     expect tab.count(css(".heat")) == 8
   })
 }
+
+test "the largest counts add up exactly on the page" {
+  play(() => {
+    us = set_up()
+    for day in 18..=28 {
+      enter(us.ann, arrival, 999_999_999_999_999, 0, day: february(day))
+    }
+
+    tab = us.lena.open_tab("/")
+    expect stats(tab)[0] == "at least 10,999,999,999,999,989"
+  })
+}
