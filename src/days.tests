@@ -99,6 +99,8 @@ test "the picker moves between days, and stops at today" {
     expect tab.address() == "/days/2027-03-01" and not tab.is_visible("Next day")
     tab.click("Previous day")
     expect tab.address() == sunday_path
+    tab.type("Day", "2027-01-15")
+    expect becomes_true(2s, () => tab.is_visible("Friday, January 15, 2027"))
     tab.visit("/days/2027-03-02")
     expect tab.is_visible("That day hasn't begun yet. Days run on UTC.")
   })

@@ -75,6 +75,18 @@ fn completeness(report: DayReport, is_today: Bool) -> Text {
 }
 
 view DayPicker(day: Date, today: Date) {
+  var chosen: Date? = day
+
+  // Each digit that's typed makes another date, so this waits until the typing has stopped.
+  action go_to_chosen() {
+    restart if running
+
+    await sleep(600ms)
+    if @chosen is some(other) and other != day and other.year >= 1970 and other <= today {
+      router.push("/days/{other}")
+    }
+  }
+
   <nav class="row day-picker" aria-label="Days">
     if day.plus_days(-1) is some(earlier) {
       <a class="button icon" href="/days/{earlier}" aria-label="Previous day">
@@ -84,9 +96,9 @@ view DayPicker(day: Date, today: Date) {
     <input
       type="date"
       aria-label="Day"
-      value={day}
+      value={edit @chosen}
       max="{today}"
-      on.change={if value.year >= 1970 and value <= today { router.push("/days/{value}") }}
+      on.input={go_to_chosen()}
     />
     if day.plus_days(1) is some(later) and later <= today {
       <a class="button icon" href="/days/{later}" aria-label="Next day">
