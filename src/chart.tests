@@ -8,10 +8,13 @@ with scenarios, test_tabs
 
 pub fn readings(tab: BrowserTab) -> List<Text> { tab.texts(css(".chart .amount")) }
 
-// Where a bar starts and ends, in whole percents of the room that the bars have.
 fn extent(tab: BrowserTab, row: Int, selector: Str) -> (Int, Int) {
-  track = tab.bounding_box(css(".chart li:nth-child({row}) .track"))
-  bar = tab.bounding_box(css(".chart li:nth-child({row}) {selector}"))
+  extent_in(tab, ".chart li:nth-child({row}) .track", ".chart li:nth-child({row}) {selector}")
+}
+
+// Where a bar starts and ends, in whole percents of the room that it has.
+pub fn extent_in(tab: BrowserTab, track_selector: Str, bar_selector: Str) -> (Int, Int) {
+  (track, bar) = (tab.bounding_box(css(track_selector)), tab.bounding_box(css(bar_selector)))
   edges = [bar.x, bar.x + bar.width].map(
     x => ((x - track.x) / track.width * 100.0).round().to_int() else never
   )
@@ -37,6 +40,11 @@ test "the chart draws what's unexplained at every step, to one scale" {
     expect extent(tab, 1, ".bar") == (20, 80) and extent(tab, 1, ".in-review") == (55, 80)
     expect extent(tab, 2, ".bar") == (0, 20) and extent(tab, 3, ".bar") == (20, 100)
     expect tab.count(css(".chart .bar")) == 3
+
+    // Of the 1,000 lost inside Arrival, 400 is explained and 250 is in review.
+    meter = ".gap[href$='1-1'] .meter"
+    expect extent_in(tab, meter, "{meter} .explained") == (0, 40)
+    expect extent_in(tab, meter, "{meter} .in-review") == (40, 65)
   })
 }
 

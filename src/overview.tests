@@ -1,7 +1,7 @@
 import calls { Seen }
 import test_tabs { css }
 import server/scenarios
-import ./chart { readings }
+import ./chart { extent_in, readings }
 import ./days { stats }
 import ./exchange {
   Exchange, accept, arrival, auction, billing, enter, enter_usual_counts, gap_at, propose, set_up,
@@ -54,6 +54,7 @@ test "the overview adds up a period, without letting a surplus cancel a loss" {
     expect tab.texts(css(".chart small")) == List.filled(5, Text("unknown on 1 day"))
     expect tab.texts(css(".reasons span:not(.share)"))
       == ["Outage", "800", "Duplicates removed", "600"]
+    expect extent_in(tab, ".reasons li:nth-child(2)", ".reasons li:nth-child(2) .share") == (0, 75)
   })
 }
 

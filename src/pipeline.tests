@@ -106,3 +106,14 @@ test "someone whose invitation is withdrawn is no longer on their team" {
     expect admin.send(Server.pipeline.current()).stages[0].member_names.is_empty()
   })
 }
+
+test "an admin puts the stages in order with the keys" with test_tabs {
+  play(() => {
+    admin = set_up().admin
+    tab = admin.open_tab("/pipeline")
+    tab.focus(css(".stage-sorter li:last-child button:first-of-type"))
+    for key in ["space", "up", "space"] { tab.press(key) }
+    expect stage_names(admin) == ["Arrival", "Billing", "Auction"]
+    expect tab.texts(css(".stage-summary strong")) == ["Arrival", "Billing", "Auction"]
+  })
+}
