@@ -29,6 +29,7 @@ test "the chart draws what's unexplained at every step, to one scale" {
     accept(us.lena, propose(us.cy, "3-3", 500))
     _ = propose(us.ann, "1-1", 250)
     accept(us.lena, propose(us.ann, "1-1", 400))
+    _ = propose(us.bo, "1-2", 50)
     tab = us.ann.open_tab(sunday_path)
     expect tab.texts(css(".chart .step")) == [
       "Inside Arrival", "Arrival → Auction", "Inside Auction", "Auction → Billing",
@@ -39,7 +40,7 @@ test "the chart draws what's unexplained at every step, to one scale" {
     // The scale runs from 200 extra to 800 lost, so zero is a fifth of the way along.
     expect extent(tab, 1, ".bar") == (20, 80) and extent(tab, 1, ".in-review") == (55, 80)
     expect extent(tab, 2, ".bar") == (0, 20) and extent(tab, 3, ".bar") == (20, 100)
-    expect tab.count(css(".chart .bar")) == 3
+    expect extent(tab, 2, ".in-review") == (0, 5) and tab.count(css(".chart .bar")) == 3
 
     // Of the 1,000 lost inside Arrival, 400 is explained and 250 is in review.
     meter = ".gap[href$='1-1'] .meter"

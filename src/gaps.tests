@@ -131,3 +131,27 @@ test "Accept is stopped once if the gap changed while the lead was looking away"
     expect badges(tab) == ["Accepted"]
   })
 }
+
+test "the form counts only the explanations that it would reopen" {
+  play(() => {
+    us = set_up()
+    enter_usual_counts(us)
+    for step_id in ["1-1", "1-2", "2-2"] { accept(us.lena, propose(us.bo, step_id, 100)) }
+    tab = us.ann.open_tab(sunday_path)
+    tab.click("Enter counts for Arrival")
+    tab.type("Sent", "9001")
+    expect tab.is_visible("Saving reopens 2 accepted explanations.")
+  })
+}
+
+test "an explanation of a loss doesn't count as in review once its gap is a surplus" {
+  play(() => {
+    us = set_up()
+    enter_usual_counts(us)
+    _ = propose(us.bo, "1-1", 600)
+    enter(us.ann, arrival, 8_000, 9_000)
+    tab = us.lena.open_tab(gap_path)
+    expect workings(tab) == ["8,000", "9,000", "1,000 extra", "0", "1,000 extra"]
+    expect tab.is_disabled("Accept 600 lost")
+  })
+}
