@@ -27,3 +27,16 @@ The figures:
 - Nobody enters counts for a day that hasn't begun.
 - Changing the pipeline never loses a count or an explanation.
 - Every change to a day is in its history, with who made it, and the history is never rewritten.
+
+## Other things that a user would notice
+- A gap is the earlier count minus the later one. A positive one is shown as "lost", and a negative one as "extra".
+- A count is a whole number of up to 15 digits. A team can enter one of its two counts and leave the other blank.
+- Where counts are missing between two known ones, the change across them is shown apart. It counts as unexplained, and nobody can claim it.
+- Totals of what's unexplained add losses and extras together, so that neither cancels the other. With counts missing they say "at least".
+- An explanation can claim at most what accepted ones have left. Those in review may compete for the same events, and one that no longer fits can't be accepted.
+- A reopened explanation needs a lead again, even if the count is changed back. A lead can also reopen one by hand.
+- A rejection needs a reason. The author can then revise the explanation and send it again, or withdraw it, which is final.
+- A day takes the pipeline as it is when its first count is saved, even if that's long afterward, and keeps those stages. An admin can give it the current pipeline, unless that would hide a count or take away a gap that has ever had an explanation.
+- Stages are retired and never deleted, and no two share a name. Renaming one renames it on every day.
+- Someone may be on several teams. Whoever is on a team now can edit its counts for any day.
+- The overview starts no earlier than the first day that has had a count. It ends yesterday, or today once someone has entered a count for it.
