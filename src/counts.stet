@@ -17,6 +17,8 @@ export mutation save(
   stage_id: StageId,
   change: Edit<Counts>,
 ) -> Counts {
+  claim if succeeds { db.ledger_for(day).tally.counts_of(stage_id) == result }
+
   var ledger = access.ledger_to_count(db, tx, day, stage_id)
   saved = ledger.tally.counts_of(stage_id)
   counts = change.over(saved)

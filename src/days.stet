@@ -68,6 +68,11 @@ fn new_route(db: State, day: Date) -> NewRoute {
 
 // This is for a day whose first count came in before the pipeline was put right.
 export mutation use_current_pipeline(edit db: State, edit tx: Tx, seen: Seen<NewRoute>) {
+  claim if succeeds {
+    seen.value.route == figures.route_text(old db, (old db).pipeline)
+      and db.days.row(seen.value.day)?.tally.stages == (old db).pipeline
+  }
+
   access.check_may_change_pipeline(tx)
   day = seen.value.day
   var ledger = access.started_ledger(db, day)

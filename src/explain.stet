@@ -8,6 +8,14 @@ import ./history
 import ./state { State }
 
 export mutation propose(edit db: State, edit tx: Tx, gap: Seen<GapVersion>, details: Details) {
+  claim if succeeds {
+    (old db).days.row(gap.value.day) is some(was)
+      and gaps.saved_explanation(db, gap.value.day, was.explanations.size) is some(one)
+      and one.details == details
+      and one.place.id() == gap.value.step_id
+      and gaps.has_size(old db, gap.value.day, one.place, gap.value.size)
+  }
+
   day = gap.value.day
   var ledger = access.started_ledger(db, day)
   place = access.step(ledger, gap.value.step_id).place
@@ -23,6 +31,13 @@ export mutation revise(
   number: Int,
   change: Edit<Details>,
 ) -> Details {
+  claim if succeeds {
+    gaps.saved_explanation(db, gap.value.day, number) is some(one)
+      and one.details == result
+      and one.status is :waiting
+      and gaps.has_size(old db, gap.value.day, one.place, gap.value.size)
+  }
+
   day = gap.value.day
   var ledger = access.ledger_to(db, tx, :reword, day, number)
   saved = ledger.explanation(number)
@@ -34,6 +49,12 @@ export mutation revise(
 }
 
 export mutation withdraw(edit db: State, edit tx: Tx, seen: Seen<Version>) {
+  claim if succeeds {
+    gaps.is_up_to_date(old db, seen.value)
+      and gaps.saved_explanation(db, seen.value.day, seen.value.number) is some(one)
+      and one.status is :withdrawn
+  }
+
   Version { day, number, .. } = seen.value
   var ledger = access.ledger_to(db, tx, :reword, day, number)
   gaps.check_unchanged(seen, ledger)

@@ -97,6 +97,22 @@ fn version_of(day: Date, ledger: Ledger, number: Int) -> Version {
   Version { day, number, revision: one.revision, gap: ledger.tally.gap(one.place) }
 }
 
+// The explanation that someone's screen showed, as it's saved.
+pub spec fn saved_explanation(db: State, day: Date, number: Int) -> Explanation? {
+  (try db.days.row(day)).explanations.get(number)
+}
+
+// Whether neither an explanation nor its gap has changed since someone saw them.
+pub spec fn is_up_to_date(db: State, seen: Version) -> Bool {
+  saved_explanation(db, seen.day, seen.number) is some(one)
+    and one.revision == seen.revision
+    and has_size(db, seen.day, one.place, seen.gap)
+}
+
+pub spec fn has_size(db: State, day: Date, place: Place, size: Int?) -> Bool {
+  db.days.row(day) is some(ledger) and ledger.tally.gap(place) == size
+}
+
 pub fn check_unchanged(seen: Seen<Version>, ledger: Ledger) {
   seen.check_unchanged(
     version_of(seen.value.day, ledger, seen.value.number),
