@@ -1,6 +1,6 @@
 // What `State.rules` asks of each change to a day. Each function compares its ledger as it `was`
 // with how it is `now`. They're written apart from the mutations, so that one slip can't fool both.
-import ./explanation { Explanation }
+import ./explanation { Explanation, Status }
 import ./ledger { Ledger }
 import ./state { State }
 import ./tally { Counts }
@@ -17,6 +17,14 @@ pub fn reopens_changed_gaps(was: Ledger, now: Ledger) -> Bool {
   now.explanations.all(one => {
     one.status is not :accepted or now.tally.gap(one.place) == was.tally.gap(one.place)
   })
+}
+
+// A lead may reopen any explanation by hand, but not along with a count, even their own team's.
+pub fn reopens_no_others(was: Ledger, now: Ledger) -> Bool {
+  now.tally.counts == was.tally.counts
+    or all_changed_explanations(was, now, (_, one) => {
+      one.status is not :reopened or now.tally.gap(one.place) != was.tally.gap(one.place)
+    })
 }
 
 pub fn has_place_for_everything(ledger: Ledger) -> Bool {
@@ -45,6 +53,38 @@ pub fn only_leads_decide(was: Ledger, now: Ledger, user_id: Str, is_lead: Bool) 
     :accepted | :rejected => is_lead and one.author_id != user_id and one.changed.user_id == user_id
     :reopened => is_lead or now.tally.gap(one.place) != was.tally.gap(one.place)
     :waiting | :withdrawn => true
+  })
+}
+
+// The first row that matches wins. A revision makes an explanation wait again.
+table may_move(from: Status, to: Status) -> Bool {
+  :withdrawn            | _                      => false
+  :accepted             | :reopened              => true
+  :accepted             | _                      => false
+  _                     | :waiting or :withdrawn => true
+  :waiting or :reopened | :accepted or :rejected => true
+  _                     | _                      => false
+}
+
+pub fn moves_in_order(was: Ledger, now: Ledger) -> Bool {
+  all_changed_explanations(was, now, (earlier, one) => {
+    may_move(earlier?.status else :waiting, one.status)
+  })
+}
+
+// An outdated screen is known by its revision, so a change that kept it would go unnoticed.
+pub fn marks_each_change(was: Ledger, now: Ledger, user_id: Str) -> Bool {
+  all_changed_explanations(was, now, (earlier, one) => {
+    one.revision > (earlier?.revision else 0) and one.changed.user_id == user_id
+  })
+}
+
+pub fn claims_fit_known_gaps(was: Ledger, now: Ledger) -> Bool {
+  all_changed_explanations(was, now, (_, one) => {
+    one.status is not :waiting
+      or (now.tally.gap(one.place) is some(gap)
+        and (one.direction is :extra) == (gap < 0)
+        and one.details.amount <= gap.abs() - was.explained(one.place))
   })
 }
 

@@ -93,6 +93,11 @@ pub State is saved_state.Stored {
       tx.keeps_rule("no explanation stays accepted when its gap changes", is_reopened)
     proved require kept_reopening
 
+    reopens_no_others = all_days(before, after, day_rules.reopens_no_others)
+    kept_others =
+      tx.keeps_rule("a new count reopens nothing on a gap that it leaves alone", reopens_no_others)
+    proved require kept_others
+
     only_authors_write =
       all_days(before, after, (was, now) => { day_rules.only_authors_write(was, now, tx.user_id) })
     kept_wording = tx.keeps_rule(
@@ -108,6 +113,24 @@ pub State is saved_state.Stored {
     kept_decisions =
       tx.keeps_rule("only a lead decides on an explanation, and never their own", only_leads_decide)
     proved require kept_decisions
+
+    moves_in_order = all_days(before, after, day_rules.moves_in_order)
+    kept_order = tx.keeps_rule(
+      "a withdrawal is final, and only an explanation in review is accepted or rejected",
+      moves_in_order,
+    )
+    proved require kept_order
+
+    is_marked =
+      all_days(before, after, (was, now) => day_rules.marks_each_change(was, now, tx.user_id))
+    kept_marks =
+      tx.keeps_rule("each change to an explanation is a new revision, by the caller", is_marked)
+    proved require kept_marks
+
+    claims_fit = all_days(before, after, day_rules.claims_fit_known_gaps)
+    kept_claims =
+      tx.keeps_rule("an explanation claims no more than is left of a known gap", claims_fit)
+    proved require kept_claims
 
     has_begun = days.all_changes(before.days, (day, was, _) => {
       was is not none or day <= time.date(tx.now)

@@ -1,6 +1,7 @@
 // These tests break each rule in `State.rules` on purpose. The mutations never do, so nothing else
-// would notice if a rule were weakened or removed.
-import ./explanation { Explanation, Stamp }
+// would notice if a rule were weakened or removed. Rules overlap, so each test names the one that
+// has to object.
+import ./explanation { Explanation, Stamp, Status }
 import ./history_entry { Recount }
 import ./ledger { duplicates, forged }
 import ./tally { Counts, Tally, inside }
@@ -41,39 +42,38 @@ fn change_day(edit current: State, user_id: Str, day: Date = first_day, change: 
   current.days.put(day, ledger)
 }
 
-// Returns whether the rules let this person make the edit.
-fn is_allowed(user_id: Str, role: Role, make_edit: fn(edit State)) -> Bool {
-  before = sample_state()
+const allowed = "allowed"
+
+// Returns the first rule that this person's edit breaks, or else `allowed`.
+fn verdict(
+  user_id: Str,
+  role: Role,
+  before: State = sample_state(),
+  make_edit: fn(edit State),
+) -> Text {
   var after = copy before, tx = saved_state.fake_tx(user_id, Moment.epoch(), role.rank())
   make_edit(edit after)
   saved_state.run_rules(before, after, edit tx)
-  tx.broken_rule is none
+  if tx.broken_rule is some(broken) { "{broken.text()}" } else { allowed }
 }
 
-test "only a lead or an admin can set someone else's name" {
-  expect is_allowed("ann", :engineer, current => current.names.put("ann", "Ann"))
-  expect not is_allowed("bo", :engineer, current => current.names.put("ann", "Ann"))
-  expect is_allowed("bo", :lead, current => current.names.put("ann", "Ann"))
+fn on_change(user_id: Str, role: Role, change: fn(edit Ledger)) -> Text {
+  verdict(user_id, role, current => change_day(edit current, user_id, change))
 }
 
-test "only an admin can change the pipeline or its teams" {
-  role = each(Role.engineer, Role.lead, Role.admin)
-  taken_over = Stage { name: "Arrival", team: "Edge", member_ids: ["bo"] }
-  expect is_allowed("bo", role, current => current.stages.put(1, taken_over)) == (role is :admin)
-  expect is_allowed("bo", role, current => current.pipeline.reverse()) == (role is :admin)
-  expect may_change("bo", role, it => it.set_stages([2, 1])) == (role is :admin)
+// Edits the explanations directly, as no method of Ledger would.
+fn forge(edit ledger: Ledger, change: fn(edit List<Explanation>)) {
+  var explanations = copy ledger.explanations
+  change(edit explanations)
+  ledger = forged(ledger.tally, explanations)
 }
 
-test "every count and explanation has a place in its day's stages" {
-  expect not may_change("bo", :admin, it => {
-    it = forged(Tally { ..it.tally, stages: [2] }, it.explanations)
-  })
-
-  expect not may_forge("bo", :admin, all => all.push(Explanation { ..all[0], place: inside(9) }))
+fn on_forgery(user_id: Str, role: Role, change: fn(edit List<Explanation>)) -> Text {
+  on_change(user_id, role, ledger => forge(edit ledger, change))
 }
 
-fn may_count(user_id: Str, role: Role, stage: StageId, day: Date = first_day) -> Bool {
-  is_allowed(user_id, role, current => {
+fn on_count(user_id: Str, role: Role, stage: StageId, day: Date = first_day) -> Text {
+  verdict(user_id, role, current => {
     change_day(
       edit current,
       user_id,
@@ -83,83 +83,157 @@ fn may_count(user_id: Str, role: Role, stage: StageId, day: Date = first_day) ->
   })
 }
 
+test "only a lead or an admin can set someone else's name" {
+  rule = "only a lead or an admin can set someone else's name"
+  expect verdict("ann", :engineer, current => current.names.put("ann", "Ann")) == allowed
+  expect verdict("bo", :engineer, current => current.names.put("ann", "Ann")) == rule
+  expect verdict("bo", :lead, current => current.names.put("ann", "Ann")) == allowed
+}
+
+test "only an admin can change the pipeline or its teams" {
+  role = each(Role.engineer, Role.lead, Role.admin)
+  expected = if role is :admin {
+    allowed
+  } else {
+    "only an admin can change the pipeline or its teams"
+  }
+
+  taken_over = Stage { name: "Arrival", team: "Edge", member_ids: ["bo"] }
+  expect verdict("bo", role, current => current.stages.put(1, taken_over)) == expected
+  expect verdict("bo", role, current => current.pipeline.reverse()) == expected
+  expect on_change("bo", role, it => it.set_stages([2, 1])) == expected
+}
+
+test "every count and explanation has a place in its day's stages" {
+  rule = "every count and explanation has a place in its day's stages"
+  expect rule == on_change("bo", :admin, it => {
+    it = forged(Tally { ..it.tally, stages: [2] }, it.explanations)
+  })
+
+  expect on_count("ann", :engineer, 9) == rule
+  expect on_forgery("bo", :admin, all => all.push(Explanation { ..all[0], place: inside(9) }))
+    == rule
+}
+
 test "only a stage's team can change its counts" {
-  expect may_count("ann", :engineer, 1) and may_count("bo", :engineer, 2)
-  expect not may_count("bo", each(Role.engineer, Role.admin), 1)
-  expect not may_count("ann", :engineer, 2)
-  expect not is_allowed("bo", :admin, current => {
+  rule = "only a stage's team can change its counts"
+  expect on_count("ann", :engineer, 1) == allowed and on_count("bo", :engineer, 2) == allowed
+  expect on_count("bo", each(Role.engineer, Role.admin), 1) == rule
+  expect on_count("ann", :engineer, 2) == rule
+  expect on_change("bo", :admin, it => { it = Ledger([1, 2]) }) == rule
+}
+
+test "a day is never removed" {
+  expect allowed != verdict("bo", :admin, current => {
     change_day(edit current, "bo", _ => {})
     current.days.remove(first_day)
   })
-
-  expect not is_allowed("bo", :admin, current => change_day(edit current, "bo", it => {
-    it = Ledger([1, 2])
-  }))
 }
 
 test "a day that hasn't begun has no counts" {
-  expect may_count("ann", :engineer, 1, day: Date { year: 1969, month: 12, day: 31 })
-  expect not may_count("ann", :engineer, 1, day: Date { year: 1970, month: 1, day: 2 })
-}
-
-fn may_change(user_id: Str, role: Role, change: fn(edit Ledger)) -> Bool {
-  is_allowed(user_id, role, current => change_day(edit current, user_id, change))
-}
-
-// Edits the explanations directly, as no method of Ledger would.
-fn may_forge(user_id: Str, role: Role, change: fn(edit List<Explanation>)) -> Bool {
-  may_change(user_id, role, ledger => {
-    var explanations = copy ledger.explanations
-    change(edit explanations)
-    ledger = forged(ledger.tally, explanations)
-  })
+  expect on_count("ann", :engineer, 1, day: Date { year: 1969, month: 12, day: 31 }) == allowed
+  expect on_count("ann", :engineer, 1, day: Date { year: 1970, month: 1, day: 2 })
+    == "a day that hasn't begun has no counts"
 }
 
 test "no explanation stays accepted when its gap changes" {
   recount = Counts { received: 101, sent: 90 }
-  expect may_change("ann", :engineer, it => it.set_counts(1, recount, by("ann")))
-  expect not may_change("ann", :engineer, it => {
+  expect on_change("ann", :engineer, it => it.set_counts(1, recount, by("ann"))) == allowed
+  expect "no explanation stays accepted when its gap changes" == on_change("ann", :engineer, it => {
     it = forged(Tally { stages: [1, 2], counts: Map.of([1], id => (id, recount)) }, it.explanations)
   })
 }
 
+test "a new count reopens nothing on a gap that it leaves alone, even if a lead enters it" {
+  same_gap = Counts { received: 110, sent: 100 }
+  expect on_change("ann", :lead, it => it.set_counts(1, same_gap, by("ann"))) == allowed
+  expect "a new count reopens nothing on a gap that it leaves alone"
+    == on_change("ann", :lead, it => {
+      it.set_counts(1, same_gap, by("ann"))
+      it.reopen(1, by("ann"))
+    })
+}
+
 test "only its author can word an explanation, until it's accepted" {
-  expect may_change("bo", :engineer, it => it.revise(0, duplicates(5), by("bo")))
-  expect not may_change("lena", :admin, it => it.revise(0, duplicates(5), by("lena")))
-  expect not may_change("lena", :admin, it => it.withdraw(0, by("lena")))
-  expect not may_change("ann", :engineer, it => it.propose(inside(1), duplicates(1), by("bo")))
-  expect not may_forge("lena", :lead, all => { all[1].details = duplicates(9) })
-  expect not may_forge("bo", :engineer, all => { all[1].status = :withdrawn })
-  expect not may_forge("ann", :engineer, all => { all[0].author_id = "ann" })
-  expect not may_forge("bo", :admin, all => all.truncate(1))
+  rule = "only its author can word an explanation, until it's accepted"
+  expect on_change("bo", :engineer, it => it.revise(0, duplicates(5), by("bo"))) == allowed
+  expect on_change("lena", :admin, it => it.revise(0, duplicates(5), by("lena"))) == rule
+  expect on_change("lena", :admin, it => it.withdraw(0, by("lena"))) == rule
+  expect on_change("ann", :engineer, it => it.propose(inside(1), duplicates(1), by("bo"))) == rule
+  expect on_forgery("lena", :lead, all => { all[1].details = duplicates(9) }) == rule
+  expect on_forgery("bo", :engineer, all => { all[1].status = :withdrawn }) == rule
+  expect on_forgery("ann", :engineer, all => { all[0].author_id = "ann" }) == rule
+  expect on_forgery("bo", :admin, all => all.truncate(1)) == rule
 }
 
 test "only a lead decides on an explanation, and never their own" {
-  (user_id, role) = each(("lena", Role.lead), ("ann", Role.engineer), ("bo", Role.admin))
-  expect may_change(user_id, role, it => it.accept(0, by(user_id))) == (user_id == "lena")
-  expect may_change(user_id, role, it => it.reject(0, "No.", by(user_id))) == (user_id == "lena")
-  expect may_change(user_id, role, it => it.reopen(1, by(user_id))) == (user_id != "ann")
-  expect not may_change(user_id, role, it => it.accept(0, by("someone else")))
+  rule = "only a lead decides on an explanation, and never their own"
+  (user_id, role, deciding, reopening) = each(
+    ("lena", Role.lead, allowed, allowed),
+    ("ann", Role.engineer, rule, rule),
+    ("bo", Role.admin, rule, allowed),
+  )
+  expect on_change(user_id, role, it => it.accept(0, by(user_id))) == deciding
+  expect on_change(user_id, role, it => it.reject(0, "No.", by(user_id))) == deciding
+  expect on_change(user_id, role, it => it.reopen(1, by(user_id))) == reopening
+  expect on_change(user_id, role, it => it.accept(0, by("someone else"))) == rule
+}
+
+// The move is made by whoever has the right to give that status: its author, or else a lead.
+fn is_move_allowed(from: Status, to: Status) -> Bool {
+  var before = sample_state()
+  _ = before.days.update(first_day, it => forge(edit it, all => { all[0].status = from }))
+  user_id = if to is :waiting | :withdrawn { "bo" } else { "lena" }
+  allowed == verdict(user_id, :lead, before: before, current => {
+    change_day(edit current, user_id, it => {
+      forge(edit it, all => { all[0] = all[0].moved_to(to, by(user_id), "Why.") })
+    })
+  })
+}
+
+fn next_statuses(from: Status) -> List<Status> {
+  Status.all.filter(to => is_move_allowed(from, to))
+}
+
+test "a withdrawal is final, and only an explanation in review is accepted or rejected" {
+  expect next_statuses(each(Status.waiting, Status.reopened))
+    == [:waiting, :accepted, :rejected, :withdrawn]
+  expect next_statuses(:accepted) == [:reopened]
+  expect next_statuses(:rejected) == [:waiting, :withdrawn]
+  expect next_statuses(:withdrawn).is_empty()
+}
+
+test "each change to an explanation is a new revision, by the caller" {
+  rule = "each change to an explanation is a new revision, by the caller"
+  expect on_forgery("bo", :engineer, all => { all[0].details = duplicates(5) }) == rule
+  expect on_change("bo", :engineer, it => it.withdraw(0, by("ann"))) == rule
+  expect on_change("lena", :lead, it => it.reopen(1, by("ann"))) == rule
+}
+
+fn on_claim(one: Explanation) -> Text { on_forgery("bo", :engineer, all => all.push(one)) }
+
+test "an explanation claims no more than is left of a known gap" {
+  rule = "an explanation claims no more than is left of a known gap"
+  first = sample_state().ledger_for(first_day).explanation(0)
+  expect on_claim(Explanation { ..first, details: duplicates(7) }) == allowed
+  expect on_claim(Explanation { ..first, details: duplicates(8) }) == rule
+  expect on_claim(Explanation { ..first, direction: :extra }) == rule
+  expect on_claim(Explanation { ..first, place: inside(2) }) == rule
 }
 
 test "every change to a day is in its history" {
-  expect not is_allowed("bo", :engineer, current => {
+  expect "every change to a day is in its history" == verdict("bo", :engineer, current => {
     change_day(edit current, "bo", it => it.withdraw(0, by("bo")))
     current.history.remove((first_day, "2"))
   })
 }
 
 test "the history is only added to, in the caller's name" {
-  expect is_allowed("bo", :admin, current => current.history.put((first_day, "2"), entry_by("bo")))
-  expect not is_allowed(
-    "bo",
-    :admin,
-    current => current.history.put((first_day, "2"), entry_by("ann")),
-  )
-  expect not is_allowed(
-    "bo",
-    :admin,
-    current => current.history.put((first_day, "1"), entry_by("bo")),
-  )
-  expect not is_allowed("ann", :admin, current => current.history.remove((first_day, "1")))
+  rule = "the history is only added to, in the caller's name"
+  old_key = (first_day, Text("1"))
+  new_key = (first_day, Text("2"))
+  expect verdict("bo", :admin, current => current.history.put(new_key, entry_by("bo"))) == allowed
+  expect verdict("bo", :admin, current => current.history.put(new_key, entry_by("ann"))) == rule
+  expect verdict("bo", :admin, current => current.history.put(old_key, entry_by("bo"))) == rule
+  expect verdict("ann", :admin, current => current.history.remove(old_key)) == rule
 }
