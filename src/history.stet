@@ -14,7 +14,24 @@ pub fn stamp(tx: Tx) -> Stamp { Stamp { user_id: tx.user_id, at: tx.now } }
 
 // Saves a day, along with an entry for each thing that has changed in it.
 pub fn save_day(edit db: State, edit tx: Tx, day: Date, ledger: Ledger) {
-  for change in changes_between(db.ledger_for(day), ledger) {
+  claim db.history.count_in(:under(day))
+    == (old db).history.count_in(:under(day))
+      + changes_between((old db).ledger_for(day), ledger).size
+  claim every change in changes_between((old db).ledger_for(day), ledger) {
+    any id: Text {
+      (old db).history.row((day, id)) is none and db.history.row((day, id))?.change == change
+    }
+  }
+
+  changes = changes_between(db.ledger_for(day), ledger)
+  for done, change in changes {
+    invariant db.history.count_in(:under(day)) == (old db).history.count_in(:under(day)) + done
+    invariant every earlier in changes[..done] {
+      any id: Text {
+        (old db).history.row((day, id)) is none and db.history.row((day, id))?.change == earlier
+      }
+    }
+
     invariant every key: (Date, Text) {
       db.history.row(key) == (old db).history.row(key)
         or ((old db).history.row(key) is none and db.history.row(key)?.stamp.user_id == tx.user_id)

@@ -13,6 +13,33 @@ pub data Entry { stamp: Stamp, change: Change }
 
 // Comparing the two ledgers finds side effects too, such as what a new count has reopened.
 pub fn changes_between(was: Ledger, now: Ledger) -> List<Change> {
+  // Every difference is listed.
+  claim now.tally.stages == was.tally.stages or result.has(:restaged(now.tally.stages))
+  claim every stage in now.tally.stages {
+    was.tally.counts_of(stage) == now.tally.counts_of(stage) or result.has(:counted(Recount {
+      stage,
+      was: was.tally.counts_of(stage),
+      now: now.tally.counts_of(stage),
+    }))
+  }
+
+  claim every number, one in now.explanations {
+    was.explanations.get(number) == one or result.has(:explained(one))
+  }
+
+  // Nothing is listed that didn't happen.
+  claim every change in result {
+    match change {
+      :restaged(stages) => stages == now.tally.stages and stages != was.tally.stages
+      :counted(recount) => recount.was == was.tally.counts_of(recount.stage)
+        and recount.now == now.tally.counts_of(recount.stage)
+        and recount.was != recount.now
+      :explained(one) => any number, saved in now.explanations {
+        saved == one and was.explanations.get(number) != one
+      }
+    }
+  }
+
   var changes = List<Change>()
   if now.tally.stages != was.tally.stages { changes.push(:restaged(now.tally.stages)) }
   for stage in now.tally.stages {

@@ -21,10 +21,9 @@ pub fn reopens_changed_gaps(was: Ledger, now: Ledger) -> Bool {
 
 // A lead may reopen any explanation by hand, but not along with a count, even their own team's.
 pub fn reopens_no_others(was: Ledger, now: Ledger) -> Bool {
-  now.tally.counts == was.tally.counts
-    or all_changed_explanations(was, now, (_, one) => {
-      one.status is not :reopened or now.tally.gap(one.place) != was.tally.gap(one.place)
-    })
+  now.tally.counts == was.tally.counts or all_changed_explanations(was, now, (_, one) => {
+    one.status is not :reopened or now.tally.gap(one.place) != was.tally.gap(one.place)
+  })
 }
 
 pub fn has_place_for_everything(ledger: Ledger) -> Bool {

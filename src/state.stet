@@ -144,7 +144,8 @@ pub State is saved_state.Stored {
       history.count_under(day) > before.history.count_under(day)
     })
 
-    tx.guard_rule("every change to a day is in its history", is_recorded)
+    kept_record = tx.keeps_rule("every change to a day is in its history", is_recorded)
+    proved require kept_record
 
     is_only_added_to = history.all_changes(before.history, (_, was, now) => {
       was is none and now?.stamp.user_id == tx.user_id
