@@ -48,7 +48,8 @@ pub fn Ledger.set_counts(edit self, stage: StageId, counts: Counts, stamp: Stamp
   claim @explanations.size == old @explanations.size
   claim every number, was in old @explanations {
     if was.status is :accepted and @tally.gap(was.place) != (old @tally).gap(was.place) {
-      @explanations[number].status is :reopened
+      @explanations[number] == was.moved_to(:reopened, stamp, @explanations[number].comment)
+        and @explanations[number].status is :reopened
     } else {
       @explanations[number] == was
     }

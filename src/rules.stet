@@ -2,8 +2,9 @@
 // with how it is `now`. They're written apart from the mutations, so that one slip can't fool both.
 import ./explanation { Explanation, Status }
 import ./ledger { Ledger }
+import ./stage { StageId }
 import ./state { State }
-import ./tally { Counts }
+import ./tally { Counts, is_step }
 
 pub fn only_own_counts(was: Ledger, now: Ledger, db: State, user_id: Str) -> Bool {
   was.tally.counts.all((stage, _) => now.tally.counts.has(stage))
@@ -26,9 +27,14 @@ pub fn reopens_no_others(was: Ledger, now: Ledger) -> Bool {
   })
 }
 
+pub fn has_no_repeats(stages: [StageId]) -> Bool {
+  every i, stage in stages {
+    every j in 0..i { stages[j] != stage }
+  }
+}
+
 pub fn has_place_for_everything(ledger: Ledger) -> Bool {
-  places = ledger.tally.places()
-  ledger.explanations.all(one => places.has(one.place))
+  ledger.explanations.all(one => is_step(ledger.tally.stages, one.place))
     and ledger.tally.counts.all(
       (stage, counts) => ledger.tally.stages.has(stage) or counts == Counts {}
     )

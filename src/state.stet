@@ -77,8 +77,18 @@ pub State is saved_state.Stored {
     )
     proved require kept_pipeline
 
-    has_places = all_days(before, after, (_, now) => day_rules.has_place_for_everything(now))
-    tx.guard_rule("every count and explanation has a place in its day's stages", has_places)
+    keeps_stages = stages.all_changes(before.stages, (_, _, saved) => saved is not none)
+    kept_stages = tx.keeps_rule("a stage is never deleted", keeps_stages)
+    proved require kept_stages
+
+    // A proof starts from any rows at all. `invariants` refuses those that fail this already.
+    keeps_places = all_days(before, after, (was, now) => {
+      day_rules.has_place_for_everything(now) or not day_rules.has_place_for_everything(was)
+    })
+
+    kept_places =
+      tx.keeps_rule("every count and explanation has a place in its day's stages", keeps_places)
+    proved require kept_places
 
     // Counts and explanations.
     only_own_counts = all_days(before, after, (was, now) => {
@@ -154,6 +164,21 @@ pub State is saved_state.Stored {
     kept_history =
       tx.keeps_rule("the history is only added to, in the caller's name", is_only_added_to)
     proved require kept_history
+  }
+
+  // This runs after every change too, and at a start on the rows that another release saved.
+  fn invariants(before: State, after: State, edit checks: saved_state.Checks) {
+    has_places =
+      after.days.all_new_values(before.days, it => it, day_rules.has_place_for_everything)
+    checks.guard_rule("no saved count or explanation is out of place", has_places)
+
+    has_each_once = day_rules.has_no_repeats(after.pipeline)
+      and after.days.all_new_values(
+        before.days,
+        it => it.tally.stages,
+        it => day_rules.has_no_repeats(it),
+      )
+    checks.guard_rule("no stage is in the pipeline twice, now or on any day", has_each_once)
   }
 }
 

@@ -115,6 +115,28 @@ test "every count and explanation has a place in its day's stages" {
     == rule
 }
 
+test "a day that was saved with something out of place can't stay so" {
+  var before = sample_state()
+  _ = before.days.update(first_day, it => {
+    it = forged(Tally { ..it.tally, stages: [2] }, it.explanations)
+  })
+
+  expect "no saved count or explanation is out of place"
+    == verdict("bo", :engineer, before: before, current => {
+      change_day(edit current, "bo", it => it.withdraw(0, by("bo")))
+    })
+}
+
+test "a stage is never deleted" {
+  expect verdict("bo", :admin, current => current.stages.remove(2)) == "a stage is never deleted"
+}
+
+test "no stage is in the pipeline twice, now or on any day" {
+  rule = "no stage is in the pipeline twice, now or on any day"
+  expect verdict("bo", :admin, current => current.pipeline.push(1)) == rule
+  expect on_change("bo", :admin, it => it.set_stages([1, 2, 1])) == rule
+}
+
 test "only a stage's team can change its counts" {
   rule = "only a stage's team can change its counts"
   expect on_count("ann", :engineer, 1) == allowed and on_count("bo", :engineer, 2) == allowed

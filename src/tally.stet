@@ -32,6 +32,13 @@ pub fn between(sender: StageId, receiver: StageId) -> Place {
   }
 }
 
+// The rules ask this, so it's written apart from `Tally.places`.
+pub fn is_step(stages: [StageId], place: Place) -> Bool {
+  any i, stage in stages {
+    place == inside(stage) or (i > 0 and place == between(stages[i - 1], stage))
+  }
+}
+
 // The change across a run of missing counts, from the known one at `since` to the next that's
 // known. Its size is certain, though nobody can tell which of those steps it happened in.
 pub data BlindSpot { since: Point, size: Int }
@@ -81,7 +88,11 @@ fn Tally.points(self) -> List<Point> {
   })
 }
 
-pub fn Tally.places(self) -> List<Place> { @steps().map(step => step.place) }
+pub fn Tally.places(self) -> List<Place> {
+  claim every place: Place { result.has(place) == is_step(@stages, place) }
+
+  @steps().map(step => step.place)
+}
 
 // Every step from the first count to the last, in order.
 pub fn Tally.steps(self) -> List<Step> {
