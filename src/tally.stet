@@ -77,11 +77,44 @@ pub fn Tally.gap(self, place: Place) -> Int? {
 pub fn Tally.first_count(self) -> Count? { @counts_of(try @stages.first()).received }
 pub fn Tally.last_count(self) -> Count? { @counts_of(try @stages.last()).sent }
 
-pub fn Tally.difference(self) -> Int? { Int(try @first_count()) - (try @last_count()) }
+pub fn Tally.difference(self) -> Int? {
+  claim if @stages.first() is some(start) and @stages.last() is some(end) {
+    result == @gap(Place { from: inside(start).from, to: inside(end).to })
+  } else {
+    result is none
+  }
 
-pub fn Tally.missing_counts(self) -> Int { @points().count(point => @count(point) is none) }
+  Int(try @first_count()) - (try @last_count())
+}
+
+pub fn Tally.missing_counts(self) -> Int {
+  claim result == range_list(0, 2 * @stages.size).count(at => @count(@point_at(at)) is none)
+  claim (result == 0) == every stage in @stages { @gap(inside(stage)) is not none }
+
+  points = @points()
+  prove every i, stage in @stages {
+    inside(stage) == Place { from: points[2 * i], to: points[2 * i + 1] }
+  }
+
+  points.count(point => @count(point) is none)
+}
+
+// Point 2n is what stage n received, and the next is what it sent. Step n starts at point n.
+spec fn Tally.point_at(self, at: Int) -> Point {
+  if at % 2 == 0 { inside(@stages[at / 2]).from } else { inside(@stages[at / 2]).to }
+}
+
+// Whether two points have counts, and there are some between them, which are all missing.
+spec fn Tally.spans_missing(self, start: Int, end: Int) -> Bool {
+  start + 1 < end
+    and @count(@point_at(start)) is not none
+    and @count(@point_at(end)) is not none
+    and every at in start + 1..end { @count(@point_at(at)) is none }
+}
 
 fn Tally.points(self) -> List<Point> {
+  claim result.size == 2 * @stages.size and every at, point in result { point == @point_at(at) }
+
   List.filled_by(@stages.size * 2, i => Point {
     stage: @stages[i / 2],
     side: if i % 2 == 0 { :received } else { :sent },
@@ -114,10 +147,29 @@ pub fn Tally.steps(self) -> List<Step> {
   claim every step in result { step.gap == @gap(step.place) }
   claim every step in result { step.gap is none or step.blind_spot is none }
 
+  // Each run of missing counts between two known ones has a blind spot, which is the earlier of
+  // those minus the later. There are no others.
+  claim every at, step in result {
+    every start in 0..at {
+      if @spans_missing(start, at + 1) {
+        step.blind_spot?.since == @point_at(start)
+          and step.blind_spot?.size == @gap(Place { from: @point_at(start), to: step.place.to })
+      }
+    }
+  }
+
+  claim every at, step in result {
+    step.blind_spot is none or any start in 0..at { @spans_missing(start, at + 1) }
+  }
+
   points = @points()
   var steps = List<Step>()
   var last_known = points.first() else return steps
+  spec var known_at = 0
   for i in 1..points.size {
+    invariant 0 <= known_at < i and last_known == @point_at(known_at)
+    invariant known_at == 0 or @count(last_known) is not none
+    invariant every at in known_at + 1..i { @count(@point_at(at)) is none }
     invariant steps.size == i - 1
     invariant every at, step in steps {
       step.place == Place { from: points[at], to: points[at + 1] }
@@ -133,7 +185,10 @@ pub fn Tally.steps(self) -> List<Step> {
     gap = @gap(place)
     blind_spot = if gap is none { @blind_spot(last_known, place.to) } else { none }
     steps.push(Step { place, gap, blind_spot })
-    if @count(place.to) is not none { last_known = place.to }
+    if @count(place.to) is not none {
+      last_known = place.to
+      spec known_at = i
+    }
   }
 
   steps
