@@ -34,6 +34,27 @@ pub data DayReport {
 export query today(_: User, now: Now) -> Date { time.date(now) }
 
 export query report(user: User, db: State, now: Now, day: Date) -> DayReport {
+  spec tally = db.ledger_for(day).tally
+  claim if succeeds {
+    figures.are_steps_of(result.steps, db.ledger_for(day))
+      and figures.is_remainder_of(result.remainder, result.steps)
+      and result.missing_counts == tally.missing_counts()
+      and result.stages.size == tally.stages.size
+      and every at, id in tally.stages { result.stages[at].counts == tally.counts_of(id) }
+  }
+
+  // The gaps on the screen add up to the difference between the counts on the screen.
+  claim if succeeds {
+    result.first_count == result.stages.first()?.counts.received
+      and result.last_count == result.stages.last()?.counts.sent
+      and if result.first_count is some(first) and result.last_count is some(last) {
+        result.difference == some(first - last)
+          and result.steps.sum(figures.signed_change) == first - last
+      } else {
+        result.difference is none
+      }
+  }
+
   access.check_has_begun(day, now)
   ledger = db.ledger_for(day)
   steps = figures.shown_steps(db, ledger)

@@ -1,7 +1,7 @@
 // How much of each gap has been explained. Every screen gets its figures from here.
 import ../share/remainder { Remainder }
 import ./access
-import ./explanation { direction_of }
+import ./explanation { Explanation, direction_of }
 import ./ledger { Ledger }
 import ./stage { StageId }
 import ./state { State }
@@ -30,6 +30,13 @@ pub fn gap_figures(ledger: Ledger, place: Place) -> GapFigures? {
       and (gap.unexplained == 0 or (gap.unexplained > 0) == (gap.size > 0))
   }
 
+  claim if result is some(gap) {
+    gap.in_review == min(
+      gap.unexplained.abs(),
+      ledger.explanations.sum(one => open_claim(one, place, gap.size)),
+    )
+  }
+
   size = try ledger.tally.gap(place)
   explained = ledger.explained(place)
   left = size.abs() - explained
@@ -37,7 +44,10 @@ pub fn gap_figures(ledger: Ledger, place: Place) -> GapFigures? {
   // Open explanations may compete for the same events, so together they can claim more than is
   // left.
   var in_review = 0
-  for one in ledger.explanations {
+  for done, one in ledger.explanations {
+    invariant in_review
+      == min(left, ledger.explanations[..done].sum(earlier => open_claim(earlier, place, size)))
+
     if one.place == place and one.status.is_open() and one.direction == direction_of(size) {
       in_review = min(left, in_review + one.details.amount)
     }
@@ -46,11 +56,48 @@ pub fn gap_figures(ledger: Ledger, place: Place) -> GapFigures? {
   GapFigures { size, explained, in_review, unexplained: if size < 0 { -left } else { left } }
 }
 
+// How much of a gap an explanation asks for, if a lead has yet to decide on it.
+spec fn open_claim(one: Explanation, place: Place, gap: Int) -> Int {
+  is_of_gap = one.place == place and (one.direction is :extra) == (gap < 0)
+  if is_of_gap and one.status is :waiting | :reopened { one.details.amount } else { 0 }
+}
+
+// Whether these are the day's steps in order, each with its own figures.
+pub spec fn are_steps_of(shown: [ShownStep], ledger: Ledger) -> Bool {
+  steps = ledger.tally.steps()
+  shown.size == steps.size and every at, step in steps { shows(shown[at], ledger, step) }
+}
+
+pub spec fn shows(shown: ShownStep, ledger: Ledger, step: Step) -> Bool {
+  shown.id == step.place.id()
+    and shown.gap == gap_figures(ledger, step.place)
+    and shown.blind_spot?.size == step.blind_spot?.size
+}
+
+// The term that a step adds to a day's sum.
+pub spec fn signed_change(step: ShownStep) -> Int {
+  (step.gap?.size else 0) + (step.blind_spot?.size else 0)
+}
+
 pub fn shown_steps(db: State, ledger: Ledger) -> List<ShownStep> {
-  ledger.tally.steps().map(step => shown_step(db, ledger, step))
+  claim if succeeds { are_steps_of(result, ledger) }
+  claim if succeeds and ledger.tally.difference() is some(difference) {
+    result.sum(signed_change) == difference
+  }
+
+  steps = ledger.tally.steps()
+  shown = steps.map(step => shown_step(db, ledger, step))
+  prove every at, step in steps { signed_change(shown[at]) == step.known_change() }
+  prove every n in 0..=steps.size {
+    shown[..n].sum(signed_change) == steps[..n].sum(step => step.known_change())
+  }
+
+  shown
 }
 
 pub fn shown_step(db: State, ledger: Ledger, step: Step) -> ShownStep {
+  claim if succeeds { shows(result, ledger, step) }
+
   ShownStep {
     id: step.place.id(),
     title: title_of(db, step.place),
@@ -63,8 +110,27 @@ pub fn shown_step(db: State, ledger: Ledger, step: Step) -> ShownStep {
   }
 }
 
+pub spec fn still_lost(step: ShownStep) -> Int {
+  max(step.gap?.unexplained else 0, 0) + max(step.blind_spot?.size else 0, 0)
+}
+
+pub spec fn still_extra(step: ShownStep) -> Int {
+  max(-(step.gap?.unexplained else 0), 0) + max(-(step.blind_spot?.size else 0), 0)
+}
+
+pub spec fn is_remainder_of(remainder: Remainder, steps: [ShownStep]) -> Bool {
+  remainder.lost == steps.sum(still_lost) and remainder.extra == steps.sum(still_extra)
+}
+
 // Nobody can explain a blind spot, so all of it remains.
 pub fn remainder_of(steps: [ShownStep]) -> Remainder {
+  claim is_remainder_of(result, steps)
+
+  // A surplus never hides a loss: nothing remains in all only if nothing does at any step.
+  claim (result.lost + result.extra == 0) == every step in steps {
+    (step.gap?.unexplained else 0) == 0 and (step.blind_spot?.size else 0) == 0
+  }
+
   var remainder = Remainder {}
   for step in steps {
     if step.gap is some(gap) { remainder.add(gap.unexplained) }
