@@ -4,8 +4,10 @@ import server/backend { Now, User }
 import ../share/reasons { Reason }
 import ../share/remainder { Remainder }
 import ./chart { Chart, chart_of }
+import ./explanation { Explanation }
 import ./figures
 import ./figures { ShownStep }
+import ./ledger { Ledger }
 import ./period { Period }
 import ./state { State }
 
@@ -27,8 +29,32 @@ pub data Overview {
 }
 
 export query of_period(_: User, db: State, now: Now, period: Period) -> Overview {
+  claim if succeeds {
+    every shown in result.days { summarizes(shown, db.ledger_for(shown.day)) }
+  }
+
+  // The totals cover just the days that are shown.
+  claim if succeeds {
+    result.remainder.lost == result.days.sum(shown => shown.remainder.lost)
+      and result.remainder.extra == result.days.sum(shown => shown.remainder.extra)
+  }
+
+  claim if succeeds {
+    are_reason_totals(result.reasons, db, result.days.map(shown => shown.day))
+  }
+
   dates = days_due(db, period, time.date(now))
   days = dates.map(day => summary(db, day))
+  prove every n in 0..=days.size {
+    days[..n].flat_map(day => day.steps).sum(figures.still_lost)
+      == days[..n].sum(day => day.remainder.lost)
+  }
+
+  prove every n in 0..=days.size {
+    days[..n].flat_map(day => day.steps).sum(figures.still_extra)
+      == days[..n].sum(day => day.remainder.extra)
+  }
+
   Overview {
     chart: chart_of(days.map(day => day.steps)),
     remainder: figures.remainder_of(days.flat_map(day => day.steps)),
@@ -46,7 +72,15 @@ pub fn days_due(db: State, period: Period, today: Date) -> List<Date> {
     .filter(day => day >= first_day and (db.days.has(day) or not db.pipeline.is_empty()))
 }
 
+spec fn summarizes(shown: DaySummary, ledger: Ledger) -> Bool {
+  figures.are_steps_of(shown.steps, ledger)
+    and figures.is_remainder_of(shown.remainder, shown.steps)
+    and shown.missing_counts == ledger.tally.missing_counts()
+}
+
 fn summary(db: State, day: Date) -> DaySummary {
+  claim if succeeds { result.day == day and summarizes(result, db.ledger_for(day)) }
+
   ledger = db.ledger_for(day)
   steps = figures.shown_steps(db, ledger)
   DaySummary {
@@ -57,13 +91,54 @@ fn summary(db: State, day: Date) -> DaySummary {
   }
 }
 
-fn reason_totals(db: State, dates: [Date]) -> List<ReasonTotal> {
-  accepted =
-    dates.flat_map(day => db.ledger_for(day).explanations).filter(it => it.status is :accepted)
-  totals = Reason.all.map(reason => ReasonTotal {
-    reason,
-    events: accepted.filter(it => it.details.reason == reason).sum(it => Int(it.details.amount)),
+// Only an accepted explanation counts, so one that a corrected count has reopened doesn't.
+spec fn accepted_for(reason: Reason, explanations: [Explanation]) -> Int {
+  explanations.sum(one => {
+    if one.status is :accepted and one.details.reason == reason { one.details.amount } else { 0 }
   })
+}
+
+// Each reason that explains anything is listed once, with its total.
+spec fn are_reason_totals(totals: [ReasonTotal], db: State, dates: [Date]) -> Bool {
+  explanations = dates.flat_map(day => db.ledger_for(day).explanations)
+  (every total in totals { total.events == accepted_for(total.reason, explanations) })
+    and every reason: Reason {
+      totals.count(total => total.reason == reason) == Int(accepted_for(reason, explanations) > 0)
+    }
+}
+
+fn reason_totals(db: State, dates: [Date]) -> List<ReasonTotal> {
+  claim are_reason_totals(result, db, dates)
+
+  explanations = dates.flat_map(day => db.ledger_for(day).explanations)
+  totals =
+    Reason.all.map(reason => ReasonTotal { reason, events: events_for(reason, explanations) })
+  prove every total in totals { total.events == accepted_for(total.reason, explanations) }
+  prove every reason: Reason { Reason.all.count(it => it == reason) == 1 } by { cases reason }
+  prove every reason: Reason { totals.count(total => total.reason == reason) == 1 }
+  prove every reason: Reason {
+    every n in 0..=totals.size {
+      totals[..n].filter(it => it.events > 0).count(total => total.reason == reason)
+        == if accepted_for(reason, explanations) > 0 {
+          totals[..n].count(total => total.reason == reason)
+        } else {
+          0
+        }
+    }
+  }
+
+  prove every reason: Reason {
+    totals.filter(it => it.events > 0).count(total => total.reason == reason)
+      == Int(accepted_for(reason, explanations) > 0)
+  }
 
   totals.filter(it => it.events > 0).sorted_by(it => -it.events)
+}
+
+fn events_for(reason: Reason, explanations: [Explanation]) -> Int {
+  claim result == accepted_for(reason, explanations)
+
+  explanations
+    .filter(it => it.status is :accepted and it.details.reason == reason)
+    .sum(it => Int(it.details.amount))
 }

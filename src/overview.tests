@@ -11,6 +11,7 @@ import ./explain
 import ./explanation { Details }
 import ./main { play }
 import ./pipeline
+import ./review
 
 with scenarios, test_tabs
 
@@ -55,6 +56,21 @@ test "the overview adds up a period, without letting a surplus cancel a loss" {
     expect tab.texts(css(".reasons span:not(.share)"))
       == ["Outage", "800", "Duplicates removed", "600"]
     expect extent_in(tab, ".reasons li:nth-child(2)", ".reasons li:nth-child(2) .share") == (0, 75)
+  })
+}
+
+test "only what's accepted counts as explained, so a corrected count takes its share back" {
+  play(() => {
+    us = set_up()
+    enter_four_days(us)
+    us.lena.send(Server.review.reject(Seen.of(propose(us.cy, "3-3", 20)), "No."))
+    us.cy.send(Server.explain.withdraw(Seen.of(propose(us.cy, "3-3", 30))))
+    enter(us.ann, arrival, 10_030, 9_000)
+    tab = us.lena.open_tab("/")
+
+    // Sunday's 600 was reopened, which leaves Thursday's 800 of 4,800.
+    expect stats(tab)[..2] == ["at least 4,000", "16.6%"]
+    expect tab.texts(css(".reasons span:not(.share)")) == ["Outage", "800"]
   })
 }
 
