@@ -15,14 +15,41 @@ pub data Bar {
 // `unplaced` is what changed across missing counts, and so belongs to no one step.
 pub data Chart { bars: List<Bar>, unplaced: Remainder }
 
-// Each item of `days` is one day's steps. The bars are in the order that their steps first come.
-pub fn chart_of(days: [List<ShownStep>]) -> Chart {
+// Whether a chart has a bar for each of these steps, and shows just what's unexplained in them.
+pub spec fn is_chart_of(chart: Chart, steps: [ShownStep]) -> Bool {
+  (every step in steps {
+    any bar in chart.bars { bar.id == step.id }
+  })
+    and (every bar in chart.bars { is_bar_of(bar, steps) })
+    and chart.unplaced.lost == steps.sum(step => max(step.blind_spot?.size else 0, 0))
+    and chart.unplaced.extra == steps.sum(step => max(-(step.blind_spot?.size else 0), 0))
+}
+
+spec fn is_bar_of(bar: Bar, steps: [ShownStep]) -> Bool {
+  bar.unexplained.lost == steps.sum(step => max(unexplained_at(bar.id, step), 0))
+    and bar.unexplained.extra == steps.sum(step => max(-unexplained_at(bar.id, step), 0))
+    and bar.known_days == steps.count(step => step.id == bar.id and step.gap is not none)
+    and bar.unknown_days == steps.count(step => step.id == bar.id and step.gap is none)
+}
+
+spec fn unexplained_at(id: Str, step: ShownStep) -> Int {
+  if step.id == id { step.gap?.unexplained else 0 } else { 0 }
+}
+
+// `steps` may be of several days. The bars are in the order that their steps first come.
+pub fn chart_of(steps: [ShownStep]) -> Chart {
+  claim is_chart_of(result, steps)
+
   var bars = Map<Text, Bar>(), unplaced = Remainder {}
-  for steps in days {
-    for step in steps {
-      bars.get_or_insert(step.id, Bar { id: step.id, title: step.title }).add(step)
-      if step.blind_spot is some(spot) { unplaced.add(spot.size) }
-    }
+  for done, step in steps {
+    invariant every earlier in steps[..done] { bars.has(earlier.id) }
+    invariant every id, bar in bars { bar.id == id and is_bar_of(bar, steps[..done]) }
+    invariant unplaced.lost == steps[..done].sum(it => max(it.blind_spot?.size else 0, 0))
+    invariant unplaced.extra == steps[..done].sum(it => max(-(it.blind_spot?.size else 0), 0))
+
+    prove bars.has(step.id) or is_bar_of(Bar { id: step.id, title: step.title }, steps[..done])
+    bars.get_or_insert(step.id, Bar { id: step.id, title: step.title }).add(step)
+    if step.blind_spot is some(spot) { unplaced.add(spot.size) }
   }
 
   Chart { bars: bars.values(), unplaced }

@@ -4,7 +4,7 @@ import time { Date }
 import server/backend { Now, Tx, User }
 import ../share/remainder { Remainder }
 import ./access
-import ./chart { Chart, chart_of }
+import ./chart { Chart, chart_of, is_chart_of }
 import ./figures { ShownStep }
 import ./history
 import ./ledger { Ledger }
@@ -38,6 +38,7 @@ export query report(user: User, db: State, now: Now, day: Date) -> DayReport {
   claim if succeeds {
     figures.are_steps_of(result.steps, db.ledger_for(day))
       and figures.is_remainder_of(result.remainder, result.steps)
+      and is_chart_of(result.chart, result.steps)
       and result.missing_counts == tally.missing_counts()
       and result.stages.size == tally.stages.size
       and every at, id in tally.stages { result.stages[at].counts == tally.counts_of(id) }
@@ -65,7 +66,7 @@ export query report(user: User, db: State, now: Now, day: Date) -> DayReport {
     difference: ledger.tally.difference(),
     missing_counts: ledger.tally.missing_counts(),
     remainder: figures.remainder_of(steps),
-    chart: chart_of([steps]),
+    chart: chart_of(steps),
     new_route: if ledger.tally.stages == db.pipeline { none } else { new_route(db, day) },
     may_restage: access.may_change_pipeline(user.role),
     steps,

@@ -3,7 +3,7 @@ import time { Date }
 import server/backend { Now, User }
 import ../share/reasons { Reason }
 import ../share/remainder { Remainder }
-import ./chart { Chart, chart_of }
+import ./chart { Chart, chart_of, is_chart_of }
 import ./explanation { Explanation }
 import ./figures
 import ./figures { ShownStep }
@@ -35,6 +35,10 @@ export query of_period(_: User, db: State, now: Now, period: Period) -> Overview
 
   // The totals cover just the days that are shown.
   claim if succeeds {
+    is_chart_of(result.chart, result.days.flat_map(shown => shown.steps))
+  }
+
+  claim if succeeds {
     result.remainder.lost == result.days.sum(shown => shown.remainder.lost)
       and result.remainder.extra == result.days.sum(shown => shown.remainder.extra)
   }
@@ -55,9 +59,10 @@ export query of_period(_: User, db: State, now: Now, period: Period) -> Overview
       == days[..n].sum(day => day.remainder.extra)
   }
 
+  steps = days.flat_map(day => day.steps)
   Overview {
-    chart: chart_of(days.map(day => day.steps)),
-    remainder: figures.remainder_of(days.flat_map(day => day.steps)),
+    chart: chart_of(steps),
+    remainder: figures.remainder_of(steps),
     reasons: reason_totals(db, dates),
     days,
   }
