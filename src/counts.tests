@@ -1,7 +1,10 @@
 import tasks
 import test_tabs { css }
 import server/scenarios { anonymous, kill, start, wait }
-import ./exchange { arrival, auction, billing, enter, enter_usual_counts, set_up, sunday, today }
+import ./inbox
+import ./exchange {
+  accept, arrival, auction, billing, enter, enter_usual_counts, propose, set_up, sunday, today,
+}
 import ./main { play }
 import ./pipeline
 import ./days
@@ -97,5 +100,26 @@ test "an engineer sees their own stage's days, and fills in one that they missed
       "80 | 50 | — | 30 lost | —",
     ]
     expect us.lena.open_tab("/counts").has_text(css("main"), "Ask an admin to put you on yours.")
+  })
+}
+
+test "a preview warns of the explanations that saving then reopens, and not of those in review" {
+  play(() => {
+    us = set_up()
+    enter_usual_counts(us)
+    for step_id in ["1-1", "1-2", "1-2", "2-2"] { accept(us.lena, propose(us.bo, step_id, 50)) }
+    _ = propose(us.bo, "1-2", 50)
+
+    // Both of Auction's counts go up by 10, which leaves the gap inside it as it was.
+    changes =
+      us.bo.send(Server.counts.preview(sunday, auction, Counts { received: 9_210, sent: 7_010 }))
+    expect changes == [
+      GapChange { title: "Arrival → Auction", was: -200, now: -210, reopened: 2 },
+      GapChange { title: "Auction → Billing", was: 0, now: 10, reopened: 0 },
+    ]
+
+    enter(us.bo, auction, 9_210, 7_010)
+    expect us.bo.send(Server.inbox.of_period(Period { length: 7 })).map(it => it.status)
+      == [:accepted, :reopened, :reopened, :accepted, :waiting]
   })
 }

@@ -55,6 +55,11 @@ pub fn Ledger.set_counts(edit self, stage: StageId, counts: Counts, stamp: Stamp
     }
   }
 
+  claim @explanations.count(one => one.status is :reopened)
+    == (old @explanations).count(one => one.status is :reopened) + (old @explanations).count(
+      was => was.status is :accepted and @tally.gap(was.place) != (old @tally).gap(was.place)
+    )
+
   before = copy @tally
   @tally.counts[stage] = counts
   @explanations = @explanations.map(one => after_recount(one, before, @tally, stamp))

@@ -123,6 +123,13 @@ fn Tally.points(self) -> List<Point> {
 
 pub fn Tally.places(self) -> List<Place> {
   claim every place: Place { result.has(place) == is_step(@stages, place) }
+  claim if every i, stage in @stages {
+    every j in 0..i { @stages[j] != stage }
+  } {
+    every i, place in result {
+      every j in 0..i { result[j] != place }
+    }
+  }
 
   @steps().map(step => step.place)
 }
