@@ -1,16 +1,23 @@
 import calls { Edit, Seen }
+import test_tabs
 import server/access_test { Customer }
-import server/scenarios { TestClient, anonymous }
+import server/scenarios { TestClient, anonymous, wait }
 import server/two_worlds
+import ../share/reasons { Reason }
 import ./account { joined, signed_in }
+import ./counts
 import ./days
-import ./exchange { accept, engineer_of, enter, gap_at, propose, sunday }
+import ./exchange {
+  accept, billing, engineer_of, enter, enter_usual_counts, gap_at, propose, set_up, sunday,
+}
 import ./explain
+import ./explanation { Details }
 import ./ledger { duplicates }
 import ./review
 import ./main { play }
 import ./people { invited }
 import ./pipeline { StageDetails }
+import ./tally { Counts }
 
 // This fails if a user can see or change what's another's, or use what's only for staff. It finds
 // each export by itself, so keep it when you replace the example. If the app is meant to share
@@ -48,11 +55,50 @@ test "only leads and admins can tell what someone's email address is" with scena
       () => admin.post_call(Server.people.invite("Ann", "ann@example.com", :engineer)),
       () => admin.post_call(Server.people.invite("Ann", "amy@example.com", :engineer)),
     )
+
+    // The test can't make up this call's arguments by itself.
+    admin.send(Server.pipeline.add_typical_stages())
+    for outsider in [bo, anonymous()] { _ = outsider.post_call(Server.pipeline.move_stage(2, 1)) }
+  })
+}
+
+// The first test notes that it has no ids to try for a leaver, since every read that takes one is
+// shared. So this tries what one had before they left.
+test "someone who has left can't use their team, their explanations or an open screen"
+    with scenarios, test_tabs {
+  play(() => {
+    us = set_up()
+    enter_usual_counts(us)
+    (di, di_id) = invited("di", :lead)
+    add_to_newest_team(us.admin, [di_id])
+    enter(di, billing, 7_000, 6_400)
+    (own, other) = (Seen.of(propose(di, "3-3", 100)), Seen.of(propose(us.cy, "3-3", 200)))
+    tab = di.open_tab("/days/2027-02-28")
+    expect tab.is_visible("6,400")
+
+    us.admin.send(Server.people.set_disabled(di_id, true))
+    recount = Edit.of(Counts { received: 7_000, sent: 6_400 }, Counts {})
+    expect di.send(Server.counts.save(sunday, billing, recount)) fails e and e.kind is :signed_out
+    expect di.send(Server.explain.withdraw(own)) fails e and e.kind is :signed_out
+    expect di.send(Server.review.accept(other)) fails e and e.kind is :signed_out
+    expect gap_at(di, "3-3") fails e and e.kind is :signed_out
+    expect anonymous().send(Server.account.sign_in("di@example.com", "a-password")) fails _
+
+    enter(us.cy, billing, 7_000, 6_321)
+    wait(90s)
+    expect tab.is_visible("Your session has ended.") and not tab.screen().contains("6,321")
+    expect gap_at(us.cy, "3-3").explanations.map(it => it.author) == ["di", "cy"]
   })
 }
 
 // List what a lower role may use after `except`, so that a route that's added later is refused too.
 const only_for_leads = "/_calls/review/*"
+
+// `leavers` may still use what's shared, which is nearly everything here, so this is tried too.
+const only_for_members = """
+  /_calls/* except /_calls/account/join /_calls/account/sign_in /_calls/reset/*
+  /_calls/session /_calls/sign_out
+  """
 
 const only_for_admins = """
   /_calls/people/* /_calls/pipeline/* /_calls/days/use_current_pipeline
@@ -67,34 +113,60 @@ fn set_up_users(name: Str) -> Customer {
   (signed_out, admin) = (joined("old-{name}"), signed_in("admin"))
   expect signed_out.post("/_calls/sign_out", "").status() == 204
   ((clerk, _), (leaver, leaver_id)) =
-    (invited("clerk-{name}", :lead), invited("left-{name}", :lead))
-  use_each_route(user, clerk, admin)
+    (invited("clerk-{name}", :lead), invited("left-{name}", :admin))
+  (gone, gone_id) = invited("gone-{name}", :admin)
+  add_to_newest_team(admin, [leaver_id, gone_id])
+  admin.send(Server.people.set_disabled(gone_id, true))
+  use_each_route(user, clerk, leaver, admin)
   Customer {
     people: [copy user],
     staff: [copy admin, copy clerk],  // They may see every user's data.
     staff_only: ["/_calls/people/*"],
-    refused: [(signed_out, "/_calls/account/me"), (user, only_for_leads), (clerk, only_for_admins)],
+    refused: [
+      (signed_out, "/_calls/account/me"),
+      (gone, only_for_members),
+      (user, only_for_leads),
+      (clerk, only_for_admins),
+    ],
     leavers: [(leaver, admin.new_call(Server.people.set_disabled(leaver_id, true)))],
   }
 }
 
+fn add_to_newest_team(admin: TestClient, member_ids: [Text]) {
+  stage = copy (admin.send(Server.pipeline.current()).stages.last() else never)
+  details = StageDetails { ..stage.details, member_ids: stage.details.member_ids + member_ids }
+  _ = admin.send(Server.pipeline.update_stage(stage.id, Edit.of(stage.details, details)))
+}
+
 // The engineer runs the newest stage. They get a day of their own, since one that has counts
-// doesn't take new stages.
-fn use_each_route(engineer: TestClient, lead: TestClient, admin: TestClient) {
+// doesn't take new stages. The reviews come last, since each works only once, and the test has the
+// others try it first.
+fn use_each_route(engineer: TestClient, lead: TestClient, leaver: TestClient, admin: TestClient) {
   stage = lead.send(Server.pipeline.current()).stages.size
   (day, step) = (sunday.plus_days(-stage) else never, "{stage}-{stage}")
+  admin.send(Server.people.invite("Nobody", "nobody-{stage}@example.com", :engineer))
+  invitee = admin.send(Server.people.list()).first_where(it => it.is_invited)?.id else never
+  admin.send(Server.people.withdraw(invitee))
+
   enter(engineer, stage, 1_000, 100, day: day)
   seen = [1, 2, 3, 4, 5].map(amount => propose(engineer, step, amount, day: day))
+  _ = propose(leaver, step, 6, day: day)
 
   admin.send(Server.pipeline.add_stage(StageDetails { name: "After {stage}", team: "Nobody" }))
+  admin.send(Server.pipeline.move_stage(stage, stage + 1))
   route = admin.send(Server.days.report(day)).new_route else never
   admin.send(Server.days.use_current_pipeline(Seen.of(route)))
 
-  accept(lead, seen[1])
-  gap = gap_at(lead, step, day: day)
-  lead.send(Server.review.reopen(Seen.of(gap.explanations[1].version)))
-  lead.send(Server.review.reject(Seen.of(seen[2]), "No."))
   engineer.send(Server.explain.withdraw(Seen.of(seen[3])))
-  change = Edit.of(duplicates(5), duplicates(6))
-  _ = engineer.send(Server.explain.revise(Seen.of(gap.version), 4, change))
+  gap = Seen.of(gap_at(engineer, step, day: day).version)
+  var details = duplicates(5)
+  for reason in Reason.all {
+    change = Edit.of(details, Details { ..duplicates(6), reason })
+    details = engineer.send(Server.explain.revise(gap, 4, change))
+    engineer.send(Server.explain.propose(gap, details))
+  }
+
+  accept(lead, seen[1])
+  lead.send(Server.review.reopen(Seen.of(gap_at(lead, step, day: day).explanations[1].version)))
+  lead.send(Server.review.reject(Seen.of(seen[2]), "No."))
 }
