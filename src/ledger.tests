@@ -7,8 +7,16 @@ pub fn duplicates(amount: Amount) -> Details {
   Details { amount, reason: :duplicates, note: "Seen in the logs." }
 }
 
-// This lets a test of the rules make a change that no method would.
+// This lets a test of the rules make a change that no method would. It still has to make a valid
+// Ledger, since no other can be saved.
 pub fn forged(tally: Tally, explanations: List<Explanation>) -> Ledger {
+  require every one in explanations {
+    one.status is not :accepted
+      or (tally.gap(one.place) is some(gap)
+        and (one.direction is :extra) == (gap < 0)
+        and explanations.sum(other => other.accepted_at(one.place)) <= gap.abs())
+  }
+
   Ledger { tally, explanations }
 }
 

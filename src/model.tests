@@ -10,7 +10,6 @@ import ./counts
 import ./exchange { enter, gap_at, set_up, sunday, today }
 import ./explain
 import ./explanation { Details, Status }
-import ./gaps
 import ./history
 import ./inbox
 import ./main { play }
