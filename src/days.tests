@@ -139,3 +139,16 @@ test "a day's stages aren't changed if that would hide a count or an explanation
     expect restage(us.admin) fails e and e.message.contains("a gap that has an explanation")
   })
 }
+
+test "a day isn't given a pipeline that has no stages" {
+  play(() => {
+    us = set_up()
+    enter(us.ann, arrival, 5, 5)
+    enter(us.ann, arrival, none, none)
+    for stage in [arrival, auction, billing] {
+      us.admin.send(Server.pipeline.set_retired(stage, true))
+    }
+
+    expect restage(us.admin) fails e and e.message == "The pipeline has no stages."
+  })
+}

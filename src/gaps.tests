@@ -155,3 +155,14 @@ test "an explanation of a loss doesn't count as in review once its gap is a surp
     expect tab.is_disabled("Accept 600 lost")
   })
 }
+
+test "a lead reopens an explanation by hand, and it stops counting" {
+  play(() => {
+    us = set_up()
+    enter_usual_counts(us)
+    accept(us.lena, propose(us.bo, "1-1", 600))
+    tab = us.lena.open_tab(gap_path)
+    tab.click("Reopen 600 lost")
+    expect badges(tab) == ["Reopened"] and workings(tab)[3..] == ["0", "1,000 lost", "600"]
+  })
+}

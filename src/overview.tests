@@ -134,3 +134,24 @@ test "the largest counts add up exactly on the page" {
     expect stats(tab)[0] == "at least 10,999,999,999,999,989"
   })
 }
+
+test "a day is reconciled only with every count in and every gap accepted" {
+  play(() => {
+    us = set_up()
+    enter(us.ann, arrival, 100, 90)
+    enter(us.cy, billing, 90, 90)
+    accept(us.lena, propose(us.ann, "1-1", 10))
+
+    // Nothing changed across Auction, but its own counts may still disagree.
+    expect stats(us.lena.open_tab("/days/2027-02-28"))[3] == "unknown"
+    expect stats(us.lena.open_tab("/")) == ["unknown", "100%", "0 of 1", "2"]
+
+    // They do, by a surplus and a loss that cancel.
+    enter(us.bo, auction, 95, 90)
+    accept(us.lena, propose(us.bo, "1-2", 5))
+    last = propose(us.bo, "2-2", 5)
+    expect stats(us.lena.open_tab("/")) == ["5", "75.0%", "0 of 1", "0"]
+    accept(us.lena, last)
+    expect stats(us.lena.open_tab("/")) == ["0", "100%", "1 of 1", "0"]
+  })
+}

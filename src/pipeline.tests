@@ -117,3 +117,14 @@ test "an admin puts the stages in order with the keys" with test_tabs {
     expect tab.texts(css(".stage-summary strong")) == ["Arrival", "Billing", "Auction"]
   })
 }
+
+test "a stage can't be renamed to another's name, even a retired one's" {
+  play(() => {
+    admin = set_up().admin
+    admin.send(Server.pipeline.set_retired(billing, true))
+    was = copy admin.send(Server.pipeline.current()).stages[0].details
+    renaming = Edit.of(was, StageDetails { ..was, name: each("AUCTION", "Billing") })
+    expect admin.send(Server.pipeline.update_stage(arrival, renaming)) fails e
+      and e.message.contains("has that name")
+  })
+}
