@@ -16,6 +16,10 @@ export mutation propose(edit db: State, edit tx: Tx, gap: Seen<GapVersion>, deta
       and gaps.has_size(old db, gap.value.day, one.place, gap.value.size)
   }
 
+  claim if succeeds {
+    db.history.count_in(:under(gap.value.day)) > (old db).history.count_in(:under(gap.value.day))
+  }
+
   day = gap.value.day
   var ledger = access.started_ledger(db, day)
   place = access.step(ledger, gap.value.step_id).place

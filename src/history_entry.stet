@@ -27,6 +27,8 @@ pub fn changes_between(was: Ledger, now: Ledger) -> List<Change> {
     was.explanations.get(number) == one or result.has(:explained(one))
   }
 
+  claim if now.explanations.size > was.explanations.size { result.size > 0 }
+
   // Nothing is listed that didn't happen.
   claim every change in result {
     match change {

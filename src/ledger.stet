@@ -5,7 +5,7 @@ import server/store
 import ../share/wording { gap_text }
 import ./explanation { Details, Direction, Explanation, Note, Stamp, direction_of }
 import ./stage { StageId }
-import ./tally { Counts, Place, Tally }
+import ./tally { Counts, Place, Tally, is_step }
 
 // Explanations are never removed, so each is known by its position, which is its `number`.
 pub type Ledger { pub readonly tally: Tally, pub readonly explanations: List<Explanation> = [] }
@@ -43,6 +43,8 @@ pub fn Ledger.set_counts(edit self, stage: StageId, counts: Counts, stamp: Stamp
   claim every other: StageId {
     other == stage or @tally.counts.get(other) == (old @tally).counts.get(other)
   }
+
+  claim every number, was in old @explanations { @explanations[number].place == was.place }
 
   // Accepted explanations are reopened if their gap has changed, and the rest are left alone.
   claim @explanations.size == old @explanations.size
@@ -90,6 +92,19 @@ pub fn Ledger.set_stages(edit self, stages: [StageId]) {
 // ## What an author does
 
 pub fn Ledger.propose(edit self, place: Place, details: Details, stamp: Stamp) {
+  // Any part of what's left of a known gap can be claimed, and nothing else.
+  claim succeeds
+    == (is_step((old @tally).stages, place)
+      and (old @tally).gap(place) is some(gap)
+      and (old self).explained(place) + details.amount <= gap.abs())
+  claim identical(@tally, old @tally)
+  claim if succeeds {
+    direction = direction_of(@tally.gap(place) else 0)
+    @explanations
+      == old @explanations
+        + [Explanation { place, author_id: stamp.user_id, details, direction, changed: stamp }]
+  }
+
   if not @tally.places().has(place) { fail calls.not_found("That day has no such gap.") }
   direction = @direction_for(place, details)
   @explanations.push(Explanation {
