@@ -24,6 +24,8 @@ The figures:
 - A gap's accepted explanations all point the same way as it does, and never add up to more than it.
 - Changing a count reopens the accepted explanations of every gap whose size it changes, and no others.
 - An accepted explanation says what it said when it was accepted.
+- Only an explanation that's in review can be accepted or rejected, and a withdrawal is final.
+- A decision is refused if its explanation or gap has changed since the person saw them.
 - Nobody enters counts for a day that hasn't begun.
 - Changing the pipeline never loses a count or an explanation.
 - Every change to a day is in its history, with who made it, and the history is never rewritten.
@@ -35,7 +37,7 @@ The figures:
 - Totals of what's unexplained add losses and extras together, so that neither cancels the other. With counts missing they say "at least".
 - An explanation can claim at most what accepted ones have left. Those in review may compete for the same events, and one that no longer fits can't be accepted.
 - A reopened explanation needs a lead again, even if the count is changed back. A lead can also reopen one by hand.
-- A rejection needs a reason. The author can then revise the explanation and send it again, or withdraw it, which is final.
+- A rejection needs a reason. The author can then revise the explanation and send it again, or withdraw it.
 - A day takes the pipeline as it is when its first count is saved, even if that's long afterward, and keeps those stages. An admin can give it the current pipeline, unless that would hide a count or take away a gap that has ever had an explanation.
 - Stages are retired and never deleted, and no two share a name. Renaming one renames it on every day.
 - Someone may be on several teams. Whoever is on a team now can edit its counts for any day.

@@ -118,6 +118,8 @@ fn reason_totals(db: State, dates: [Date]) -> List<ReasonTotal> {
   explanations = dates.flat_map(day => db.ledger_for(day).explanations)
   totals =
     Reason.all.map(reason => ReasonTotal { reason, events: events_for(reason, explanations) })
+
+  // Each reason has one total, which the filter keeps just if it's above zero.
   prove every total in totals { total.events == accepted_for(total.reason, explanations) }
   prove every reason: Reason { Reason.all.count(it => it == reason) == 1 } by { cases reason }
   prove every reason: Reason { totals.count(total => total.reason == reason) == 1 }
