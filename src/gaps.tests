@@ -3,6 +3,7 @@ import server/scenarios { becomes_true, wait }
 import ./days { stats, sunday_path }
 import ./exchange { accept, arrival, enter, enter_usual_counts, gap_at, propose, set_up }
 import ./main { play }
+import ./review
 
 with scenarios, test_tabs
 
@@ -164,5 +165,23 @@ test "a lead reopens an explanation by hand, and it stops counting" {
     tab = us.lena.open_tab(gap_path)
     tab.click("Reopen 600 lost")
     expect badges(tab) == ["Reopened"] and workings(tab)[3..] == ["0", "1,000 lost", "600"]
+  })
+}
+
+test "Send again is stopped once if a lead rejected the explanation while it was being revised" {
+  play(() => {
+    us = set_up()
+    enter_usual_counts(us)
+    seen = propose(us.bo, "1-1", 600)
+    tab = us.bo.open_tab(gap_path)
+    tab.click("Revise 600 lost")
+    tab.type(css(".revision textarea"), "With a link this time.")
+    us.lena.send(Server.review.reject(Seen.of(seen), "That log is for Saturday."))
+    tab.click("Send again")
+    expect badges(tab) == ["Rejected"] and tab.is_visible("That log is for Saturday.")
+
+    wait(2s)
+    tab.click("Send again")
+    expect badges(tab) == ["In review"] and tab.texts(css(".note")) == ["With a link this time."]
   })
 }
