@@ -9,7 +9,7 @@ import ./exchange {
 }
 import ./explain
 import ./explanation { Status }
-import ./gaps { Version }
+import ./gaps { GapReport, Version }
 import ./history
 import ./ledger { duplicates }
 import ./main { play }
@@ -59,6 +59,55 @@ test "nobody decides on an explanation that was reworded, or whose gap changed, 
 
     decide(us, decision, latest(us.bo))
     expect gap_at(us.bo, step).explanations[0].status == decision.outcome
+  })
+}
+
+// Everything that can be done to an explanation, or to its gap. Bo is its author.
+type Act = revise | send_again | withdraw | accept | reject | reopen | recount
+
+fn act_on(screen: GapReport, us: Exchange, act: Act) {
+  one = screen.explanations[0]
+  match act {
+    :revise | :send_again => {
+      details = duplicates(if act is :revise { one.details.amount - 1 } else { one.details.amount })
+      change = Edit.of(one.details, details)
+      _ = us.bo.send(Server.explain.revise(Seen.of(screen.version), 0, change))
+    }
+    :withdraw => decide(us, :withdraw, one.version)
+    :accept => decide(us, :accept, one.version)
+    :reject => decide(us, :reject, one.version)
+    :reopen => us.lena.send(Server.review.reopen(Seen.of(one.version)))
+    :recount => enter(us.ann, arrival, (screen.from.count else never) + 1, 9_000)
+  }
+}
+
+test "whatever has happened since a screen was drawn, nothing on it changes the explanation" {
+  play(() => {
+    us = set_up()
+    enter_usual_counts(us)
+    _ = propose(us.bo, step, 600)
+
+    // This goes through every status, and often comes back to one with the same wording and gap.
+    life: List<Act> = [
+      :send_again, :reject, :send_again, :revise, :accept, :reopen, :reject, :revise, :recount,
+      :accept, :recount, :accept, :reopen, :send_again, :withdraw,
+    ]
+
+    var outdated_screens = List<GapReport>()
+    for act in life {
+      screen = gap_at(us.bo, step)
+      act_on(screen, us, act)
+      outdated_screens.push(screen)
+
+      size_before = history_size(us.bo)
+      for outdated in outdated_screens {
+        for late in Act.all.filter(it => it is not :recount) {
+          expect act_on(outdated, us, late) fails e and is_outdated(e)
+        }
+      }
+
+      expect history_size(us.bo) == size_before
+    }
   })
 }
 
