@@ -25,7 +25,7 @@ The figures:
 - Changing a count reopens the accepted explanations of every gap whose size it changes, and no others.
 - An accepted explanation says what it said when it was accepted.
 - Only an explanation that's in review can be accepted or rejected, and a withdrawal is final.
-- A decision is refused if its explanation or gap has changed since the person saw them.
+- A decision or a revision is refused if its explanation, or its gap's size, has changed since the person saw them.
 - Nobody enters counts for a day that hasn't begun.
 - Changing the pipeline never loses a count or an explanation.
 - Every change to a day is in its history, with who made it, and the history is never rewritten.

@@ -162,7 +162,8 @@ fn use_each_route(engineer: TestClient, lead: TestClient, leaver: TestClient, ad
   var details = duplicates(5)
   for reason in Reason.all {
     change = Edit.of(details, Details { ..duplicates(6), reason })
-    details = engineer.send(Server.explain.revise(gap, 4, change))
+    latest = Seen.of(gap_at(engineer, step, day: day).explanations[4].version)
+    details = engineer.send(Server.explain.revise(latest, change))
     engineer.send(Server.explain.propose(gap, details))
   }
 

@@ -31,22 +31,20 @@ export mutation propose(edit db: State, edit tx: Tx, gap: Seen<GapVersion>, deta
 export mutation revise(
   edit db: State,
   edit tx: Tx,
-  gap: Seen<GapVersion>,
-  number: Int,
+  seen: Seen<Version>,
   change: Edit<Details>,
 ) -> Details {
   claim if succeeds {
-    gaps.saved_explanation(db, gap.value.day, number) is some(one)
+    gaps.is_up_to_date(old db, seen.value)
+      and gaps.saved_explanation(db, seen.value.day, seen.value.number) is some(one)
       and one.details == result
       and one.status is :waiting
-      and gaps.has_size(old db, gap.value.day, one.place, gap.value.size)
   }
 
-  day = gap.value.day
+  Version { day, number, .. } = seen.value
   var ledger = access.ledger_to(db, tx, :reword, day, number)
-  saved = ledger.explanation(number)
-  gaps.check_same_gap(gap, ledger, saved.place)
-  details = change.over(saved.details)
+  gaps.check_unchanged(seen, ledger)
+  details = change.over(ledger.explanation(number).details)
   ledger.revise(number, details, history.stamp(tx))
   history.save_day(edit db, edit tx, day, ledger)
   details

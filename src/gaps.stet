@@ -13,7 +13,7 @@ import ./tally { Place }
 // What someone saw when they explained a gap. If its size has changed since, they're asked again.
 pub data GapVersion { day: Date, step_id: Text, size: Int? }
 
-// The same for a decision about an explanation.
+// The same for a revision of an explanation, or a decision about it.
 pub data Version { day: Date, number: Int, revision: Int, gap: Int? }
 
 pub data ShownExplanation {

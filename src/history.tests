@@ -16,9 +16,8 @@ test "a day's history has each change and what it reopened, newest first" {
     enter(us.ann, arrival, 10_000, 9_000)
     enter(us.ann, arrival, 10_000, 9_000)
     enter(us.ann, arrival, 5, 5, day: today)
-    _ = propose(us.bo, "1-1", 600)
-    gap = Seen.of(gap_at(us.bo, "1-1").version)
-    _ = us.bo.send(Server.explain.revise(gap, 0, Edit.of(duplicates(600), duplicates(550))))
+    seen = Seen.of(propose(us.bo, "1-1", 600))
+    _ = us.bo.send(Server.explain.revise(seen, Edit.of(duplicates(600), duplicates(550))))
     accept(us.lena, gap_at(us.lena, "1-1").explanations[0].version)
     enter(us.ann, arrival, none, 9_000)
 

@@ -147,7 +147,7 @@ fn send(caller: TestClient, date: Date, day: Day, call: Call) {
   match call.move {
     :revise => {
       change = Edit.of(shown.details, call.details)
-      _ = caller.send(Server.explain.revise(Seen.of(gap.version), call.number, change))
+      _ = caller.send(Server.explain.revise(Seen.of(shown.version), change))
     }
     :withdraw => caller.send(Server.explain.withdraw(Seen.of(shown.version)))
     :accept => caller.send(Server.review.accept(Seen.of(shown.version)))

@@ -28,8 +28,8 @@ fn history_size(viewer: TestClient) -> Int { viewer.send(Server.history.of_day(s
 fn latest(viewer: TestClient) -> Version { gap_at(viewer, step).explanations[0].version }
 
 fn reword(us: Exchange) {
-  gap = Seen.of(gap_at(us.bo, step).version)
-  _ = us.bo.send(Server.explain.revise(gap, 0, Edit.of(duplicates(600), duplicates(900))))
+  seen = Seen.of(latest(us.bo))
+  _ = us.bo.send(Server.explain.revise(seen, Edit.of(duplicates(600), duplicates(900))))
 }
 
 table Decision | outcome: Status {
@@ -71,7 +71,7 @@ fn act_on(screen: GapReport, us: Exchange, act: Act) {
     :revise | :send_again => {
       details = duplicates(if act is :revise { one.details.amount - 1 } else { one.details.amount })
       change = Edit.of(one.details, details)
-      _ = us.bo.send(Server.explain.revise(Seen.of(screen.version), 0, change))
+      _ = us.bo.send(Server.explain.revise(Seen.of(one.version), change))
     }
     :withdraw => decide(us, :withdraw, one.version)
     :accept => decide(us, :accept, one.version)
@@ -131,19 +131,18 @@ test "a revision isn't saved if the gap has changed, or the wording has, unseen"
   play(() => {
     us = set_up()
     enter_usual_counts(us)
-    _ = propose(us.bo, step, 600)
-    gap = Seen.of(gap_at(us.bo, step).version)
+    seen = Seen.of(propose(us.bo, step, 600))
     if each(true, false) { reword(us) } else { enter(us.ann, arrival, 8_000, 9_000) }
 
     size_before = history_size(us.bo)
     expect us.bo.send(
-      Server.explain.revise(gap, 0, Edit.of(duplicates(600), duplicates(500)))
+      Server.explain.revise(seen, Edit.of(duplicates(600), duplicates(500)))
     ) fails e and is_outdated(e)
     expect history_size(us.bo) == size_before
 
-    fresh = gap_at(us.bo, step)
-    change = Edit.of(fresh.explanations[0].details, duplicates(500))
-    _ = us.bo.send(Server.explain.revise(Seen.of(fresh.version), 0, change))
+    fresh = copy gap_at(us.bo, step).explanations[0]
+    change = Edit.of(fresh.details, duplicates(500))
+    _ = us.bo.send(Server.explain.revise(Seen.of(fresh.version), change))
     expect gap_at(us.bo, step).explanations[0].details == duplicates(500)
   })
 }

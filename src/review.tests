@@ -31,8 +31,7 @@ test "each person is offered just what the server allows them" {
     gap = gap_at(caller, step)
     expect gap.explanations.all(it => it.may_reword == may_reword and it.may_decide == may_decide)
 
-    rewording =
-      Server.explain.revise(Seen.of(gap.version), 0, Edit.of(duplicates(1), duplicates(9)))
+    rewording = Server.explain.revise(seen[0], Edit.of(duplicates(1), duplicates(9)))
     expect (caller.send(rewording) succeeds) == may_reword
     expect (caller.send(Server.explain.withdraw(seen[1])) succeeds) == may_reword
     expect (caller.send(Server.review.accept(seen[2])) succeeds) == may_decide
@@ -61,8 +60,8 @@ test "a lead doesn't accept an explanation that was reworded, or whose gap chang
     enter_usual_counts(us)
     seen = propose(us.ann, step, 600)
     if each(true, false) {
-      gap = Seen.of(gap_at(us.ann, step).version)
-      _ = us.ann.send(Server.explain.revise(gap, 0, Edit.of(duplicates(600), duplicates(1_000))))
+      change = Edit.of(duplicates(600), duplicates(1_000))
+      _ = us.ann.send(Server.explain.revise(Seen.of(seen), change))
     } else {
       enter(us.ann, arrival, 11_000, 9_000)
     }

@@ -36,8 +36,7 @@ pub view NewExplanationForm(version: GapVersion, gap: GapFigures) {
 }
 
 pub view RevisionForm(one: ShownExplanation, on.close) {
-  live gap = GapVersion { day: one.version.day, step_id: one.step_id, size: one.version.gap }
-  live decision = calls.deciding_on(@gap)
+  live decision = calls.deciding_on(one.version)
   var draft = Draft.of(one.details)
 
   <form
@@ -45,11 +44,11 @@ pub view RevisionForm(one: ShownExplanation, on.close) {
     edits={edit @draft}
     key={one.id}
     on.submit={
-      await Server.explain.revise(@decision.seen, one.version.number, form)
+      await Server.explain.revise(@decision.seen, form)
       await on.close()
     }
   >
-    <DetailFields details={edit @draft} is_loss={(@gap.size else 0) >= 0}/>
+    <DetailFields details={edit @draft} is_loss={(one.version.gap else 0) >= 0}/>
     <div class="row">
       <button class="primary small">"Send again"</button>
       <button type="button" class="small" on.click={on.close()}>"Cancel"</button>
