@@ -155,3 +155,13 @@ test "a day is reconciled only with every count in and every gap accepted" {
     expect stats(us.lena.open_tab("/")) == ["0", "100%", "1 of 1", "0"]
   })
 }
+
+test "a day whose total is unknown isn't sorted among those with nothing unexplained" {
+  play(() => {
+    us = set_up()
+    enter_four_days(us)
+    tab = us.lena.open_tab("/")
+    tab.click("In all")
+    expect tab.texts(css(".day-total")) == ["0", "70", "3,300", "unknown"]
+  })
+}
