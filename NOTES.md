@@ -34,7 +34,7 @@ The figures:
 - A gap is the earlier count minus the later one. A positive one is shown as "lost", and a negative one as "extra".
 - A count is a whole number of up to 15 digits. A team can enter one of its two counts and leave the other blank.
 - Where counts are missing between two known ones, the change across them is shown apart. It counts as unexplained, and nobody can claim it.
-- Totals of what's unexplained add losses and extras together, so that neither cancels the other. With counts missing they say "at least".
+- Totals of what's unexplained add losses and extras together, so that neither cancels the other. With counts missing they say "at least", or "unknown" in place of a zero. Tables sort unknown figures last.
 - An explanation can claim at most what accepted ones have left. Those in review may compete for the same events, and one that no longer fits can't be accepted.
 - A reopened explanation needs a lead again, even if the count is changed back. A lead can also reopen one by hand.
 - A rejection needs a reason. The author can then revise the explanation and send it again, or withdraw it.

@@ -10,3 +10,8 @@ pub fn Remainder.add(edit self, signed: Int) {
 }
 
 pub fn Remainder.total(self) -> Int { @lost + @extra }
+
+// With counts missing, the total is only a lower limit, and a zero would say nothing.
+pub fn Remainder.known_total(self, is_complete: Bool) -> Int? {
+  if is_complete or @total() > 0 { @total() } else { none }
+}

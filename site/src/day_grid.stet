@@ -10,13 +10,13 @@ import ../../src/figures { ShownStep }
 import ../../src/overview { DaySummary }
 import ./parts { day_text }
 
-data DayRow { day: Date, unexplained: Int, missing_counts: Int }
+data DayRow { day: Date, unexplained: Int?, missing_counts: Int }
 DayRow is fields.Fields
 
 pub view DayGrid(days: List<DaySummary>, steps: List<Bar>) {
   live rows = days.map(it => DayRow {
     day: it.day,
-    unexplained: it.remainder.total(),
+    unexplained: it.remainder.known_total(is_complete: it.missing_counts == 0),
     missing_counts: it.missing_counts,
   })
 
@@ -49,12 +49,10 @@ fn step_on(days: [DaySummary], day: Date, id: Str) -> ShownStep? {
 
 view DayTotal(row: DayRow) {
   <span class="day-total">
-    if row.missing_counts == 0 {
-      {row.unexplained.with_commas()}
-    } else if row.unexplained == 0 {
-      <span class="warning">"unknown"</span>
-    } else {
-      <span class="warning">"at least {row.unexplained.with_commas()}"</span>
+    match row.unexplained {
+      none => <span class="warning">"unknown"</span>
+      some(total) if row.missing_counts == 0 => "{total.with_commas()}"
+      some(total) => <span class="warning">"at least {total.with_commas()}"</span>
     }
   </span>
 }

@@ -4,24 +4,25 @@ import time { Date }
 import ../../share/remainder { Remainder }
 import ../../src/figures { GapFigures }
 
-// With counts missing, the figure is only a lower limit, and a zero would say nothing.
 pub view RemainderStat(remainder: Remainder, is_complete: Bool) {
-  live total = remainder.total()
-
   <div>
     <dt>"Unexplained"</dt>
-    if @total == 0 and is_complete {
-      <dd class="success">"0"</dd>
-      <dd>"fully reconciled"</dd>
-    } else if @total == 0 {
-      <dd class="muted">"unknown"</dd>
-      <dd>"until every count is in"</dd>
-    } else {
-      <dd class="danger">
-        if not is_complete { <small>"at least "</small> }
-        {@total.with_commas()}
-      </dd>
-      <dd>"{remainder.lost.with_commas()} lost, {remainder.extra.with_commas()} extra"</dd>
+    match remainder.known_total(is_complete) {
+      none => {
+        <dd class="muted">"unknown"</dd>
+        <dd>"until every count is in"</dd>
+      }
+      some(0) => {
+        <dd class="success">"0"</dd>
+        <dd>"fully reconciled"</dd>
+      }
+      some(total) => {
+        <dd class="danger">
+          if not is_complete { <small>"at least "</small> }
+          {total.with_commas()}
+        </dd>
+        <dd>"{remainder.lost.with_commas()} lost, {remainder.extra.with_commas()} extra"</dd>
+      }
     }
   </div>
 }
