@@ -185,3 +185,17 @@ test "Send again is stopped once if a lead rejected the explanation while it was
     expect badges(tab) == ["In review"] and tab.texts(css(".note")) == ["With a link this time."]
   })
 }
+
+test "someone can close the drawer to look at the day's counts, and go on with their explanation" {
+  play(() => {
+    us = set_up()
+    enter_usual_counts(us)
+    tab = us.bo.open_tab(gap_path)
+    fill_in(tab, "600")
+    tab.click("Close")
+    tab.click(css(".gap[href$='1-1']"))
+    expect tab.value("Evidence") == "The dedupe job's log."
+    tab.click("Send for review")
+    expect tab.texts(css(".explanation h3")) == ["600 lost: Duplicates removed"]
+  })
+}
