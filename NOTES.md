@@ -38,6 +38,7 @@ The figures:
 - An explanation can claim at most what accepted ones have left. Those in review may compete for the same events, and one that no longer fits can't be accepted.
 - A reopened explanation needs a lead again, even if the count is changed back. A lead can also reopen one by hand.
 - A rejection needs a reason. The author can then revise the explanation and send it again, or withdraw it.
+- An explanation, a revision or a rejection that's half written stays on that device, under its screen, until it's sent or discarded, or the person signs out.
 - A day takes the pipeline as it is when its first count is saved, even if that's long afterward, and keeps those stages. An admin can give it the current pipeline, unless that would hide a count or take away a gap that has ever had an explanation.
 - Stages are retired and never deleted, and no two share a name. Renaming one renames it on every day.
 - Someone may be on several teams. Whoever is on a team now can edit its counts for any day.

@@ -199,3 +199,20 @@ test "someone can close the drawer to look at the day's counts, and go on with t
     expect tab.texts(css(".explanation h3")) == ["600 lost: Duplicates removed"]
   })
 }
+
+test "a rejection is stopped once if the gap changed while its reason was being written" {
+  play(() => {
+    us = set_up()
+    enter_usual_counts(us)
+    _ = propose(us.bo, "1-1", 600)
+    tab = us.lena.open_tab(gap_path)
+    tab.click("Reject 600 lost")
+    tab.type("Why not?", "Too many.")
+    enter(us.ann, arrival, 12_000, 9_000)
+    wait(5s)
+    tab.click("Reject it")
+    expect badges(tab) == ["In review"] and tab.has_text(css("body"), "changed since")
+    tab.click("Reject it")
+    expect badges(tab) == ["Rejected"] and tab.texts(css(".comment")) == ["Too many."]
+  })
+}

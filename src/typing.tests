@@ -3,7 +3,7 @@ import test_tabs { BrowserTab, css }
 import server/scenarios { wait }
 import ./account { sign_in_by_form }
 import ./days { sunday_path }
-import ./exchange { enter_usual_counts, propose, set_up }
+import ./exchange { accept, enter_usual_counts, propose, set_up }
 import ./main { play }
 
 with scenarios, test_tabs
@@ -86,5 +86,19 @@ test "signing out takes what was written off the device" {
     sign_in_by_form(tab, "lena", "a-password")
     tab.visit("{sunday_path}/gaps/1-1")
     expect tab.value(Form.new.field()) == "" and not tab.screen().contains(words)
+  })
+}
+
+test "what was written can still be read if someone else's change takes its form away" {
+  play(() => {
+    us = set_up()
+    enter_usual_counts(us)
+    seen = propose(us.bo, "1-1", 600)
+    tab = us.lena.open_tab(each("{sunday_path}/gaps/1-1", "/explanations"))
+    Form.rejection.open(tab)
+    tab.type(Form.rejection.field(), words)
+    accept(us.admin, seen)
+    wait(3s)
+    expect tab.count(Form.rejection.field()) == 0 and tab.screen().contains(words)
   })
 }

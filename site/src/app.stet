@@ -14,8 +14,8 @@ import ./reset_screens
 import ./team_counts_screen
 import ./sign_in { Welcome }
 
-// The page's settings, which an ordinary app leaves as they are.
-const config = site.Config {}
+// An exchange's volumes are confidential, so a draft doesn't stay on a device after a sign-out.
+const config = site.Config { erase_unsent_at_sign_out: true }
 
 // This takes a screen's place if there's no such address, or if a query that the screen awaits is
 // refused.

@@ -53,14 +53,7 @@ pub view ExplanationCard(one: ShownExplanation) {
     if @open_form is some(:revision) and one.may_reword {
       <RevisionForm key={one.id} one={one} on.close={@open_form = none}/>
     } else if @open_form is some(:rejection) and one.may_decide {
-      <RejectionForm
-        key={one.id}
-        on.reject={
-          await Server.review.reject(@decision.seen, value)
-          if @open_form is some(:rejection) { @open_form = none }
-        }
-        on.close={@open_form = none}
-      />
+      <RejectionForm key={one.id} id={one.id} seen={@decision.seen} on.close={@open_form = none}/>
     } else if one.may_decide or one.may_reopen or one.may_reword {
       <div class="row actions">
         if one.may_decide {

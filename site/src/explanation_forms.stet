@@ -1,11 +1,14 @@
-// The forms for writing an explanation, revising it, and rejecting it.
-import calls
+// The forms for writing an explanation, revising it, and rejecting it. Each keeps its draft, since
+// the drawer that they're in has to be closed to see the rest of the day.
+import calls { Seen }
+import drafts
 import editing { Draft }
 import ../../share/reasons { Reason }
 import ../../src/explain
 import ../../src/explanation { Amount, Details, Note }
 import ../../src/figures { GapFigures }
-import ../../src/gaps { GapVersion, ShownExplanation }
+import ../../src/gaps { GapVersion, ShownExplanation, Version }
+import ../../src/review
 import ./layout { Field }
 
 pub view NewExplanationForm(version: GapVersion, gap: GapFigures) {
@@ -24,6 +27,7 @@ pub view NewExplanationForm(version: GapVersion, gap: GapFigures) {
   >
     <h3>"Explain part of this gap"</h3>
     <DetailFields details={edit @draft} is_loss={gap.size > 0}/>
+    <drafts.Autosave name="explanation"/>
     <div class="row">
       <button class="primary">"Send for review"</button>
       if @unclaimed is some(amount) {
@@ -49,9 +53,10 @@ pub view RevisionForm(one: ShownExplanation, on.close) {
     }
   >
     <DetailFields details={edit @draft} is_loss={(one.version.gap else 0) >= 0}/>
+    <drafts.Autosave name="revision of {one.id}"/>
     <div class="row">
       <button class="primary small">"Send again"</button>
-      <button type="button" class="small" on.click={on.close()}>"Cancel"</button>
+      <button type="button" class="small" on.click={form.reset(); on.close()}>"Cancel"</button>
     </div>
   </form>
 }
@@ -87,14 +92,24 @@ view DetailFields(edit details: Draft<Details>, is_loss: Bool) {
   </div>
 }
 
-pub view RejectionForm(on.reject: Note, on.close) {
-  fn reject(comment: Note) { await on.reject(comment) }
+pub view RejectionForm(id: Str, seen: Seen<Version>, on.close) {
+  var draft = Draft<Note>.blank()
 
-  <form on.submit={await reject(form)}>
-    <div><label>"Why not?" <textarea name="comment" required autofocus></textarea></label></div>
+  <form
+    edits={edit @draft}
+    key={id}
+    on.submit={
+      await Server.review.reject(seen, form)
+      await on.close()
+    }
+  >
+    <div>
+      <label>"Why not?" <textarea value={edit @draft} required autofocus></textarea></label>
+    </div>
+    <drafts.Autosave name="rejection of {id}"/>
     <div class="row">
       <button class="danger small">"Reject it"</button>
-      <button type="button" class="small" on.click={on.close()}>"Cancel"</button>
+      <button type="button" class="small" on.click={form.reset(); on.close()}>"Cancel"</button>
     </div>
   </form>
 }

@@ -1,4 +1,5 @@
 // The explanations that are in review, those that were sent back, and a table of them all.
+import drafts
 import locale
 import time { Date }
 import widgets/tabs
@@ -30,6 +31,7 @@ view ExplanationsScreen(
       </p>
     </hgroup>
   </header>
+  <drafts.UnsavedDrafts/>
   <tabs.Tabs
     id="explanations"
     aria-label="Explanations"

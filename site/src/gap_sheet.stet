@@ -1,4 +1,5 @@
 // One gap and its explanations, in a drawer over its day.
+import drafts
 import icons { Icon }
 import locale
 import router
@@ -27,6 +28,7 @@ view GapSheet(day: Date, step_id: Text) at "/days/{day}/gaps/{step_id}" in DayLa
         </button>
       </header>
       <Workings report={@report}/>
+      <drafts.UnsavedDrafts/>
       <div class="stack" tabindex="-1">
         for one in @report.explanations { <ExplanationCard one={one}/> }
       </div>
