@@ -1,7 +1,7 @@
 import test_tabs { css, open_tab, role }
 import server/scenarios { TestClient, anonymous }
 import ./account { join_by_form, joined, signed_in }
-import ./exchange { arrival, auction, billing, set_up }
+import ./exchange { arrival, auction, billing, enter, enter_usual_counts, set_up }
 import ./main { play }
 import ./people
 
@@ -126,5 +126,19 @@ test "a stage can't be renamed to another's name, even a retired one's" {
     renaming = Edit.of(was, StageDetails { ..was, name: each("AUCTION", "Billing") })
     expect admin.send(Server.pipeline.update_stage(arrival, renaming)) fails e
       and e.message.contains("has that name")
+  })
+}
+
+test "an admin takes someone off a retired stage's team, without restoring it" with test_tabs {
+  play(() => {
+    us = set_up()
+    enter_usual_counts(us)
+    us.admin.send(Server.pipeline.set_retired(auction, true))
+    tab = us.admin.open_tab("/pipeline")
+    tab.click("Edit Auction")
+    tab.click("Remove: bo")
+    tab.click("Save")
+    expect enter(us.bo, auction, 1, 1) fails e and e.kind is :forbidden
+    expect stage_names(us.admin) == ["Arrival", "Billing"]
   })
 }
