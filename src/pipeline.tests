@@ -1,5 +1,5 @@
 import test_tabs { css, open_tab, role }
-import server/scenarios { TestClient, anonymous }
+import server/scenarios { TestClient, anonymous, wait }
 import ./account { join_by_form, joined, signed_in }
 import ./exchange { arrival, auction, billing, enter, enter_usual_counts, set_up }
 import ./main { play }
@@ -140,5 +140,32 @@ test "an admin takes someone off a retired stage's team, without restoring it" w
     tab.click("Save")
     expect enter(us.bo, auction, 1, 1) fails e and e.kind is :forbidden
     expect stage_names(us.admin) == ["Arrival", "Billing"]
+  })
+}
+
+type Retirement = not_at_all | beforehand | while_editing | undone_while_editing
+
+test "from the Pipeline screen, an admin can hand over any counts that can still be changed"
+    with test_tabs {
+  play(() => {
+    us = set_up()
+    enter_usual_counts(us)
+    retirement = each(Retirement.all)
+    was_retired = retirement is :beforehand | :undone_while_editing
+    is_retired = retirement is :beforehand | :while_editing
+    us.admin.send(Server.pipeline.set_retired(auction, was_retired))
+
+    tab = us.admin.open_tab("/pipeline")
+    tab.click("Edit Auction")
+    tab.click("Remove: bo")
+    us.admin.send(Server.pipeline.set_retired(auction, is_retired))
+    wait(3s)
+    tab.type("Members", "cy")
+    tab.click(role(:option, "cy"))
+    tab.click("Save")
+
+    expect enter(us.bo, auction, 1, 1) fails e and e.kind is :forbidden
+    enter(us.cy, auction, 1, 1)
+    expect stage_names(us.admin).has("Auction") != is_retired
   })
 }
