@@ -37,12 +37,12 @@ view PipelineScreen() at "/pipeline" in Shell {
     </ol>
   }
   if not @current.retired.is_empty() {
-    <RetiredStages stages={@current.retired} may_change={@current.may_change}/>
+    <RetiredStages stages={@current.retired} may_change={@current.may_change} on.edit={@editing_id = value}/>
   }
   if @is_adding {
     <NewStageDialog colleagues={@current.colleagues} on.close={@is_adding = false}/>
   }
-  if @current.stages.first_where(it => it.id == @editing_id) is some(stage) {
+  if (@current.stages + @current.retired).first_where(it => it.id == @editing_id) is some(stage) {
     <StageEditor
       key={stage.id}
       stage={stage}
@@ -107,7 +107,8 @@ fn retire(stage: ListedStage) {
   if is_sure { await Server.pipeline.set_retired(stage.id, true) }
 }
 
-view RetiredStages(stages: List<ListedStage>, may_change: Bool) {
+// A retired stage's team can still change its counts on the days that had it.
+view RetiredStages(stages: List<ListedStage>, may_change: Bool, on.edit: Int) {
   <section>
     <h2>"Retired"</h2>
     <ul class="list">
@@ -115,6 +116,7 @@ view RetiredStages(stages: List<ListedStage>, may_change: Bool) {
         <li>
           <StageSummary stage={stage}/>
           if may_change {
+            <button aria-label="Edit {stage.details.name}" on.click={on.edit(stage.id)}>"Edit"</button>
             <button
               aria-label="Restore {stage.details.name}"
               on.click={await Server.pipeline.set_retired(stage.id, false)}
