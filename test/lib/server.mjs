@@ -1,0 +1,51 @@
+// Starts the built server for a script, and calls it as its admin.
+import assert from "node:assert/strict";
+import { spawn } from "node:child_process";
+import { randomUUID } from "node:crypto";
+import { once } from "node:events";
+import { setTimeout as sleep } from "node:timers/promises";
+
+const { PROGRAM, URL } = process.env;
+const admin = { email: "admin@example.com", password: "a-long-password" };
+let server, cookie = "";
+
+process.on("exit", () => server?.kill("SIGKILL"));
+
+export async function start() {
+  const env = { ...process.env, ADMIN_EMAIL: admin.email, ADMIN_PASSWORD: admin.password };
+  server = spawn(PROGRAM, { env, stdio: "ignore" });
+  for (let tries = 0; tries < 300; tries++) {
+    if (await fetch(`${URL}/healthz`).then(reply => reply.ok, () => false)) return;
+    await sleep(100);
+  }
+  assert.fail("the server didn't start");
+}
+
+export async function kill() {
+  server.kill("SIGKILL");
+  await once(server, "exit");
+}
+
+export async function post(name, args = {}) {
+  const reply = await fetch(`${URL}/_calls/${name}`, {
+    method: "POST",
+    headers: { "content-type": "application/json", "idempotency-key": randomUUID(), origin: URL, cookie },
+    body: JSON.stringify(args),
+  });
+  cookie = reply.headers.get("set-cookie")?.split(";")[0] ?? cookie;
+  return { status: reply.status, text: await reply.text() };
+}
+
+export async function call(name, args = {}) {
+  const { status, text } = await post(name, args);
+  assert.equal(status, 200, `${name}: ${text}`);
+  return text;
+}
+
+// Returns the admin's id.
+export async function signIn() {
+  await call("account/sign_in", admin);
+  return JSON.parse(await call("people/list"))[0].id;
+}
+
+export const daysAgo = days => new Date(Date.now() - days * 86_400_000).toISOString().slice(0, 10);
