@@ -1,0 +1,70 @@
+// Nothing is ever removed from the log, so nobody may add to it without end.
+import calls { Edit, Seen }
+import server/scenarios { kill, start, wait }
+import ./counts
+import ./exchange {
+  Exchange, accept, arrival, billing, enter, enter_usual_counts, gap_at, propose, set_up, sunday,
+}
+import ./explain
+import ./explanation { Details }
+import ./gaps { GapVersion, Version }
+import ./ledger { duplicates }
+import ./main { play }
+import ./review
+
+with scenarios
+
+// NOTES.md allows 2,000 changes a day. This note is 8,000 bytes, so a change with it counts as 9.
+const longest = Details { ..duplicates(1), note: "😀".repeat(2_000) }
+
+// Each is something that one person can go on doing alone, and how often they may in a day.
+table Habit    | allowed: Int {
+  recount      | 2_000
+  new_days     | 2_000
+  propose      | 223
+  revise       | 223
+  change_minds | 223
+}
+
+// Ann does it, except that it takes Lena to accept and reopen her explanation.
+fn repeat(us: Exchange, habit: Habit, first: Version, done: Int) {
+  seen = Seen.of(Version { ..first, revision: first.revision + done })
+  match habit {
+    :recount => enter(us.ann, arrival, done, 0, day: sunday.plus_days(-1) else never)
+    :new_days => enter(us.ann, arrival, 1, 0, day: sunday.plus_days(-1 - done) else never)
+    :propose => {
+      gap = GapVersion { day: sunday, step_id: "2-2", size: 2_200 }
+      us.ann.send(Server.explain.propose(Seen.of(gap), longest))
+    }
+    :revise => _ = us.ann.send(Server.explain.revise(seen, Edit.of(longest, longest)))
+    :change_minds if done % 2 == 0 => us.lena.send(Server.review.accept(seen))
+    :change_minds => us.lena.send(Server.review.reopen(seen))
+  }
+}
+
+test "whatever someone keeps doing is refused at their allowance, for them alone, until midnight" {
+  set_time_limit(2m)
+  play(() => {
+    us = set_up()
+    enter_usual_counts(us)
+    gap = Seen.of(gap_at(us.ann, "1-1").version)
+    us.ann.send(Server.explain.propose(gap, longest))
+    first = gap_at(us.ann, "1-1").explanations[0].version
+
+    // It's now 09:00 on a day when nobody has done anything.
+    wait(24h)
+    habit = each(Habit.all)
+    for done in 0..habit.allowed { repeat(us, habit, first, done) }
+    expect repeat(us, habit, first, habit.allowed) fails e and e.message.contains("in one day")
+
+    enter(us.cy, billing, 7_000, 6_400)
+    accept(us.admin, propose(us.bo, "3-3", 600))
+
+    kill()
+    start([])
+    wait(14h)
+    expect repeat(us, habit, first, habit.allowed) fails e and e.message.contains("in one day")
+    wait(1h)
+    repeat(us, habit, first, habit.allowed)
+  })
+}
