@@ -7,6 +7,7 @@ The brief is silent on these. Each says what the app does until the owner decide
 - **Has a gap changed if both of its counts move by the same amount?** Here it hasn't. A gap is its size, so its explanations stay accepted.
 - **May a lead accept their own explanation?** Here they may not, so an exchange needs two leads or admins if either of them explains gaps.
 - **Whose midnight ends a day?** Here it's UTC's, for every team, since counts that are cut at different hours can't be compared.
+- **How much may one person add in a day?** Nothing is ever removed, so with no limit one account could put every screen out of use. Here it's 2,000 changes, which is enough to fill in a year for five stages. A script that loads more has to take several days.
 
 ## Rules that always hold
 Who may do what:
@@ -28,7 +29,8 @@ The figures:
 - A decision or a revision is refused if its explanation, or its gap's size, has changed since the person saw them.
 - Nobody enters counts for a day that hasn't begun.
 - Changing the pipeline never loses a count or an explanation.
-- Every change to a day is in its history, with who made it, and the history is never rewritten.
+- Every change to a day is in its history, with who made it and when, and the history is never rewritten.
+- Someone who has added 2,000 lines to the history since midnight UTC can change no day until the next. A line counts once more for each 1,000 bytes of its explanation's text.
 
 ## Other things that a user would notice
 - A gap is the earlier count minus the later one. A positive one is shown as "lost", and a negative one as "extra".

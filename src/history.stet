@@ -34,7 +34,7 @@ pub fn save_day(edit db: State, edit tx: Tx, day: Date, ledger: Ledger) {
 
     invariant every key: (Date, Text) {
       db.history.row(key) == (old db).history.row(key)
-        or ((old db).history.row(key) is none and db.history.row(key)?.stamp.user_id == tx.user_id)
+        or ((old db).history.row(key) is none and db.history.row(key)?.stamp == stamp(tx))
     }
 
     db.history.insert((day, tx.new_id()), Entry { stamp: stamp(tx), change })

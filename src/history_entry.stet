@@ -11,6 +11,12 @@ pub type Change = counted(Recount) | explained(Explanation) | restaged(List<Stag
 
 pub data Entry { stamp: Stamp, change: Change }
 
+// How much of its maker's daily allowance this uses: one, and another for each 1,000 bytes of text.
+pub fn Entry.weight(self) -> Size {
+  :explained(one) = @change else return 1
+  1 + (one.details.note.size + one.comment.size) / 1_000
+}
+
 // Comparing the two ledgers finds side effects too, such as what a new count has reopened.
 pub fn changes_between(was: Ledger, now: Ledger) -> List<Change> {
   // Every difference is listed.

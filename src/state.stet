@@ -23,6 +23,19 @@ pub DayIndexes is store.Indexes<Date, Ledger> {
   }
 }
 
+// Nothing is ever removed from the log, so one account could otherwise add more than the screens
+// can load.
+const daily_allowance = 2_000
+
+// By who made a change and on which date, whichever day it's about.
+pub data HistoryIndexes { allowance_used: store.Index<(Text, Date)> }
+
+pub HistoryIndexes is store.Indexes<(Date, Text), Entry> {
+  fn add_keys(edit self, _key: (Date, Text), entry: Entry) {
+    @allowance_used.add_amount((entry.stamp.user_id, time.date(entry.stamp.at)), entry.weight())
+  }
+}
+
 pub type State {
   // By user id. Show these to others, and not email addresses.
   pub names: store.Table<Text, UserName> = store.Table(),
@@ -31,7 +44,9 @@ pub type State {
   // The stages that requests pass through now, in order. Any other stage is retired.
   pub pipeline: List<StageId> = [],
   pub days: store.Table<Date, Ledger, store.InMemory, DayIndexes> = store.Table(),
-  pub history: store.Table<(Date, Text), Entry> = store.Table(),  // by day, and then in order
+
+  // By day, and then in order.
+  pub history: store.Table<(Date, Text), Entry, store.InMemory, HistoryIndexes> = store.Table(),
 }
 
 // A day follows the pipeline until its first count is saved, and from then on keeps its stages.
@@ -158,12 +173,20 @@ pub State is saved_state.Stored {
     proved require kept_record
 
     is_only_added_to = history.all_changes(before.history, (_, was, now) => {
-      was is none and now?.stamp.user_id == tx.user_id
+      was is none and now?.stamp.user_id == tx.user_id and now?.stamp.at == tx.now
     })
 
     kept_history =
-      tx.keeps_rule("the history is only added to, in the caller's name", is_only_added_to)
+      tx.keeps_rule("the history is only added to, with the caller and the time", is_only_added_to)
     proved require kept_history
+
+    // The change that goes over is allowed, so that a count is saved whatever it reopens.
+    used = before.history.sum_by(it => it.allowance_used, (tx.user_id, time.date(tx.now)))
+    tx.guard_rule(
+      "nobody adds to the history once their daily allowance is used",
+      used < daily_allowance or history.size() == before.history.size(),
+      message: "You've made as many changes as anyone may in one day. You can go on at midnight UTC.",
+    )
   }
 
   // This runs after every change too, and at a start on the rows that another release saved.

@@ -250,12 +250,30 @@ test "every change to a day is in its history" {
   })
 }
 
-test "the history is only added to, in the caller's name" {
-  rule = "the history is only added to, in the caller's name"
+test "the history is only added to, with the caller and the time" {
+  rule = "the history is only added to, with the caller and the time"
   old_key = (first_day, Text("1"))
   new_key = (first_day, Text("2"))
   expect verdict("bo", :admin, current => current.history.put(new_key, entry_by("bo"))) == allowed
   expect verdict("bo", :admin, current => current.history.put(new_key, entry_by("ann"))) == rule
   expect verdict("bo", :admin, current => current.history.put(old_key, entry_by("bo"))) == rule
   expect verdict("ann", :admin, current => current.history.remove(old_key)) == rule
+
+  postdated = Entry { ..entry_by("bo"), stamp: Stamp { user_id: "bo", at: Moment.epoch() + 24h } }
+  expect verdict("bo", :admin, current => current.history.put(new_key, postdated)) == rule
+}
+
+test "nobody adds to the history once their daily allowance is used" {
+  var before = sample_state()
+  for id in 0..2_000 {
+    before.history.insert((first_day, "earlier {id}"), entry_by("bo"))
+  }
+
+  expect "You've made as many changes as anyone may in one day. You can go on at midnight UTC."
+    == verdict("bo", :admin, before: before, current => {
+      change_day(edit current, "bo", it => it.withdraw(0, by("bo")))
+    })
+
+  // An admin can still run the pipeline and its teams.
+  expect verdict("bo", :admin, before: before, current => current.pipeline.reverse()) == allowed
 }
