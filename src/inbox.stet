@@ -12,9 +12,23 @@ pub data Item { key id: Text, explanation: ShownExplanation, gap: GapFigures? }
 // `sent_back` has the user's own explanations that need rewording. The oldest day comes first.
 pub data Inbox { in_review: List<Item>, sent_back: List<Item> }
 
-export query current(user: User, db: State) -> Inbox {
+export query current(user: User, db: State) -> Inbox { inbox_of(user, db, unsettled_days(db)) }
+
+// How many explanations are waiting for this user to do something. Every screen needs this, so it
+// holds one day at a time, and a long backlog doesn't use up a request's memory.
+export query waiting_for_me(user: User, db: State) -> Int {
+  unsettled_days(db).sum(day => {
+    inbox = inbox_of(user, db, [day])
+    inbox.in_review.count(item => item.explanation.may_decide) + inbox.sent_back.size
+  })
+}
+
+fn unsettled_days(db: State) -> List<Date> { db.days.all_by(it => it.unsettled).keys() }
+
+fn inbox_of(user: User, db: State, days: [Date]) -> Inbox {
   var inbox = Inbox { in_review: [], sent_back: [] }
-  for (day, ledger) in db.days.all_by(it => it.unsettled).to_list() {
+  for day in days {
+    ledger = db.ledger_for(day)
     for number, one in shown_explanations(db, user, day, ledger) {
       gap = figures.gap_figures(ledger, ledger.explanations[number].place)
       item = Item { id: one.id, explanation: one, gap }
@@ -26,12 +40,6 @@ export query current(user: User, db: State) -> Inbox {
   }
 
   inbox
-}
-
-// How many explanations are waiting for this user to do something.
-export query waiting_for_me(user: User, db: State) -> Int {
-  inbox = current(user, db)
-  inbox.in_review.count(item => item.explanation.may_decide) + inbox.sent_back.size
 }
 
 export query of_period(user: User, db: State, now: Now, period: Period) -> List<ShownExplanation> {
