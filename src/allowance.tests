@@ -1,7 +1,6 @@
 // Nothing is ever removed from the log, so nobody may add to it without end.
 import calls { Edit, Seen }
 import server/scenarios { kill, start, wait }
-import ./counts
 import ./exchange {
   Exchange, accept, arrival, billing, enter, enter_usual_counts, gap_at, propose, set_up, sunday,
 }

@@ -56,7 +56,16 @@ pub view RevisionForm(one: ShownExplanation, on.close) {
     <drafts.Autosave name="revision of {one.id}"/>
     <div class="row">
       <button class="primary small">"Send again"</button>
-      <button type="button" class="small" on.click={form.reset(); on.close()}>"Cancel"</button>
+      <button
+        type="button"
+        class="small"
+        on.click={
+          form.reset()
+          on.close()
+        }
+      >
+        "Cancel"
+      </button>
     </div>
   </form>
 }
@@ -109,7 +118,16 @@ pub view RejectionForm(id: Str, seen: Seen<Version>, on.close) {
     <drafts.Autosave name="rejection of {id}"/>
     <div class="row">
       <button class="danger small">"Reject it"</button>
-      <button type="button" class="small" on.click={form.reset(); on.close()}>"Cancel"</button>
+      <button
+        type="button"
+        class="small"
+        on.click={
+          form.reset()
+          on.close()
+        }
+      >
+        "Cancel"
+      </button>
     </div>
   </form>
 }

@@ -37,7 +37,11 @@ view PipelineScreen() at "/pipeline" in Shell {
     </ol>
   }
   if not @current.retired.is_empty() {
-    <RetiredStages stages={@current.retired} may_change={@current.may_change} on.edit={@editing_id = value}/>
+    <RetiredStages
+      stages={@current.retired}
+      may_change={@current.may_change}
+      on.edit={@editing_id = value}
+    />
   }
   if @is_adding {
     <NewStageDialog colleagues={@current.colleagues} on.close={@is_adding = false}/>
@@ -116,7 +120,9 @@ view RetiredStages(stages: List<ListedStage>, may_change: Bool, on.edit: Int) {
         <li>
           <StageSummary stage={stage}/>
           if may_change {
-            <button aria-label="Edit {stage.details.name}" on.click={on.edit(stage.id)}>"Edit"</button>
+            <button aria-label="Edit {stage.details.name}" on.click={on.edit(stage.id)}>
+              "Edit"
+            </button>
             <button
               aria-label="Restore {stage.details.name}"
               on.click={await Server.pipeline.set_retired(stage.id, false)}
