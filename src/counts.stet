@@ -26,6 +26,11 @@ export mutation save(
       == after_saving((old db).ledger_for(day), stage_id, result, history.stamp(old tx))
   }
 
+  // Saving the same counts again reopens nothing.
+  claim if succeeds and result == (old db).ledger_for(day).tally.counts_of(stage_id) {
+    db.days.row(day) == (old db).days.row(day)
+  }
+
   var ledger = access.ledger_to_count(db, tx, day, stage_id)
   saved = ledger.tally.counts_of(stage_id)
   counts = change.over(saved)

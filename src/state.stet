@@ -52,6 +52,17 @@ pub type State {
 // A day follows the pipeline until its first count is saved, and from then on keeps its stages.
 pub fn State.ledger_for(self, day: Date) -> Ledger { @days.get(day) else Ledger(@pipeline) }
 
+// The rules and the screens' claims all start from `ledger_for`, so they'd share a mistake in it.
+pub proof fn ledger_is_as_saved(db: State, day: Date) {
+  spec ledger = db.ledger_for(day)
+  claim match db.days.row(day) {
+    some(saved) => ledger == saved
+    none => ledger.tally.stages == db.pipeline
+      and ledger.tally.counts.size == 0
+      and ledger.explanations.is_empty()
+  }
+}
+
 pub State is store.Tables
 
 pub const database = saved_state.Database<State>.new()

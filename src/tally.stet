@@ -21,6 +21,14 @@ pub data Place { from: Point, to: Point }
 // This is how a step is named in an address.
 pub fn Place.id(self) -> Text { "{@from.stage}-{@to.stage}" }
 
+// Explanations and the chart's bars are matched to steps by id, so no two steps may share one.
+pub proof fn ids_name_their_stages(place: Place) {
+  claim if place.from.stage >= 0 and place.to.stage >= 0 {
+    (from, to) = place.id().cut('-')
+    from.to_int() == some(place.from.stage) and to?.to_int() == some(place.to.stage)
+  }
+}
+
 pub fn inside(stage: StageId) -> Place {
   Place { from: Point { stage, side: :received }, to: Point { stage, side: :sent } }
 }
