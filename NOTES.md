@@ -6,6 +6,10 @@ The brief is silent on these. Each says what the app does until the owner decide
 - **May an explanation point the other way from its gap?** A stage could remove 1,000 duplicates and add 200 retries, for a gap of 800. The brief says "part of a gap", so here it may not: the engineer claims 800, and gives the two halves in the note.
 - **Has a gap changed if both of its counts move by the same amount?** Here it hasn't. A gap is its size, so its explanations stay accepted.
 - **May a lead accept their own explanation?** Here they may not, so an exchange needs two leads or admins if either of them explains gaps.
+- **Who may invite people, and may two have the same name?** Here a lead may invite an engineer under any name. So a lead can invite a second address of their own, explain a gap under a colleague's name, and accept that. Screens and the team picker show only names, so the two look alike. The alternative is that only admins invite, and names are unique.
+- **May a lead enable an engineer whom an admin disabled?** Here they may, and that person is back on their teams, since disabling takes nobody off one. The Pipeline screen goes on listing them meanwhile. The alternative is that disabling someone ends their place on every team.
+- **Which stages does a day have if the pipeline changes before its first count?** Here it has the new ones. So if a stage is retired on Monday morning, its team can't enter Sunday's counts unless someone has already started Sunday. The alternative is to date each change to the pipeline.
+- **Should a withdrawn explanation keep a day from taking new stages?** Here it does, for good, if its handover would go. The alternative is to keep it only in the history.
 - **Whose midnight ends a day?** Here it's UTC's, for every team, since counts that are cut at different hours can't be compared.
 - **How much may one person add in a day?** Nothing is ever removed, so with no limit one account could put every screen out of use. Here it's 2,000 changes, which is enough to fill in a year for five stages. A script that loads more has to take several days.
 
