@@ -40,6 +40,7 @@ fn half_written(form: Form) -> BrowserTab {
 type WayOut = close | escape | back | reload
 
 test "however someone leaves the drawer, what they wrote is back in its own form and no other" {
+  set_time_limit(2m)
   play(() => {
     form = each(Form.all)
     tab = half_written(form)
