@@ -1,4 +1,4 @@
-import test_tabs { open_tab }
+import test_tabs { css, open_tab }
 import server/scenarios { TestClient, anonymous, checkpoint }
 import ./account { mailed_code, signed_in }
 import ./main { play }
@@ -14,7 +14,7 @@ pub fn invited(name: Str, role: Role = :engineer) -> (TestClient, Text) {
   (signed_in(name), id_of(admin, name))
 }
 
-fn id_of(staff: TestClient, name: Str) -> Text {
+pub fn id_of(staff: TestClient, name: Str) -> Text {
   everyone = staff.send(Server.people.list())
   copy (everyone.first_where(it => it.email == "{name.lower_ascii()}@example.com")
     else panic("not listed")).id
@@ -57,5 +57,30 @@ test "an admin can disable another, even the first, but not themselves" with sce
     ann.send(Server.people.set_disabled(id_of(ann, "admin"), true))
     expect first.send(Server.people.list()) fails e and e.kind is :signed_out
     expect ann.send(Server.people.set_disabled(ann_id, true)) fails e and e.kind is :forbidden
+  })
+}
+
+test "a lead reads the People screen, but can't invite, delete, disable or enable"
+    with scenarios, test_tabs {
+  play(() => {
+    (admin, (lena, _), (_, bo), (_, cy)) =
+      (signed_in("admin"), invited("Lena", :lead), invited("Bo"), invited("Cy"))
+    admin.send(Server.people.invite("Dee", "dee@example.com", :engineer))
+    admin.send(Server.people.set_disabled(cy, true))
+
+    for call in [
+      Server.people.invite("Eve", "lena2@example.com", :engineer),
+      Server.people.invite("Dee", "dee@example.com", :engineer),
+      Server.people.withdraw(id_of(admin, "Dee")),
+      Server.people.set_disabled(bo, true),
+      Server.people.set_disabled(cy, false),
+    ] {
+      expect lena.send(call) fails e and e.kind is :forbidden
+    }
+
+    tab = lena.open_tab("/people")
+    expect tab.texts(css("main li small"))
+      == ["admin", "lead", "engineer", "engineer, disabled", "engineer, invited"]
+    expect tab.count(css("main button, main input, main select")) == 0
   })
 }
