@@ -2,7 +2,8 @@
 // Everyone who is signed in may read everything about the pipeline.
 import calls
 import time { Date }
-import server/backend { Tx, User }
+import server/backend { Staff, Tx, User }
+import server/members
 import ./explanation { Explanation }
 import ./ledger { Ledger }
 import ./roles { Role }
@@ -20,6 +21,22 @@ pub fn check_may_change_pipeline(tx: Tx) {
   if not may_change_pipeline(tx.role) {
     fail calls.forbidden("Only an admin can change the pipeline or its teams.")
   }
+}
+
+// ## Accounts
+
+pub fn may_manage_accounts(rank: Int) -> Bool { rank >= Role.admin.rank() }
+
+// It takes a Permission to invite someone, or to change or remove their account. A claim in
+// main.stet makes this the only source of one.
+pub fn account_permission(staff: Staff, tx: Tx) -> members.Permission {
+  claim succeeds == (tx.role >= Role.admin.rank())
+
+  if not may_manage_accounts(tx.role) {
+    fail calls.forbidden("Only an admin can invite someone or change their account.")
+  }
+
+  members.as_staff(staff)
 }
 
 // ## Counts

@@ -102,8 +102,7 @@ const only_for_members = """
 
 const only_for_admins = """
   /_calls/people/* /_calls/pipeline/* /_calls/days/use_current_pipeline
-  except /_calls/people/list /_calls/people/invite
-  /_calls/people/withdraw /_calls/people/set_disabled /_calls/pipeline/current
+  except /_calls/people/list /_calls/pipeline/current
   """
 
 // This is called for each of two users, on one server. If the test can't make an export work, it
