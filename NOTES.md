@@ -7,7 +7,6 @@ The brief is silent on these. Each says what the app does until the owner decide
 - **Has a gap changed if both of its counts move by the same amount?** Here it hasn't. A gap is its size, so its explanations stay accepted.
 - **May a lead accept their own explanation?** Here they may not, so an exchange needs two leads or admins if either of them explains gaps.
 - **Who may invite people, and may two have the same name?** Here a lead may invite an engineer under any name. So a lead can invite a second address of their own, explain a gap under a colleague's name, and accept that. Screens and the team picker show only names, so the two look alike. The alternative is that only admins invite, and names are unique.
-- **May a lead enable an engineer whom an admin disabled?** Here they may, and that person is back on their teams, since disabling takes nobody off one. The Pipeline screen goes on listing them meanwhile. The alternative is that disabling someone ends their place on every team.
 - **Which stages does a day have if the pipeline changes before its first count?** Here it has the new ones. So if a stage is retired on Monday morning, its team can't enter Sunday's counts unless someone has already started Sunday. The alternative is to date each change to the pipeline.
 - **Should a withdrawn explanation keep a day from taking new stages?** Here it does, for good, if its handover would go. The alternative is to keep it only in the history.
 - **Whose midnight ends a day?** Here it's UTC's, for every team, since counts that are cut at different hours can't be compared.
@@ -17,6 +16,7 @@ The brief is silent on these. Each says what the app does until the owner decide
 Who may do what:
 
 - Only people who were invited can sign in, and a visitor sees nothing. Everyone who is signed in sees every count, gap and explanation.
+- Only an admin decides who can sign in: only they invite, resend or delete an invitation, disable, enable or give a role. Leads can read the People screen.
 - Only a stage's team can enter, correct or clear its counts. That goes for leads and admins too.
 - Anyone who is signed in can explain any gap, in their own name. Only its author can reword or withdraw an explanation.
 - Only a lead or an admin can accept or reject an explanation, and never their own.

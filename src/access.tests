@@ -138,14 +138,13 @@ fn add_to_newest_team(admin: TestClient, member_ids: [Text]) {
 }
 
 // The engineer runs the newest stage. They get a day of their own, since one that has counts
-// doesn't take new stages. The reviews come last, since each works only once, and the test has the
-// others try it first.
+// doesn't take new stages. The reviews and the deletion come last, since each works only once, and
+// the test has the others try it first.
 fn use_each_route(engineer: TestClient, lead: TestClient, leaver: TestClient, admin: TestClient) {
   stage = lead.send(Server.pipeline.current()).stages.size
   (day, step) = (sunday.plus_days(-stage) else never, "{stage}-{stage}")
   admin.send(Server.people.invite("Nobody", "nobody-{stage}@example.com", :engineer))
   invitee = admin.send(Server.people.list()).first_where(it => it.is_invited)?.id else never
-  admin.send(Server.people.withdraw(invitee))
 
   enter(engineer, stage, 1_000, 100, day: day)
   seen = [1, 2, 3, 4, 5].map(amount => propose(engineer, step, amount, day: day))
@@ -169,4 +168,5 @@ fn use_each_route(engineer: TestClient, lead: TestClient, leaver: TestClient, ad
   accept(lead, seen[1])
   lead.send(Server.review.reopen(Seen.of(gap_at(lead, step, day: day).explanations[1].version)))
   lead.send(Server.review.reject(Seen.of(seen[2]), "No."))
+  admin.send(Server.people.withdraw(invitee))
 }

@@ -90,8 +90,8 @@ pub State is saved_state.Stored {
     // People and the pipeline.
     only_own_name = names.all_changes(before.names, (member_id, _, _) => member_id == tx.user_id)
     tx.guard_rule(
-      "only a lead or an admin can set someone else's name",
-      only_own_name or tx.role >= Role.lead.rank(),
+      "only an admin can set someone else's name",
+      only_own_name or tx.role >= Role.admin.rank(),
     )
 
     is_same_pipeline = pipeline == before.pipeline

@@ -83,11 +83,12 @@ fn on_count(user_id: Str, role: Role, stage: StageId, day: Date = first_day) -> 
   })
 }
 
-test "only a lead or an admin can set someone else's name" {
-  rule = "only a lead or an admin can set someone else's name"
+test "only an admin can set someone else's name" {
+  rule = "only an admin can set someone else's name"
   expect verdict("ann", :engineer, current => current.names.put("ann", "Ann")) == allowed
   expect verdict("bo", :engineer, current => current.names.put("ann", "Ann")) == rule
-  expect verdict("bo", :lead, current => current.names.put("ann", "Ann")) == allowed
+  expect verdict("bo", :lead, current => current.names.put("ann", "Ann")) == rule
+  expect verdict("bo", :admin, current => current.names.put("ann", "Ann")) == allowed
 }
 
 test "only an admin can change the pipeline or its teams" {

@@ -8,26 +8,25 @@ import ./layout { Field, Shell }
 view PeopleScreen() at "/people" in Shell {
   live everyone = await Server.people.list()
   live me = await Server.account.me()
-  live is_admin = @me.role is :admin
 
   <title>"People"</title>
   <header>
     <hgroup>
       <h1>"People"</h1>
       <p>
-        "Engineers enter counts and explain gaps. Leads also review explanations, and admins also set up the pipeline and its teams."
+        "Engineers enter counts and explain gaps. Leads also review explanations, and admins also invite people and set up the pipeline and its teams."
       </p>
     </hgroup>
   </header>
   <div class="columns people">
     <ul class="list wide">
-      for person in @everyone { <PersonRow person={person} is_admin={@is_admin}/> }
+      for person in @everyone { <PersonRow person={person}/> }
     </ul>
-    <InvitationForm is_admin={@is_admin}/>
+    if @me.role is :admin { <InvitationForm/> }
   </div>
 }
 
-view InvitationForm(is_admin: Bool) {
+view InvitationForm() {
   <form
     class="card"
     on.submit={
@@ -41,19 +40,17 @@ view InvitationForm(is_admin: Bool) {
     <label>
       "Their role"
       <select name="role">
-        for role in Role.all.filter(it => is_admin or it is :engineer) key role {
+        for role in Role.all key role {
           <option value={role}>{role.name}</option>
         }
       </select>
     </label>
-    if is_admin {
-      <p class="muted">"An admin can demote or disable any other admin, including you."</p>
-    }
+    <p class="muted">"An admin can demote or disable any other admin, including you."</p>
     <button class="primary">"Invite"</button>
   </form>
 }
 
-view PersonRow(person: Person, is_admin: Bool) {
+view PersonRow(person: Person) {
   <li tabindex="-1">
     <div>
       "{person.name} ({person.email})"
@@ -64,7 +61,7 @@ view PersonRow(person: Person, is_admin: Bool) {
       </small>
     </div>
     if person.may_change {
-      for role in Role.all.filter(it => is_admin and it != person.role) key role {
+      for role in Role.all.filter(it => it != person.role) key role {
         <button
           aria-label="Make {person.email} {role.name}"
           on.click={await Server.people.set_role(person.id, role)}
