@@ -1,5 +1,5 @@
 import test_tabs { css, open_tab }
-import server/scenarios { TestClient, anonymous, checkpoint }
+import server/scenarios { TestClient, anonymous, checkpoint, start, wait }
 import ./account { mailed_code, signed_in }
 import ./main { play }
 import ./people
@@ -82,5 +82,41 @@ test "a lead reads the People screen, but can't invite, delete, disable or enabl
     expect tab.texts(css("main li small"))
       == ["admin", "lead", "engineer", "engineer, disabled", "engineer, invited"]
     expect tab.count(css("main button, main input, main select")) == 0
+  })
+}
+
+test "an invitation can't take the name of another account, even an invited or disabled one"
+    with scenarios, test_tabs {
+  play(() => {
+    (admin, (_, bo)) = (signed_in("admin"), invited("Bo"))
+    admin.send(Server.people.set_disabled(bo, each(false, true)))
+    (office, since) = (admin.open_tab("/people"), checkpoint())
+    office.type("Their name", "BO")
+    office.type("Their email", "other@example.com")
+    office.click("Invite")
+    expect office.attribute("Their name", "aria-invalid") == "true"
+    expect office.texts(css(".field-error")) == ["Another account has that name."]
+    wait(1m)
+    expect since.outgoing_calls("MAIL").is_empty() and names(admin) == ["Admin", "Bo"]
+
+    admin.send(Server.people.invite("Dee", "dee@example.com", :engineer))
+    admin.send(Server.people.invite("Dee", "dee@example.com", :engineer))
+    second_dee = Server.people.invite("Dee", "other@example.com", :engineer)
+    expect admin.send(second_dee) fails e and e.field == "name"
+    admin.send(Server.people.withdraw(id_of(admin, "Dee")))
+    admin.send(second_dee)
+    expect names(admin) == ["Admin", "Bo", "Dee"]
+  })
+}
+
+fn names(staff: TestClient) -> List<Text> { staff.send(Server.people.list()).map(it => it.name) }
+
+test "an admin who is added at startup takes the first name that's free" with scenarios {
+  play(() => {
+    admin = signed_in("admin")
+    admin.send(Server.people.invite(" ADMIN 3", "ann@example.com", :engineer))
+    start(["ADMIN_EMAIL=second@example.com"])
+    start(["ADMIN_EMAIL=third@example.com"])
+    expect names(signed_in("third")) == ["Admin", " ADMIN 3", "Admin 2", "Admin 4"]
   })
 }
