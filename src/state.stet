@@ -1,6 +1,7 @@
 // What the server saves, and the rules that it follows. Rows are held in memory, and each change is
 // synced to a log on disk before the reply is sent.
 import time { Date }
+import unicode
 import server/members
 import server/saved_state
 import server/store
@@ -93,6 +94,17 @@ pub State is saved_state.Stored {
       "only an admin can set someone else's name",
       only_own_name or tx.role >= Role.admin.rank(),
     )
+
+    // This isn't an invariant, since accounts that already share a name have to go on working.
+    are_names_free = names.all_changes(before.names, (member_id, _, given) => {
+      name = given else return true
+      names.all().to_list().all(((other_id, other)) => {
+        other_id == member_id or unicode.name_key(other) != unicode.name_key(name)
+      })
+    })
+
+    kept_names = tx.keeps_rule("no account is given another's name", are_names_free)
+    proved require kept_names
 
     is_same_pipeline = pipeline == before.pipeline
       and stages.all_changes(before.stages, (_, _, _) => false)

@@ -91,6 +91,18 @@ test "only an admin can set someone else's name" {
   expect verdict("bo", :admin, current => current.names.put("ann", "Ann")) == allowed
 }
 
+test "no account is given another's name, though two that already share one go on working" {
+  var before = sample_state()
+  for id in ["ann", "bo"] { before.names.insert(id, "Zoë") }
+  same_name = each("Zoë", "ZOË", " zoë ", "Zoe\u{308}")
+  expect verdict("cy", :admin, before: before, current => current.names.put("di", same_name))
+    == "no account is given another's name"
+  expect verdict("cy", :admin, before: before, current => current.names.put("di", "Zoe")) == allowed
+  expect allowed == verdict("bo", :engineer, before: before, current => {
+    change_day(edit current, "bo", it => it.withdraw(0, by("bo")))
+  })
+}
+
 test "only an admin can change the pipeline or its teams" {
   role = each(Role.engineer, Role.lead, Role.admin)
   expected = if role is :admin {
