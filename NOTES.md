@@ -6,7 +6,6 @@ The brief is silent on these. Each says what the app does until the owner decide
 - **May an explanation point the other way from its gap?** A stage could remove 1,000 duplicates and add 200 retries, for a gap of 800. The brief says "part of a gap", so here it may not: the engineer claims 800, and gives the two halves in the note.
 - **Has a gap changed if both of its counts move by the same amount?** Here it hasn't. A gap is its size, so its explanations stay accepted.
 - **May a lead accept their own explanation?** Here they may not, so an exchange needs two leads or admins if either of them explains gaps.
-- **Who may invite people, and may two have the same name?** Here a lead may invite an engineer under any name. So a lead can invite a second address of their own, explain a gap under a colleague's name, and accept that. Screens and the team picker show only names, so the two look alike. The alternative is that only admins invite, and names are unique.
 - **Which stages does a day have if the pipeline changes before its first count?** Here it has the new ones. So if a stage is retired on Monday morning, its team can't enter Sunday's counts unless someone has already started Sunday. The alternative is to date each change to the pipeline.
 - **Should a withdrawn explanation keep a day from taking new stages?** Here it does, for good, if its handover would go. The alternative is to keep it only in the history.
 - **Whose midnight ends a day?** Here it's UTC's, for every team, since counts that are cut at different hours can't be compared.
@@ -17,6 +16,7 @@ Who may do what:
 
 - Only people who were invited can sign in, and a visitor sees nothing. Everyone who is signed in sees every count, gap and explanation.
 - Only an admin decides who can sign in: only they invite, resend or delete an invitation, disable, enable or give a role. Leads can read the People screen.
+- No account is given the name of another, even one that's invited or disabled. Accounts that already share a name go on working.
 - Only a stage's team can enter, correct or clear its counts. That goes for leads and admins too.
 - Anyone who is signed in can explain any gap, in their own name. Only its author can reword or withdraw an explanation.
 - Only a lead or an admin can accept or reject an explanation, and never their own.
@@ -37,6 +37,9 @@ The figures:
 - Someone who has added 2,000 lines to the history since midnight UTC can change no day until the next. A line counts once more for each 1,000 bytes of its explanation's text.
 
 ## Other things that a user would notice
+- Names of people, and of stages, are the same if they differ only in case, in the spaces around them, or in how an accent was typed.
+- Inviting an address again sends a new link, under the name that's typed then. That's refused like any invitation if another account has the name, even if the two already shared it.
+- An admin who is added at startup takes the first free name of "Admin", "Admin 2" and so on.
 - A gap is the earlier count minus the later one. A positive one is shown as "lost", and a negative one as "extra".
 - A count is a whole number of up to 15 digits. A team can enter one of its two counts and leave the other blank.
 - Where counts are missing between two known ones, the change across them is shown apart. It counts as unexplained, and nobody can claim it.

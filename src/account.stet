@@ -1,5 +1,7 @@
 // Joining, signing in, and a user's own account.
 import calls
+import error
+import unicode
 import server/backend { Password, Session, User }
 import ../share/joining { anyone_may_join }
 import ./account_mail
@@ -10,6 +12,14 @@ import ./state { database, State }
 pub type UserName = state.UserName
 
 pub fn name_of(db: State, user_id: Str) -> Text { db.names.get(user_id) else "" }
+
+// Screens and the history know people only by name, so even an invited or a disabled account holds
+// its own.
+pub fn is_name_taken(db: State, name: Str, by_other_than: Str) -> Bool {
+  db.names.all().to_list().any(((id, other)) => {
+    id != by_other_than and unicode.name_key(other) == unicode.name_key(name)
+  })
+}
 
 pub data Profile { name: Text, role: Role }
 
@@ -33,6 +43,10 @@ export mutation join(
   if not anyone_may_join { fail calls.forbidden("You need an invitation to join.") }
   account_mail.check_can_send()
   backend.sign_up_with_code(edit session, email, password, code, database, (draft, user) => {
+    if is_name_taken(draft.state, name, by_other_than: user.id) {
+      fail error.conflict("Another account has that name.")
+    }
+
     draft.state.names.insert(user.id, name)
   })
 }

@@ -3,6 +3,7 @@
 //
 // Nothing here sets a password or an address, since whoever can do that can sign in as anyone, and
 // read what's private to them. People choose their own passwords, by a link that's mailed to them.
+import calls
 import server/backend { After, Staff, Tx }
 import server/members
 import server/password_reset
@@ -22,8 +23,20 @@ pub fn add_first_admin() {
     "ADMIN_PASSWORD",
     database,
     Role.admin.rank(),
-    (draft, admin) => { draft.state.names.insert(admin.id, "Admin") },
+    (draft, admin) => {
+      draft.state.names.insert(admin.id, free_admin_name(draft.state, admin.id))
+    },
   )
+}
+
+fn free_admin_name(db: State, id: Str) -> UserName {
+  var name = "Admin", number = 1
+  while account.is_name_taken(db, name, by_other_than: id) {
+    number += 1
+    name = "Admin {number}"
+  }
+
+  name
 }
 
 pub data Person {
@@ -63,6 +76,12 @@ Invitation is backend.Change {
     permission = access.account_permission(staff, tx)
     member = password_reset.invite(edit tx, @email, permission, database)
     members.set_role(edit tx, member.id, @role.rank(), permission, database)
+
+    // Refusing now also takes back the member and their mail.
+    if account.is_name_taken(db, @name, by_other_than: member.id) {
+      fail calls.invalid("Another account has that name.", field: "name")
+    }
+
     db.names.put(member.id, @name)
   }
 }
