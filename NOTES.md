@@ -50,5 +50,6 @@ The figures:
 - An explanation, a revision or a rejection that's half written stays on that device, under its screen, until it's sent or discarded, or the person signs out.
 - A day takes the pipeline as it is when its first count is saved, even if that's long afterward, and keeps those stages. An admin can give it the current pipeline, unless that would hide a count or take away a gap that has ever had an explanation.
 - Stages are retired and never deleted, and no two share a name. Renaming one renames it on every day.
+- Someone who is disabled stays on their teams, and the Pipeline screen marks them. The team picker shows admins each person's address.
 - Someone may be on several teams. Whoever is on a team now can edit its counts for any day, even if its stage is retired.
 - The overview starts no earlier than the first day that has had a count. It ends yesterday, or today once someone has entered a count for it.

@@ -5,11 +5,13 @@ import server/backend { Tx, User }
 import ./access
 import ./account
 import ./stage { Stage, StageId, Title }
-import ./state { State }
+import ./state { database, State }
 
 pub data StageDetails { name: Title, team: Title, member_ids: List<Text> = [] }
-pub data ListedStage { key id: StageId, details: StageDetails, member_names: List<Text> }
-pub data Colleague { key id: Text, name: Text }
+pub data ListedStage { key id: StageId, details: StageDetails, members: List<Colleague> }
+
+// Only an admin is sent the address, to tell people apart when they pick a team.
+pub data Colleague { key id: Text, name: Text, email: Text?, is_disabled: Bool }
 
 pub data Pipeline {
   stages: List<ListedStage>,
@@ -18,20 +20,32 @@ pub data Pipeline {
   may_change: Bool,
 }
 
-export query current(user: User, db: State) -> Pipeline {
+// A query that takes the State can't read the accounts too.
+export query current(user: User) -> Pipeline {
+  db = database.state()
   retired_ids = db.stages.all().keys().filter(id => not db.pipeline.has(id))
   Pipeline {
-    stages: db.pipeline.map(id => listed(db, id)),
-    retired: retired_ids.map(id => listed(db, id)),
-    colleagues: db.names.all().map(row => Colleague { id: row.key(), name: row.value() }),
+    stages: db.pipeline.map(id => listed(db, user, id)),
+    retired: retired_ids.map(id => listed(db, user, id)),
+    colleagues: db.names.all().keys().map(id => colleague(db, user, id)),
     may_change: access.may_change_pipeline(user.role),
   }
 }
 
-fn listed(db: State, id: StageId) -> ListedStage {
+fn listed(db: State, user: User, id: StageId) -> ListedStage {
   details = details_of(db, access.stage(db, id))
-  member_names = details.member_ids.map(member_id => account.name_of(db, member_id))
-  ListedStage { id, details, member_names }
+  members = details.member_ids.map(member_id => colleague(db, user, member_id))
+  ListedStage { id, details, members }
+}
+
+fn colleague(db: State, user: User, id: Str) -> Colleague {
+  member = database.members().get(id)
+  Colleague {
+    id,
+    name: account.name_of(db, id),
+    email: if access.may_change_pipeline(user.role) { member?.name } else { none },
+    is_disabled: member?.disabled == true,
+  }
 }
 
 // This leaves out anyone whose invitation has been withdrawn since they were put on the team.

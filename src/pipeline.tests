@@ -1,9 +1,9 @@
 import test_tabs { css, open_tab, role }
-import server/scenarios { TestClient, anonymous, wait }
+import server/scenarios { TestClient, anonymous, becomes_true, wait }
 import ./account { join_by_form, joined, signed_in }
 import ./exchange { arrival, auction, billing, enter, enter_usual_counts, set_up }
 import ./main { play }
-import ./people
+import ./people { id_of }
 
 with scenarios
 
@@ -37,7 +37,7 @@ test "an admin starts from the typical stages, staffs one, and adds another" wit
     tab.click("Start with five typical stages")
     tab.click("Edit Auction")
     tab.type("Members", "an")
-    tab.click(role(:option, "ann"))
+    tab.click(role(:option, "ann, ann@example.com"))
     tab.click("Save")
 
     tab.click("Add a stage")
@@ -101,9 +101,33 @@ test "someone whose invitation is withdrawn is no longer on their team" {
     di = admin.send(Server.people.list()).first_where(it => it.is_invited)?.id else never
     details = StageDetails { name: "Arrival", team: "Edge", member_ids: [di, di] }
     admin.send(Server.pipeline.add_stage(details))
-    expect admin.send(Server.pipeline.current()).stages[0].member_names == ["Di"]
+    expect admin.send(Server.pipeline.current()).stages[0].members.map(it => it.name) == ["Di"]
     admin.send(Server.people.withdraw(di))
-    expect admin.send(Server.pipeline.current()).stages[0].member_names.is_empty()
+    expect admin.send(Server.pipeline.current()).stages[0].members.is_empty()
+  })
+}
+
+test "someone who is disabled stays on their team, marked, and counts again once enabled"
+    with test_tabs {
+  play(() => {
+    us = set_up()
+    (tab, cy) = (us.ann.open_tab("/pipeline"), id_of(us.admin, "cy"))
+    us.admin.send(Server.people.set_disabled(cy, true))
+    expect becomes_true(5s, () => tab.is_visible("Finance: cy (disabled)"))
+    expect not tab.screen().contains("@")
+    expect not us.ann.post_call(Server.pipeline.current()).contains("example.com")
+    expect enter(us.cy, billing, 5, 5) fails e and e.kind is :signed_out
+
+    // Saving the stage meanwhile doesn't drop him.
+    office = us.admin.open_tab("/pipeline")
+    office.click("Edit Billing")
+    expect office.is_visible("Remove: cy (disabled), cy@example.com")
+    office.type("Team", "Revenue")
+    office.click("Save")
+
+    us.admin.send(Server.people.set_disabled(cy, false))
+    expect becomes_true(5s, () => tab.is_visible("Revenue: cy"))
+    enter(signed_in("cy"), billing, 5, 5)
   })
 }
 
@@ -136,7 +160,7 @@ test "an admin takes someone off a retired stage's team, without restoring it" w
     us.admin.send(Server.pipeline.set_retired(auction, true))
     tab = us.admin.open_tab("/pipeline")
     tab.click("Edit Auction")
-    tab.click("Remove: bo")
+    tab.click("Remove: bo, bo@example.com")
     tab.click("Save")
     expect enter(us.bo, auction, 1, 1) fails e and e.kind is :forbidden
     expect stage_names(us.admin) == ["Arrival", "Billing"]
@@ -157,11 +181,11 @@ test "from the Pipeline screen, an admin can hand over any counts that can still
 
     tab = us.admin.open_tab("/pipeline")
     tab.click("Edit Auction")
-    tab.click("Remove: bo")
+    tab.click("Remove: bo, bo@example.com")
     us.admin.send(Server.pipeline.set_retired(auction, is_retired))
     wait(3s)
     tab.type("Members", "cy")
-    tab.click(role(:option, "cy"))
+    tab.click(role(:option, "cy, cy@example.com"))
     tab.click("Save")
 
     expect enter(us.bo, auction, 1, 1) fails e and e.kind is :forbidden

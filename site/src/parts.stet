@@ -3,6 +3,7 @@ import locale
 import time { Date }
 import ../../share/remainder { Remainder }
 import ../../src/figures { GapFigures }
+import ../../src/pipeline { Colleague }
 
 pub view RemainderStat(remainder: Remainder, is_complete: Bool) {
   <div>
@@ -42,4 +43,8 @@ pub fn percent(part: Int, whole: Int) -> F64 {
 
 pub fn day_text(day: Date) -> Text {
   "{locale.date(day, :short_weekday)}, {locale.date(day, :month_and_day)}"
+}
+
+pub fn marked_name(person: Colleague) -> Text {
+  if person.is_disabled { "{person.name} (disabled)" } else { person.name }
 }

@@ -5,6 +5,7 @@ import extra/sortable { Sortable }
 import widgets/dialog
 import ../../src/pipeline { ListedStage }
 import ./layout { Shell }
+import ./parts { marked_name }
 import ./stage_dialogs { NewStageDialog, StageEditor }
 
 view PipelineScreen() at "/pipeline" in Shell {
@@ -141,10 +142,10 @@ view StageSummary(stage: ListedStage) {
     <strong>{stage.details.name}</strong>
     <small>
       "{stage.details.team}: "
-      if stage.member_names.is_empty() {
+      if stage.members.is_empty() {
         <span class="warning">"nobody can enter its counts yet"</span>
       } else {
-        {locale.list(stage.member_names)}
+        {locale.list(stage.members.map(marked_name))}
       }
     </small>
   </div>

@@ -5,6 +5,7 @@ import widgets/combobox { MultiSelect, Option }
 import widgets/dialog { Dialog }
 import ../../src/pipeline { Colleague, ListedStage, StageDetails }
 import ./layout { Field }
+import ./parts { marked_name }
 
 pub view NewStageDialog(colleagues: List<Colleague>, on.close) {
   var draft = Draft<StageDetails>.blank()
@@ -52,7 +53,7 @@ pub view StageEditor(stage: ListedStage, colleagues: List<Colleague>, on.close) 
 
 view StageFields(edit stage: Draft<StageDetails>, colleagues: List<Colleague>) {
   var search = ""
-  live everyone = colleagues.map(person => Option { value: person.id, label: person.name })
+  live everyone = colleagues.map(option_for)
   live member_ids = @stage.member_ids.value() else []
 
   <Field label="Stage" value={edit @stage.name} required autofocus/>
@@ -68,4 +69,9 @@ view StageFields(edit stage: Draft<StageDetails>, colleagues: List<Colleague>) {
     />
     <small class="muted">"Only they can enter this stage's counts."</small>
   </div>
+}
+
+fn option_for(person: Colleague) -> Option {
+  name = marked_name(person)
+  Option { value: person.id, label: person.email.map(email => "{name}, {email}") else name }
 }
