@@ -13,7 +13,7 @@ pub const sunday_path = "/days/2027-02-28"
 
 pub fn stats(tab: BrowserTab) -> List<Text> { tab.texts(css(".stats dd:first-of-type")) }
 
-fn gap_sizes(tab: BrowserTab) -> List<Text> { tab.texts(css(".gap .size")) }
+pub fn gap_sizes(tab: BrowserTab) -> List<Text> { tab.texts(css(".gap .size")) }
 
 test "a day shows each count and each signed gap, and that they add up" {
   play(() => {
@@ -106,8 +106,8 @@ test "the picker moves between days, and stops at today" {
   })
 }
 
-fn restage(caller: TestClient) {
-  route = caller.send(Server.days.report(sunday)).new_route else never
+pub fn restage(caller: TestClient, day: Date = sunday) {
+  route = caller.send(Server.days.report(day)).new_route else never
   caller.send(Server.days.use_current_pipeline(Seen.of(route)))
 }
 

@@ -17,6 +17,8 @@ import ./tally { Count, Counts }
 pub const today = Date { year: 2027, month: 3, day: 1 }
 pub const sunday = Date { year: 2027, month: 2, day: 28 }
 
+pub fn february(day: Int) -> Date { Date.of(2027, 2, day) else never }
+
 pub const arrival = 1
 pub const auction = 2
 pub const billing = 3
@@ -30,12 +32,12 @@ pub data Exchange {
   cy: TestClient,
 }
 
-pub fn set_up() -> Exchange {
+pub fn set_up(second_stage: Str = "Auction") -> Exchange {
   Exchange {
     admin: signed_in("admin"),
     lena: invited("lena", :lead).0,
     ann: engineer_of("Arrival", "Edge", "ann"),
-    bo: engineer_of("Auction", "Marketplace", "bo"),
+    bo: engineer_of(second_stage, "Marketplace", "bo"),
     cy: engineer_of("Billing", "Finance", "cy"),
   }
 }

@@ -4,8 +4,8 @@ import server/scenarios
 import ./chart { extent_in, readings }
 import ./days { stats }
 import ./exchange {
-  Exchange, accept, arrival, auction, billing, enter, enter_usual_counts, gap_at, propose, set_up,
-  today,
+  Exchange, accept, arrival, auction, billing, enter, enter_usual_counts, february, gap_at, propose,
+  set_up, today,
 }
 import ./explain
 import ./explanation { Details }
@@ -14,8 +14,6 @@ import ./pipeline
 import ./review
 
 with scenarios, test_tabs
-
-fn february(day: Int) -> Date { Date.of(2027, 2, day) else never }
 
 // Sunday the 28th has the usual counts, and Saturday has none. Friday has a surplus inside Arrival,
 // and Thursday is reconciled.

@@ -1,0 +1,82 @@
+// Which stages a day has once the pipeline has changed.
+import test_tabs { css }
+import time { Date }
+import server/scenarios { TestClient, kill, start, wait }
+import ./days { gap_sizes, restage, sunday_path }
+import ./exchange {
+  Exchange, arrival, billing, engineer_of, enter, enter_usual_counts, february, set_up, today,
+}
+import ./main { play }
+import ./overview
+import ./period { Period }
+import ./pipeline
+
+with scenarios, test_tabs
+
+const filtering = 2
+const payout = 4
+const friday = Date { year: 2027, month: 2, day: 26 }
+const three_stages = "Arrival, Filtering, Billing"
+const four_stages = "Arrival, Filtering, Billing, Payout"
+
+fn with_only_thursday_counted() -> Exchange {
+  us = set_up(second_stage: "Filtering")
+  enter_usual_counts(us, day: february(25))
+  us
+}
+
+fn stages_on(viewer: TestClient, day: Date) -> Text {
+  viewer.send(Server.days.report(day)).stages.map(it => it.name).join(", ")
+}
+
+test "a stage that's retired on Monday can still enter Sunday's counts" {
+  play(() => {
+    us = with_only_thursday_counted()
+    us.admin.send(Server.pipeline.set_retired(filtering, true))
+    enter(us.ann, arrival, 1_000, 900)
+    enter(us.bo, filtering, 900, 800)
+    enter(us.cy, billing, 800, 800)
+    expect gap_sizes(us.lena.open_tab(sunday_path))
+      == ["100 lost", "counts agree", "100 lost", "counts agree", "counts agree"]
+    expect stages_on(us.lena, today) == "Arrival, Billing"
+  })
+}
+
+test "a past day with no counts keeps its stages, through a restart and a second change" {
+  play(() => {
+    us = with_only_thursday_counted()
+    di = engineer_of("Payout", "Treasury", "di")
+    kill()
+    start([])
+    expect stages_on(di, friday) == three_stages
+    expect di.open_tab("/days/2027-02-26").is_visible("6 counts are missing.")
+    shown = di.send(Server.overview.of_period(Period { length: 7 })).days
+    expect shown.map(it => (it.day.day, it.missing_counts)) == [(28, 6), (27, 6), (26, 6), (25, 0)]
+    expect enter(di, payout, 5, 5, day: friday) fails e
+      and e.message == "Payout isn't in the pipeline on that day."
+    expect stages_on(di, each(today, february(24))) == four_stages
+
+    wait(24h)
+    us.admin.send(Server.pipeline.set_retired(filtering, true))
+    expect stages_on(di, friday) == three_stages and stages_on(di, today) == four_stages
+    expect stages_on(di, today.plus_days(1) else never) == "Arrival, Billing, Payout"
+  })
+}
+
+test "an admin gives the current pipeline to a day that has no counts" {
+  play(() => {
+    us = with_only_thursday_counted()
+    di = engineer_of("Payout", "Treasury", "di")
+    expect stages_on(di, friday) == three_stages
+    expect restage(us.lena, day: friday) fails e and e.kind is :forbidden
+
+    tab = us.admin.open_tab("/days/2027-02-26")
+    tab.click("Use the current pipeline")
+    tab.click("Change them")
+    expect tab.is_visible("8 counts are missing.")
+    expect tab.texts(css(".history .what")) == ["Admin changed the day's stages"]
+    expect tab.texts(css(".history .detail")) == ["Arrival → Filtering → Billing → Payout"]
+    enter(di, payout, 5, 5, day: friday)
+    expect stages_on(di, february(27)) == three_stages
+  })
+}
