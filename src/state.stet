@@ -115,6 +115,16 @@ pub State is saved_state.Stored {
     )
     proved require kept_pipeline
 
+    // This covers the days that aren't saved too, so it's only proved, and isn't run.
+    if not tx.skips_proof {
+      proved require every day: Date {
+        if day < time.date(tx.now) and before.has_counted_by(day) {
+          after.ledger_for(day).tally.stages == before.ledger_for(day).tally.stages
+            or is_given_current_pipeline(before, after, day)
+        }
+      }
+    }
+
     keeps_stages = stages.all_changes(before.stages, (_, _, saved) => saved is not none)
     kept_stages = tx.keeps_rule("a stage is never deleted", keeps_stages)
     proved require kept_stages
@@ -226,6 +236,16 @@ pub State is saved_state.Stored {
       )
     checks.guard_rule("no stage is in the pipeline twice, now or on any day", has_each_once)
   }
+}
+
+// Whether the first day that has had a count is no later than this one.
+pub spec fn State.has_counted_by(self, day: Date) -> Bool {
+  any earlier: Date { earlier <= day and @days.row(earlier) is not none }
+}
+
+// Other rules say that only an admin can do this, and that it's in the day's history.
+spec fn is_given_current_pipeline(before: State, after: State, day: Date) -> Bool {
+  after.pipeline == before.pipeline and after.days.row(day)?.tally.stages == before.pipeline
 }
 
 // Whether no day was removed, and `rule` is true of each one that was added or changed.

@@ -1,0 +1,178 @@
+// Changes the pipeline at random as days go by, on the server and on a plain model of NOTES.md, and
+// compares the stages that each day has. The model calls none of the server's code.
+import calls { Seen }
+import random
+import time { Date }
+import server/scenarios { TestClient, kill, start, wait }
+import ./account { signed_in }
+import ./days { NewRoute }
+import ./exchange { enter, february }
+import ./history
+import ./main { play }
+import ./overview
+import ./people { id_of }
+import ./period { Period }
+import ./pipeline { StageDetails }
+import ./spreadsheet
+
+// Days are numbered from 22 February, so a scene starts on day 7.
+const day_count = 12
+
+data Day {
+  stages: List<Int> = [],
+  counted: List<Int> = [],  // the stages that have counts now
+  has_had_count: Bool = false,
+  times_restaged: Int = 0,
+}
+
+data Model {
+  days: List<Day> = List.filled(day_count, Day {}),
+  today: Int = 7,
+  pipeline: List<Int> = [],
+  stage_count: Int = 0,
+}
+
+// ## The model
+
+fn Day.can_take(self, stages: [Int]) -> Bool { @counted.all(stage => stages.has(stage)) }
+
+fn Model.is_in_log(self, at: Int) -> Bool { @days[..at + 1].any(day => day.has_had_count) }
+
+fn Model.change_pipeline(edit self, stages: List<Int>) {
+  if stages == @pipeline { return }
+  @pipeline = stages
+  for at in 0..day_count {
+    day = copy @days[at]
+    is_kept = (at < @today and @is_in_log(at)) or not day.counted.is_empty()
+    if is_kept or day.stages == stages { continue }
+    @days[at].stages = stages
+    if day.has_had_count { @days[at].times_restaged += 1 }
+  }
+}
+
+// The newest comes first.
+fn Model.days_due(self) -> List<Int> {
+  List.filled_by(@today + 1, age => @today - age).filter(at => {
+    @is_in_log(at) and not @days[at].stages.is_empty() and (at < @today or @days[at].has_had_count)
+  })
+}
+
+// ## Moves, which are each made on the server and on the model
+// The admin is on every team.
+
+fn date_of(at: Int) -> Date { february(22).plus_days(at) else never }
+
+fn Model.add_stage(edit self, admin: TestClient) {
+  @stage_count += 1
+  details = StageDetails {
+    name: "S{@stage_count}",
+    team: "Ops",
+    member_ids: [id_of(admin, "admin")],
+  }
+
+  admin.send(Server.pipeline.add_stage(details))
+  @change_pipeline(@pipeline + [@stage_count])
+}
+
+fn Model.move_to_end(edit self, admin: TestClient, stage: Int) {
+  if not @pipeline.has(stage) { return }
+  admin.send(Server.pipeline.move_stage(stage, none))
+  @change_pipeline(@pipeline.filter(it => it != stage) + [stage])
+}
+
+fn Model.retire_or_restore(edit self, admin: TestClient, stage: Int) {
+  is_retiring = @pipeline.has(stage)
+  admin.send(Server.pipeline.set_retired(stage, is_retiring))
+  @change_pipeline(
+    if is_retiring { @pipeline.filter(it => it != stage) } else { @pipeline + [stage] }
+  )
+}
+
+fn Model.count(edit self, admin: TestClient, at: Int, stage: Int) {
+  if not @days[at].stages.has(stage) {
+    expect enter(admin, stage, 100, 90, day: date_of(at)) fails e and e.kind is :invalid
+    return
+  }
+
+  enter(admin, stage, 100, 90, day: date_of(at))
+  if not @days[at].counted.has(stage) { @days[at].counted.push(stage) }
+  @days[at].has_had_count = true
+}
+
+fn Model.clear_counts(edit self, admin: TestClient, at: Int) {
+  for stage in @days[at].counted { enter(admin, stage, none, none, day: date_of(at)) }
+  @days[at].counted.clear()
+}
+
+// This is also tried on days that have the current pipeline, where it mustn't start the log.
+fn Model.restage(edit self, admin: TestClient, at: Int) {
+  route = NewRoute { day: date_of(at), route: @pipeline.map(it => "S{it}").join(" → ") }
+  restaging = Server.days.use_current_pipeline(Seen.of(route))
+  if @pipeline.is_empty() or not @days[at].can_take(@pipeline) {
+    expect admin.send(restaging) fails e and e.kind is :invalid
+    return
+  }
+
+  admin.send(restaging)
+  if @days[at].stages != @pipeline { @days[at].times_restaged += 1 }
+  @days[at].stages = @pipeline
+}
+
+fn Model.make_random_move(edit self, admin: TestClient, edit rng: random.Rng) {
+  stage = 1 + rng.below(@stage_count)
+
+  // Most moves are on the latest days, so that the log's first day moves back a little at a time.
+  at = @today - rng.below(1 + rng.below(@today + 1))
+  match rng.below(14) {
+    0 if @stage_count < 4 => @add_stage(admin)
+    0 | 1 => @move_to_end(admin, stage)
+    2..=4 => @retire_or_restore(admin, stage)
+    5..=8 => @count(admin, at, stage)
+    9 | 10 => @clear_counts(admin, at)
+    11 | 12 => @restage(admin, at)
+    _ if @today + 1 < day_count and rng.below(3) > 0 => {
+      wait(24h)
+      @today += 1
+    }
+    else => {
+      kill()
+      start([])
+    }
+  }
+}
+
+// ## The test
+
+fn Model.expect_same_days(self, admin: TestClient) {
+  for at, day in @days[..@today + 1] {
+    shown = admin.send(Server.days.report(date_of(at)))
+    expect (at, shown.stages.map(it => it.id)) == (at, day.stages)
+    expect shown.missing_counts == 2 * (day.stages.size - day.counted.size)
+    expect (shown.new_route is none) == (day.stages == @pipeline)
+    lines = admin.send(Server.history.of_day(date_of(at)))
+    expect lines.count(it => it.what == "changed the day's stages") == day.times_restaged
+  }
+
+  period = Period { length: day_count }
+  expect admin.send(Server.overview.of_period(period)).days.map(it => (it.day, it.steps.size))
+    == @days_due().map(at => (date_of(at), 2 * @days[at].stages.size - 1))
+  rows = admin.send(Server.spreadsheet.of_period(period)).replace("\"", "").lines()
+  expect rows.filter(it => it.contains("Inside")).map(it => it.split(',').list()[..2].join(" "))
+    == @days_due()
+      .reversed()
+      .flat_map(at => @days[at].stages.map(stage => "{date_of(at)} Inside S{stage}"))
+}
+
+test "each day has the stages that a plain model gives it" with scenarios {
+  set_time_limit(2m)
+  var rng = random.new(each(1..=16))
+  play(() => {
+    admin = signed_in("admin")
+    var model = Model {}
+    for _ in 0..2 { model.add_stage(admin) }
+    for _ in 0..60 {
+      model.make_random_move(admin, edit rng)
+      model.expect_same_days(admin)
+    }
+  })
+}
