@@ -6,7 +6,6 @@ The brief is silent on these. Each says what the app does until the owner decide
 - **May an explanation point the other way from its gap?** A stage could remove 1,000 duplicates and add 200 retries, for a gap of 800. The brief says "part of a gap", so here it may not: the engineer claims 800, and gives the two halves in the note.
 - **Has a gap changed if both of its counts move by the same amount?** Here it hasn't. A gap is its size, so its explanations stay accepted.
 - **May a lead accept their own explanation?** Here they may not, so an exchange needs two leads or admins if either of them explains gaps.
-- **Which stages does a day have if the pipeline changes before its first count?** Here it has the new ones. So if a stage is retired on Monday morning, its team can't enter Sunday's counts unless someone has already started Sunday. The alternative is to date each change to the pipeline.
 - **Should a withdrawn explanation keep a day from taking new stages?** Here it does, for good, if its handover would go. The alternative is to keep it only in the history.
 - **Whose midnight ends a day?** Here it's UTC's, for every team, since counts that are cut at different hours can't be compared.
 - **How much may one person add in a day?** Nothing is ever removed, so with no limit one account could put every screen out of use. Here it's 2,000 changes, which is enough to fill in a year for five stages. A script that loads more has to take several days.
@@ -32,6 +31,7 @@ The figures:
 - Only an explanation that's in review can be accepted or rejected, and a withdrawal is final.
 - A decision or a revision is refused if its explanation, or its gap's size, has changed since the person saw them.
 - Nobody enters counts for a day that hasn't begun.
+- From the first day that has had a count, a past day's stages change only when an admin gives that day the current pipeline.
 - Changing the pipeline never loses a count or an explanation.
 - Every change to a day is in its history, with who made it and when, and the history is never rewritten.
 - Someone who has added 2,000 lines to the history since midnight UTC can change no day until the next. A line counts once more for each 1,000 bytes of its explanation's text.
@@ -48,8 +48,10 @@ The figures:
 - A reopened explanation needs a lead again, even if the count is changed back. A lead can also reopen one by hand.
 - A rejection needs a reason. The author can then revise the explanation and send it again, or withdraw it.
 - An explanation, a revision or a rejection that's half written stays on that device, under its screen, until it's sent or discarded, or the person signs out.
-- A day takes the pipeline as it is when its first count is saved, even if that's long afterward, and keeps those stages. An admin can give it the current pipeline, unless that would hide a count or take away a gap that has ever had an explanation.
+- When a stage is added, moved, retired or restored, every day from the first that has had a count up to yesterday keeps the stages that it had just before, with counts or without. So does today if it has a count. Any other day takes the new stages.
+- If today's counts were entered and then all cleared, it takes the new stages too, as a change in its history, unless an explanation would lose its gap.
+- An admin can give the current pipeline to any day that has kept older stages, even one without counts, unless that would hide a count or take away a gap that has ever had an explanation.
 - Stages are retired and never deleted, and no two share a name. Renaming one renames it on every day.
 - Someone who is disabled stays on their teams, and the Pipeline screen marks them. The team picker shows admins each person's address.
 - Someone may be on several teams. Whoever is on a team now can edit its counts for any day, even if its stage is retired.
-- The overview starts no earlier than the first day that has had a count. It ends yesterday, or today once someone has entered a count for it.
+- The overview starts no earlier than the first day that has had a count. It ends yesterday, or today once someone has entered a count for it, and leaves out a day that has no stages.

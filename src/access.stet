@@ -23,6 +23,14 @@ pub fn check_may_change_pipeline(tx: Tx) {
   }
 }
 
+// A day that still follows the pipeline is refused, since saving it would pass for its first count.
+pub fn ledger_to_restage(db: State, tx: Tx, day: Date) -> Ledger {
+  ledger = db.ledger_for(day)
+  if ledger.tally.stages == db.pipeline { return started_ledger(db, day) }
+  check_has_begun(day, tx.now)
+  ledger
+}
+
 // ## Accounts
 
 pub fn may_manage_accounts(rank: Int) -> Bool { rank >= Role.admin.rank() }

@@ -141,7 +141,7 @@ fn add_to_newest_team(admin: TestClient, member_ids: [Text]) {
 // doesn't take new stages. The reviews and the deletion come last, since each works only once, and
 // the test has the others try it first.
 fn use_each_route(engineer: TestClient, lead: TestClient, leaver: TestClient, admin: TestClient) {
-  stage = lead.send(Server.pipeline.current()).stages.size
+  stage = lead.send(Server.pipeline.current()).stages.last()?.id else never
   (day, step) = (sunday.plus_days(-stage) else never, "{stage}-{stage}")
   admin.send(Server.people.invite("Nobody", "nobody-{stage}@example.com", :engineer))
   invitee = admin.send(Server.people.list()).first_where(it => it.is_invited)?.id else never
@@ -154,6 +154,9 @@ fn use_each_route(engineer: TestClient, lead: TestClient, leaver: TestClient, ad
   admin.send(Server.pipeline.move_stage(stage, stage + 1))
   route = admin.send(Server.days.report(day)).new_route else never
   admin.send(Server.days.use_current_pipeline(Seen.of(route)))
+
+  // This leaves the day with older stages again, for the test to find.
+  admin.send(Server.pipeline.set_retired(stage + 1, true))
 
   engineer.send(Server.explain.withdraw(Seen.of(seen[3])))
   gap = Seen.of(gap_at(engineer, step, day: day).version)

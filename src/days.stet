@@ -88,7 +88,7 @@ fn new_route(db: State, day: Date) -> NewRoute {
   NewRoute { day, route: figures.route_text(db, db.pipeline) }
 }
 
-// This is for a day whose first count came in before the pipeline was put right.
+// This is for a day that kept its stages before the pipeline was put right.
 export mutation use_current_pipeline(edit db: State, edit tx: Tx, seen: Seen<NewRoute>) {
   claim if succeeds {
     seen.value.route == figures.route_text(old db, (old db).pipeline)
@@ -97,7 +97,7 @@ export mutation use_current_pipeline(edit db: State, edit tx: Tx, seen: Seen<New
 
   access.check_may_change_pipeline(tx)
   day = seen.value.day
-  var ledger = access.started_ledger(db, day)
+  var ledger = access.ledger_to_restage(db, tx, day)
   seen.check_unchanged(new_route(db, day))
   if db.pipeline.is_empty() { fail calls.invalid("The pipeline has no stages.") }
   ledger.set_stages(db.pipeline)

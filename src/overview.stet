@@ -71,10 +71,10 @@ export query of_period(_: User, db: State, now: Now, period: Period) -> Overview
 // Nobody owes counts for the days before the log began, for today until someone has started it, or
 // for a day with no stages.
 pub fn days_due(db: State, period: Period, today: Date) -> List<Date> {
-  [first_day] = db.days.all().limit(1).keys() else return []
+  first_day = db.first_day() else return []
   latest = if db.days.has(today) { today } else { today.plus_days(-1) else today }
   period.days(latest)
-    .filter(day => day >= first_day and (db.days.has(day) or not db.pipeline.is_empty()))
+    .filter(day => day >= first_day and not db.ledger_for(day).tally.stages.is_empty())
 }
 
 spec fn summarizes(shown: DaySummary, ledger: Ledger) -> Bool {

@@ -2,7 +2,7 @@ import calls { Seen }
 import test_tabs { css }
 import server/scenarios
 import ./chart { extent_in, readings }
-import ./days { stats }
+import ./days { restage, stats }
 import ./exchange {
   Exchange, accept, arrival, auction, billing, enter, enter_usual_counts, february, gap_at, propose,
   set_up, today,
@@ -112,6 +112,7 @@ test "a period in which the pipeline changed has the steps of both" {
     us = set_up()
     enter_usual_counts(us, day: february(27))
     us.admin.send(Server.pipeline.set_retired(auction, true))
+    restage(us.admin)
     enter(us.ann, arrival, 100, 100)
     enter(us.cy, billing, 90, 90)
     tab = us.lena.open_tab("/")

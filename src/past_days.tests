@@ -1,15 +1,20 @@
 // Which stages a day has once the pipeline has changed.
+import calls { Edit }
+import tasks
 import test_tabs { css }
 import time { Date }
 import server/scenarios { TestClient, kill, start, wait }
+import ./counts
 import ./days { gap_sizes, restage, sunday_path }
 import ./exchange {
-  Exchange, arrival, billing, engineer_of, enter, enter_usual_counts, february, set_up, today,
+  Exchange, arrival, billing, engineer_of, enter, enter_usual_counts, february, propose, set_up,
+  today,
 }
 import ./main { play }
 import ./overview
 import ./period { Period }
 import ./pipeline
+import ./tally { Counts }
 
 with scenarios, test_tabs
 
@@ -78,5 +83,63 @@ test "an admin gives the current pipeline to a day that has no counts" {
     expect tab.texts(css(".history .detail")) == ["Arrival → Filtering → Billing → Payout"]
     enter(di, payout, 5, 5, day: friday)
     expect stages_on(di, february(27)) == three_stages
+  })
+}
+
+test "an admin gives the current pipeline to a day that kept an empty one" {
+  play(() => {
+    us = with_only_thursday_counted()
+    for stage in [arrival, filtering, billing] {
+      us.admin.send(Server.pipeline.set_retired(stage, true))
+    }
+
+    wait(24h)
+    us.admin.send(Server.pipeline.set_retired(billing, false))
+    tab = us.admin.open_tab("/days/2027-03-01")
+    expect tab.is_visible("The pipeline had no stages on this day.")
+    tab.click("Use the current pipeline")
+    tab.click("Change them")
+    expect tab.is_visible("2 counts are missing.")
+  })
+}
+
+test "today takes the new stages once its counts are cleared, unless an explanation needs the old" {
+  play(() => {
+    us = set_up(second_stage: "Filtering")
+    enter(us.bo, filtering, 9, 5, day: today)
+    is_explained = each(false, true)
+    if is_explained { _ = propose(us.bo, "2-2", 4, day: today) }
+    enter(us.bo, filtering, none, none, day: today)
+    us.admin.send(Server.pipeline.set_retired(filtering, true))
+    expect stages_on(us.bo, today) == if is_explained { three_stages } else { "Arrival, Billing" }
+  })
+}
+
+test "a count for the year 1 keeps every day since then from taking new stages" {
+  play(() => {
+    us = set_up(second_stage: "Filtering")
+    enter(us.ann, arrival, 5, 5, day: Date { year: 1, month: 1, day: 1 })
+    us.admin.send(Server.pipeline.set_retired(filtering, true))
+    expect stages_on(us.ann, each(Date { year: 1, month: 1, day: 2 }, friday)) == three_stages
+  })
+}
+
+test "a first count that races a retirement is either refused or keeps its stage" {
+  play(() => {
+    us = set_up(second_stage: "Filtering")
+    counts = Edit.of(Counts {}, Counts { received: 9, sent: 5 })
+    simulate(only: [], () => {
+      replies = tasks.map_index(2, i => {
+        if i == 0 {
+          us.bo.post_call(Server.counts.save(friday, filtering, counts))
+        } else {
+          us.admin.post_call(Server.pipeline.set_retired(filtering, true))
+        }
+      })
+
+      expected = if replies[0].status() == 200 { three_stages } else { "Arrival, Billing" }
+      expect stages_on(us.bo, friday) == expected and stages_on(us.bo, february(27)) == expected
+      expect stages_on(us.bo, today) == "Arrival, Billing"
+    })
   })
 }

@@ -1,11 +1,14 @@
 // The stages that requests pass through, and who is on each one's team.
 import calls { Edit }
+import time { Date }
 import unicode
 import server/backend { Tx, User }
 import ./access
 import ./account
+import ./history
 import ./stage { Stage, StageId, Title }
-import ./state { database, State }
+import ./state { database, OldPipeline, State }
+import ./tally { Counts }
 
 pub data StageDetails { name: Title, team: Title, member_ids: List<Text> = [] }
 pub data ListedStage { key id: StageId, details: StageDetails, members: List<Colleague> }
@@ -57,7 +60,7 @@ fn details_of(db: State, saved: Stage) -> StageDetails {
 // Adds a stage at the end of the pipeline.
 export mutation add_stage(edit db: State, edit tx: Tx, details: StageDetails) {
   access.check_may_change_pipeline(tx)
-  append_stage(edit db, details)
+  append_stages(edit db, edit tx, [details])
 }
 
 const typical_stages = [
@@ -71,14 +74,19 @@ const typical_stages = [
 export mutation add_typical_stages(edit db: State, edit tx: Tx) {
   access.check_may_change_pipeline(tx)
   if db.stages.size() > 0 { fail calls.invalid("The pipeline has already been started.") }
-  for details in typical_stages { append_stage(edit db, details) }
+  append_stages(edit db, edit tx, typical_stages)
 }
 
 // Stages are retired and never removed, so the next number is always free.
-fn append_stage(edit db: State, details: StageDetails) {
-  id = db.stages.size() + 1
-  save_stage(edit db, id, details)
-  db.pipeline.push(id)
+fn append_stages(edit db: State, edit tx: Tx, added: [StageDetails]) {
+  var order = copy db.pipeline
+  for details in added {
+    id = db.stages.size() + 1
+    save_stage(edit db, id, details)
+    order.push(id)
+  }
+
+  set_pipeline(edit db, edit tx, order)
 }
 
 export mutation update_stage(
@@ -120,13 +128,15 @@ fn without_repeats(ids: [Text]) -> List<Text> {
 // Puts a stage just before another, or last.
 export mutation move_stage(edit db: State, edit tx: Tx, id: StageId, before: StageId?) {
   access.check_may_change_pipeline(tx)
-  _ = db.pipeline.remove(position_of(db, id))
-  position = if before is some(next) { position_of(db, next) } else { db.pipeline.size }
-  db.pipeline.insert(position, id)
+  var order = copy db.pipeline
+  _ = order.remove(position_of(order, id))
+  position = if before is some(next) { position_of(order, next) } else { order.size }
+  order.insert(position, id)
+  set_pipeline(edit db, edit tx, order)
 }
 
-fn position_of(db: State, id: StageId) -> Size {
-  db.pipeline.find(id) else fail calls.invalid("That stage is no longer in the pipeline.")
+fn position_of(order: [StageId], id: StageId) -> Size {
+  order.find(id) else fail calls.invalid("That stage is no longer in the pipeline.")
 }
 
 // Takes a stage out of the pipeline, or puts it back at the end.
@@ -134,8 +144,29 @@ export mutation set_retired(edit db: State, edit tx: Tx, id: StageId, is_retired
   access.check_may_change_pipeline(tx)
   _ = access.stage(db, id)
   if is_retired {
-    db.pipeline.retain(other => other != id)
+    set_pipeline(edit db, edit tx, db.pipeline.filter(other => other != id))
   } else if not db.pipeline.has(id) {
-    db.pipeline.push(id)
+    set_pipeline(edit db, edit tx, db.pipeline + [id])
   }
+}
+
+// The log's days up to yesterday keep their stages, and any other day with no counts takes these.
+fn set_pipeline(edit db: State, edit tx: Tx, take stages: List<StageId>) {
+  if stages == db.pipeline { return }
+  today = time.date(tx.now)
+  if db.first_day() is some(first_day) {
+    db.old_pipelines.push(OldPipeline { stages: db.pipeline, first_day, replaced_on: today })
+  }
+
+  db.pipeline = stages
+  restage_if_cleared(edit db, edit tx, today)
+}
+
+// A day whose counts have all been cleared is still saved, so it doesn't follow the pipeline by
+// itself. It stays as it is if an explanation would lose its gap.
+fn restage_if_cleared(edit db: State, edit tx: Tx, day: Date) {
+  var ledger = db.days.get(day) else return
+  if ledger.tally.counts.any((_, counts) => counts != Counts {}) { return }
+  ledger.set_stages(db.pipeline) catch _ { return }
+  history.save_day(edit db, edit tx, day, ledger)
 }

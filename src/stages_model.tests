@@ -104,17 +104,22 @@ fn Model.clear_counts(edit self, admin: TestClient, at: Int) {
   @days[at].counted.clear()
 }
 
-// This is also tried on days that have the current pipeline, where it mustn't start the log.
 fn Model.restage(edit self, admin: TestClient, at: Int) {
   route = NewRoute { day: date_of(at), route: @pipeline.map(it => "S{it}").join(" → ") }
   restaging = Server.days.use_current_pipeline(Seen.of(route))
-  if @pipeline.is_empty() or not @days[at].can_take(@pipeline) {
+  day = copy @days[at]
+  if day.stages == @pipeline and not day.has_had_count and day.times_restaged == 0 {
+    expect admin.send(restaging) fails e and e.kind is :not_found
+    return
+  }
+
+  if @pipeline.is_empty() or not day.can_take(@pipeline) {
     expect admin.send(restaging) fails e and e.kind is :invalid
     return
   }
 
   admin.send(restaging)
-  if @days[at].stages != @pipeline { @days[at].times_restaged += 1 }
+  if day.stages != @pipeline { @days[at].times_restaged += 1 }
   @days[at].stages = @pipeline
 }
 

@@ -37,6 +37,11 @@ pub HistoryIndexes is store.Indexes<(Date, Text), Entry> {
   }
 }
 
+// The stages that the pipeline had just before a change. They're kept by the days from the log's
+// first, as it was then, up to the day before the change. A count can be for any past year, so
+// those days don't each get a row.
+pub data OldPipeline { stages: List<StageId>, first_day: Date, replaced_on: Date }
+
 pub type State {
   // By user id. Show these to others, and not email addresses.
   pub names: store.Table<Text, UserName> = store.Table(),
@@ -44,21 +49,41 @@ pub type State {
 
   // The stages that requests pass through now, in order. Any other stage is retired.
   pub pipeline: List<StageId> = [],
+
+  // The oldest comes first. Only an admin's change to the pipeline adds one, so it stays short.
+  pub old_pipelines: List<OldPipeline> = [],
   pub days: store.Table<Date, Ledger, store.InMemory, DayIndexes> = store.Table(),
 
   // By day, and then in order.
   pub history: store.Table<(Date, Text), Entry, store.InMemory, HistoryIndexes> = store.Table(),
 }
 
-// A day follows the pipeline until its first count is saved, and from then on keeps its stages.
-pub fn State.ledger_for(self, day: Date) -> Ledger { @days.get(day) else Ledger(@pipeline) }
+// A day is saved at its first count, or when an admin changes its stages. Until then it follows the
+// pipeline, unless it has kept an old one.
+pub fn State.ledger_for(self, day: Date) -> Ledger {
+  @days.get(day) else Ledger(stages_kept_by(@old_pipelines, day) else @pipeline)
+}
+
+// The oldest wins, since the day had already kept that one when the others were replaced.
+fn stages_kept_by(old_pipelines: [OldPipeline], day: Date) -> List<StageId>? {
+  old_pipelines.first_where(it => it.first_day <= day < it.replaced_on)?.stages
+}
+
+// The first day that has had a count. No earlier one has old stages for an admin to change.
+pub fn State.first_day(self) -> Date? {
+  claim every day: Date {
+    @has_counted_by(day) == (result is some(first) and first <= day)
+  }
+
+  @days.all().limit(1).keys().first()
+}
 
 // The rules and the screens' claims all start from `ledger_for`, so they'd share a mistake in it.
 pub proof fn ledger_is_as_saved(db: State, day: Date) {
   spec ledger = db.ledger_for(day)
   claim match db.days.row(day) {
     some(saved) => ledger == saved
-    none => ledger.tally.stages == db.pipeline
+    none => ledger.tally.stages == (stages_kept_by(db.old_pipelines, day) else db.pipeline)
       and ledger.tally.counts.size == 0
       and ledger.explanations.is_empty()
   }
@@ -86,7 +111,7 @@ pub State is saved_state.Stored {
   // This runs after every change. If a rule is broken, nothing is saved. A rule that has a
   // `proved require` is also proved never to be broken, by any mutation.
   fn rules(before: State, after: State, edit tx: saved_state.Tx) {
-    State { names, stages, pipeline, days, history } = after
+    State { names, stages, pipeline, old_pipelines, days, history } = after
 
     // People and the pipeline.
     only_own_name = names.all_changes(before.names, (member_id, _, _) => member_id == tx.user_id)
@@ -107,6 +132,7 @@ pub State is saved_state.Stored {
     proved require kept_names
 
     is_same_pipeline = pipeline == before.pipeline
+      and old_pipelines == before.old_pipelines
       and stages.all_changes(before.stages, (_, _, _) => false)
       and all_days(before, after, (was, now) => was.tally.stages == now.tally.stages)
     kept_pipeline = tx.keeps_rule(
@@ -229,6 +255,7 @@ pub State is saved_state.Stored {
     checks.guard_rule("no saved count or explanation is out of place", has_places)
 
     has_each_once = day_rules.has_no_repeats(after.pipeline)
+      and after.old_pipelines.all(it => day_rules.has_no_repeats(it.stages))
       and after.days.all_new_values(
         before.days,
         it => it.tally.stages,

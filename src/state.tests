@@ -27,6 +27,10 @@ fn sample_state() -> State {
 
 fn by(user_id: Str) -> Stamp { Stamp { user_id, at: Moment.epoch() } }
 
+fn kept(stages: List<StageId>) -> OldPipeline {
+  OldPipeline { stages, first_day, replaced_on: first_day }
+}
+
 fn entry_by(user_id: Str) -> Entry {
   Entry {
     stamp: by(user_id),
@@ -114,6 +118,7 @@ test "only an admin can change the pipeline or its teams" {
   taken_over = Stage { name: "Arrival", team: "Edge", member_ids: ["bo"] }
   expect verdict("bo", role, current => current.stages.put(1, taken_over)) == expected
   expect verdict("bo", role, current => current.pipeline.reverse()) == expected
+  expect verdict("bo", role, current => current.old_pipelines.push(kept([2]))) == expected
   expect on_change("bo", role, it => it.set_stages([2, 1])) == expected
 }
 
@@ -147,6 +152,7 @@ test "a stage is never deleted" {
 test "no stage is in the pipeline twice, now or on any day" {
   rule = "no stage is in the pipeline twice, now or on any day"
   expect verdict("bo", :admin, current => current.pipeline.push(1)) == rule
+  expect verdict("bo", :admin, current => current.old_pipelines.push(kept([1, 1]))) == rule
   expect on_change("bo", :admin, it => it.set_stages([1, 2, 1])) == rule
 }
 

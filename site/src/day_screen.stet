@@ -30,7 +30,12 @@ pub view DayLayout(day: Date, children: view()) at "/days/{day}" in Shell {
     <DayPicker day={day} today={@today}/>
   </header>
   if @report.stages.is_empty() {
-    <p class="empty"><a href="/pipeline">"There are no stages yet."</a></p>
+    if @report.new_route is some(route) {
+      <p class="empty">"The pipeline had no stages on this day."</p>
+      <OlderStages route={route} may_restage={@report.may_restage}/>
+    } else {
+      <p class="empty"><a href="/pipeline">"There are no stages yet."</a></p>
+    }
   } else {
     <DayStats report={@report}/>
     <div class="halves">
@@ -143,7 +148,7 @@ view OlderStages(route: NewRoute, may_restage: Bool) {
   }
 
   <div class="row">
-    <small class="muted">"The pipeline has changed since this day's first count."</small>
+    <small class="muted">"This day has kept the stages of an earlier pipeline."</small>
     if may_restage {
       <button class="small" on.click={await restage()}>"Use the current pipeline"</button>
     }

@@ -106,7 +106,7 @@ fn moved(stages: [ListedStage], moves: [(Int, Int?)]) -> List<ListedStage> {
 fn retire(stage: ListedStage) {
   is_sure = await dialog.confirm(
     "Retire {stage.details.name}?",
-    detail: "Days that already have counts keep it, and you can restore it later.",
+    detail: "Past days in the log keep it, and so does today if it has counts. You can restore it later.",
     accept: "Retire",
   )
   if is_sure { await Server.pipeline.set_retired(stage.id, true) }
