@@ -1,19 +1,21 @@
 // Which stages a day has once the pipeline has changed.
-import calls { Edit }
+import calls { Edit, Seen }
 import tasks
 import test_tabs { css }
 import time { Date }
 import server/scenarios { TestClient, kill, start, wait }
 import ./counts
-import ./days { gap_sizes, restage, sunday_path }
+import ./days { gap_sizes, restage, stats, sunday_path }
 import ./exchange {
-  Exchange, arrival, billing, engineer_of, enter, enter_usual_counts, february, propose, set_up,
-  today,
+  Exchange, arrival, billing, engineer_of, enter, enter_usual_counts, february, gap_at, propose,
+  set_up, today,
 }
+import ./explain
 import ./main { play }
 import ./overview
 import ./period { Period }
 import ./pipeline
+import ./review
 import ./tally { Counts }
 
 with scenarios, test_tabs
@@ -141,5 +143,35 @@ test "a first count that races a retirement is either refused or keeps its stage
       expect stages_on(us.bo, friday) == expected and stages_on(us.bo, february(27)) == expected
       expect stages_on(us.bo, today) == "Arrival, Billing"
     })
+  })
+}
+
+test "a withdrawn explanation doesn't keep a day from taking new stages, and is still listed" {
+  play(() => {
+    us = set_up(second_stage: "Filtering")
+    us.admin.send(Server.pipeline.set_retired(filtering, true))
+    enter(us.ann, arrival, 1_000, 900)
+    enter(us.cy, billing, 800, 800)
+    us.admin.send(Server.pipeline.set_retired(filtering, false))
+    us.admin.send(Server.pipeline.move_stage(filtering, billing))
+
+    us.lena.send(Server.review.reject(Seen.of(propose(us.bo, "1-3", 100)), "No."))
+    expect restage(us.admin) fails e and e.message.contains("a gap that has an explanation")
+    us.bo.send(Server.explain.withdraw(Seen.of(gap_at(us.bo, "1-3").explanations[0].version)))
+    restage(us.admin)
+
+    kill()
+    start([])
+    tab = us.lena.open_tab("/explanations?tab=everything")
+    expect tab.texts(css("td .badge")) == ["Withdrawn"] and tab.is_visible("Arrival → Billing")
+
+    // Its gap has gone, so its link leads to the day.
+    tab.click("Sun, Feb 28")
+    expect tab.address() == sunday_path and tab.is_visible("2 counts are missing.")
+    expect tab.texts(css(".blind-spot"))
+      == ["100 lost somewhere since Arrival sent. The missing counts would show where."]
+    expect stats(tab) == ["1,000", "800", "200 lost", "at least 200"]
+    expect tab.texts(css(".history .what"))[1]
+      == "bo withdrew an explanation of 100 lost (Arrival → Billing)"
   })
 }
