@@ -77,6 +77,11 @@ fn after_recount(one: Explanation, before: Tally, after: Tally, stamp: Stamp) ->
 
 // Gives the day other stages, unless that would leave a count or an explanation with no place.
 pub fn Ledger.set_stages(edit self, stages: [StageId]) {
+  claim succeeds
+    == ((every stage, counts in old @tally.counts { counts == Counts {} or stages.has(stage) })
+      and every one in old @explanations { one.status is :withdrawn or is_step(stages, one.place) })
+  claim identical(@tally.counts, old @tally.counts) and @explanations == old @explanations
+
   if @tally.counts.any((stage, counts) => counts != Counts {} and not stages.has(stage)) {
     fail calls.invalid("A retired stage has counts for this day. Its team has to clear them first.")
   }
