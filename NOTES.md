@@ -6,7 +6,6 @@ The brief is silent on these. Each says what the app does until the owner decide
 - **May an explanation point the other way from its gap?** A stage could remove 1,000 duplicates and add 200 retries, for a gap of 800. The brief says "part of a gap", so here it may not: the engineer claims 800, and gives the two halves in the note.
 - **Has a gap changed if both of its counts move by the same amount?** Here it hasn't. A gap is its size, so its explanations stay accepted.
 - **May a lead accept their own explanation?** Here they may not, so an exchange needs two leads or admins if either of them explains gaps.
-- **Should a withdrawn explanation keep a day from taking new stages?** Here it does, for good, if its handover would go. The alternative is to keep it only in the history.
 - **Whose midnight ends a day?** Here it's UTC's, for every team, since counts that are cut at different hours can't be compared.
 - **How much may one person add in a day?** Nothing is ever removed, so with no limit one account could put every screen out of use. Here it's 2,000 changes, which is enough to fill in a year for five stages. A script that loads more has to take several days.
 
@@ -50,7 +49,8 @@ The figures:
 - An explanation, a revision or a rejection that's half written stays on that device, under its screen, until it's sent or discarded, or the person signs out.
 - When a stage is added, moved, retired or restored, every day from the first that has had a count up to yesterday keeps the stages that it had just before, with counts or without. So does today if it has a count. Any other day takes the new stages.
 - If today's counts were entered and then all cleared, it takes the new stages too, as a change in its history, unless an explanation would lose its gap.
-- An admin can give the current pipeline to any day that has kept older stages, even one without counts, unless that would hide a count or take away a gap that has ever had an explanation.
+- An admin can give the current pipeline to any day that has kept older stages, even one without counts, unless that would hide a count or take away a gap with an explanation that hasn't been withdrawn.
+- A withdrawn explanation whose gap has gone stays in the history and on the Explanations screen, under that gap's name, and links to its day. It counts in no figure.
 - Stages are retired and never deleted, and no two share a name. Renaming one renames it on every day.
 - Someone who is disabled stays on their teams, and the Pipeline screen marks them. The team picker shows admins each person's address.
 - Someone may be on several teams. Whoever is on a team now can edit its counts for any day, even if its stage is retired.

@@ -110,7 +110,8 @@ export query preview(
   } by {
     counts_by_place(ledger.explanations, changed)
     prove every one in was.explanations {
-      changed.has(one.place) == (recounted.gap(one.place) != was.tally.gap(one.place))
+      one.status is :withdrawn
+        or changed.has(one.place) == (recounted.gap(one.place) != was.tally.gap(one.place))
     }
   }
 

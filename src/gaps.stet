@@ -8,7 +8,7 @@ import ./explanation { Details, Direction, Explanation, Status }
 import ./figures { ShownStep }
 import ./ledger { Ledger }
 import ./state { State }
-import ./tally { Place }
+import ./tally { Place, is_step }
 
 // What someone saw when they explained a gap. If its size has changed since, they're asked again.
 pub data GapVersion { day: Date, step_id: Text, size: Int? }
@@ -21,6 +21,7 @@ pub data ShownExplanation {
   version: Version,
   step_id: Text,
   step_title: Text,
+  has_step: Bool,  // a withdrawn one stays when its day loses that step
   author: Text,
   details: Details,
   direction: Direction,
@@ -74,6 +75,7 @@ fn shown(db: State, user: User, day: Date, ledger: Ledger, number: Int) -> Shown
     version: version_of(day, ledger, number),
     step_id: one.place.id(),
     step_title: figures.title_of(db, one.place),
+    has_step: is_step(ledger.tally.stages, one.place),
     author: account.name_of(db, one.author_id),
     details: one.details,
     direction: one.direction,

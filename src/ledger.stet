@@ -75,7 +75,8 @@ fn after_recount(one: Explanation, before: Tally, after: Tally, stamp: Stamp) ->
 
 // ## Stages
 
-// Gives the day other stages, unless that would leave a count or an explanation with no place.
+// Gives the day other stages, unless that would leave a count or an explanation with no place. A
+// withdrawn one counts in no figure, so it stays on without its gap.
 pub fn Ledger.set_stages(edit self, stages: [StageId]) {
   claim succeeds
     == ((every stage, counts in old @tally.counts { counts == Counts {} or stages.has(stage) })
@@ -87,7 +88,7 @@ pub fn Ledger.set_stages(edit self, stages: [StageId]) {
   }
 
   places = Tally { stages: copy stages }.places()
-  if not @explanations.all(one => places.has(one.place)) {
+  if not @explanations.all(one => one.status is :withdrawn or places.has(one.place)) {
     fail calls.invalid("That would take away a gap that has an explanation.")
   }
 

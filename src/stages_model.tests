@@ -6,8 +6,11 @@ import time { Date }
 import server/scenarios { TestClient, kill, start, wait }
 import ./account { signed_in }
 import ./days { NewRoute }
-import ./exchange { enter, february }
+import ./exchange { enter, february, propose }
+import ./explain
+import ./gaps { ShownExplanation }
 import ./history
+import ./inbox
 import ./main { play }
 import ./overview
 import ./people { id_of }
@@ -20,7 +23,9 @@ const day_count = 12
 
 data Day {
   stages: List<Int> = [],
-  counted: List<Int> = [],  // the stages that have counts now
+  counted: List<Int> = [],           // the stages that have counts now
+  explained: List<(Int, Int)> = [],  // the steps whose explanations haven't been withdrawn
+  withdrawn: Int = 0,
   has_had_count: Bool = false,
   times_restaged: Int = 0,
 }
@@ -34,7 +39,14 @@ data Model {
 
 // ## The model
 
-fn Day.can_take(self, stages: [Int]) -> Bool { @counted.all(stage => stages.has(stage)) }
+// Each is the stage that it starts in, and the one that it ends in.
+fn steps_of(stages: [Int]) -> List<(Int, Int)> {
+  List.filled_by(max(0, 2 * stages.size - 1), i => (stages[i / 2], stages[(i + 1) / 2]))
+}
+
+fn Day.can_take(self, stages: [Int]) -> Bool {
+  @counted.all(stage => stages.has(stage)) and @explained.all(step => steps_of(stages).has(step))
+}
 
 fn Model.is_in_log(self, at: Int) -> Bool { @days[..at + 1].any(day => day.has_had_count) }
 
@@ -44,7 +56,7 @@ fn Model.change_pipeline(edit self, stages: List<Int>) {
   for at in 0..day_count {
     day = copy @days[at]
     is_kept = (at < @today and @is_in_log(at)) or not day.counted.is_empty()
-    if is_kept or day.stages == stages { continue }
+    if is_kept or day.stages == stages or not day.can_take(stages) { continue }
     @days[at].stages = stages
     if day.has_had_count { @days[at].times_restaged += 1 }
   }
@@ -104,6 +116,29 @@ fn Model.clear_counts(edit self, admin: TestClient, at: Int) {
   @days[at].counted.clear()
 }
 
+// Every gap that's known has a size of 10, so there's always something to claim.
+fn Model.explain_each_gap(edit self, admin: TestClient, at: Int) {
+  day = copy @days[at]
+  for (from, to) in steps_of(day.stages) {
+    if not day.counted.has(from) or not day.counted.has(to) { continue }
+    _ = propose(admin, "{from}-{to}", 1, day: date_of(at))
+    @days[at].explained.push((from, to))
+  }
+}
+
+fn Model.withdraw_all(edit self, admin: TestClient, at: Int) {
+  for one in explanations_on(admin, at).filter(it => it.may_reword) {
+    admin.send(Server.explain.withdraw(Seen.of(one.version)))
+  }
+
+  @days[at].withdrawn += @days[at].explained.size
+  @days[at].explained.clear()
+}
+
+fn explanations_on(admin: TestClient, at: Int) -> List<ShownExplanation> {
+  admin.send(Server.inbox.of_period(Period { length: 1, until: date_of(at) }))
+}
+
 fn Model.restage(edit self, admin: TestClient, at: Int) {
   route = NewRoute { day: date_of(at), route: @pipeline.map(it => "S{it}").join(" → ") }
   restaging = Server.days.use_current_pipeline(Seen.of(route))
@@ -128,13 +163,15 @@ fn Model.make_random_move(edit self, admin: TestClient, edit rng: random.Rng) {
 
   // Most moves are on the latest days, so that the log's first day moves back a little at a time.
   at = @today - rng.below(1 + rng.below(@today + 1))
-  match rng.below(14) {
+  match rng.below(19) {
     0 if @stage_count < 4 => @add_stage(admin)
     0 | 1 => @move_to_end(admin, stage)
     2..=4 => @retire_or_restore(admin, stage)
     5..=8 => @count(admin, at, stage)
     9 | 10 => @clear_counts(admin, at)
-    11 | 12 => @restage(admin, at)
+    11..=13 => @restage(admin, at)
+    14 | 15 => @explain_each_gap(admin, at)
+    16 | 17 => @withdraw_all(admin, at)
     _ if @today + 1 < day_count and rng.below(3) > 0 => {
       wait(24h)
       @today += 1
@@ -156,6 +193,8 @@ fn Model.expect_same_days(self, admin: TestClient) {
     expect (shown.new_route is none) == (day.stages == @pipeline)
     lines = admin.send(Server.history.of_day(date_of(at)))
     expect lines.count(it => it.what == "changed the day's stages") == day.times_restaged
+    expect explanations_on(admin, at).map(it => it.status is :withdrawn)
+      == List.filled(day.withdrawn, true) + List.filled(day.explained.size, false)
   }
 
   period = Period { length: day_count }
@@ -175,7 +214,7 @@ test "each day has the stages that a plain model gives it" with scenarios {
     admin = signed_in("admin")
     var model = Model {}
     for _ in 0..2 { model.add_stage(admin) }
-    for _ in 0..60 {
+    for _ in 0..80 {
       model.make_random_move(admin, edit rng)
       model.expect_same_days(admin)
     }

@@ -4,7 +4,7 @@
 import ./explanation { Explanation, Stamp, Status }
 import ./history_entry { Recount }
 import ./ledger { duplicates, forged }
-import ./tally { Counts, Tally, inside }
+import ./tally { Counts, Tally, between, inside }
 
 // The rules are run on this day.
 const first_day = Date { year: 1970, month: 1, day: 1 }
@@ -131,6 +131,25 @@ test "every count and explanation has a place in its day's stages" {
   expect on_count("ann", :engineer, 9) == rule
   expect on_forgery("bo", :admin, all => all.push(Explanation { ..all[0], place: inside(9) }))
     == rule
+}
+
+test "only a withdrawn explanation may lose its place" {
+  var before = sample_state()
+  status = each(Status.all)
+  _ = before.days.update(first_day, it => {
+    it.set_counts(2, Counts { received: 80 }, by("bo"))
+    it.propose(between(1, 2), duplicates(1), by("bo"))
+    forge(edit it, all => { all[2].status = status })
+  })
+
+  reordered = verdict("bo", :admin, before: before, current => {
+    change_day(edit current, "bo", it => {
+      it = forged(Tally { ..it.tally, stages: [2, 1] }, it.explanations)
+    })
+  })
+
+  rule = "every count and explanation has a place in its day's stages"
+  expect reordered == if status is :withdrawn { allowed } else { rule }
 }
 
 test "a day that was saved with something out of place can't stay so" {

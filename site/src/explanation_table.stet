@@ -13,7 +13,7 @@ import ./period_picker { PeriodPicker }
 data Row {
   id: Text,
   day: Date,
-  step_id: Text,
+  step_id: Text?,
   step: Text,
   events: Int,
   direction: Text,
@@ -29,7 +29,7 @@ fn row_of(one: ShownExplanation) -> Row {
   Row {
     id: one.id,
     day: one.version.day,
-    step_id: one.step_id,
+    step_id: if one.has_step { one.step_id } else { none },
     step: one.step_title,
     events: one.details.amount,
     direction: one.direction.name,
@@ -38,6 +38,10 @@ fn row_of(one: ShownExplanation) -> Row {
     author: one.author,
     status: one.status,
   }
+}
+
+fn link_for(row: Row) -> Href {
+  if row.step_id is some(id) { "/days/{row.day}/gaps/{id}" } else { "/days/{row.day}" }
 }
 
 pub view ExplanationTable(edit length: Length, edit until: Date?, today: Date) {
@@ -61,9 +65,7 @@ pub view ExplanationTable(edit length: Length, edit until: Date?, today: Date) {
     <DataTable table={@table} label="Explanations" empty="These days have no explanations.">
       view cell(row, field) {
         match field {
-          "day" => <a class="row-link" href="/days/{row.day}/gaps/{row.step_id}">
-            {day_text(row.day)}
-          </a>
+          "day" => <a class="row-link" href={link_for(row)}>{day_text(row.day)}</a>
           "events" => <span class="events">"{row.events.with_commas()} {row.direction}"</span>
           "reason" => <div>{row.reason}<small class="excerpt">{row.note}</small></div>
           "status" => <StatusBadge status={row.status}/>
