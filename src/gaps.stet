@@ -64,6 +64,14 @@ pub fn shown_explanations(
   day: Date,
   ledger: Ledger,
 ) -> List<ShownExplanation> {
+  claim if succeeds {
+    result.size == ledger.explanations.size and every number, one in result {
+      one.version.day == day
+        and one.version.number == number
+        and one.status == ledger.explanations[number].status
+    }
+  }
+
   List.filled_by(ledger.explanations.size, number => shown(db, user, day, ledger, number))
 }
 

@@ -70,3 +70,22 @@ test "the table lists a period's explanations, and finds one by its evidence" {
     expect tab.address() == "/days/2027-02-25/gaps/1-1"
   })
 }
+
+test "the queue and the header's number have everything that's waiting, however old" {
+  play(() => {
+    us = set_up()
+    oldest_first = List.filled_by(100, i => today.plus_days(i - 100) else never)
+    for day in reverse oldest_first {
+      enter(us.ann, arrival, 50, 20, day: day)
+      _ = propose(us.bo, "1-1", 30, day: day)
+    }
+
+    expect us.lena.send(Server.inbox.current()).in_review.map(it => it.explanation.version.day)
+      == oldest_first
+    tab = us.lena.open_tab("/explanations")
+    expect tab.texts(css("nav .badge")) == ["100"] and tab.is_visible("In review (100)")
+    days = tab.texts(css(".gap-context .muted"))
+    expect days.size == 100
+    expect days[0] == "Saturday, November 21, 2026" and days[99] == "Sunday, February 28, 2027"
+  })
+}

@@ -8,7 +8,7 @@ import ./explanation { Explanation }
 import ./figures
 import ./figures { ShownStep }
 import ./ledger { Ledger }
-import ./period { Period }
+import ./period { Period, is_newest_first }
 import ./state { State }
 
 pub data DaySummary {
@@ -29,6 +29,10 @@ pub data Overview {
 }
 
 export query of_period(_: User, db: State, now: Now, period: Period) -> Overview {
+  claim if succeeds {
+    are_days_due(result.days.map(shown => shown.day), db, period, time.date(now))
+  }
+
   claim if succeeds {
     every shown in result.days { summarizes(shown, db.ledger_for(shown.day)) }
   }
@@ -70,9 +74,30 @@ export query of_period(_: User, db: State, now: Now, period: Period) -> Overview
 
 // Nobody owes counts for the days before the log began, for today until someone has started it, or
 // for a day with no stages.
+spec fn is_due(day: Date, db: State, period: Period, today: Date) -> Bool {
+  latest = time.epoch_day(today) - Int(db.days.row(today) is none)
+  period.covers(day, latest)
+    and db.has_counted_by(day)
+    and not db.ledger_for(day).tally.stages.is_empty()
+}
+
+// Each day that's due is listed once, with the newest first, and no other is.
+spec fn are_days_due(days: [Date], db: State, period: Period, today: Date) -> Bool {
+  (every day: Date { days.has(day) == is_due(day, db, period, today) }) and is_newest_first(days)
+}
+
 pub fn days_due(db: State, period: Period, today: Date) -> List<Date> {
+  claim are_days_due(result, db, period, today)
+
   first_day = db.first_day() else return []
   latest = if db.days.has(today) { today } else { today.plus_days(-1) else today }
+  prove if db.has_counted_by(today) {
+    time.epoch_day(latest) == time.epoch_day(today) - Int(db.days.row(today) is none)
+  } by {
+    time.epoch_day_round_trip(first_day)
+    time.epoch_day_is_monotonic(first_day, today)
+  }
+
   period.days(latest)
     .filter(day => day >= first_day and not db.ledger_for(day).tally.stages.is_empty())
 }

@@ -164,3 +164,24 @@ test "a day whose total is unknown isn't sorted among those with nothing unexpla
     expect tab.texts(css(".day-total")) == ["0", "70", "3,300", "unknown"]
   })
 }
+
+test "the overview and the CSV have every day that's due once, however long it's had no counts" {
+  play(() => {
+    us = set_up()
+    enter_usual_counts(us, day: today.plus_days(-60) else never)
+    due = List.filled_by(60, age => today.plus_days(-1 - age) else never)
+    shown = us.lena.send(Server.overview.of_period(Period { length: 90 }))
+    expect shown.days.map(it => it.day) == due
+    expect shown.days.map(it => it.missing_counts) == List.filled(59, 6) + [0]
+
+    tab = us.lena.open_tab("/")
+    tab.click("90 days")
+    expect stats(tab)[2..] == ["0 of 60", "354"]
+    expect tab.texts(css(".chart small")) == List.filled(5, Text("unknown on 59 days"))
+
+    tab.click("Download as CSV")
+    [file] = tab.downloads() else never
+    rows = file.body.utf8_lossy().replace("\"", "").lines()[1..].map(row => Text(row.cut(',').0))
+    expect rows.size == 300 and rows == due.reversed().flat_map(day => List.filled(5, "{day}"))
+  })
+}

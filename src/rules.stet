@@ -35,7 +35,9 @@ pub fn has_no_repeats(stages: [StageId]) -> Bool {
 
 // A withdrawn explanation needs none.
 pub fn has_place_for_everything(ledger: Ledger) -> Bool {
-  ledger.explanations.all(one => one.status is :withdrawn or is_step(ledger.tally.stages, one.place))
+  ledger.explanations.all(
+    one => one.status is :withdrawn or is_step(ledger.tally.stages, one.place)
+  )
     and ledger.tally.counts.all(
       (stage, counts) => ledger.tally.stages.has(stage) or counts == Counts {}
     )
