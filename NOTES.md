@@ -1,13 +1,7 @@
 # Notes
 
 ## Open questions
-The brief is silent on these. Each says what the app does until the owner decides.
-
-- **May an explanation point the other way from its gap?** A stage could remove 1,000 duplicates and add 200 retries, for a gap of 800. The brief says "part of a gap", so here it may not: the engineer claims 800, and gives the two halves in the note.
-- **Has a gap changed if both of its counts move by the same amount?** Here it hasn't. A gap is its size, so its explanations stay accepted.
-- **May a lead accept their own explanation?** Here they may not, so an exchange needs two leads or admins if either of them explains gaps.
-- **Whose midnight ends a day?** Here it's UTC's, for every team, since counts that are cut at different hours can't be compared.
-- **How much may one person add in a day?** Nothing is ever removed, so with no limit one account could put every screen out of use. Here it's 2,000 changes, which is enough to fill in a year for five stages. A script that loads more has to take several days.
+There are none.
 
 ## Rules that always hold
 Who may do what:
@@ -25,7 +19,7 @@ The figures:
 - A day's signed gaps add up to its first count minus its last.
 - A missing count is never treated as zero. The gaps on each side of it are unknown, and nobody can explain them.
 - A gap's accepted explanations all point the same way as it does, and never add up to more than it.
-- Changing a count reopens the accepted explanations of every gap whose size it changes, and no others.
+- Changing a count reopens the accepted explanations of every gap whose size it changes, and no others. A gap whose two counts move by the same amount hasn't changed.
 - An accepted explanation says what it said when it was accepted.
 - Only an explanation that's in review can be accepted or rejected, and a withdrawal is final.
 - A decision or a revision is refused if its explanation, or its gap's size, has changed since the person saw them.
@@ -40,11 +34,13 @@ The figures:
 - Inviting an address again sends a new link, under the name that's typed then. That's refused like any invitation if another account has the name, even if the two already shared it.
 - An admin who is added at startup takes the first free name of "Admin", "Admin 2" and so on.
 - A gap is the earlier count minus the later one. A positive one is shown as "lost", and a negative one as "extra".
+- Days run on UTC, for every team.
 - A count is a whole number of up to 15 digits. A team can enter one of its two counts and leave the other blank.
 - Where counts are missing between two known ones, the change across them is shown apart. It counts as unexplained, and nobody can claim it.
 - Totals of what's unexplained add losses and extras together, so that neither cancels the other. With counts missing they say "at least", or "unknown" in place of a zero. Tables sort unknown figures last.
-- An explanation can claim at most what accepted ones have left. Those in review may compete for the same events, and one that no longer fits can't be accepted.
+- An explanation can't point against its gap. It can claim at most what accepted ones have left. Those in review may compete for the same events, and one that no longer fits can't be accepted.
 - A reopened explanation needs a lead again, even if the count is changed back. A lead can also reopen one by hand.
+- Save doesn't wait for the preview of what new counts would reopen.
 - A rejection needs a reason. The author can then revise the explanation and send it again, or withdraw it.
 - An explanation, a revision or a rejection that's half written stays on that device, under its screen, until it's sent or discarded, or the person signs out.
 - When a stage is added, moved, retired or restored, every day from the first that has had a count up to yesterday keeps the stages that it had just before, with counts or without. So does today if it has a count. Any other day takes the new stages.

@@ -141,7 +141,8 @@ pub State is saved_state.Stored {
     )
     proved require kept_pipeline
 
-    // This covers the days that aren't saved too, so it's only proved, and isn't run.
+    // A past day keeps its stages. This covers the days that aren't saved too, so it's only proved,
+    // and isn't run.
     if not tx.skips_proof {
       proved require every day: Date {
         if day < time.date(tx.now) and before.has_counted_by(day) {
