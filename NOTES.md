@@ -1,7 +1,7 @@
 # Notes
 
 ## Open questions
-There are none.
+- **Should an invitation that a lead sent, while leads still could, go on working?** Here it does until it expires, and so does any account that came of one. An admin can delete or disable them on the People screen.
 
 ## Rules that always hold
 Who may do what:

@@ -20,6 +20,8 @@ import ./state { database }
 // Only an admin decides who can sign in.
 claim never uses members.as_staff except [access.account_permission]
 claim never uses members.allowed_by_app
+claim never uses members.as_self
+claim never uses members.add_account
 
 fn main() {
   system.private_file_modes()  // so that this machine's other users can't read what it saves
