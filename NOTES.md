@@ -1,7 +1,7 @@
 # Notes
 
 ## Open questions
-- **Should an invitation that a lead sent, while leads still could, go on working?** Here it does until it expires, and so does any account that came of one. An admin can delete or disable them on the People screen.
+None.
 
 ## Rules that always hold
 Who may do what:
@@ -13,6 +13,8 @@ Who may do what:
 - Anyone who is signed in can explain any gap, in their own name. Only its author can reword or withdraw an explanation.
 - Only a lead or an admin can accept or reject an explanation, and never their own.
 - Only an admin can change the pipeline, or who is on a team.
+- Only an admin sets a tolerance. Everyone sees every setting, with who made it and when, and none is ever changed or removed.
+- Only a lead or an admin closes or reopens a day.
 
 The figures:
 
@@ -26,12 +28,16 @@ The figures:
 - Nobody enters counts for a day that hasn't begun.
 - From the first day that has had a count, a past day's stages change only when an admin gives that day the current pipeline.
 - Changing the pipeline never loses a count or an explanation.
+- A tolerance never changes a gap or what's unexplained, and never excuses a missing count.
+- A closed day is reconciled, and its stages, counts, explanations and limits don't change until it's reopened.
+- Closing is refused if a day's stages, counts, explanations or limits have changed since the person saw it. Days that are closed together are all closed, or none is.
 - Every change to a day is in its history, with who made it and when, and the history is never rewritten.
-- Someone who has added 2,000 lines to the history since midnight UTC can change no day until the next. A line counts once more for each 1,000 bytes of its explanation's text.
+- Someone who has added 2,000 lines to the history since midnight UTC can change no day until the next. A line counts once more for each 1,000 bytes of its explanation's text, or of its reason for reopening a day.
 
 ## Other things that a user would notice
 - Names of people, and of stages, are the same if they differ only in case, in the spaces around them, or in how an accent was typed.
 - Inviting an address again sends a new link, under the name that's typed then. That's refused like any invitation if another account has the name, even if the two already shared it.
+- An invitation that a lead sent, while leads still could, goes on working, and so does any account that came of one.
 - An admin who is added at startup takes the first free name of "Admin", "Admin 2" and so on.
 - A gap is the earlier count minus the later one. A positive one is shown as "lost", and a negative one as "extra".
 - Days run on UTC, for every team.
@@ -51,3 +57,25 @@ The figures:
 - Someone who is disabled stays on their teams, and the Pipeline screen marks them. The team picker shows admins each person's address.
 - Someone may be on several teams. Whoever is on a team now can edit its counts for any day, even if its stage is retired.
 - The overview starts no earlier than the first day that has had a count. It ends yesterday, or today once someone has entered a count for it, and leaves out a day that has no stages.
+- The overview's "Explained" is a share of the known gaps and the changes across missing counts together.
+
+Tolerances:
+
+- A tolerance is from 0 to 10 percent, with up to three decimals. It's given to a step of the current pipeline, with a start day that may be past or future.
+- A day uses the step's most recently made setting whose start isn't after it, or else 0. So a new setting with an early start overrides older ones with later starts.
+- A handover's settings belong to its two stages, in that order, and outlast changes to the pipeline. Settings aren't in any day's history.
+- A known gap's limit is that percentage of its earlier count, rounded down. It's "clear" if nothing is unexplained, "within" if what's unexplained, lost or extra, is no more than the limit, and otherwise "over". What's in review is still unexplained.
+- An unknown gap has no limit or verdict, nor does a change across missing counts. A day is reconciled if every count is in and no gap is over.
+- What's unexplained is also shown as a percentage of the earlier count, rounded up to three decimals, unless that count is 0.
+- A gap that's within can still be explained. It's grey in the overview's grid, and in the charts apart from what's in review.
+- The CSV's last three columns are Limit, Verdict and Closed.
+
+Closing a day:
+
+- A day is ready to close when it has ended, has stages, is reconciled and has no explanation in review, counting reopened ones. Otherwise its screen tells everyone all that stands in the way.
+- The overview offers to close all of its period's ready days together, and closes just those that the person saw.
+- A count that was changed and changed back has changed since the person saw it. A new tolerance that leaves every limit as it was isn't a change, and nor is a stage's new name.
+- A closed day keeps the tolerances that it was closed with, and its screens offer no change. Renaming a stage still reaches it.
+- A closed day's rejected explanations leave "Sent back to you" and the header's number until it's reopened.
+- Reopening needs a reason of up to 2,000 characters, and is refused if the day has been closed anew since the person saw it. The day then follows the settings again, and no explanation's status changes.
+- Each closing and reopening is a line in that day's history. Days that are closed together count as a line each, and are all closed even if that goes over the allowance.
