@@ -185,3 +185,15 @@ test "the overview and the CSV have every day that's due once, however long it's
     expect rows.size == 300 and rows == due.reversed().flat_map(day => List.filled(5, "{day}"))
   })
 }
+
+test "the share that's explained counts the change across missing counts, and says so" {
+  play(() => {
+    us = set_up()
+    enter(us.ann, arrival, 1_000, 900)
+    enter(us.cy, billing, 800, 800)
+    accept(us.lena, propose(us.bo, "1-1", 100))
+    tab = us.lena.open_tab("/")
+    expect stats(tab) == ["at least 100", "50.0%", "0 of 1", "2"]
+    expect tab.is_visible("of known gaps and changes across missing counts")
+  })
+}

@@ -98,7 +98,7 @@ view PeriodStats(summary: Overview) {
       <dd>
         if @known == 0 { "—" } else { {share_text(@explained, @known)} }
       </dd>
-      <dd>"of the gaps that are known"</dd>
+      <dd>"of known gaps and changes across missing counts"</dd>
     </div>
     <div>
       <dt>"Days reconciled"</dt>
