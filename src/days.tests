@@ -2,7 +2,8 @@ import calls { Seen }
 import test_tabs { BrowserTab, css }
 import server/scenarios { TestClient, becomes_true }
 import ./exchange {
-  arrival, auction, billing, engineer_of, enter, enter_usual_counts, propose, set_up, sunday,
+  accept, arrival, auction, billing, engineer_of, enter, enter_usual_counts, propose, set_up,
+  sunday,
 }
 import ./main { play }
 import ./pipeline
@@ -150,5 +151,19 @@ test "a day isn't given a pipeline that has no stages" {
     }
 
     expect restage(us.admin) fails e and e.message == "The pipeline has no stages."
+  })
+}
+
+test "on a phone, a day's meters are as long as each other, whatever their figures say" {
+  play(() => {
+    us = set_up()
+    enter(us.ann, arrival, 999_999_999_999_999, 9_000)
+    enter(us.bo, auction, 9_001, 7_000)
+    accept(us.lena, propose(us.bo, "2-2", 2_001))
+    tab = us.lena.open_tab(sunday_path)
+    tab.resize(390, 800)
+    widths =
+      ["1-1", "1-2", "2-2"].map(id => tab.bounding_box(css(".gap[href$='{id}'] .meter")).width)
+    expect widths[0] > 200.0 and widths == List.filled(3, widths[0])
   })
 }

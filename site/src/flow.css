@@ -40,4 +40,7 @@ small { color: var(--muted-foreground) }
   .stage-action { grid-area: 1 / 2 }
   .stage-name + .count { justify-items: start }
   .gap { grid-template-columns: 1fr auto 1rem }
+  /* Each meter has a line to itself, so that no text decides its length. */
+  .progress { grid-column: 1 / -2 }
+  .left { grid-column: 2 }
 }

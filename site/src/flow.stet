@@ -97,7 +97,7 @@ view GapRow(day: Date, step: ShownStep) {
       some(gap) if gap.size == 0 => <span class="size muted">"counts agree"</span>
       some(gap) => {
         <span class="size">{gap_text(gap.size)}</span>
-        <Meter gap={gap}/>
+        <div class="progress"><Meter gap={gap}/></div>
         if gap.unexplained == 0 {
           <span class="left success">"explained"</span>
         } else {
