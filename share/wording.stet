@@ -14,3 +14,11 @@ expect [gap_text(1200), gap_text(-5), gap_text(0), gap_text(none)]
   == ["1,200 lost", "5 extra", "0", "unknown"]
 
 expect count_text(0) == "0" and count_text(none) == "missing"
+
+// What's unexplained as a percentage of a count. It rounds up, so that a gap that's over its limit
+// never reads as its tolerance.
+pub fn percentage_text(unexplained: Int, count: Int) -> Text? {
+  if count == 0 { return none }
+  thousandths = (i128(unexplained.abs()) * 100_000 + count - 1) / count
+  "{Int(thousandths / 1_000).with_commas()}.{Int(thousandths % 1_000).zero_pad(3)}%"
+}
