@@ -31,6 +31,14 @@ pub fn ledger_to_restage(db: State, tx: Tx, day: Date) -> Ledger {
   ledger
 }
 
+// ## Tolerances
+
+pub fn may_set_tolerance(rank: Int) -> Bool { rank >= Role.admin.rank() }
+
+pub fn check_may_set_tolerance(tx: Tx) {
+  if not may_set_tolerance(tx.role) { fail calls.forbidden("Only an admin can set a tolerance.") }
+}
+
 // ## Accounts
 
 pub fn may_manage_accounts(rank: Int) -> Bool { rank >= Role.admin.rank() }

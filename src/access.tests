@@ -18,6 +18,7 @@ import ./main { play }
 import ./people { invited }
 import ./pipeline { StageDetails }
 import ./tally { Counts }
+import ./tolerances
 
 // This fails if a user can see or change what's another's, or use what's only for staff. It finds
 // each export by itself, so keep it when you replace the example. If the app is meant to share
@@ -35,6 +36,7 @@ test "each route keeps users apart" with scenarios {
     :shared("/_calls/inbox/*"),
     :shared("/_calls/overview/*"),
     :shared("/_calls/spreadsheet/*"),
+    :shared("/_calls/tolerances/list"),
     :shared("/_calls/explain/propose"),
 
     // Its refusal names the team that may save, and everyone can see the teams anyway.
@@ -101,7 +103,7 @@ const only_for_members = """
   """
 
 const only_for_admins = """
-  /_calls/people/* /_calls/pipeline/* /_calls/days/use_current_pipeline
+  /_calls/people/* /_calls/pipeline/* /_calls/days/use_current_pipeline /_calls/tolerances/set
   except /_calls/people/list /_calls/pipeline/current
   """
 
@@ -149,6 +151,7 @@ fn use_each_route(engineer: TestClient, lead: TestClient, leaver: TestClient, ad
   enter(engineer, stage, 1_000, 100, day: day)
   seen = [1, 2, 3, 4, 5].map(amount => propose(engineer, step, amount, day: day))
   _ = propose(leaver, step, 6, day: day)
+  admin.send(Server.tolerances.set(step, 0.05, day))
 
   admin.send(Server.pipeline.add_stage(StageDetails { name: "After {stage}", team: "Nobody" }))
   admin.send(Server.pipeline.move_stage(stage, stage + 1))

@@ -10,6 +10,7 @@ import ./ledger { Ledger }
 import ./roles { Role }
 import ./rules as day_rules
 import ./stage { Stage, StageId }
+import ./tolerance { Setting }
 
 // A form shows the message that follows each `where`.
 pub type UserName = Text
@@ -52,6 +53,9 @@ pub type State {
 
   // The oldest comes first. Only an admin's change to the pipeline adds one, so it stays short.
   pub old_pipelines: List<OldPipeline> = [],
+
+  // The steps' tolerances, numbered in the order that they were set.
+  pub settings: store.Table<Int, Setting> = store.Table(),
   pub days: store.Table<Date, Ledger, store.InMemory, DayIndexes> = store.Table(),
 
   // By day, and then in order.
@@ -111,7 +115,7 @@ pub State is saved_state.Stored {
   // This runs after every change. If a rule is broken, nothing is saved. A rule that has a
   // `proved require` is also proved never to be broken, by any mutation.
   fn rules(before: State, after: State, edit tx: saved_state.Tx) {
-    State { names, stages, pipeline, old_pipelines, days, history } = after
+    State { names, stages, pipeline, old_pipelines, settings, days, history } = after
 
     // People and the pipeline.
     only_own_name = names.all_changes(before.names, (member_id, _, _) => member_id == tx.user_id)
@@ -164,6 +168,20 @@ pub State is saved_state.Stored {
     kept_places =
       tx.keeps_rule("every count and explanation has a place in its day's stages", keeps_places)
     proved require kept_places
+
+    // Tolerances.
+    only_admins_set =
+      settings.all_changes(before.settings, (_, _, _) => tx.role >= Role.admin.rank())
+    kept_tolerances = tx.keeps_rule("only an admin sets a tolerance", only_admins_set)
+    proved require kept_tolerances
+
+    keeps_settings = settings.all_changes(before.settings, (_, was, now) => {
+      was is none and now?.stamp.user_id == tx.user_id and now?.stamp.at == tx.now
+    })
+
+    kept_settings =
+      tx.keeps_rule("the settings are only added to, with the caller and the time", keeps_settings)
+    proved require kept_settings
 
     // Counts and explanations.
     only_own_counts = all_days(before, after, (was, now) => {

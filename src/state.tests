@@ -175,6 +175,33 @@ test "no stage is in the pipeline twice, now or on any day" {
   expect on_change("bo", :admin, it => it.set_stages([1, 2, 1])) == rule
 }
 
+fn setting_by(user_id: Str) -> Setting {
+  Setting { place: inside(1), tolerance: 10, start: first_day, stamp: by(user_id) }
+}
+
+test "only an admin sets a tolerance" {
+  role = each(Role.all)
+  expect verdict("bo", role, current => current.settings.put(1, setting_by("bo")))
+    == if role is :admin { allowed } else { "only an admin sets a tolerance" }
+}
+
+test "the settings are only added to, with the caller and the time" {
+  rule = "the settings are only added to, with the caller and the time"
+  var before = sample_state()
+  before.settings.insert(1, setting_by("cy"))
+  postdated = Setting {
+    ..setting_by("bo"),
+    stamp: Stamp { user_id: "bo", at: Moment.epoch() + 24h },
+  }
+
+  expect verdict("bo", :admin, before: before, it => it.settings.put(2, setting_by("bo")))
+    == allowed
+  expect verdict("bo", :admin, before: before, it => it.settings.put(2, setting_by("cy"))) == rule
+  expect verdict("bo", :admin, before: before, it => it.settings.put(2, postdated)) == rule
+  expect verdict("bo", :admin, before: before, it => it.settings.put(1, setting_by("bo"))) == rule
+  expect verdict("bo", :admin, before: before, it => it.settings.remove(1)) == rule
+}
+
 test "only a stage's team can change its counts" {
   rule = "only a stage's team can change its counts"
   expect on_count("ann", :engineer, 1) == allowed and on_count("bo", :engineer, 2) == allowed

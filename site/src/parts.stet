@@ -4,6 +4,7 @@ import time { Date }
 import ../../share/remainder { Remainder }
 import ../../src/figures { GapFigures }
 import ../../src/pipeline { Colleague }
+import ../../src/tolerance { Tolerance }
 
 pub view RemainderStat(remainder: Remainder, is_complete: Bool) {
   <div>
@@ -40,6 +41,15 @@ pub view Meter(gap: GapFigures) {
 pub fn percent(part: Int, whole: Int) -> F64 {
   if whole == 0 { 0.0 } else { (F64(part) / F64(whole) * 1000.0).round() / 10.0 }
 }
+
+pub fn tolerance_text(tolerance: Tolerance) -> Text {
+  digits = "{tolerance}"
+  last = digits.bytes.find_last_where(it => it != '0') else never
+  "{digits.first_bytes(if digits[last] == '.' { last } else { last + 1 })}%"
+}
+
+expect [tolerance_text(0), tolerance_text(0.05), tolerance_text(1.001), tolerance_text(10)]
+  == ["0%", "0.05%", "1.001%", "10%"]
 
 pub fn day_text(day: Date) -> Text {
   "{locale.date(day, :short_weekday)}, {locale.date(day, :month_and_day)}"

@@ -3,13 +3,18 @@ import icons { Icon }
 import locale
 import extra/sortable { Sortable }
 import widgets/dialog
+import ../../src/days
 import ../../src/pipeline { ListedStage }
+import ../../src/tolerances
 import ./layout { Shell }
 import ./parts { marked_name }
 import ./stage_dialogs { NewStageDialog, StageEditor }
+import ./tolerance_settings { ToleranceSettings }
 
 view PipelineScreen() at "/pipeline" in Shell {
   live current = await Server.pipeline.current()
+  live today = await Server.days.today()
+  live tolerance_list = await Server.tolerances.list()
   var is_adding = false
   var editing_id: Int? = none
 
@@ -43,6 +48,9 @@ view PipelineScreen() at "/pipeline" in Shell {
       may_change={@current.may_change}
       on.edit={@editing_id = value}
     />
+  }
+  if not @tolerance_list.steps.is_empty() or not @tolerance_list.settings.is_empty() {
+    <ToleranceSettings list={@tolerance_list} today={@today}/>
   }
   if @is_adding {
     <NewStageDialog colleagues={@current.colleagues} on.close={@is_adding = false}/>

@@ -1,0 +1,62 @@
+// The tolerances that admins have given the pipeline's steps.
+import calls
+import time { Date }
+import server/backend { Now, Tx, User }
+import ./access
+import ./account
+import ./figures
+import ./history
+import ./state { State }
+import ./tally { Place, Tally }
+import ./tolerance { Setting, Tolerance, tolerance_on }
+
+// A step of the current pipeline, with the tolerance that it has today.
+pub data CurrentStep { key id: Text, title: Text, tolerance: Tolerance }
+
+pub data ShownSetting {
+  key number: Int,
+  step_title: Text,
+  tolerance: Tolerance,
+  start: Date,
+  who: Text,
+  at: Moment,
+}
+
+// `settings` has those of steps that have left the pipeline too. The newest comes first.
+pub data ToleranceList { steps: List<CurrentStep>, settings: List<ShownSetting>, may_set: Bool }
+
+export query list(user: User, db: State, now: Now) -> ToleranceList {
+  settings = db.settings.all().values()
+  ToleranceList {
+    steps: current_places(db).map(place => CurrentStep {
+      id: place.id(),
+      title: figures.title_of(db, place),
+      tolerance: tolerance_on(settings, time.date(now), place),
+    }),
+    settings: db.settings.all().reversed().to_list().map(((number, it)) => shown(db, number, it)),
+    may_set: access.may_set_tolerance(user.role),
+  }
+}
+
+fn current_places(db: State) -> List<Place> { Tally { stages: db.pipeline }.places() }
+
+fn shown(db: State, number: Int, setting: Setting) -> ShownSetting {
+  ShownSetting {
+    number,
+    step_title: figures.title_of(db, setting.place),
+    tolerance: setting.tolerance,
+    start: setting.start,
+    who: account.name_of(db, setting.stamp.user_id),
+    at: setting.stamp.at,
+  }
+}
+
+export mutation set(edit db: State, edit tx: Tx, step_id: Text, tolerance: Tolerance, start: Date) {
+  access.check_may_set_tolerance(tx)
+  found = current_places(db).first_where(it => it.id() == step_id)
+  place = found else fail calls.invalid("That step is no longer in the pipeline.")
+
+  // Settings are never removed, so the next number is always free.
+  setting = Setting { place, tolerance, start, stamp: history.stamp(tx) }
+  db.settings.insert(db.settings.size() + 1, setting)
+}

@@ -1,0 +1,75 @@
+import test_tabs { BrowserTab, css }
+import server/scenarios { kill, start }
+import ./exchange { auction, february, set_up, sunday }
+import ./main { play }
+import ./pipeline
+
+with scenarios, test_tabs
+
+fn todays_tolerances(tab: BrowserTab) -> List<Text> { tab.texts(css(".tolerances .number")) }
+
+fn setting_rows(tab: BrowserTab) -> List<Text> {
+  tab.texts(css(".settings tbody tr > *")).chunks(5).map(row => row.join(" | "))
+}
+
+test "an admin sets tolerances, past and future, and everyone sees who set each and when" {
+  play(() => {
+    us = set_up()
+    tab = us.admin.open_tab("/pipeline")
+    expect todays_tolerances(tab) == List.filled(5, Text("0% today"))
+    for (percent, first_day) in [("0.05", "2027-02-01"), ("10", "2027-03-02")] {
+      tab.click("Set the tolerance for Arrival → Auction")
+      tab.type("Percent", percent)
+      tab.type("From", first_day)
+      tab.click("Save")
+    }
+
+    tab.click("Set the tolerance for Inside Billing")
+    tab.type("Percent", "0.001")
+    tab.click("Save")
+
+    kill()
+    start([])
+    reader = each(copy us.bo, copy us.lena).open_tab("/pipeline")
+    expect todays_tolerances(reader)
+      == ["0% today", "0.05% today", "0% today", "0% today", "0.001% today"]
+    expect setting_rows(reader) == [
+      "Inside Billing | 0.001% | Mar 1, 2027 | Admin | Mar 1, 2027, 9:00 AM",
+      "Arrival → Auction | 10% | Mar 2, 2027 | Admin | Mar 1, 2027, 9:00 AM",
+      "Arrival → Auction | 0.05% | Feb 1, 2027 | Admin | Mar 1, 2027, 9:00 AM",
+    ]
+    expect reader.count(css(".tolerances button")) == 0
+    expect us.bo.send(Server.history.of_day(february(1))).is_empty()
+  })
+}
+
+test "a tolerance that's out of range or too fine is refused, and stays in its field" {
+  play(() => {
+    us = set_up()
+    tab = us.admin.open_tab("/pipeline")
+    tab.click("Set the tolerance for Arrival → Auction")
+    typed = each("10.001", "-1", "0.0005", "0,005", "some", "")
+    tab.type("Percent", typed)
+    tab.click("Save")
+    expect tab.count(css(".field-error")) == 1 and tab.value("Percent") == typed
+    expect us.admin.send(Server.tolerances.list()).settings.is_empty()
+  })
+}
+
+test "only an admin sets a tolerance, and only for a step that the pipeline has now" {
+  play(() => {
+    us = set_up()
+    for other in [us.lena, us.bo] {
+      expect other.send(Server.tolerances.set("1-2", 0.05, sunday)) fails e and e.kind is :forbidden
+    }
+
+    us.admin.send(Server.tolerances.set("1-2", 0.05, sunday))
+    us.admin.send(Server.pipeline.set_retired(auction, true))
+    for gone in ["1-2", "2-2", "3-1", "9-9", ""] {
+      expect us.admin.send(Server.tolerances.set(gone, 1, sunday)) fails e and e.kind is :invalid
+    }
+
+    expect us.bo.send(Server.tolerances.list()).settings.map(it => it.step_title)
+      == ["Arrival → Auction"]
+  })
+}
