@@ -44,6 +44,7 @@ fieldset[name=code] { display: contents }
   --explained: var(--success-mark);
   --lost: light-dark(#d9442e, #f0715c);
   --in-review: light-dark(#f0b23c, #e3ab45);
+  --within: light-dark(#a9b0bd, #6c7484);
   --extra: light-dark(#7a4fd6, #ab8cf5);
 }
 .stats dd:first-of-type { font-size: 1.5rem; font-variant-numeric: tabular-nums }
@@ -51,6 +52,7 @@ fieldset[name=code] { display: contents }
 .stats dd small { display: inline; color: inherit; font-size: .875rem; font-weight: 400 }
 .meter { display: flex; overflow: hidden; height: .375rem; border-radius: 1rem; background: var(--lost) }
 .meter.extra { background: var(--extra) }
+.meter.within { background: var(--within) }
 .meter .explained { background: var(--explained) }
 .meter .in-review { background: var(--in-review) }
 
@@ -66,9 +68,9 @@ dialog.counts { margin-top: 14vh }
 /* A gap */
 dialog.gap-sheet { width: min(34rem, 100vw); max-width: none }
 .gap-sheet header.row { flex-wrap: nowrap; align-items: start }
-.workings { display: grid; gap: .25rem; margin: 0; font-variant-numeric: tabular-nums }
-.workings > div { display: flex; justify-content: space-between; gap: 1rem }
-.workings :is(dt, dd) { margin: 0; color: inherit; font: inherit }
+.workings, .against-limit { display: grid; gap: .25rem; margin: 0; font-variant-numeric: tabular-nums }
+:is(.workings, .against-limit) > div { display: flex; justify-content: space-between; gap: 1rem }
+:is(.workings, .against-limit) :is(dt, dd) { margin: 0; color: inherit; font: inherit }
 .workings .total { margin-bottom: .25rem; padding-top: .25rem; border-top: 1px solid var(--border); font-weight: 600 }
 .new-explanation { padding-top: 1rem; border-top: 1px solid var(--border) }
 

@@ -36,7 +36,11 @@ export query today(_: User, now: Now) -> Date { time.date(now) }
 export query report(user: User, db: State, now: Now, day: Date) -> DayReport {
   spec tally = db.ledger_for(day).tally
   claim if succeeds {
-    figures.are_steps_of(result.steps, db.ledger_for(day))
+    figures.are_steps_of(
+      result.steps,
+      db.ledger_for(day),
+      db.tolerances_for(day, db.ledger_for(day)),
+    )
       and figures.is_remainder_of(result.remainder, result.steps)
       and is_chart_of(result.chart, result.steps)
       and result.missing_counts == tally.missing_counts()
@@ -58,7 +62,7 @@ export query report(user: User, db: State, now: Now, day: Date) -> DayReport {
 
   access.check_has_begun(day, now)
   ledger = db.ledger_for(day)
-  steps = figures.shown_steps(db, ledger)
+  steps = figures.shown_steps(db, ledger, db.tolerances_for(day, ledger))
   DayReport {
     stages: ledger.tally.stages.map(id => shown_stage(db, user, ledger, id)),
     first_count: ledger.tally.first_count(),

@@ -6,6 +6,7 @@ import ./ledger { Ledger }
 import ./stage { StageId }
 import ./state { State }
 import ./tally { Place, Point, Step }
+import ./tolerance { Judgment, Tolerance, Tolerances, judge }
 
 // `size` and `unexplained` are signed, and the other two are parts of the size without its sign.
 // `in_review` is how much of what's unexplained the open explanations would cover.
@@ -20,8 +21,11 @@ pub data ShownStep {
   is_inside: Bool,
   gap: GapFigures?,
   blind_spot: ShownBlindSpot?,
+  tolerance: Tolerance,
+  judgment: Judgment?,
 }
 
+// This is given no tolerance, so none can change a gap or what's unexplained.
 pub fn gap_figures(ledger: Ledger, place: Place) -> GapFigures? {
   claim result?.size == ledger.tally.gap(place)
   claim if result is some(gap) {
@@ -63,15 +67,21 @@ spec fn open_claim(one: Explanation, place: Place, gap: Int) -> Int {
 }
 
 // Whether these are the day's steps in order, each with its own figures.
-pub spec fn are_steps_of(shown: [ShownStep], ledger: Ledger) -> Bool {
+pub spec fn are_steps_of(shown: [ShownStep], ledger: Ledger, tolerances: Tolerances) -> Bool {
   steps = ledger.tally.steps()
-  shown.size == steps.size and every at, step in steps { shows(shown[at], ledger, step) }
+  shown.size == steps.size and every at, step in steps { shows(shown[at], ledger, tolerances, step) }
 }
 
-pub spec fn shows(shown: ShownStep, ledger: Ledger, step: Step) -> Bool {
+pub spec fn shows(shown: ShownStep, ledger: Ledger, tolerances: Tolerances, step: Step) -> Bool {
   shown.id == step.place.id()
     and shown.gap == gap_figures(ledger, step.place)
     and shown.blind_spot?.size == step.blind_spot?.size
+    and shown.tolerance == tolerances.at(step.place)
+    and if shown.gap is some(gap) and ledger.tally.count(step.place.from) is some(earlier) {
+      shown.judgment == some(judge(gap.unexplained, earlier, shown.tolerance))
+    } else {
+      shown.judgment is none
+    }
 }
 
 // The term that a step adds to a day's sum.
@@ -79,14 +89,14 @@ pub spec fn signed_change(step: ShownStep) -> Int {
   (step.gap?.size else 0) + (step.blind_spot?.size else 0)
 }
 
-pub fn shown_steps(db: State, ledger: Ledger) -> List<ShownStep> {
-  claim if succeeds { are_steps_of(result, ledger) }
+pub fn shown_steps(db: State, ledger: Ledger, tolerances: Tolerances) -> List<ShownStep> {
+  claim if succeeds { are_steps_of(result, ledger, tolerances) }
   claim if succeeds and ledger.tally.difference() is some(difference) {
     result.sum(signed_change) == difference
   }
 
   steps = ledger.tally.steps()
-  shown = steps.map(step => shown_step(db, ledger, step))
+  shown = steps.map(step => shown_step(db, ledger, tolerances, step))
   prove every at, step in steps { signed_change(shown[at]) == step.known_change() }
   prove every n in 0..=steps.size {
     shown[..n].sum(signed_change) == steps[..n].sum(step => step.known_change())
@@ -95,8 +105,8 @@ pub fn shown_steps(db: State, ledger: Ledger) -> List<ShownStep> {
   shown
 }
 
-pub fn shown_step(db: State, ledger: Ledger, step: Step) -> ShownStep {
-  claim if succeeds { shows(result, ledger, step) }
+pub fn shown_step(db: State, ledger: Ledger, tolerances: Tolerances, step: Step) -> ShownStep {
+  claim if succeeds { shows(result, ledger, tolerances, step) }
 
   ShownStep {
     id: step.place.id(),
@@ -107,6 +117,8 @@ pub fn shown_step(db: State, ledger: Ledger, step: Step) -> ShownStep {
       since: point_name(db, it.since),
       size: it.size,
     }),
+    tolerance: tolerances.at(step.place),
+    judgment: ledger.judgment(step.place, tolerances),
   }
 }
 

@@ -51,7 +51,7 @@ export query report(user: User, db: State, day: Date, step_id: Text) -> GapRepor
   Place { from, to } = step.place
   GapReport {
     version: GapVersion { day, step_id, size: step.gap },
-    step: figures.shown_step(db, ledger, step),
+    step: figures.shown_step(db, ledger, db.tolerances_for(day, ledger), step),
     from: NamedCount { name: figures.point_name(db, from), count: ledger.tally.count(from) },
     to: NamedCount { name: figures.point_name(db, to), count: ledger.tally.count(to) },
     explanations: shown_explanations(db, user, day, ledger).filter(it => it.step_id == step_id),

@@ -6,6 +6,7 @@ import ../share/wording { gap_text }
 import ./explanation { Details, Direction, Explanation, Note, Stamp, direction_of }
 import ./stage { StageId }
 import ./tally { Counts, Place, Tally, is_step }
+import ./tolerance { Judgment, Tolerances, judge }
 
 // Explanations are never removed, so each is known by its position, which is its `number`.
 pub type Ledger { pub readonly tally: Tally, pub readonly explanations: List<Explanation> = [] }
@@ -34,6 +35,14 @@ pub fn Ledger.explanation(self, number: Int) -> Explanation {
 
 pub fn Ledger.explained(self, place: Place) -> Int {
   @explanations.sum(one => one.accepted_at(place))
+}
+
+// An unknown gap has no limit and no verdict, whatever its tolerance.
+pub fn Ledger.judgment(self, place: Place, tolerances: Tolerances) -> Judgment? {
+  claim (result is none) == (@tally.gap(place) is none)
+
+  unexplained = (try @tally.gap(place)).abs() - @explained(place)
+  judge(unexplained, try @tally.count(place.from), tolerances.at(place))
 }
 
 // ## Counts

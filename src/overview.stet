@@ -7,7 +7,6 @@ import ./chart { Chart, chart_of, is_chart_of }
 import ./explanation { Explanation }
 import ./figures
 import ./figures { ShownStep }
-import ./ledger { Ledger }
 import ./period { Period, is_newest_first }
 import ./state { State }
 
@@ -34,7 +33,7 @@ export query of_period(_: User, db: State, now: Now, period: Period) -> Overview
   }
 
   claim if succeeds {
-    every shown in result.days { summarizes(shown, db.ledger_for(shown.day)) }
+    every shown in result.days { summarizes(shown, db) }
   }
 
   // The totals cover just the days that are shown.
@@ -102,17 +101,18 @@ pub fn days_due(db: State, period: Period, today: Date) -> List<Date> {
     .filter(day => day >= first_day and not db.ledger_for(day).tally.stages.is_empty())
 }
 
-spec fn summarizes(shown: DaySummary, ledger: Ledger) -> Bool {
-  figures.are_steps_of(shown.steps, ledger)
+spec fn summarizes(shown: DaySummary, db: State) -> Bool {
+  ledger = db.ledger_for(shown.day)
+  figures.are_steps_of(shown.steps, ledger, db.tolerances_for(shown.day, ledger))
     and figures.is_remainder_of(shown.remainder, shown.steps)
     and shown.missing_counts == ledger.tally.missing_counts()
 }
 
 fn summary(db: State, day: Date) -> DaySummary {
-  claim if succeeds { result.day == day and summarizes(result, db.ledger_for(day)) }
+  claim if succeeds { result.day == day and summarizes(result, db) }
 
   ledger = db.ledger_for(day)
-  steps = figures.shown_steps(db, ledger)
+  steps = figures.shown_steps(db, ledger, db.tolerances_for(day, ledger))
   DaySummary {
     day,
     missing_counts: ledger.tally.missing_counts(),

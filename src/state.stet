@@ -10,7 +10,7 @@ import ./ledger { Ledger }
 import ./roles { Role }
 import ./rules as day_rules
 import ./stage { Stage, StageId }
-import ./tolerance { Setting }
+import ./tolerance { Setting, Tolerances, in_force }
 
 // A form shows the message that follows each `where`.
 pub type UserName = Text
@@ -71,6 +71,11 @@ pub fn State.ledger_for(self, day: Date) -> Ledger {
 // The oldest wins, since the day had already kept that one when the others were replaced.
 fn stages_kept_by(old_pipelines: [OldPipeline], day: Date) -> List<StageId>? {
   old_pipelines.first_where(it => it.first_day <= day < it.replaced_on)?.stages
+}
+
+// `ledger` is that day's.
+pub fn State.tolerances_for(self, day: Date, ledger: Ledger) -> Tolerances {
+  in_force(@settings.all().values(), day, ledger.tally.places())
 }
 
 // The first day that has had a count. No earlier one has old stages for an admin to change.

@@ -4,7 +4,7 @@ import time { Date }
 import ../../share/wording { count_text, gap_text }
 import ../../src/days { DayReport, ShownStage }
 import ../../src/figures { ShownStep }
-import ./parts { Meter }
+import ./parts { GapVerdict, Meter }
 
 // `on.count` is given the id of a stage whose counts the person wants to enter.
 pub view Flow(day: Date, report: DayReport, on.count: Int) {
@@ -87,6 +87,8 @@ view Count(label: Str, count: Int?) {
 }
 
 view GapRow(day: Date, step: ShownStep) {
+  live verdict = step.judgment?.verdict
+
   <a class="gap" href="/days/{day}/gaps/{step.id}">
     <span class="where">
       <Icon name={if step.is_inside { icons.funnel } else { icons.arrow_down }}/>
@@ -97,13 +99,16 @@ view GapRow(day: Date, step: ShownStep) {
       some(gap) if gap.size == 0 => <span class="size muted">"counts agree"</span>
       some(gap) => {
         <span class="size">{gap_text(gap.size)}</span>
-        <div class="progress"><Meter gap={gap}/></div>
+        <div class="progress"><Meter gap={gap} verdict={@verdict}/></div>
         if gap.unexplained == 0 {
           <span class="left success">"explained"</span>
         } else {
-          <span class="left danger">"{gap.unexplained.abs().with_commas()} unexplained"</span>
+          <span class="left {if @verdict is some(:within) { "muted" } else { "danger" }}">"{gap.unexplained.abs().with_commas()} unexplained"</span>
         }
       }
+    }
+    if step.gap is some(gap) and step.judgment is some(judgment) {
+      <span class="judgment"><GapVerdict gap={gap} judgment={judgment}/></span>
     }
     <span class="open"><Icon name={icons.chevron_right}/></span>
   </a>

@@ -6,12 +6,12 @@ import router
 import time { Date }
 import widgets/dialog { Sheet }
 import ../../share/wording { count_text, gap_text }
-import ../../src/figures { GapFigures }
+import ../../src/figures { GapFigures, ShownStep }
 import ../../src/gaps { GapReport }
 import ./day_screen { DayLayout }
 import ./explanation_card { ExplanationCard }
 import ./explanation_forms { NewExplanationForm }
-import ./parts { Meter }
+import ./parts { GapVerdict, Meter, tolerance_text }
 
 view GapSheet(day: Date, step_id: Text) at "/days/{day}/gaps/{step_id}" in DayLayout {
   live report = await Server.gaps.report(day, step_id)
@@ -52,7 +52,18 @@ view Workings(report: GapReport) {
     <div class="total"><dt>"Gap"</dt><dd>{gap_text(report.step.gap?.size)}</dd></div>
     if report.step.gap is some(gap) and gap.size != 0 { <Progress gap={gap}/> }
   </dl>
-  if report.step.gap is some(gap) and gap.size != 0 { <Meter gap={gap}/> }
+  if report.step.gap is some(gap) and gap.size != 0 { <Meter gap={gap} verdict={report.step.judgment?.verdict}/> }
+  <AgainstLimit step={report.step}/>
+}
+
+view AgainstLimit(step: ShownStep) {
+  <dl class="against-limit">
+    <div><dt>"Tolerance"</dt><dd>{tolerance_text(step.tolerance)}</dd></div>
+    if step.gap is some(gap) and step.judgment is some(judgment) {
+      <div><dt>"Limit"</dt><dd>{judgment.limit.with_commas()}</dd></div>
+      <div><dt>"Verdict"</dt><dd><GapVerdict gap={gap} judgment={judgment}/></dd></div>
+    }
+  </dl>
 }
 
 view Progress(gap: GapFigures) {

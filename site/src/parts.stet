@@ -2,9 +2,10 @@
 import locale
 import time { Date }
 import ../../share/remainder { Remainder }
+import ../../share/wording { percentage_text }
 import ../../src/figures { GapFigures }
 import ../../src/pipeline { Colleague }
-import ../../src/tolerance { Tolerance }
+import ../../src/tolerance { Judgment, Tolerance, Verdict }
 
 pub view RemainderStat(remainder: Remainder, is_complete: Bool) {
   <div>
@@ -30,10 +31,24 @@ pub view RemainderStat(remainder: Remainder, is_complete: Bool) {
 }
 
 // Shows how much of a gap is explained, and how much more is in review.
-pub view Meter(gap: GapFigures) {
-  <span class="meter" class.extra={gap.size < 0} aria-hidden="true">
+pub view Meter(gap: GapFigures, verdict: Verdict? = none) {
+  <span class="meter" class.extra={gap.size < 0} class.within={verdict is some(:within)} aria-hidden="true">
     <span class="explained" style.width="{percent(gap.explained, gap.size.abs())}%"></span>
     <span class="in-review" style.width="{percent(gap.in_review, gap.size.abs())}%"></span>
+  </span>
+}
+
+pub table verdict_tone(verdict: Verdict) -> Literal {
+  :clear  => "success"
+  :within => "muted"
+  :over   => "danger"
+}
+
+// A gap's verdict, with what's unexplained as a percentage of its earlier count.
+pub view GapVerdict(gap: GapFigures, judgment: Judgment) {
+  <span class="verdict {verdict_tone(judgment.verdict)}">
+    {judgment.verdict.name}
+    if percentage_text(gap.unexplained, judgment.earlier) is some(share) { " at {share}" }
   </span>
 }
 

@@ -1,0 +1,32 @@
+// Days on which the teams' logs nearly agree, for the scenes about tolerances and closing.
+import time { Date }
+import server/scenarios { TestClient }
+import ./exchange { Exchange, accept, arrival, billing, enter, february, propose, set_up, sunday }
+import ./tolerances
+
+pub const filtering = 2
+
+// Bo runs Filtering.
+pub fn set_up_with_filtering() -> Exchange { set_up(second_stage: "Filtering") }
+
+// The losses inside stages are explained, which leaves handovers of 450 lost and 400 extra.
+pub fn enter_usual_day(us: Exchange, day: Date = sunday) {
+  enter(us.ann, arrival, 1_000_000, 900_000, day: day)
+  enter(us.bo, filtering, 899_550, 800_000, day: day)
+  enter(us.cy, billing, 800_400, 800_400, day: day)
+  accept(us.lena, propose(us.bo, "1-1", 100_000, day: day))
+  accept(us.lena, propose(us.bo, "2-2", 99_550, day: day))
+}
+
+// These make the handovers' limits just 450 and 400.
+pub fn set_usual_tolerances(admin: TestClient) {
+  for step_id in ["1-2", "2-3"] { admin.send(Server.tolerances.set(step_id, 0.05, february(1))) }
+}
+
+// Sunday is reconciled, and ready to close.
+pub fn usual_sunday() -> Exchange {
+  us = set_up_with_filtering()
+  enter_usual_day(us)
+  set_usual_tolerances(us.admin)
+  us
+}
