@@ -89,6 +89,7 @@ dialog.gap-sheet { width: min(34rem, 100vw); max-width: none }
 .heat:hover { outline: 2px solid var(--ring); outline-offset: -2px }
 .heat.lost { background: color-mix(in oklab, var(--lost) var(--heat), transparent); color: var(--foreground) }
 .heat.extra { background: color-mix(in oklab, var(--extra) var(--heat), transparent); color: var(--foreground) }
+.heat.within { background: color-mix(in oklab, var(--within) 30%, transparent) }
 .heat.unknown { background: repeating-linear-gradient(135deg, var(--warning-soft) 0 4px, transparent 4px 8px); color: var(--warning); font-weight: 600 }
 
 /* Explanations */

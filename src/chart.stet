@@ -2,12 +2,14 @@
 import ../share/remainder { Remainder }
 import ./figures { ShownStep }
 
-// `in_review` is part of `unexplained`. A day on which the gap is unknown adds to neither.
+// `in_review` is part of `unexplained`, and `within` is the rest of it on the days when the gap is
+// within its limit. A day on which the gap is unknown adds to none of them.
 pub data Bar {
   key id: Text,
   title: Text,
   unexplained: Remainder = Remainder {},
   in_review: Remainder = Remainder {},
+  within: Remainder = Remainder {},
   known_days: Int = 0,
   unknown_days: Int = 0,
 }
@@ -28,12 +30,21 @@ pub spec fn is_chart_of(chart: Chart, steps: [ShownStep]) -> Bool {
 spec fn is_bar_of(bar: Bar, steps: [ShownStep]) -> Bool {
   bar.unexplained.lost == steps.sum(step => max(unexplained_at(bar.id, step), 0))
     and bar.unexplained.extra == steps.sum(step => max(-unexplained_at(bar.id, step), 0))
+    and bar.within.lost == steps.sum(step => max(within_at(bar.id, step), 0))
+    and bar.within.extra == steps.sum(step => max(-within_at(bar.id, step), 0))
     and bar.known_days == steps.count(step => step.id == bar.id and step.gap is not none)
     and bar.unknown_days == steps.count(step => step.id == bar.id and step.gap is none)
 }
 
 spec fn unexplained_at(id: Str, step: ShownStep) -> Int {
   if step.id == id { step.gap?.unexplained else 0 } else { 0 }
+}
+
+// How much of a gap is grey, with its sign.
+spec fn within_at(id: Str, step: ShownStep) -> Int {
+  gap = step.gap else return 0
+  if step.id != id or step.judgment?.verdict is not some(:within) { return 0 }
+  if gap.size < 0 { gap.unexplained + gap.in_review } else { gap.unexplained - gap.in_review }
 }
 
 // `steps` may be of several days. The bars are in the order that their steps first come.
@@ -57,9 +68,11 @@ pub fn chart_of(steps: [ShownStep]) -> Chart {
 
 fn Bar.add(edit self, step: ShownStep) {
   if step.gap is some(gap) {
+    in_review = if gap.size < 0 { -gap.in_review } else { gap.in_review }
     @known_days += 1
     @unexplained.add(gap.unexplained)
-    @in_review.add(if gap.size < 0 { -gap.in_review } else { gap.in_review })
+    @in_review.add(in_review)
+    if step.judgment?.verdict is some(:within) { @within.add(gap.unexplained - in_review) }
   } else {
     @unknown_days += 1
   }

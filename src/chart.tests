@@ -1,8 +1,9 @@
 import test_tabs { BrowserTab, css }
 import server/scenarios
 import ./days { sunday_path }
-import ./exchange { accept, arrival, billing, enter, enter_usual_counts, propose, set_up }
+import ./exchange { accept, arrival, billing, enter, enter_usual_counts, february, propose, set_up }
 import ./main { play }
+import ./usual_day { enter_usual_day, usual_sunday }
 
 with scenarios, test_tabs
 
@@ -57,5 +58,37 @@ test "a step with a missing count is unknown and not zero, and the loss across i
     tab = us.ann.open_tab(sunday_path)
     expect readings(tab) == ["1,000 lost", "unknown", "unknown", "unknown", "0", "2,000 lost"]
     expect tab.texts(css(".chart .step"))[5] == "Across missing counts"
+  })
+}
+
+test "both charts grey a gap that's within, apart from what's in review, and none that's over" {
+  play(() => {
+    us = usual_sunday()
+    tab = us.lena.open_tab(each("/", sunday_path))
+    expect readings(tab) == ["0", "450 lost", "0", "400 extra", "0"]
+    expect tab.texts(css(".chart small")) == ["450 within", "400 within"]
+    expect extent(tab, 2, ".bar") == (47, 100) and extent(tab, 2, ".within") == (47, 100)
+    expect extent(tab, 4, ".bar") == (0, 47) and extent(tab, 4, ".within") == (0, 47)
+
+    _ = propose(us.bo, "1-2", 170)
+    _ = propose(us.bo, "2-3", 85)
+    tab.reload()
+    expect extent(tab, 2, ".within") == (47, 80) and extent(tab, 2, ".in-review") == (80, 100)
+    expect extent(tab, 4, ".within") == (10, 47) and extent(tab, 4, ".in-review") == (0, 10)
+
+    enter(us.cy, billing, 800_401, 800_401)
+    tab.reload()
+    expect readings(tab)[3] == "401 extra" and tab.count(css(".chart li:nth-child(4) .within")) == 0
+  })
+}
+
+test "a period's bar is grey for just the days on which its gap is within" {
+  play(() => {
+    us = usual_sunday()
+    enter_usual_day(us, day: february(27))
+    enter(us.cy, billing, 800_700, 800_700, day: february(27))
+    tab = us.lena.open_tab("/")
+    expect readings(tab) == ["0", "900 lost", "0", "1,100 extra", "0"]
+    expect extent(tab, 4, ".bar") == (0, 55) and extent(tab, 4, ".within") == (0, 20)
   })
 }

@@ -45,6 +45,14 @@ pub fn Ledger.judgment(self, place: Place, tolerances: Tolerances) -> Judgment? 
   judge(unexplained, try @tally.count(place.from), tolerances.at(place))
 }
 
+pub fn Ledger.gaps_over(self, tolerances: Tolerances) -> Int {
+  @tally.places().count(place => @judgment(place, tolerances)?.verdict is some(:over))
+}
+
+pub fn Ledger.is_reconciled(self, tolerances: Tolerances) -> Bool {
+  @tally.missing_counts() == 0 and @gaps_over(tolerances) == 0
+}
+
 // ## Counts
 
 pub fn Ledger.set_counts(edit self, stage: StageId, counts: Counts, stamp: Stamp) {

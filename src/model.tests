@@ -27,7 +27,12 @@ const both_days = Period { length: 2 }
 data Claim { step: Int, author: Int, amount: Int, reason: Reason, is_extra: Bool, status: Status }
 
 // Step n lies between counts n and n + 1.
-data Day { counts: List<Int?>, claims: List<Claim> = [], history_size: Int = 0 }
+data Day {
+  counts: List<Int?>,
+  percents: List<Int> = [0, 0, 0, 0, 0],
+  claims: List<Claim> = [],
+  history_size: Int = 0,
+}
 
 type Move = count | propose | revise | withdraw | accept | reject | reopen
 
@@ -50,6 +55,19 @@ fn Day.gap(self, step: Int) -> Int? { (try @counts[step]) - (try @counts[step + 
 fn Day.left(self, step: Int) -> Int {
   (@gap(step) else 0).abs()
     - @claims.filter(it => it.step == step and it.status is :accepted).sum(it => it.amount)
+}
+
+// Counts up to the most events that are no more than the tolerance's share of the earlier count.
+fn Day.limit(self, step: Int) -> Int? {
+  _ = try @gap(step)
+  var events = 0
+  while (events + 1) * 100 <= (try @counts[step]) * @percents[step] { events += 1 }
+  events
+}
+
+fn Day.verdict(self, step: Int) -> Str {
+  limit = @limit(step) else return ""
+  if @left(step) == 0 { "clear" } else if @left(step) <= limit { "within" } else { "over" }
 }
 
 fn Day.fits(self, one: Claim) -> Bool {
@@ -110,16 +128,16 @@ fn Day.recounted(self, call: Call) -> Day {
   day
 }
 
-// The CSV's last four columns. The change across missing counts follows the last step that it
-// spans.
+// The CSV's columns after the step's name. The change across missing counts follows the last step
+// that it spans.
 fn Day.sheet_rows(self) -> List<Text> {
   var rows = List<Text>(), last_known = @counts[0]
   for step in 0..5 {
     (earlier, later) = (@counts[step], @counts[step + 1])
     left = @gap(step).map(gap => if gap < 0 { -@left(step) } else { @left(step) })
-    rows.push(cells([earlier, later, @gap(step), left]))
+    rows.push("{cells([earlier, later, @gap(step), left, @limit(step)])},{@verdict(step)}")
     if earlier is none and last_known is some(start) and later is some(end) {
-      rows.push(cells([start, end, start - end, start - end]))
+      rows.push("{cells([start, end, start - end, start - end])},,")
     }
 
     if later is not none { last_known = later }

@@ -15,6 +15,7 @@ pub data DaySummary {
   steps: List<ShownStep>,
   missing_counts: Int,
   remainder: Remainder,
+  is_reconciled: Bool,
 }
 
 pub data ReasonTotal { key reason: Reason, events: Int }
@@ -106,17 +107,22 @@ spec fn summarizes(shown: DaySummary, db: State) -> Bool {
   figures.are_steps_of(shown.steps, ledger, db.tolerances_for(shown.day, ledger))
     and figures.is_remainder_of(shown.remainder, shown.steps)
     and shown.missing_counts == ledger.tally.missing_counts()
+    and shown.is_reconciled
+      == (shown.missing_counts == 0
+        and every step in shown.steps { step.judgment?.verdict is not some(:over) })
 }
 
 fn summary(db: State, day: Date) -> DaySummary {
   claim if succeeds { result.day == day and summarizes(result, db) }
 
   ledger = db.ledger_for(day)
-  steps = figures.shown_steps(db, ledger, db.tolerances_for(day, ledger))
+  tolerances = db.tolerances_for(day, ledger)
+  steps = figures.shown_steps(db, ledger, tolerances)
   DaySummary {
     day,
     missing_counts: ledger.tally.missing_counts(),
     remainder: figures.remainder_of(steps),
+    is_reconciled: ledger.is_reconciled(tolerances),
     steps,
   }
 }

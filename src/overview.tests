@@ -12,6 +12,8 @@ import ./explanation { Details }
 import ./main { play }
 import ./pipeline
 import ./review
+import ./tolerances
+import ./usual_day { enter_usual_day, set_up_with_filtering, set_usual_tolerances }
 
 with scenarios, test_tabs
 
@@ -195,5 +197,32 @@ test "the share that's explained counts the change across missing counts, and sa
     tab = us.lena.open_tab("/")
     expect stats(tab) == ["at least 100", "50.0%", "0 of 1", "2"]
     expect tab.is_visible("of known gaps and changes across missing counts")
+  })
+}
+
+test "a day is reconciled once no gap is over, and its other figures stay as they were" {
+  play(() => {
+    us = set_up_with_filtering()
+    enter_usual_day(us)
+    tab = us.lena.open_tab("/")
+    expect stats(tab) == ["850", "99.5%", "0 of 1", "0"] and tab.count(css(".heat.within")) == 0
+
+    set_usual_tolerances(us.admin)
+    tab.reload()
+    expect stats(tab) == ["850", "99.5%", "1 of 1", "0"]
+    expect tab.texts(css(".heat.within")) == ["450", "400 extra"]
+    expect tab.is_visible(
+      "Arrival → Filtering, Sun, Feb 28: 450 lost unexplained, within tolerance"
+    )
+
+    enter(us.cy, billing, 800_401, 800_401)
+    tab.reload()
+    expect stats(tab)[2] == "0 of 1" and tab.texts(css(".heat.within")) == ["450"]
+
+    // No gap is over now, but no tolerance excuses a missing count.
+    for id in ["2-3", "3-3"] { us.admin.send(Server.tolerances.set(id, 10, february(1))) }
+    enter(us.cy, billing, none, 800_401)
+    tab.reload()
+    expect stats(tab)[2..] == ["0 of 1", "1"]
   })
 }

@@ -8,8 +8,11 @@ import ./overview
 import ./period { Period }
 import ./state { State }
 import ./tally { Place, Step }
+import ./tolerance { Judgment }
 
-const headings: List<Text> = ["Day", "Step", "Earlier count", "Later count", "Gap", "Unexplained"]
+const headings: List<Text> = [
+  "Day", "Step", "Earlier count", "Later count", "Gap", "Unexplained", "Limit", "Verdict",
+]
 
 // The days are those of the overview, with the oldest first. What isn't known is left blank.
 export query of_period(_: User, db: State, now: Now, period: Period) -> Text {
@@ -17,25 +20,44 @@ export query of_period(_: User, db: State, now: Now, period: Period) -> Text {
   sheet.write_row(headings)
   for day in reverse overview.days_due(db, period, time.date(now)) {
     ledger = db.ledger_for(day)
-    for step in ledger.tally.steps() { write_step(edit sheet, db, day, ledger, step) }
+    tolerances = db.tolerances_for(day, ledger)
+    for step in ledger.tally.steps() {
+      write_step(edit sheet, db, day, ledger, step, ledger.judgment(step.place, tolerances))
+    }
   }
 
   sheet.take_text()
 }
 
 // A blind spot gets a row of its own, so that each day's Gap column adds up.
-fn write_step(edit sheet: csv.Writer, db: State, day: Date, ledger: Ledger, step: Step) {
+fn write_step(
+  edit sheet: csv.Writer,
+  db: State,
+  day: Date,
+  ledger: Ledger,
+  step: Step,
+  judgment: Judgment?,
+) {
   unexplained = figures.gap_figures(ledger, step.place)?.unexplained
-  sheet.write_row(row(day, figures.title_of(db, step.place), ledger, step.place, unexplained))
+  sheet.write_row(
+    row(day, figures.title_of(db, step.place), ledger, step.place, unexplained, judgment)
+  )
   if step.blind_spot is some(spot) {
     title = "Across missing counts since {figures.point_name(db, spot.since)}"
     sheet.write_row(
-      row(day, title, ledger, Place { from: spot.since, to: step.place.to }, spot.size)
+      row(day, title, ledger, Place { from: spot.since, to: step.place.to }, spot.size, none)
     )
   }
 }
 
-fn row(day: Date, title: Str, ledger: Ledger, place: Place, unexplained: Int?) -> List<Text> {
+fn row(
+  day: Date,
+  title: Str,
+  ledger: Ledger,
+  place: Place,
+  unexplained: Int?,
+  judgment: Judgment?,
+) -> List<Text> {
   tally = ledger.tally
   [
     "{day}",
@@ -44,6 +66,8 @@ fn row(day: Date, title: Str, ledger: Ledger, place: Place, unexplained: Int?) -
     cell(tally.count(place.to)),
     cell(tally.gap(place)),
     cell(unexplained),
+    cell(judgment?.limit),
+    judgment?.verdict.name else "",
   ]
 }
 

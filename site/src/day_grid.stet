@@ -68,6 +68,7 @@ view StepCell(day: Date, step: ShownStep, largest: Int) {
     class="heat"
     class.lost={(@left else 0) > 0}
     class.extra={(@left else 0) < 0}
+    class.within={step.judgment?.verdict is some(:within)}
     class.unknown={@left is none}
     style.--heat="{@heat.round()}%"
     href="/days/{day}/gaps/{step.id}"
@@ -85,5 +86,7 @@ view StepCell(day: Date, step: ShownStep, largest: Int) {
 fn state_text(step: ShownStep) -> Text {
   gap = step.gap else return "a count is missing"
   if gap.size == 0 { return "the counts agree" }
-  if gap.unexplained == 0 { "fully explained" } else { "{gap_text(gap.unexplained)} unexplained" }
+  if gap.unexplained == 0 { return "fully explained" }
+  text = "{gap_text(gap.unexplained)} unexplained"
+  if step.judgment?.verdict is some(:within) { "{text}, within tolerance" } else { text }
 }

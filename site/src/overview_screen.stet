@@ -56,7 +56,7 @@ view OverviewScreen(edit length: Length = 14, edit until: Date? = none) at "/" i
       </header>
       <DayGrid days={@summary.days} steps={@summary.chart.bars}/>
       <small class="muted">
-        "A tick is a gap that's fully explained, a dot means that the counts agree, and a question mark means that one is missing."
+        "A grey gap is within its tolerance. A tick is one that's fully explained, a dot means that the counts agree, and a question mark means that one is missing."
       </small>
     </section>
   }
@@ -88,8 +88,7 @@ view PeriodStats(summary: Overview) {
   live explained = summary.reasons.sum(it => it.events)
   live known = @explained + summary.remainder.total()
   live missing = summary.days.sum(day => day.missing_counts)
-  live reconciled =
-    summary.days.count(day => day.missing_counts == 0 and day.remainder.total() == 0)
+  live reconciled = summary.days.count(day => day.is_reconciled)
 
   <dl class="stats">
     <RemainderStat remainder={summary.remainder} is_complete={@missing == 0}/>
@@ -103,7 +102,7 @@ view PeriodStats(summary: Overview) {
     <div>
       <dt>"Days reconciled"</dt>
       <dd>"{@reconciled} of {summary.days.size}"</dd>
-      <dd>"every count in, every gap explained"</dd>
+      <dd>"every count in, no gap over its limit"</dd>
     </div>
     <div>
       <dt>"Missing counts"</dt>

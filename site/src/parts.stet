@@ -32,7 +32,12 @@ pub view RemainderStat(remainder: Remainder, is_complete: Bool) {
 
 // Shows how much of a gap is explained, and how much more is in review.
 pub view Meter(gap: GapFigures, verdict: Verdict? = none) {
-  <span class="meter" class.extra={gap.size < 0} class.within={verdict is some(:within)} aria-hidden="true">
+  <span
+    class="meter"
+    class.extra={gap.size < 0}
+    class.within={verdict is some(:within)}
+    aria-hidden="true"
+  >
     <span class="explained" style.width="{percent(gap.explained, gap.size.abs())}%"></span>
     <span class="in-review" style.width="{percent(gap.in_review, gap.size.abs())}%"></span>
   </span>

@@ -10,14 +10,17 @@ li { display: grid; grid-column: 1 / -1; grid-template-columns: subgrid; align-i
 /* Any remainder at all has to show, however small it is beside the largest. */
 .bar { position: absolute; top: calc(50% - .5625rem); display: flex; overflow: hidden; min-width: 2px; height: 1.125rem; transition: width .3s }
 .bar.lost { justify-content: end; border-start-end-radius: 3px; border-end-end-radius: 3px }
-.bar.extra { border-start-start-radius: 3px; border-end-start-radius: 3px }
+.bar.extra { flex-direction: row-reverse; justify-content: flex-end; border-start-start-radius: 3px; border-end-start-radius: 3px }
 .lost { background: var(--lost) }
 .extra { background: var(--extra) }
 .in-review { background: var(--in-review) }
+.within { background: var(--within) }
+/* Nor may grey crowd out the least that's over. */
+.over { flex: 0 0 2px }
 .unplaced .step { font-style: italic }
 .unplaced .bar { opacity: .55 }
 
-figcaption { display: flex; justify-content: end; gap: 1rem; margin-top: .75rem; color: var(--muted-foreground); font-size: .8125rem }
+figcaption { display: flex; flex-wrap: wrap; justify-content: end; gap: 0 1rem; margin-top: .75rem; color: var(--muted-foreground); font-size: .8125rem }
 .swatch { display: inline-block; width: .625rem; height: .625rem; margin-inline-end: .375rem; border-radius: 2px }
 
 @container (width < 24rem) {

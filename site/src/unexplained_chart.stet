@@ -18,14 +18,14 @@ pub view UnexplainedChart(chart: Chart) {
       for bar in chart.bars {
         <li>
           <span class="step">{bar.title}</span>
-          <Track unexplained={bar.unexplained} in_review={bar.in_review} reach={@reach}/>
+          <Track unexplained={bar.unexplained} within={bar.within} in_review={bar.in_review} reach={@reach}/>
           <Reading bar={bar}/>
         </li>
       }
       if chart.unplaced != Remainder {} {
         <li class="unplaced">
           <span class="step">"Across missing counts"</span>
-          <Track unexplained={chart.unplaced} in_review={Remainder {}} reach={@reach}/>
+          <Track unexplained={chart.unplaced} within={Remainder {}} in_review={Remainder {}} reach={@reach}/>
           <span class="reading"><span class="amount">{remainder_text(chart.unplaced)}</span></span>
         </li>
       }
@@ -33,12 +33,13 @@ pub view UnexplainedChart(chart: Chart) {
     <figcaption>
       <span><i class="swatch lost"></i>"Lost"</span>
       <span><i class="swatch extra"></i>"Extra"</span>
+      <span><i class="swatch within"></i>"Within tolerance"</span>
       <span><i class="swatch in-review"></i>"In review"</span>
     </figcaption>
   </figure>
 }
 
-view Track(unexplained: Remainder, in_review: Remainder, reach: Remainder) {
+view Track(unexplained: Remainder, within: Remainder, in_review: Remainder, reach: Remainder) {
   live width = reach.total()
   live zero = percent(reach.extra, @width)
 
@@ -50,7 +51,7 @@ view Track(unexplained: Remainder, in_review: Remainder, reach: Remainder) {
         style.inset-inline-end="{100.0 - @zero}%"
         style.width="{percent(unexplained.extra, @width)}%"
       >
-        <span class="in-review" style.width="{percent(in_review.extra, unexplained.extra)}%"></span>
+        <Parts whole={unexplained.extra} within={within.extra} in_review={in_review.extra}/>
       </span>
     }
     if unexplained.lost > 0 {
@@ -59,10 +60,19 @@ view Track(unexplained: Remainder, in_review: Remainder, reach: Remainder) {
         style.inset-inline-start="{@zero}%"
         style.width="{percent(unexplained.lost, @width)}%"
       >
-        <span class="in-review" style.width="{percent(in_review.lost, unexplained.lost)}%"></span>
+        <Parts whole={unexplained.lost} within={within.lost} in_review={in_review.lost}/>
       </span>
     }
   </span>
+}
+
+// From the zero line outward.
+view Parts(whole: Int, within: Int, in_review: Int) {
+  if within > 0 {
+    if within + in_review < whole { <span class="over"></span> }
+    <span class="within" style.width="{percent(within, whole)}%"></span>
+  }
+  <span class="in-review" style.width="{percent(in_review, whole)}%"></span>
 }
 
 view Reading(bar: Bar) {
@@ -73,6 +83,9 @@ view Reading(bar: Bar) {
       <span class="amount" class.muted={bar.unexplained == Remainder {}}>
         {remainder_text(bar.unexplained)}
       </span>
+      if bar.within != Remainder {} {
+        <small class="muted">"{bar.within.total().with_commas()} within"</small>
+      }
       if bar.unknown_days > 0 {
         <small class="warning">"unknown on {bar.unknown_days.with_noun("day", "days")}"</small>
       }
