@@ -57,6 +57,8 @@ fn line(db: State, id: Text, entry: Entry) -> Line {
     :counted(recount) => describe_recount(db, recount)
     :explained(one) => describe_explanation(db, one)
     :restaged(stages) => ("changed the day's stages", figures.route_text(db, stages))
+    :closed => ("closed the day", "")
+    :reopened(reason) => ("reopened the day", Text(reason))
   }
 
   Line { id, who: account.name_of(db, entry.stamp.user_id), at: entry.stamp.at, what, detail }

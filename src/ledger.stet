@@ -1,6 +1,7 @@
 // One day's counts and the explanations of its gaps. They're one value, which only these methods
 // can change, so the two can't disagree. access.stet says who may call each.
 import calls
+import time { Date }
 import server/store
 import ../share/wording { gap_text }
 import ./explanation { Details, Direction, Explanation, Note, Stamp, direction_of }
@@ -8,8 +9,18 @@ import ./stage { StageId }
 import ./tally { Counts, Place, Tally, is_step }
 import ./tolerance { Judgment, Tolerances, judge }
 
+// Who closed a day and when, with the tolerances that it keeps from then on.
+pub data Closing { stamp: Stamp, tolerances: Tolerances }
+
+// A day that was reopened holds the reason, and is as open as any other.
+pub type Closure = never_closed | closed(Closing) | reopened(Note)
+
 // Explanations are never removed, so each is known by its position, which is its `number`.
-pub type Ledger { pub readonly tally: Tally, pub readonly explanations: List<Explanation> = [] }
+pub type Ledger {
+  pub readonly tally: Tally,
+  pub readonly explanations: List<Explanation> = [],
+  pub readonly closure: Closure = :never_closed,
+}
   // An accepted explanation is of a gap that's known, and points the same way as it does.
   claim every one in @explanations {
     if one.status is :accepted {
@@ -23,6 +34,17 @@ pub type Ledger { pub readonly tally: Tally, pub readonly explanations: List<Exp
       @explanations.sum(other => other.accepted_at(one.place))
         <= (@tally.gap(one.place) else 0).abs()
     }
+  }
+  // A closed day has stages and every count, no gap that's over, and nothing in review.
+  claim if @closure is :closed(closing) {
+    not @tally.stages.is_empty()
+      and (every one in @explanations { one.status is not :waiting | :reopened })
+      and every place in @tally.places() {
+        @tally.gap(place) is some(gap)
+          and @tally.count(place.from) is some(earlier)
+          and i128(gap.abs() - @explanations.sum(one => one.accepted_at(place))) * 100_000
+            <= i128(earlier) * closing.tolerances.at(place).units
+      }
   }
 
 pub Ledger is store.Row
@@ -53,10 +75,73 @@ pub fn Ledger.is_reconciled(self, tolerances: Tolerances) -> Bool {
   @tally.missing_counts() == 0 and @gaps_over(tolerances) == 0
 }
 
+// ## Closing
+
+pub fn Ledger.is_closed(self) -> Bool { @closure is :closed(_) }
+
+fn Ledger.check_not_closed(self) {
+  if @is_closed() {
+    fail calls.invalid("That day is closed. A lead has to reopen it before it can change.")
+  }
+}
+
+// Everything that keeps this from being ready to close, if it's the ledger of `day`.
+pub fn Ledger.obstacles(self, day: Date, tolerances: Tolerances, now: Moment) -> List<Text> {
+  (missing, over) = (@tally.missing_counts(), @gaps_over(tolerances))
+  in_review = @explanations.count(one => one.status.is_open())
+  var found = List<Text>()
+  if day >= time.date(now) { found.push("It hasn't ended in UTC.") }
+  if @tally.stages.is_empty() { found.push("It has no stages.") }
+  if missing > 0 {
+    found.push("{missing.with_noun("count is", "counts are")} missing.")
+  }
+
+  if over > 0 {
+    found.push("{over.with_noun("gap is over its limit", "gaps are over their limits")}.")
+  }
+
+  if in_review > 0 {
+    found.push("{in_review.with_noun("explanation is", "explanations are")} in review.")
+  }
+
+  found
+}
+
+pub fn Ledger.close(edit self, day: Date, tolerances: Tolerances, stamp: Stamp) {
+  // The claim on Ledger would hold if no day were ever closed, so this says just when one is.
+  claim succeeds
+    == (not (old self).is_closed()
+      and day < time.date(stamp.at)
+      and not (old @tally).stages.is_empty()
+      and (old self).is_reconciled(tolerances)
+      and every one in old @explanations { one.status is not :waiting | :reopened })
+  claim if succeeds { @closure == :closed(Closing { stamp, tolerances }) }
+  claim identical(@tally, old @tally) and @explanations == old @explanations
+
+  if @is_closed() { fail calls.invalid("{day} is already closed.") }
+  obstacles = @obstacles(day, tolerances, stamp.at)
+  if not obstacles.is_empty() {
+    fail calls.invalid("{day} can't be closed. {obstacles.join(" ")}")
+  }
+
+  @closure = :closed(Closing { stamp, tolerances })
+}
+
+pub fn Ledger.reopen_day(edit self, reason: Note) {
+  claim succeeds == (old self).is_closed()
+  claim if succeeds { @closure == :reopened(reason) }
+  claim identical(@tally, old @tally) and @explanations == old @explanations
+
+  if not @is_closed() { fail calls.invalid("That day isn't closed.") }
+  @closure = :reopened(reason)
+}
+
 // ## Counts
 
 pub fn Ledger.set_counts(edit self, stage: StageId, counts: Counts, stamp: Stamp) {
-  claim @tally.counts_of(stage) == counts and @tally.stages == old @tally.stages
+  claim fails == (old self).is_closed()
+  claim if succeeds { @tally.counts_of(stage) == counts }
+  claim @tally.stages == old @tally.stages and @closure == old @closure
   claim every other: StageId {
     other == stage or @tally.counts.get(other) == (old @tally).counts.get(other)
   }
@@ -79,6 +164,7 @@ pub fn Ledger.set_counts(edit self, stage: StageId, counts: Counts, stamp: Stamp
       was => was.status is :accepted and @tally.gap(was.place) != (old @tally).gap(was.place)
     )
 
+  @check_not_closed()
   before = copy @tally
   @tally.counts[stage] = counts
   @explanations = @explanations.map(one => after_recount(one, before, @tally, stamp))
@@ -96,10 +182,12 @@ fn after_recount(one: Explanation, before: Tally, after: Tally, stamp: Stamp) ->
 // withdrawn one counts in no figure, so it stays on without its gap.
 pub fn Ledger.set_stages(edit self, stages: [StageId]) {
   claim succeeds
-    == ((every stage, counts in old @tally.counts { counts == Counts {} or stages.has(stage) })
+    == (not (old self).is_closed()
+      and (every stage, counts in old @tally.counts { counts == Counts {} or stages.has(stage) })
       and every one in old @explanations { one.status is :withdrawn or is_step(stages, one.place) })
   claim identical(@tally.counts, old @tally.counts) and @explanations == old @explanations
 
+  @check_not_closed()
   if @tally.counts.any((stage, counts) => counts != Counts {} and not stages.has(stage)) {
     fail calls.invalid("A retired stage has counts for this day. Its team has to clear them first.")
   }
@@ -117,7 +205,8 @@ pub fn Ledger.set_stages(edit self, stages: [StageId]) {
 pub fn Ledger.propose(edit self, place: Place, details: Details, stamp: Stamp) {
   // Any part of what's left of a known gap can be claimed, and nothing else.
   claim succeeds
-    == (is_step((old @tally).stages, place)
+    == (not (old self).is_closed()
+      and is_step((old @tally).stages, place)
       and (old @tally).gap(place) is some(gap)
       and (old self).explained(place) + details.amount <= gap.abs())
   claim identical(@tally, old @tally)
@@ -128,6 +217,7 @@ pub fn Ledger.propose(edit self, place: Place, details: Details, stamp: Stamp) {
         + [Explanation { place, author_id: stamp.user_id, details, direction, changed: stamp }]
   }
 
+  @check_not_closed()
   if not @tally.places().has(place) { fail calls.not_found("That day has no such gap.") }
   direction = @direction_for(place, details)
   @explanations.push(Explanation {
@@ -152,6 +242,7 @@ pub fn Ledger.withdraw(edit self, number: Int, stamp: Stamp) {
 }
 
 fn Ledger.rewordable(self, number: Int) -> Explanation {
+  @check_not_closed()
   found = @explanation(number)
   if not found.status.is_unsettled() {
     fail calls.invalid("That explanation has been {found.status.name}, so it can't be changed.")
@@ -208,11 +299,13 @@ pub fn Ledger.reject(edit self, number: Int, comment: Note, stamp: Stamp) {
 
 // Takes back an acceptance.
 pub fn Ledger.reopen(edit self, number: Int, stamp: Stamp) {
+  @check_not_closed()
   was = @explanation(number)
   if was.status is not :accepted { fail calls.invalid("That explanation isn't accepted.") }
   @explanations[number] = was.moved_to(:reopened, stamp)
 }
 
+// A closed day has none.
 fn Ledger.undecided(self, number: Int) -> Explanation {
   found = @explanation(number)
   if not found.status.is_open() {

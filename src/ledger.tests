@@ -1,5 +1,6 @@
 import ./explanation { Amount, Status }
 import ./tally { between, inside, tally_of }
+import ./tolerance { Setting, Tolerance, in_force }
 
 const stamp = Stamp { user_id: "ann", at: Moment.epoch() }
 
@@ -107,4 +108,51 @@ test "each status allows just these moves" {
   expect moves_from(:accepted) == [:reopen]
   expect moves_from(:rejected) == [:revise, :withdraw]
   expect moves_from(:withdrawn).is_empty()
+}
+
+const day_before = Date { year: 1969, month: 12, day: 31 }
+
+pub fn everywhere(ledger: Ledger, tolerance: Tolerance) -> Tolerances {
+  places = ledger.tally.places()
+  settings = places.map(place => Setting { place, tolerance, start: day_before, stamp })
+  in_force(settings, day_before, places)
+}
+
+test "everything that stands in the way of closing is named" {
+  var ledger = explained_day()
+  ledger.set_counts(3, Counts { received: 690 }, stamp)
+  expect ledger.obstacles(time.date(stamp.at), everywhere(ledger, 10), stamp.at) == [
+    "It hasn't ended in UTC.",
+    "1 count is missing.",
+    "1 gap is over its limit.",
+    "1 explanation is in review.",
+  ]
+  expect Ledger([]).obstacles(day_before, everywhere(ledger, 10), stamp.at) == ["It has no stages."]
+}
+
+test "a closed day refuses every change, and takes each again once it's reopened" {
+  var ledger = explained_day()
+  ledger.propose(inside(2), duplicates(200), stamp)
+  ledger.accept(5, stamp)
+  ledger.propose(inside(1), duplicates(1), stamp)
+  ledger.reject(6, "No.", stamp)
+  expect ledger.close(day_before, everywhere(ledger, 9.499), stamp) fails _
+  ledger.close(day_before, everywhere(ledger, 9.5), stamp)
+
+  move = each(0..7)
+  expect change(edit ledger, move) fails e and e.message.contains("closed")
+  ledger.reopen_day("Billing has new logs.")
+  change(edit ledger, move)
+}
+
+fn change(edit ledger: Ledger, move: Int) {
+  match move {
+    0 => ledger.set_counts(1, Counts {}, stamp)
+    1 => ledger.set_stages([1, 2, 3, 4])
+    2 => ledger.propose(inside(1), duplicates(1), stamp)
+    3 => ledger.revise(6, duplicates(2), stamp)
+    4 => ledger.withdraw(6, stamp)
+    5 => ledger.reopen(0, stamp)
+    else => ledger.close(day_before, everywhere(ledger, 10), stamp)
+  }
 }

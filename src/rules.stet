@@ -1,10 +1,12 @@
 // What `State.rules` asks of each change to a day. Each function compares its ledger as it `was`
 // with how it is `now`. They're written apart from the mutations, so that one slip can't fool both.
-import ./explanation { Explanation, Status }
+import time { Date }
+import ./explanation { Explanation, Stamp, Status }
 import ./ledger { Ledger }
 import ./stage { StageId }
 import ./state { State }
 import ./tally { Counts, is_step }
+import ./tolerance { tolerance_on }
 
 pub fn only_own_counts(was: Ledger, now: Ledger, db: State, user_id: Str) -> Bool {
   was.tally.counts.all((stage, _) => now.tally.counts.has(stage))
@@ -93,6 +95,26 @@ pub fn claims_fit_known_gaps(was: Ledger, now: Ledger) -> Bool {
       or (now.tally.gap(one.place) is some(gap)
         and (one.direction is :extra) == (gap < 0)
         and one.details.amount <= gap.abs() - was.explained(one.place))
+  })
+}
+
+// The change that closes a day or reopens it does nothing else either.
+pub fn leaves_closed_days_alone(was: Ledger, now: Ledger) -> Bool {
+  is_same = now.tally == was.tally and now.explanations == was.explanations
+  match (was.closure, now.closure) {
+    (:closed(_), :reopened(_)) => is_same
+    (:closed(_), _) => is_same and now.closure == was.closure
+    (_, :closed(_)) => is_same
+    else => now.closure == was.closure
+  }
+}
+
+pub fn closes_fairly(before: State, day: Date, now: Ledger, caller: Stamp) -> Bool {
+  :closed(closing) = now.closure else return true
+  if now.closure == before.ledger_for(day).closure { return true }
+  settings = before.settings.all().values()
+  day < time.date(caller.at) and closing.stamp == caller and now.tally.places().all(place => {
+    closing.tolerances.at(place) == tolerance_on(settings, day, place)
   })
 }
 

@@ -5,12 +5,13 @@ import unicode
 import server/members
 import server/saved_state
 import server/store
+import ./explanation { Stamp }
 import ./history_entry { Entry }
 import ./ledger { Ledger }
 import ./roles { Role }
 import ./rules as day_rules
 import ./stage { Stage, StageId }
-import ./tolerance { Setting, Tolerances, in_force }
+import ./tolerance { Setting, Tolerances, in_force, tolerance_on }
 
 // A form shows the message that follows each `where`.
 pub type UserName = Text
@@ -75,6 +76,15 @@ fn stages_kept_by(old_pipelines: [OldPipeline], day: Date) -> List<StageId>? {
 
 // `ledger` is that day's.
 pub fn State.tolerances_for(self, day: Date, ledger: Ledger) -> Tolerances {
+  // No setting reaches a closed day.
+  claim every place in ledger.tally.places() {
+    result.at(place) == match ledger.closure {
+      :closed(closing) => closing.tolerances.at(place)
+      else => tolerance_on(@settings.all().values(), day, place)
+    }
+  }
+
+  if ledger.closure is :closed(closing) { return closing.tolerances }
   in_force(@settings.all().values(), day, ledger.tally.places())
 }
 
@@ -187,6 +197,29 @@ pub State is saved_state.Stored {
     kept_settings =
       tx.keeps_rule("the settings are only added to, with the caller and the time", keeps_settings)
     proved require kept_settings
+
+    // Closed days. A claim on Ledger says that each is reconciled.
+    is_frozen = all_days(before, after, day_rules.leaves_closed_days_alone)
+    kept_closed = tx.keeps_rule("a closed day doesn't change until it's reopened", is_frozen)
+    proved require kept_closed
+
+    only_leads_close = all_days(before, after, (was, now) => now.closure == was.closure)
+    kept_closers = tx.keeps_rule(
+      "only a lead or an admin closes or reopens a day",
+      only_leads_close or tx.role >= Role.lead.rank(),
+    )
+    proved require kept_closers
+
+    closes_fairly = days.all_changes(before.days, (day, _, saved) => {
+      now = saved else return true
+      day_rules.closes_fairly(before, day, now, Stamp { user_id: tx.user_id, at: tx.now })
+    })
+
+    kept_closings = tx.keeps_rule(
+      "a day is closed once it has ended, by the caller, with the tolerances that it had",
+      closes_fairly,
+    )
+    proved require kept_closings
 
     // Counts and explanations.
     only_own_counts = all_days(before, after, (was, now) => {

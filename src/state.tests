@@ -3,7 +3,7 @@
 // has to object.
 import ./explanation { Explanation, Stamp, Status }
 import ./history_entry { Recount }
-import ./ledger { duplicates, forged }
+import ./ledger { duplicates, everywhere, forged }
 import ./tally { Counts, Tally, between, inside }
 
 // The rules are run on this day.
@@ -200,6 +200,86 @@ test "the settings are only added to, with the caller and the time" {
   expect verdict("bo", :admin, before: before, it => it.settings.put(2, postdated)) == rule
   expect verdict("bo", :admin, before: before, it => it.settings.put(1, setting_by("bo"))) == rule
   expect verdict("bo", :admin, before: before, it => it.settings.remove(1)) == rule
+}
+
+const ended_day = Date { year: 1969, month: 12, day: 31 }
+
+// On that day Arrival lost a tenth, which its tolerance allows.
+fn ready_state() -> State {
+  var ready = sample_state(), ledger = Ledger([1])
+  ledger.set_counts(1, Counts { received: 100, sent: 90 }, by("ann"))
+  ready.days.insert(ended_day, ledger)
+  ready.settings.insert(1, Setting { ..setting_by("cy"), start: ended_day })
+  ready
+}
+
+fn close(edit ledger: Ledger, user_id: Str) {
+  ledger.close(ended_day, everywhere(ledger, 10), by(user_id))
+}
+
+fn closed_state() -> State {
+  var closed = ready_state()
+  _ = closed.days.update(ended_day, it => close(edit it, "lena"))
+  closed
+}
+
+fn on_ended_day(before: State, role: Role, change: fn(edit Ledger)) -> Text {
+  verdict("ann", role, before: before, it => change_day(edit it, "ann", day: ended_day, change))
+}
+
+test "a closed day doesn't change until it's reopened" {
+  rule = "a closed day doesn't change until it's reopened"
+  is_closed_again = each(true, false)
+  move = each(0..3)
+  expect rule == on_ended_day(closed_state(), :admin, it => {
+    it.reopen_day("Why.")
+    match move {
+      0 => it.set_counts(1, Counts { received: 100, sent: 91 }, by("ann"))
+      1 => {
+        it.propose(inside(1), duplicates(1), by("ann"))
+        it.withdraw(0, by("ann"))
+      }
+      _ if is_closed_again => {}
+      else => it.set_stages([1, 2])
+    }
+
+    if is_closed_again {
+      close(edit it, if move == 2 { "ann" } else { "lena" })
+    }
+  })
+
+  expect on_ended_day(closed_state(), :admin, it => { it = forged(it.tally, []) }) == rule
+  expect rule == on_ended_day(ready_state(), :admin, it => {
+    it.set_counts(1, Counts { received: 100, sent: 91 }, by("ann"))
+    close(edit it, "ann")
+  })
+}
+
+test "only a lead or an admin closes or reopens a day" {
+  role = each(Role.all)
+  expected = if role is :engineer {
+    "only a lead or an admin closes or reopens a day"
+  } else {
+    allowed
+  }
+
+  expect on_ended_day(ready_state(), role, it => close(edit it, "ann")) == expected
+  expect on_ended_day(closed_state(), role, it => it.reopen_day("Why.")) == expected
+}
+
+test "a day is closed once it has ended, by the caller, with the tolerances that it had" {
+  rule = "a day is closed once it has ended, by the caller, with the tolerances that it had"
+  expect on_ended_day(ready_state(), :lead, it => close(edit it, "lena")) == rule
+
+  var stricter = ready_state()
+  stricter.settings.insert(2, Setting { ..setting_by("cy"), tolerance: 0, start: ended_day })
+  expect on_ended_day(stricter, :lead, it => close(edit it, "ann")) == rule
+
+  var unended = ready_state()
+  unended.days.put(first_day, unended.ledger_for(ended_day))
+  expect rule == verdict("ann", :lead, before: unended, current => {
+    change_day(edit current, "ann", it => close(edit it, "ann"))
+  })
 }
 
 test "only a stage's team can change its counts" {
