@@ -39,6 +39,16 @@ pub fn check_may_set_tolerance(tx: Tx) {
   if not may_set_tolerance(tx.role) { fail calls.forbidden("Only an admin can set a tolerance.") }
 }
 
+// ## Closing
+
+pub fn may_close_days(rank: Int) -> Bool { rank >= Role.lead.rank() }
+
+pub fn check_may_close_days(tx: Tx) {
+  if not may_close_days(tx.role) {
+    fail calls.forbidden("Only a lead or an admin can close or reopen a day.")
+  }
+}
+
 // ## Accounts
 
 pub fn may_manage_accounts(rank: Int) -> Bool { rank >= Role.admin.rank() }

@@ -5,6 +5,7 @@ import server/scenarios { TestClient, anonymous, wait }
 import server/two_worlds
 import ../share/reasons { Reason }
 import ./account { joined, signed_in }
+import ./closing { DayVersion, close_days, reopen_day, standing_of }
 import ./counts
 import ./days
 import ./exchange {
@@ -15,7 +16,9 @@ import ./explanation { Details }
 import ./ledger { duplicates }
 import ./review
 import ./main { play }
+import ./overview
 import ./people { invited }
+import ./period { Period }
 import ./pipeline { StageDetails }
 import ./tally { Counts }
 import ./tolerances
@@ -58,9 +61,14 @@ test "only leads and admins can tell what someone's email address is" with scena
       () => admin.post_call(Server.people.invite("Ann", "amy@example.com", :engineer)),
     )
 
-    // The test can't make up this call's arguments by itself.
+    // The test can't make up these calls' arguments by itself.
     admin.send(Server.pipeline.add_typical_stages())
-    for outsider in [bo, anonymous()] { _ = outsider.post_call(Server.pipeline.move_stage(2, 1)) }
+    version = standing_of(admin).version
+    for outsider in [bo, anonymous()] {
+      _ = outsider.post_call(Server.pipeline.move_stage(2, 1))
+      _ = outsider.post_call(Server.closing.close(Seen<List<DayVersion>>.of([version])))
+      _ = outsider.post_call(Server.closing.reopen(Seen.of(version), "Why."))
+    }
   })
 }
 
@@ -94,7 +102,7 @@ test "someone who has left can't use their team, their explanations or an open s
 }
 
 // List what a lower role may use after `except`, so that a route that's added later is refused too.
-const only_for_leads = "/_calls/review/*"
+const only_for_leads = "/_calls/review/* /_calls/closing/*"
 
 // `leavers` may still use what's shared, which is nearly everything here, so this is tried too.
 const only_for_members = """
@@ -116,7 +124,8 @@ fn set_up_users(name: Str) -> Customer {
   ((clerk, _), (leaver, leaver_id)) =
     (invited("clerk-{name}", :lead), invited("left-{name}", :admin))
   (gone, gone_id) = invited("gone-{name}", :admin)
-  add_to_newest_team(admin, [leaver_id, gone_id])
+  admin_id = admin.send(Server.people.list()).first_where(it => it.name == "Admin")?.id else never
+  add_to_newest_team(admin, [leaver_id, gone_id, admin_id])
   admin.send(Server.people.set_disabled(gone_id, true))
   use_each_route(user, clerk, leaver, admin)
   Customer {
@@ -144,7 +153,7 @@ fn add_to_newest_team(admin: TestClient, member_ids: [Text]) {
 // the test has the others try it first.
 fn use_each_route(engineer: TestClient, lead: TestClient, leaver: TestClient, admin: TestClient) {
   stage = lead.send(Server.pipeline.current()).stages.last()?.id else never
-  (day, step) = (sunday.plus_days(-stage) else never, "{stage}-{stage}")
+  (day, step) = (sunday.plus_days(-10 * stage) else never, "{stage}-{stage}")
   admin.send(Server.people.invite("Nobody", "nobody-{stage}@example.com", :engineer))
   invitee = admin.send(Server.people.list()).first_where(it => it.is_invited)?.id else never
 
@@ -174,5 +183,16 @@ fn use_each_route(engineer: TestClient, lead: TestClient, leaver: TestClient, ad
   accept(lead, seen[1])
   lead.send(Server.review.reopen(Seen.of(gap_at(lead, step, day: day).explanations[1].version)))
   lead.send(Server.review.reject(Seen.of(seen[2]), "No."))
+  close_and_reopen(lead, admin)
   admin.send(Server.people.withdraw(invitee))
+}
+
+// The last nine days have kept just the first stage, whose team the admin is on. One of them is
+// left closed and one ready, for the test to find.
+fn close_and_reopen(lead: TestClient, admin: TestClient) {
+  last_days = lead.send(Server.overview.of_period(Period { length: 9 })).days
+  days = last_days.filter(it => it.missing_counts > 0).map(it => it.day)[..2]
+  for day in days { enter(admin, 1, 5, 5, day: day) }
+  close_days(lead, days)
+  reopen_day(lead, day: days[0])
 }

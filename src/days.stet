@@ -5,6 +5,7 @@ import server/backend { Now, Tx, User }
 import ../share/remainder { Remainder }
 import ./access
 import ./chart { Chart, chart_of, is_chart_of }
+import ./closing { Standing }
 import ./figures { ShownStep }
 import ./history
 import ./ledger { Ledger }
@@ -29,6 +30,8 @@ pub data DayReport {
   chart: Chart,
   new_route: NewRoute?,
   may_restage: Bool,
+  standing: Standing,
+  may_close: Bool,
 }
 
 export query today(_: User, now: Now) -> Date { time.date(now) }
@@ -62,7 +65,8 @@ export query report(user: User, db: State, now: Now, day: Date) -> DayReport {
 
   access.check_has_begun(day, now)
   ledger = db.ledger_for(day)
-  steps = figures.shown_steps(db, ledger, db.tolerances_for(day, ledger))
+  tolerances = db.tolerances_for(day, ledger)
+  steps = figures.shown_steps(db, ledger, tolerances)
   DayReport {
     stages: ledger.tally.stages.map(id => shown_stage(db, user, ledger, id)),
     first_count: ledger.tally.first_count(),
@@ -73,6 +77,8 @@ export query report(user: User, db: State, now: Now, day: Date) -> DayReport {
     chart: chart_of(steps),
     new_route: if ledger.tally.stages == db.pipeline { none } else { new_route(db, day) },
     may_restage: access.may_change_pipeline(user.role),
+    standing: closing.standing(db, day, ledger, tolerances, now),
+    may_close: access.may_close_days(user.role),
     steps,
   }
 }
