@@ -1,6 +1,8 @@
 // Nothing is ever removed from the log, so nobody may add to it without end.
 import calls { Edit, Seen }
+import time { Date }
 import server/scenarios { kill, start, wait }
+import ./closing { close_days, reopen_day }
 import ./exchange {
   Exchange, accept, arrival, billing, enter, enter_usual_counts, gap_at, propose, set_up, sunday,
 }
@@ -16,6 +18,9 @@ with scenarios
 // NOTES.md allows 2,000 changes a day. This note is 8,000 bytes, so a change with it counts as 9.
 const longest = Details { ..duplicates(1), note: "😀".repeat(2_000) }
 
+// It's before every day that `new_days` fills.
+const ready_day = Date { year: 2020, month: 1, day: 1 }
+
 // Each is something that one person can go on doing alone, and how often they may in a day.
 table Habit    | allowed: Int {
   recount      | 2_000
@@ -23,9 +28,10 @@ table Habit    | allowed: Int {
   propose      | 223
   revise       | 223
   change_minds | 223
+  close        | 400
 }
 
-// Ann does it, except that it takes Lena to accept and reopen her explanation.
+// Ann does it, except that it takes Lena to accept and reopen her explanation, or to close a day.
 fn repeat(us: Exchange, habit: Habit, first: Version, done: Int) {
   seen = Seen.of(Version { ..first, revision: first.revision + done })
   match habit {
@@ -38,6 +44,8 @@ fn repeat(us: Exchange, habit: Habit, first: Version, done: Int) {
     :revise => _ = us.ann.send(Server.explain.revise(seen, Edit.of(longest, longest)))
     :change_minds if done % 2 == 0 => us.lena.send(Server.review.accept(seen))
     :change_minds => us.lena.send(Server.review.reopen(seen))
+    :close if done % 2 == 0 => close_days(us.lena, [ready_day])
+    :close => reopen_day(us.lena, day: ready_day, reason: longest.note)
   }
 }
 
@@ -46,6 +54,7 @@ test "whatever someone keeps doing is refused at their allowance, for them alone
   play(() => {
     us = set_up()
     enter_usual_counts(us)
+    for i, engineer in [us.ann, us.bo, us.cy] { enter(engineer, i + 1, 5, 5, day: ready_day) }
     gap = Seen.of(gap_at(us.ann, "1-1").version)
     us.ann.send(Server.explain.propose(gap, longest))
     first = gap_at(us.ann, "1-1").explanations[0].version

@@ -146,6 +146,7 @@ pub data TeamDay {
   gap_before: Int?,
   gap_inside: Int?,
   gap_after: Int?,
+  is_closed: Bool,
 }
 
 // The newest day comes first.
@@ -153,18 +154,22 @@ pub data StageLog { key id: StageId, name: Text, days: List<TeamDay> }
 
 // A retired stage is listed for as long as the period has a day that it was part of.
 export query of_my_teams(user: User, db: State, now: Now, period: Period) -> List<StageLog> {
-  tallies = period.days(time.date(now)).map(day => (day, db.ledger_for(day).tally))
+  tallies = period.days(time.date(now)).map(day => {
+    ledger = db.ledger_for(day)
+    (day, ledger.tally, ledger.is_closed())
+  })
+
   own_stages = db.stages.all().to_list().filter(((_, stage)) => access.may_count(user.id, stage))
   logs = own_stages.map(((id, stage)) => StageLog {
     id,
     name: stage.name,
-    days: tallies.filter_map(((day, tally)) => team_day(day, tally, id)),
+    days: tallies.filter_map(((day, tally, is_closed)) => team_day(day, tally, id, is_closed)),
   })
 
   logs.filter(log => not log.days.is_empty())
 }
 
-fn team_day(day: Date, tally: Tally, stage: StageId) -> TeamDay? {
+fn team_day(day: Date, tally: Tally, stage: StageId, is_closed: Bool) -> TeamDay? {
   steps = tally.steps()
   at = try steps.find_where(step => step.place == inside(stage))
   TeamDay {
@@ -173,5 +178,6 @@ fn team_day(day: Date, tally: Tally, stage: StageId) -> TeamDay? {
     gap_before: steps.get(at - 1)?.gap,
     gap_inside: steps[at].gap,
     gap_after: steps.get(at + 1)?.gap,
+    is_closed,
   }
 }

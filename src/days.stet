@@ -76,7 +76,7 @@ export query report(user: User, db: State, now: Now, day: Date) -> DayReport {
     remainder: figures.remainder_of(steps),
     chart: chart_of(steps),
     new_route: if ledger.tally.stages == db.pipeline { none } else { new_route(db, day) },
-    may_restage: access.may_change_pipeline(user.role),
+    may_restage: access.may_change_pipeline(user.role) and not ledger.is_closed(),
     standing: closing.standing(db, day, ledger, tolerances, now),
     may_close: access.may_close_days(user.role),
     steps,
@@ -90,7 +90,7 @@ fn shown_stage(db: State, user: User, ledger: Ledger, id: StageId) -> ShownStage
     name: stage.name,
     team: stage.team,
     counts: ledger.tally.counts_of(id),
-    may_count: access.may_count(user.id, stage),
+    may_count: access.may_count(user.id, stage) and not ledger.is_closed(),
   }
 }
 

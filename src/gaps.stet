@@ -43,6 +43,7 @@ pub data GapReport {
   from: NamedCount,
   to: NamedCount,
   explanations: List<ShownExplanation>,
+  is_closed: Bool,
 }
 
 export query report(user: User, db: State, day: Date, step_id: Text) -> GapReport {
@@ -55,6 +56,7 @@ export query report(user: User, db: State, day: Date, step_id: Text) -> GapRepor
     from: NamedCount { name: figures.point_name(db, from), count: ledger.tally.count(from) },
     to: NamedCount { name: figures.point_name(db, to), count: ledger.tally.count(to) },
     explanations: shown_explanations(db, user, day, ledger).filter(it => it.step_id == step_id),
+    is_closed: ledger.is_closed(),
   }
 }
 
@@ -96,9 +98,9 @@ fn shown(db: State, user: User, day: Date, ledger: Ledger, number: Int) -> Shown
     } else {
       none
     },
-    may_reword: one.status.is_unsettled() and access.may(user, :reword, one),
+    may_reword: not ledger.is_closed() and one.status.is_unsettled() and access.may(user, :reword, one),
     may_decide: is_open and access.may(user, :decide, one),
-    may_reopen: one.status is :accepted and access.may(user, :reopen, one),
+    may_reopen: not ledger.is_closed() and one.status is :accepted and access.may(user, :reopen, one),
   }
 }
 

@@ -47,6 +47,7 @@ fn unsettled_days(db: State) -> List<Date> {
   claim every day: Date {
     result.has(day)
       == (db.days.row(day) is some(ledger)
+        and not ledger.is_closed()
         and any one in ledger.explanations { one.status is :waiting | :reopened | :rejected })
   }
 

@@ -17,11 +17,13 @@ import ./tolerance { Setting, Tolerances, in_force, tolerance_on }
 pub type UserName = Text
   where not it.is_blank() and it.char_count() <= 100, "Enter a name of up to 100 characters."
 
-// A day is unsettled while one of its explanations waits for a lead or for its author.
+// A day is unsettled while one of its explanations waits for a lead or for its author. On a
+// closed day, a rejected one waits for nobody.
 pub data DayIndexes { unsettled: store.Index<Date> }
 
 pub DayIndexes is store.Indexes<Date, Ledger> {
   fn add_keys(edit self, day: Date, ledger: Ledger) {
+    if ledger.is_closed() { return }
     if ledger.explanations.any(one => one.status.is_unsettled()) { @unsettled.add(day) }
   }
 }

@@ -8,6 +8,7 @@ import widgets/dialog
 import ../../share/wording { count_text, gap_text }
 import ../../src/days { DayReport, NewRoute }
 import ../../src/history
+import ./closing_bars { DayClosing }
 import ./counts_dialog { CountsDialog }
 import ./flow { Flow }
 import ./history_list { HistoryList }
@@ -29,6 +30,7 @@ pub view DayLayout(day: Date, children: view()) at "/days/{day}" in Shell {
     </hgroup>
     <DayPicker day={day} today={@today}/>
   </header>
+  <DayClosing standing={@report.standing} may_close={@report.may_close}/>
   if @report.stages.is_empty() {
     if @report.new_route is some(route) {
       <p class="empty">"The pipeline had no stages on this day."</p>

@@ -31,7 +31,7 @@ view TeamCountsScreen(edit length: Length = 7, edit until: Date? = none) at "/co
   for log in @logs { <StageTable log={log}/> }
 }
 
-data Row { day: Date, from_previous: Int?, received: Int?, inside: Int?, sent: Int?, to_next: Int? }
+data Row { day: Date, from_previous: Int?, received: Int?, inside: Int?, sent: Int?, to_next: Int?, is_closed: Bool }
 Row is fields.Fields
 
 fn row_of(entry: TeamDay) -> Row {
@@ -42,6 +42,7 @@ fn row_of(entry: TeamDay) -> Row {
     inside: entry.gap_inside,
     sent: entry.counts.sent,
     to_next: entry.gap_after,
+    is_closed: entry.is_closed,
   }
 }
 
@@ -70,6 +71,7 @@ view StageTable(log: StageLog) {
           "from_previous" => <GapCell gap={row.from_previous}/>
           "inside" => <GapCell gap={row.inside}/>
           "to_next" => <GapCell gap={row.to_next}/>
+          _ if row.is_closed => <span class="badge">"Closed"</span>
           else => {
             <button
               class="small"

@@ -1,0 +1,122 @@
+import calls { Edit, Seen }
+import test_tabs { BrowserTab, css }
+import server/scenarios { becomes_true, wait }
+import ./closing { close_days, is_closed, reopen_day }
+import ./days { stats, sunday_path }
+import ./exchange { billing, engineer_of, enter, february, gap_at, propose, sunday, today }
+import ./explain
+import ./ledger { duplicates }
+import ./main { play }
+import ./review
+import ./usual_day { enter_usual_day, usual_sunday }
+
+with scenarios, test_tabs
+
+fn standing_text(tab: BrowserTab) -> Text { tab.texts(css(".closing > p")).join(" ") }
+
+test "a lead closes a day, everyone sees who did and when, and reopening it needs a reason" {
+  play(() => {
+    us = usual_sunday()
+    (tab, bo_tab) = (us.lena.open_tab(sunday_path), us.bo.open_tab(sunday_path))
+    expect standing_text(bo_tab) == "This day is reconciled, and ready to close."
+    expect bo_tab.count(css(".closing button")) == 0
+
+    tab.click("Close the day")
+    wait(1h)
+    expect standing_text(bo_tab) == "Closed by lena on Mar 1, 2027, 9:00 AM."
+    expect bo_tab.count(css(".closing button")) == 0
+
+    tab.click("Reopen the day")
+    for typed in ["", "  ", "x".repeat(2_001)] {
+      tab.type("Why?", typed)
+      tab.click("Reopen it")
+      expect tab.count(css(".field-error")) == 1 and is_closed(us.bo)
+    }
+
+    tab.type("Why?", "Billing has new logs.")
+    tab.click("Reopen it")
+    expect tab.texts(css(".history .what"))[..2] == ["lena reopened the day", "lena closed the day"]
+    expect tab.texts(css(".history .detail"))[0] == "Billing has new logs."
+
+    tab.click("Close the day")
+    expect is_closed(us.bo) and tab.count(css("dialog")) == 0
+  })
+}
+
+test "a day that can't be closed says why" {
+  play(() => {
+    us = usual_sunday()
+    enter_usual_day(us, day: today)
+    _ = propose(us.bo, "1-2", 50)
+    expect stats(us.lena.open_tab("/?until=2027-02-28"))[2] == "1 of 1"
+    for (day, why) in [
+      (today, "It hasn't ended in UTC."),
+      (february(27), "6 counts are missing."),
+      (sunday, "1 explanation is in review."),
+    ] {
+      tab = us.lena.open_tab("/days/{day}")
+      expect standing_text(tab) == "This day can't be closed yet. {why}"
+      expect tab.count(css(".closing button")) == 0
+      expect close_days(us.lena, [day]) fails e and e.message.ends_with(why)
+      tab.close()
+    }
+  })
+}
+
+test "a day that changes on the screen isn't closed by the next press" {
+  play(() => {
+    us = usual_sunday()
+    tab = us.lena.open_tab(sunday_path)
+    enter(us.cy, billing, 800_399, 800_399)
+    expect becomes_true(5s, () => tab.is_visible("399 extra"))
+    tab.click("Close the day")
+    expect not is_closed(us.bo)
+    tab.click("Close the day")
+    expect is_closed(us.bo)
+  })
+}
+
+test "a closed day's rejected explanation waits for nobody, until the day is reopened" {
+  play(() => {
+    us = usual_sunday()
+    us.lena.send(Server.review.reject(Seen.of(propose(us.bo, "1-2", 50)), "No."))
+    close_days(us.lena, [sunday])
+    tab = us.bo.open_tab("/explanations")
+    expect tab.is_visible("Sent back to you (0)") and tab.count(css("nav .badge")) == 0
+
+    seen = Seen.of(gap_at(us.bo, "1-2").explanations[0].version)
+    revision = Server.explain.revise(seen, Edit.of(duplicates(50), duplicates(40)))
+    expect us.bo.send(revision) fails e and e.message.contains("closed")
+    expect us.bo.send(Server.explain.withdraw(seen)) fails e and e.message.contains("closed")
+
+    reopen_day(us.lena)
+    tab.reload()
+    expect tab.is_visible("Sent back to you (1)") and tab.texts(css("nav .badge")) == ["1"]
+  })
+}
+
+test "a closed day's screens offer no change" {
+  play(() => {
+    us = usual_sunday()
+    us.lena.send(Server.review.reject(Seen.of(propose(us.bo, "1-2", 50)), "No."))
+    _ = engineer_of("Payout", "Treasury", "di")
+    offers = [
+      (us.bo, sunday_path, "Enter counts for Filtering"),
+      (us.bo, "/counts", "Enter Filtering's counts for Sun, Feb 28"),
+      (us.bo, "{sunday_path}/gaps/1-2", "Revise 50 lost"),
+      (us.bo, "{sunday_path}/gaps/1-2", "Withdraw 50 lost"),
+      (us.bo, "{sunday_path}/gaps/1-2", "Send for review"),
+      (us.lena, "{sunday_path}/gaps/1-1", "Reopen 100,000 lost"),
+      (us.admin, sunday_path, "Use the current pipeline"),
+    ]
+
+    for is_open in [true, false] {
+      if not is_open { close_days(us.lena, [sunday]) }
+      for (person, path, button) in offers {
+        tab = person.open_tab(path)
+        expect tab.is_visible(button) == is_open
+        tab.close()
+      }
+    }
+  })
+}
