@@ -85,6 +85,7 @@ dialog.gap-sheet { width: min(34rem, 100vw); max-width: none }
 .day-grid th { padding-block: .375rem; white-space: normal; vertical-align: bottom }
 .day-grid th:nth-child(n + 3) { padding-inline: .25rem; text-align: center }
 .day-grid td.step-cell { min-width: 4.75rem; padding: 2px; text-align: center }
+.closed-mark { margin-inline-start: .375rem; color: var(--muted-foreground) }
 .heat { display: grid; place-items: center; height: 2rem; border-radius: 4px; color: var(--muted-foreground); font-size: .8125rem; text-decoration: none }
 .heat:hover { outline: 2px solid var(--ring); outline-offset: -2px }
 .heat.lost { background: color-mix(in oklab, var(--lost) var(--heat), transparent); color: var(--foreground) }

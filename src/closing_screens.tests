@@ -3,12 +3,16 @@ import test_tabs { BrowserTab, css }
 import server/scenarios { becomes_true, wait }
 import ./closing { close_days, is_closed, reopen_day }
 import ./days { stats, sunday_path }
-import ./exchange { billing, engineer_of, enter, february, gap_at, propose, sunday, today }
+import ./exchange {
+  Exchange, billing, engineer_of, enter, february, gap_at, propose, sunday, today,
+}
 import ./explain
+import ./history
 import ./ledger { duplicates }
 import ./main { play }
 import ./review
-import ./usual_day { enter_usual_day, usual_sunday }
+import ./spreadsheet { sheet_rows }
+import ./usual_day { enter_usual_day, filtering, usual_sunday }
 
 with scenarios, test_tabs
 
@@ -118,5 +122,90 @@ test "a closed day's screens offer no change" {
         tab.close()
       }
     }
+  })
+}
+
+// Thursday to Sunday are ready, apart from Saturday, whose second handover is just over.
+fn four_days() -> Exchange {
+  us = usual_sunday()
+  for day in 25..=27 { enter_usual_day(us, day: february(day)) }
+  enter(us.cy, billing, 800_401, 800_401, day: february(27))
+  us
+}
+
+fn history_sizes(us: Exchange) -> List<Int> {
+  [25, 26, 27, 28].map(day => Int(us.bo.send(Server.history.of_day(february(day))).size))
+}
+
+test "the overview closes its ready days together, and none if one changed before the confirmation" {
+  play(() => {
+    us = four_days()
+    tab = us.lena.open_tab("/")
+    expect standing_text(tab) == "0 of 4 days closed, and 3 ready to close."
+    expect us.bo.open_tab("/").count(css(".closing button")) == 0
+    tab.click("Close 3 ready days")
+    expect tab.has_text(css("dialog"), "Thu, Feb 25; Fri, Feb 26; Sun, Feb 28.")
+
+    // The page stops the call if it has heard of the change, and otherwise the server does.
+    has_heard = each(true, false)
+    if not has_heard { tab.set_network(:offline) }
+    enter(us.bo, filtering, 899_551, 800_001, day: february(26))
+    if has_heard { wait(5s) }
+    tab.set_network(:ok)
+    tab.click("Close")
+    wait(5s)
+    expect tab.screen().contains("changed") and history_sizes(us) == [7, 8, 8, 7]
+    expect standing_text(tab) == "0 of 4 days closed, and 3 ready to close."
+
+    tab.click("Close 3 ready days")
+    tab.click("Close")
+    expect standing_text(tab) == "3 of 4 days closed, and 0 ready to close."
+    expect stats(tab)[2] == "3 of 4" and tab.count(css(".closing button")) == 0
+    expect tab.texts(css("td:has(.closed-mark) a, th:has(.closed-mark) a"))
+      == ["Sun, Feb 28", "Fri, Feb 26", "Thu, Feb 25"]
+    expect history_sizes(us) == [8, 9, 8, 8]
+    expect sheet_rows(us.bo).map(row => Text(row.cut_last(',').1 else never))
+      == ["yes", "yes", "no", "yes"].flat_map(closed => List.filled(5, Text(closed)))
+  })
+}
+
+test "the overview closes only its own period's days, and none unless that's confirmed" {
+  play(() => {
+    us = four_days()
+    tab = us.admin.open_tab("/")
+    tab.click("Close 3 ready days")
+    tab.click("Cancel")
+    tab.type("Up to", "2027-02-27")
+    tab.press("tab")
+    tab.click("Close 2 ready days")
+    tab.click("Close")
+    expect [25, 26, 27, 28].map(day => is_closed(us.bo, day: february(day)))
+      == [true, true, false, false]
+  })
+}
+
+test "a day that becomes ready while the question is open isn't closed unseen" {
+  play(() => {
+    us = four_days()
+    tab = us.lena.open_tab("/")
+    tab.click("Close 3 ready days")
+    enter(us.cy, billing, 800_400, 800_400, day: february(27))
+    wait(each(5s, 15m))
+    tab.click("Close")
+    expect standing_text(tab) == "0 of 4 days closed, and 4 ready to close."
+  })
+}
+
+test "the question goes away if the period moves on at midnight, and nothing is closed" {
+  play(() => {
+    us = four_days()
+    tab = us.lena.open_tab("/")
+    tab.click("Close 3 ready days")
+    expect tab.is_visible("Close 3 days?")
+    wait(15h)
+    enter(us.bo, filtering, 899_551, 800_001, day: february(26))
+    wait(5s)
+    expect tab.is_visible("This page changed before you could answer “Close 3 days?”")
+    expect standing_text(tab) == "0 of 5 days closed, and 3 ready to close."
   })
 }

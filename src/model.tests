@@ -143,7 +143,7 @@ fn Day.sheet_rows(self) -> List<Text> {
     if later is not none { last_known = later }
   }
 
-  rows
+  rows.map(row => "{row},no")
 }
 
 fn cells(numbers: [Int?]) -> Text { numbers.map(it => it.map(n => "{n}") else "").join(",") }

@@ -3,7 +3,9 @@ import time { Date }
 import server/backend { Now, User }
 import ../share/reasons { Reason }
 import ../share/remainder { Remainder }
+import ./access
 import ./chart { Chart, chart_of, is_chart_of }
+import ./closing { Standing }
 import ./explanation { Explanation }
 import ./figures
 import ./figures { ShownStep }
@@ -16,6 +18,7 @@ pub data DaySummary {
   missing_counts: Int,
   remainder: Remainder,
   is_reconciled: Bool,
+  standing: Standing,
 }
 
 pub data ReasonTotal { key reason: Reason, events: Int }
@@ -26,9 +29,10 @@ pub data Overview {
   chart: Chart,
   remainder: Remainder,
   reasons: List<ReasonTotal>,
+  may_close: Bool,
 }
 
-export query of_period(_: User, db: State, now: Now, period: Period) -> Overview {
+export query of_period(user: User, db: State, now: Now, period: Period) -> Overview {
   claim if succeeds {
     are_days_due(result.days.map(shown => shown.day), db, period, time.date(now))
   }
@@ -52,7 +56,7 @@ export query of_period(_: User, db: State, now: Now, period: Period) -> Overview
   }
 
   dates = days_due(db, period, time.date(now))
-  days = dates.map(day => summary(db, day))
+  days = dates.map(day => summary(db, day, now))
   prove every n in 0..=days.size {
     days[..n].flat_map(day => day.steps).sum(figures.still_lost)
       == days[..n].sum(day => day.remainder.lost)
@@ -68,6 +72,7 @@ export query of_period(_: User, db: State, now: Now, period: Period) -> Overview
     chart: chart_of(steps),
     remainder: figures.remainder_of(steps),
     reasons: reason_totals(db, dates),
+    may_close: access.may_close_days(user.role),
     days,
   }
 }
@@ -112,7 +117,7 @@ spec fn summarizes(shown: DaySummary, db: State) -> Bool {
         and every step in shown.steps { step.judgment?.verdict is not some(:over) })
 }
 
-fn summary(db: State, day: Date) -> DaySummary {
+fn summary(db: State, day: Date, now: Moment) -> DaySummary {
   claim if succeeds { result.day == day and summarizes(result, db) }
 
   ledger = db.ledger_for(day)
@@ -123,6 +128,7 @@ fn summary(db: State, day: Date) -> DaySummary {
     missing_counts: ledger.tally.missing_counts(),
     remainder: figures.remainder_of(steps),
     is_reconciled: ledger.is_reconciled(tolerances),
+    standing: closing.standing(db, day, ledger, tolerances, now),
     steps,
   }
 }

@@ -11,7 +11,7 @@ import ./tally { Place, Step }
 import ./tolerance { Judgment }
 
 const headings: List<Text> = [
-  "Day", "Step", "Earlier count", "Later count", "Gap", "Unexplained", "Limit", "Verdict",
+  "Day", "Step", "Earlier count", "Later count", "Gap", "Unexplained", "Limit", "Verdict", "Closed",
 ]
 
 // The days are those of the overview, with the oldest first. What isn't known is left blank.
@@ -68,6 +68,7 @@ fn row(
     cell(unexplained),
     cell(judgment?.limit),
     judgment?.verdict.name else "",
+    if ledger.is_closed() { "yes" } else { "no" },
   ]
 }
 

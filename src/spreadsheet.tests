@@ -16,13 +16,13 @@ test "the download has each step's signed gap, and leaves missing counts blank"
     [file] = tab.downloads() else never
     expect file.name == "gaps-2027-02-28.csv" and file.body.starts_with("\u{feff}")
     expect file.body.utf8_lossy().replace("\"", "").lines() == [
-      "Day,Step,Earlier count,Later count,Gap,Unexplained,Limit,Verdict",
-      "2027-02-28,Inside Arrival,10000,9000,1000,1000,0,over",
-      "2027-02-28,Arrival → Auction,9000,,,,,",
-      "2027-02-28,Inside Auction,,,,,,",
-      "2027-02-28,Auction → Billing,,7000,,,,",
-      "2027-02-28,Across missing counts since Arrival sent,9000,7000,2000,2000,,",
-      "2027-02-28,Inside Billing,7000,7050,-50,-20,0,over",
+      "Day,Step,Earlier count,Later count,Gap,Unexplained,Limit,Verdict,Closed",
+      "2027-02-28,Inside Arrival,10000,9000,1000,1000,0,over,no",
+      "2027-02-28,Arrival → Auction,9000,,,,,,no",
+      "2027-02-28,Inside Auction,,,,,,,no",
+      "2027-02-28,Auction → Billing,,7000,,,,,no",
+      "2027-02-28,Across missing counts since Arrival sent,9000,7000,2000,2000,,,no",
+      "2027-02-28,Inside Billing,7000,7050,-50,-20,0,over,no",
     ]
   })
 }
@@ -37,15 +37,15 @@ test "the download has each known gap's limit and verdict" with scenarios {
   play(() => {
     us = usual_sunday()
     expect sheet_rows(us.bo)[..2] == [
-      "2027-02-28,Inside Arrival,1000000,900000,100000,0,0,clear",
-      "2027-02-28,Arrival → Filtering,900000,899550,450,450,450,within",
+      "2027-02-28,Inside Arrival,1000000,900000,100000,0,0,clear,no",
+      "2027-02-28,Arrival → Filtering,900000,899550,450,450,450,within,no",
     ]
 
     enter(us.cy, billing, none, 800_401)
     expect sheet_rows(us.bo)[3..] == [
-      "2027-02-28,Filtering → Billing,800000,,,,,",
-      "2027-02-28,Inside Billing,,800401,,,,",
-      "2027-02-28,Across missing counts since Filtering sent,800000,800401,-401,-401,,",
+      "2027-02-28,Filtering → Billing,800000,,,,,,no",
+      "2027-02-28,Inside Billing,,800401,,,,,no",
+      "2027-02-28,Across missing counts since Filtering sent,800000,800401,-401,-401,,,no",
     ]
   })
 }

@@ -4,6 +4,8 @@ import icons { Icon }
 import locale
 import widgets/dialog { Dialog }
 import ../../src/closing { DayVersion, ShownClosing, Standing }
+import ../../src/overview { DaySummary }
+import ./parts { day_text }
 
 pub view DayClosing(standing: Standing, may_close: Bool) {
   live versions: List<DayVersion> = [standing.version]
@@ -55,4 +57,34 @@ view ReopenDialog(seen: Seen<DayVersion>, on.close) {
       </footer>
     </form>
   </Dialog>
+}
+
+pub view PeriodClosing(days: List<DaySummary>, may_close: Bool) {
+  live closed = days.count(it => it.standing.closing is not none)
+  live ready = days
+    .filter(it => it.standing.closing is none and it.standing.obstacles.is_empty())
+    .map(it => it.standing.version)
+  live decision = calls.deciding_on(@ready)
+
+  fn close_all() {
+    if await dialog.confirm(
+      "Close {@ready.size.with_noun("day", "days")}?",
+      detail: "{@ready.reversed().map(it => day_text(it.day)).join("; ")}. Nothing in a closed day can change until it's reopened.",
+      accept: "Close",
+    ) {
+      await Server.closing.close(@decision.seen)
+    }
+  }
+
+  <div class="closing">
+    <p>
+      <Icon name={icons.lock}/>
+      "{@closed} of {days.size.with_noun("day", "days")} closed, and {@ready.size} ready to close."
+    </p>
+    if may_close and not @ready.is_empty() {
+      <button class="primary small" on.click={await close_all()}>
+        "Close {@ready.size.with_noun("ready day", "ready days")}"
+      </button>
+    }
+  </div>
 }

@@ -10,7 +10,7 @@ import ../../src/figures { ShownStep }
 import ../../src/overview { DaySummary }
 import ./parts { day_text }
 
-data DayRow { day: Date, unexplained: Int?, missing_counts: Int }
+data DayRow { day: Date, unexplained: Int?, missing_counts: Int, is_closed: Bool }
 DayRow is fields.Fields
 
 pub view DayGrid(days: List<DaySummary>, steps: List<Bar>) {
@@ -18,6 +18,7 @@ pub view DayGrid(days: List<DaySummary>, steps: List<Bar>) {
     day: it.day,
     unexplained: it.remainder.known_total(is_complete: it.missing_counts == 0),
     missing_counts: it.missing_counts,
+    is_closed: it.standing.closing is not none,
   })
 
   live columns = [data_table.column("day", "Day"), data_table.column("unexplained", "In all")]
@@ -31,7 +32,12 @@ pub view DayGrid(days: List<DaySummary>, steps: List<Bar>) {
   <data_table.Table table={@table} label="Days" class="day-grid pin-first" cards={false}>
     view cell(row, field) {
       match field {
-        "day" => <a href="/days/{row.day}">{day_text(row.day)}</a>
+        "day" => {
+          <a href="/days/{row.day}">{day_text(row.day)}</a>
+          if row.is_closed {
+            <span class="closed-mark" role="img" aria-label="Closed"><Icon name={icons.lock}/></span>
+          }
+        }
         "unexplained" => <DayTotal row={row}/>
         else => if step_on(days, row.day, field) is some(step) {
           <StepCell day={row.day} step={step} largest={@largest}/>

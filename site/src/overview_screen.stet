@@ -6,6 +6,7 @@ import time { Date }
 import ../../src/overview { Overview, ReasonTotal }
 import ../../src/period { Length, Period }
 import ../../src/spreadsheet
+import ./closing_bars { PeriodClosing }
 import ./day_grid { DayGrid }
 import ./layout { Shell }
 import ./parts { RemainderStat, percent }
@@ -37,6 +38,13 @@ view OverviewScreen(edit length: Length = 14, edit until: Date? = none) at "/" i
     <NothingCounted/>
   } else {
     <PeriodStats summary={@summary}/>
+
+    // The key keeps the choice of another period from passing for someone else's change.
+    <PeriodClosing
+      key={(@summary.days.first()?.day, @summary.days.size)}
+      days={@summary.days}
+      may_close={@summary.may_close}
+    />
     <div class="halves">
       <section class="stack">
         <h2>"Unexplained at each step"</h2>
@@ -56,7 +64,7 @@ view OverviewScreen(edit length: Length = 14, edit until: Date? = none) at "/" i
       </header>
       <DayGrid days={@summary.days} steps={@summary.chart.bars}/>
       <small class="muted">
-        "A grey gap is within its tolerance. A tick is one that's fully explained, a dot means that the counts agree, and a question mark means that one is missing."
+        "A grey gap is within its tolerance. A tick is one that's fully explained, a dot means that the counts agree, and a question mark means that one is missing. A lock marks a closed day."
       </small>
     </section>
   }
