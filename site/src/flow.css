@@ -29,7 +29,7 @@ small { color: var(--muted-foreground) }
 .where { display: flex; align-items: center; gap: .375rem; color: var(--muted-foreground) }
 .open { display: flex; grid-area: 1 / -2; color: var(--muted-foreground) }
 .size, .left { text-align: end; white-space: nowrap }
-.judgment { grid-column: 1 / -2; font-size: .8125rem; text-align: end }
+.judgment { grid-column: -3 / -2; font-size: .8125rem; text-align: end }
 .blind-spot { margin: 0; padding: .4375rem .875rem; background: var(--warning-soft); color: var(--warning); font-size: .875rem }
 .handover .blind-spot { border-radius: var(--radius) }
 
@@ -43,5 +43,5 @@ small { color: var(--muted-foreground) }
   .gap { grid-template-columns: 1fr auto 1rem }
   /* Each meter has a line to itself, so that no text decides its length. */
   .progress { grid-column: 1 / -2 }
-  .left { grid-column: 1 / -2 }
+  .left, .judgment { grid-column: 1 / -2 }
 }
