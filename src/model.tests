@@ -6,6 +6,7 @@ import random
 import time { Date }
 import server/scenarios { TestClient }
 import ../share/reasons { Reason }
+import ./closing { close_days, reopen_day }
 import ./counts
 import ./exchange { enter, gap_at, set_up, sunday, today }
 import ./explain
@@ -17,24 +18,39 @@ import ./overview
 import ./period { Period }
 import ./review
 import ./spreadsheet
+import ./tolerance { Tolerance }
+import ./tolerances
 
 // People are numbered. 0 to 2 are engineers, who each run the stage with their number, and 3 and 4
-// may review.
+// may review. 4 is the admin.
 const dates = [sunday, today]
 const step_ids: List<Text> = ["1-1", "1-2", "2-2", "2-3", "3-3"]
 const both_days = Period { length: 2 }
 
 data Claim { step: Int, author: Int, amount: Int, reason: Reason, is_extra: Bool, status: Status }
 
-// Step n lies between counts n and n + 1.
+// Step n lies between counts n and n + 1. `percents` are the tolerances that the settings give it,
+// and `kept` are those that it was closed with.
 data Day {
   counts: List<Int?>,
-  percents: List<Int> = [0, 0, 0, 0, 0],
+  percents: List<Int>,
+  kept: List<Int>? = none,
+  has_ended: Bool,
   claims: List<Claim> = [],
   history_size: Int = 0,
 }
 
-type Move = count | propose | revise | withdraw | accept | reject | reopen
+type Move =
+  | count
+  | propose
+  | revise
+  | withdraw
+  | accept
+  | reject
+  | reopen
+  | tolerate
+  | close
+  | reopen_day
 
 // A call has whichever of these its move needs.
 data Call {
@@ -46,6 +62,7 @@ data Call {
   step: Int,
   number: Int,
   details: Details,
+  percent: Int,
 }
 
 // ## The model
@@ -61,7 +78,7 @@ fn Day.left(self, step: Int) -> Int {
 fn Day.limit(self, step: Int) -> Int? {
   _ = try @gap(step)
   var events = 0
-  while (events + 1) * 100 <= (try @counts[step]) * @percents[step] { events += 1 }
+  while (events + 1) * 100 <= (try @counts[step]) * (@kept else @percents)[step] { events += 1 }
   events
 }
 
@@ -70,8 +87,23 @@ fn Day.verdict(self, step: Int) -> Str {
   if @left(step) == 0 { "clear" } else if @left(step) <= limit { "within" } else { "over" }
 }
 
+fn Day.grey(self, step: Int) -> Int {
+  if @verdict(step) != "within" { return 0 }
+  is_extra = (@gap(step) else 0) < 0
+  open = @claims.filter(it => it.step == step and is_in_review(it) and it.is_extra == is_extra)
+  max(0, @left(step) - open.sum(it => it.amount))
+}
+
 fn Day.fits(self, one: Claim) -> Bool {
   one.amount <= @left(one.step) and one.is_extra == ((@gap(one.step) else 0) < 0)
+}
+
+fn Day.is_reconciled(self) -> Bool {
+  not @counts.has(none) and every step in 0..5 { @verdict(step) != "over" }
+}
+
+fn Day.is_ready(self) -> Bool {
+  @has_ended and @is_reconciled() and not @claims.any(is_in_review)
 }
 
 fn is_in_review(one: Claim) -> Bool { one.status is :waiting | :reopened }
@@ -80,8 +112,29 @@ fn may_decide(person: Int, one: Claim) -> Bool {
   person >= 3 and person != one.author and is_in_review(one)
 }
 
-// Returns none if the call is refused.
+// A call is about the day at `at`, which is where a tolerance starts. Returns none if it's refused.
+fn after_call(days: [Day], at: Int, call: Call) -> List<Day>? {
+  var changed: List<Day> = copy days
+  if call.move is :tolerate {
+    if call.person != 4 { return none }
+    for later in at..days.size { changed[later].percents[call.step] = call.percent }
+  } else {
+    changed[at] = try days[at].after(call)
+  }
+
+  changed
+}
+
 fn Day.after(self, call: Call) -> Day? {
+  // Saving the counts that a day already has is no change, so even a closed one takes it.
+  if call.move is :count and call.person == call.stage and @recounted(call) == self { return self }
+  if (call.move is :reopen_day) != (@kept is not none) { return none }
+  if call.move is :close | :reopen_day {
+    if call.person < 3 or (call.move is :close and not @is_ready()) { return none }
+    kept: List<Int>? = if call.move is :close { @percents } else { none }
+    return Day { ..self, kept, history_size: @history_size + 1 }
+  }
+
   if call.move is :count {
     return if call.person == call.stage { @recounted(call) } else { none }
   }
@@ -143,7 +196,7 @@ fn Day.sheet_rows(self) -> List<Text> {
     if later is not none { last_known = later }
   }
 
-  rows.map(row => "{row},no")
+  rows.map(row => "{row},{if @kept is none { "no" } else { "yes" }}")
 }
 
 fn cells(numbers: [Int?]) -> Text { numbers.map(it => it.map(n => "{n}") else "").join(",") }
@@ -151,8 +204,13 @@ fn cells(numbers: [Int?]) -> Text { numbers.map(it => it.map(n => "{n}") else ""
 // ## The server
 
 fn send(caller: TestClient, date: Date, day: Day, call: Call) {
-  if call.move is :count {
-    return enter(caller, call.stage + 1, call.received, call.sent, day: date)
+  match call.move {
+    :count => return enter(caller, call.stage + 1, call.received, call.sent, day: date)
+    :tolerate =>
+      return caller.send(Server.tolerances.set(step_ids[call.step], Tolerance(call.percent), date))
+    :close => return close_days(caller, [date])
+    :reopen_day => return reopen_day(caller, day: date)
+    else => {}
   }
 
   step = if call.move is :propose { call.step } else { day.claims[call.number].step }
@@ -171,7 +229,7 @@ fn send(caller: TestClient, date: Date, day: Day, call: Call) {
     :accept => caller.send(Server.review.accept(Seen.of(shown.version)))
     :reject => caller.send(Server.review.reject(Seen.of(shown.version), "No."))
     :reopen => caller.send(Server.review.reopen(Seen.of(shown.version)))
-    :count | :propose => never
+    :count | :propose | :tolerate | :close | :reopen_day => never
   }
 }
 
@@ -196,6 +254,15 @@ fn expect_same_figures(viewer: TestClient, days: [Day]) {
   expect shown.days.flat_map(it => it.steps).sum(it => it.gap?.explained else 0)
     == accepted.sum(it => it.amount)
   expect shown.chart.bars.map(bar => bar.id) == step_ids
+
+  for age, summary in shown.days {
+    day = days[1 - age]
+    expect summary.is_reconciled == day.is_reconciled()
+    expect summary.standing.obstacles.is_empty() == day.is_ready()
+    expect (summary.standing.closing is none) == (day.kept is none)
+  }
+
+  for step, bar in shown.chart.bars { expect bar.within.total() == days.sum(day => day.grey(step)) }
 }
 
 fn expect_same_lists(viewer: TestClient, person: Int, days: [Day]) {
@@ -204,7 +271,10 @@ fn expect_same_lists(viewer: TestClient, person: Int, days: [Day]) {
     for number, one in day.claims {
       needs_rewording = one.status is :rejected or (is_in_review(one) and not day.fits(one))
       if is_in_review(one) { in_review.push("{dates[i]}/{number}") }
-      if one.author == person and needs_rewording { sent_back.push("{dates[i]}/{number}") }
+      if one.author == person and needs_rewording and day.kept is none {
+        sent_back.push("{dates[i]}/{number}")
+      }
+
       if may_decide(person, one) { to_decide += 1 }
     }
   }
@@ -222,77 +292,143 @@ fn expect_same_lists(viewer: TestClient, person: Int, days: [Day]) {
   for age, row in logged {
     (day, step) = (days[1 - age], 2 * person)
     expect row.gap_before == if person == 0 { none } else { day.gap(step - 1) }
-    expect row.gap_inside == day.gap(step)
+    expect row.gap_inside == day.gap(step) and row.is_closed == (day.kept is not none)
     expect row.gap_after == if person == 2 { none } else { day.gap(step + 1) }
   }
 }
 
-// ## The test
+// ## The tests
+
+// What a run starts from and draws on. The first three moves need no explanation to act on.
+data Mix {
+  first_counts: List<Int?>,
+  first_percent: Int,
+  counts: List<Int?>,
+  moves: List<Move>,
+  largest_amount: Int,
+  clears_queue: Bool = false,  // whether it acts first on what's in review
+}
 
 // Few values, so that gaps often stay the same, change sides or run out.
-const some_counts: List<Int?> = [none, 0, 6, 10, 10, 16]
+const wide_gaps = Mix {
+  first_counts: [16, 10, 16, 6, 6, 0],
+  first_percent: 0,
+  counts: [none, 0, 6, 10, 10, 16],
+  moves: [
+    :count, :propose, :propose, :accept, :accept, :accept, :revise, :withdraw, :reject, :reopen,
+  ],
+  largest_amount: 6,
+}
 
-const some_moves: List<Move> = [
-  :count, :propose, :propose, :accept, :accept, :accept, :revise, :withdraw, :reject, :reopen,
-]
+// Gaps near their limits, so that a day is often ready to close.
+const narrow_gaps = Mix {
+  first_counts: [20, 19, 20, 18, 19, 20],
+  first_percent: 10,
+  counts: [none, 18, 19, 19, 19, 19, 19, 19, 20, 20, 20, 20, 20, 20, 20, 20, 20, 20, 20, 21],
+  moves: [
+    :close, :propose, :propose, :accept, :accept, :revise, :withdraw, :reject, :reject, :reopen,
+    :count, :count, :tolerate, :close, :close, :close, :reopen_day, :reopen_day,
+  ],
+  largest_amount: 1,
+  clears_queue: true,
+}
+
+const some_percents = [0, 5, 9, 10, 10, 10]
 
 // Most calls come from someone who may make them, or little would ever be accepted.
-fn random_call(edit rng: random.Rng, day: Day) -> Call {
-  move = if day.claims.is_empty() { some_moves[rng.below(3)] } else { some_moves[rng.below(10)] }
-  (stage, number) = (rng.below(3), max(0, day.claims.size - 1 - rng.below(4)))
+fn random_call(edit rng: random.Rng, mix: Mix, day: Day) -> Call {
+  move = mix.moves[rng.below(if day.claims.is_empty() { 3 } else { mix.moves.size })]
+  (stage, recent) = (rng.below(3), max(0, day.claims.size - 1 - rng.below(4)))
+  number: Int = if mix.clears_queue {
+    day.claims.find_where(is_in_review) else recent
+  } else {
+    recent
+  }
+
   person = match move {
     _ if rng.below(4) == 0 => rng.below(5)
     :count => stage
     :propose => rng.below(5)
     :revise | :withdraw => day.claims[number].author
-    :accept | :reject | :reopen => 3 + rng.below(2)
+    :accept | :reject | :reopen | :close | :reopen_day => 3 + rng.below(2)
+    :tolerate => 4
   }
 
   Call {
     move,
     person,
     stage,
-    received: some_counts[rng.below(6)],
-    sent: some_counts[rng.below(6)],
+    received: mix.counts[rng.below(mix.counts.size)],
+    sent: mix.counts[rng.below(mix.counts.size)],
     step: rng.below(5),
     number,
-    details: Details { amount: 1 + rng.below(6), reason: Reason.all[rng.below(3)], note: "Why." },
+    details: Details {
+      amount: 1 + rng.below(mix.largest_amount),
+      reason: Reason.all[rng.below(3)],
+      note: "Why.",
+    },
+    percent: if move is :tolerate { some_percents[rng.below(6)] } else { 0 },
   }
+}
+
+// Returns how many days were closed.
+fn compare_with_model(mix: Mix, edit rng: random.Rng) -> Int {
+  us = set_up()
+  clients = [copy us.ann, copy us.bo, copy us.cy, copy us.lena, copy us.admin]
+  var days = dates.map(date => Day {
+    counts: mix.first_counts,
+    percents: List.filled(5, mix.first_percent),
+    has_ended: date < today,
+    history_size: 3,
+  })
+
+  for date in dates {
+    for stage in 0..3 {
+      (received, sent) = (mix.first_counts[2 * stage], mix.first_counts[2 * stage + 1])
+      enter(clients[stage], stage + 1, received, sent, day: date)
+    }
+  }
+
+  for id in step_ids {
+    us.admin.send(Server.tolerances.set(id, Tolerance(mix.first_percent), sunday))
+  }
+
+  var closings = 0
+  for _ in 0..100 {
+    i = rng.below(2)
+    call = random_call(edit rng, mix, days[i])
+    if after_call(days, i, call) is some(changed) {
+      send(clients[call.person], dates[i], days[i], call)
+      days = changed
+      if call.move is :close { closings += 1 }
+    } else {
+      expect send(clients[call.person], dates[i], days[i], call) fails e
+        and e.kind is :forbidden | :invalid
+    }
+
+    viewer = rng.below(5)
+    expect_same_figures(clients[viewer], days)
+    expect_same_lists(clients[viewer], viewer, days)
+  }
+
+  closings
 }
 
 test "the server allows, refuses and shows what a plain model does" with scenarios {
   set_time_limit(2m)
   var rng = random.new(each(1..=12))
-  play(() => {
-    us = set_up()
-    clients = [copy us.ann, copy us.bo, copy us.cy, copy us.lena, copy us.admin]
-    var days = List.filled(2, Day { counts: [16, 10, 16, 6, 6, 0], history_size: 3 })
-    for date in dates {
-      for stage in 0..3 {
-        enter(
-          clients[stage],
-          stage + 1,
-          days[0].counts[2 * stage],
-          days[0].counts[2 * stage + 1],
-          day: date,
-        )
-      }
-    }
+  play(() => { _ = compare_with_model(wide_gaps, edit rng) })
+}
 
-    for _ in 0..100 {
-      i = rng.below(2)
-      call = random_call(edit rng, days[i])
-      if days[i].after(call) is some(changed) {
-        send(clients[call.person], dates[i], days[i], call)
-        days[i] = changed
-      } else {
-        expect send(clients[call.person], dates[i], days[i], call) fails e
-          and e.kind is :forbidden | :invalid
-      }
+test "it follows the model too as tolerances are set, and days are closed and reopened"
+    with scenarios {
+  set_time_limit(2m)
+  var closings = 0
+  for seed in 1..=12 {
+    var rng = random.new(seed)
+    play(() => { closings += compare_with_model(narrow_gaps, edit rng) })
+  }
 
-      viewer = rng.below(5)
-      expect_same_figures(clients[viewer], days)
-      expect_same_lists(clients[viewer], viewer, days)
-    }
-  })
+  // Otherwise the runs would say little about closed days.
+  expect closings >= 12
 }
