@@ -98,9 +98,13 @@ fn shown(db: State, user: User, day: Date, ledger: Ledger, number: Int) -> Shown
     } else {
       none
     },
-    may_reword: not ledger.is_closed() and one.status.is_unsettled() and access.may(user, :reword, one),
+    may_reword: not ledger.is_closed()
+      and one.status.is_unsettled()
+      and access.may(user, :reword, one),
     may_decide: is_open and access.may(user, :decide, one),
-    may_reopen: not ledger.is_closed() and one.status is :accepted and access.may(user, :reopen, one),
+    may_reopen: not ledger.is_closed()
+      and one.status is :accepted
+      and access.may(user, :reopen, one),
   }
 }
 

@@ -7,7 +7,12 @@ import ./tally { Counts }
 pub data Recount { stage: StageId, was: Counts, now: Counts }
 
 // An explanation is kept whole, as it was just after the change, so no earlier wording is lost.
-pub type Change = counted(Recount) | explained(Explanation) | restaged(List<StageId>) | closed | reopened(Note)
+pub type Change =
+  | counted(Recount)
+  | explained(Explanation)
+  | restaged(List<StageId>)
+  | closed
+  | reopened(Note)
 
 pub data Entry { stamp: Stamp, change: Change }
 

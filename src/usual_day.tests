@@ -20,7 +20,9 @@ pub fn enter_usual_day(us: Exchange, day: Date = sunday) {
 
 // These make the handovers' limits just 450 and 400.
 pub fn set_usual_tolerances(admin: TestClient) {
-  for step_id in ["1-2", "2-3"] { admin.send(Server.tolerances.set(step_id, 0.05, february(1))) }
+  for step_id in ["1-2", "2-3"] {
+    admin.send(Server.tolerances.set(step_id, 0.05, february(1)))
+  }
 }
 
 // Sunday is reconciled, and ready to close.

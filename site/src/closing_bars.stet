@@ -34,7 +34,9 @@ view ClosedDay(closed: ShownClosing, version: DayVersion, may_reopen: Bool) {
   <p><Icon name={icons.lock}/>"Closed by {closed.who} on {locale.date_time(closed.at)}."</p>
   if may_reopen {
     <button class="small" on.click={@is_reopening = true}>"Reopen the day"</button>
-    if @is_reopening { <ReopenDialog seen={@decision.seen} on.close={@is_reopening = false}/> }
+    if @is_reopening {
+      <ReopenDialog seen={@decision.seen} on.close={@is_reopening = false}/>
+    }
   }
 }
 

@@ -35,7 +35,9 @@ pub view DayGrid(days: List<DaySummary>, steps: List<Bar>) {
         "day" => {
           <a href="/days/{row.day}">{day_text(row.day)}</a>
           if row.is_closed {
-            <span class="closed-mark" role="img" aria-label="Closed"><Icon name={icons.lock}/></span>
+            <span class="closed-mark" role="img" aria-label="Closed">
+              <Icon name={icons.lock}/>
+            </span>
           }
         }
         "unexplained" => <DayTotal row={row}/>

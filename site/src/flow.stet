@@ -103,7 +103,9 @@ view GapRow(day: Date, step: ShownStep) {
         if gap.unexplained == 0 {
           <span class="left success">"explained"</span>
         } else {
-          <span class="left {if @verdict is some(:within) { "muted" } else { "danger" }}">"{gap.unexplained.abs().with_commas()} unexplained"</span>
+          <span class="left {if @verdict is some(:within) { "muted" } else { "danger" }}">
+            "{gap.unexplained.abs().with_commas()} unexplained"
+          </span>
         }
       }
     }

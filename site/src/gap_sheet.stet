@@ -33,7 +33,9 @@ view GapSheet(day: Date, step_id: Text) at "/days/{day}/gaps/{step_id}" in DayLa
         for one in @report.explanations { <ExplanationCard one={one}/> }
       </div>
       match @report.step.gap {
-        _ if @report.is_closed => <p class="alert">"This day is closed, so its explanations can't change."</p>
+        _ if @report.is_closed => <p class="alert">
+          "This day is closed, so its explanations can't change."
+        </p>
         none => <p class="alert">"Nobody can explain this gap until both of its counts are in."</p>
         some(gap) if gap.size == 0 => <p class="alert success">"The counts agree."</p>
         some(gap) if gap.unexplained == 0 => <p class="alert success">
@@ -53,7 +55,9 @@ view Workings(report: GapReport) {
     <div class="total"><dt>"Gap"</dt><dd>{gap_text(report.step.gap?.size)}</dd></div>
     if report.step.gap is some(gap) and gap.size != 0 { <Progress gap={gap}/> }
   </dl>
-  if report.step.gap is some(gap) and gap.size != 0 { <Meter gap={gap} verdict={report.step.judgment?.verdict}/> }
+  if report.step.gap is some(gap) and gap.size != 0 {
+    <Meter gap={gap} verdict={report.step.judgment?.verdict}/>
+  }
   <AgainstLimit step={report.step}/>
 }
 

@@ -31,7 +31,16 @@ view TeamCountsScreen(edit length: Length = 7, edit until: Date? = none) at "/co
   for log in @logs { <StageTable log={log}/> }
 }
 
-data Row { day: Date, from_previous: Int?, received: Int?, inside: Int?, sent: Int?, to_next: Int?, is_closed: Bool }
+data Row {
+  day: Date,
+  from_previous: Int?,
+  received: Int?,
+  inside: Int?,
+  sent: Int?,
+  to_next: Int?,
+  is_closed: Bool,
+}
+
 Row is fields.Fields
 
 fn row_of(entry: TeamDay) -> Row {

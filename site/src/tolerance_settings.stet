@@ -39,6 +39,7 @@ pub view ToleranceSettings(list: ToleranceList, today: Date) {
 
 view SettingDialog(step: CurrentStep, today: Date, on.close) {
   <Dialog aria-label="Set a tolerance" on.close={on.close()}>
+    // allow(unchecked-edit): this adds a setting, and only suggests today as its start.
     <form
       on.submit={
         await Server.tolerances.set(step.id, form)
@@ -47,7 +48,14 @@ view SettingDialog(step: CurrentStep, today: Date, on.close) {
     >
       <hgroup><h2>"Set a tolerance"</h2><p>{step.title}</p></hgroup>
       <div class="pair">
-        <Field label="Percent" name="tolerance" inputmode="decimal" autocomplete="off" required autofocus/>
+        <Field
+          label="Percent"
+          name="tolerance"
+          inputmode="decimal"
+          autocomplete="off"
+          required
+          autofocus
+        />
         <Field label="From" name="start" type="date" value="{today}" required/>
       </div>
       <small class="muted">

@@ -18,14 +18,24 @@ pub view UnexplainedChart(chart: Chart) {
       for bar in chart.bars {
         <li>
           <span class="step">{bar.title}</span>
-          <Track unexplained={bar.unexplained} within={bar.within} in_review={bar.in_review} reach={@reach}/>
+          <Track
+            unexplained={bar.unexplained}
+            within={bar.within}
+            in_review={bar.in_review}
+            reach={@reach}
+          />
           <Reading bar={bar}/>
         </li>
       }
       if chart.unplaced != Remainder {} {
         <li class="unplaced">
           <span class="step">"Across missing counts"</span>
-          <Track unexplained={chart.unplaced} within={Remainder {}} in_review={Remainder {}} reach={@reach}/>
+          <Track
+            unexplained={chart.unplaced}
+            within={Remainder {}}
+            in_review={Remainder {}}
+            reach={@reach}
+          />
           <span class="reading"><span class="amount">{remainder_text(chart.unplaced)}</span></span>
         </li>
       }
