@@ -69,7 +69,8 @@ spec fn open_claim(one: Explanation, place: Place, gap: Int) -> Int {
 // Whether these are the day's steps in order, each with its own figures.
 pub spec fn are_steps_of(shown: [ShownStep], ledger: Ledger, tolerances: Tolerances) -> Bool {
   steps = ledger.tally.steps()
-  shown.size == steps.size and every at, step in steps { shows(shown[at], ledger, tolerances, step) }
+  shown.size == steps.size
+    and every at, step in steps { shows(shown[at], ledger, tolerances, step) }
 }
 
 pub spec fn shows(shown: ShownStep, ledger: Ledger, tolerances: Tolerances, step: Step) -> Bool {
@@ -77,6 +78,7 @@ pub spec fn shows(shown: ShownStep, ledger: Ledger, tolerances: Tolerances, step
     and shown.gap == gap_figures(ledger, step.place)
     and shown.blind_spot?.size == step.blind_spot?.size
     and shown.tolerance == tolerances.at(step.place)
+    and shown.judgment == ledger.judgment(step.place, tolerances)
     and if shown.gap is some(gap) and ledger.tally.count(step.place.from) is some(earlier) {
       shown.judgment == some(judge(gap.unexplained, earlier, shown.tolerance))
     } else {

@@ -6,7 +6,7 @@ import server/store
 import ../share/wording { gap_text }
 import ./explanation { Details, Direction, Explanation, Note, Stamp, direction_of }
 import ./stage { StageId }
-import ./tally { Counts, Place, Tally, is_step }
+import ./tally { Counts, Place, Tally, between, inside, is_step }
 import ./tolerance { Judgment, Tolerances, judge }
 
 // Who closed a day and when, with the tolerances that it keeps from then on.
@@ -35,19 +35,36 @@ pub type Ledger {
         <= (@tally.gap(one.place) else 0).abs()
     }
   }
-  // A closed day has stages and every count, no gap that's over, and nothing in review.
-  claim if @closure is :closed(closing) {
+  // A closed day has stages, and nothing in review.
+  claim if @closure is :closed(_) {
     not @tally.stages.is_empty()
-      and (every one in @explanations { one.status is not :waiting | :reopened })
-      and every place in @tally.places() {
-        @tally.gap(place) is some(gap)
-          and @tally.count(place.from) is some(earlier)
-          and i128(gap.abs() - @explanations.sum(one => one.accepted_at(place))) * 100_000
-            <= i128(earlier) * closing.tolerances.at(place).units
-      }
+      and every one in @explanations { one.status is not :waiting | :reopened }
+  }
+  // It's reconciled inside each stage, and at each handover.
+  // allow(slow-guard): this is one pass over the explanations for each step, as a screen makes.
+  claim if @closure is :closed(closing) {
+    every stage in @tally.stages {
+      place = inside(stage)
+      closing.tolerates(@tally, place, @explanations.sum(one => one.accepted_at(place)))
+    }
+  }
+  // allow(slow-guard): so is this.
+  claim if @closure is :closed(closing) {
+    every i in 1..@tally.stages.size {
+      place = between(@tally.stages[i - 1], @tally.stages[i])
+      closing.tolerates(@tally, place, @explanations.sum(one => one.accepted_at(place)))
+    }
   }
 
 pub Ledger is store.Row
+
+// Whether a gap is known, and no more of it is unexplained than its tolerance allows. Only the
+// claims above ask this, so it's written apart from `judge`.
+spec fn Closing.tolerates(self, tally: Tally, place: Place, explained: Int) -> Bool {
+  tally.gap(place) is some(gap)
+    and tally.count(place.from) is some(earlier)
+    and (gap.abs() - explained) * 100_000 <= earlier * @tolerances.at(place).units
+}
 
 pub fn Ledger.new(stages: [StageId]) -> Ledger { Ledger { tally: Tally { stages: copy stages } } }
 
@@ -62,16 +79,49 @@ pub fn Ledger.explained(self, place: Place) -> Int {
 // An unknown gap has no limit and no verdict, whatever its tolerance.
 pub fn Ledger.judgment(self, place: Place, tolerances: Tolerances) -> Judgment? {
   claim (result is none) == (@tally.gap(place) is none)
+  claim if @closure is :closed(closing)
+      and identical(tolerances, closing.tolerances)
+      and is_step(@tally.stages, place) {
+    result?.verdict is some(:clear | :within)
+  }
+
+  prove if @closure is :closed(closing) and is_step(@tally.stages, place) {
+    closing.tolerates(@tally, place, @explanations.sum(one => one.accepted_at(place)))
+  }
 
   unexplained = (try @tally.gap(place)).abs() - @explained(place)
   judge(unexplained, try @tally.count(place.from), tolerances.at(place))
 }
 
 pub fn Ledger.gaps_over(self, tolerances: Tolerances) -> Int {
-  @tally.places().count(place => @judgment(place, tolerances)?.verdict is some(:over))
+  claim (result == 0) == every step in @tally.steps() {
+    @judgment(step.place, tolerances)?.verdict is not some(:over)
+  }
+
+  claim (result == 0) == every place: Place {
+    if is_step(@tally.stages, place) { @judgment(place, tolerances)?.verdict is not some(:over) }
+  }
+
+  places = @tally.places()
+  spec steps = @tally.steps()
+  prove places.size == steps.size and every at, step in steps { places[at] == step.place }
+  places.count(place => @judgment(place, tolerances)?.verdict is some(:over))
 }
 
 pub fn Ledger.is_reconciled(self, tolerances: Tolerances) -> Bool {
+  claim result == every place: Place {
+    if is_step(@tally.stages, place) {
+      @judgment(place, tolerances)?.verdict is some(:clear | :within)
+    }
+  }
+
+  claim result
+    == (@tally.missing_counts() == 0 and every step in @tally.steps() {
+      @judgment(step.place, tolerances)?.verdict is not some(:over)
+    })
+
+  claim if @closure is :closed(closing) and identical(tolerances, closing.tolerances) { result }
+
   @tally.missing_counts() == 0 and @gaps_over(tolerances) == 0
 }
 
@@ -115,7 +165,7 @@ pub fn Ledger.close(edit self, day: Date, tolerances: Tolerances, stamp: Stamp) 
       and not (old @tally).stages.is_empty()
       and (old self).is_reconciled(tolerances)
       and every one in old @explanations { one.status is not :waiting | :reopened })
-  claim if succeeds { @closure == :closed(Closing { stamp, tolerances }) }
+  claim if succeeds { identical(@closure, :closed(Closing { stamp, tolerances })) }
   claim identical(@tally, old @tally) and @explanations == old @explanations
 
   if @is_closed() { fail calls.invalid("{day} is already closed.") }
@@ -129,7 +179,7 @@ pub fn Ledger.close(edit self, day: Date, tolerances: Tolerances, stamp: Stamp) 
 
 pub fn Ledger.reopen_day(edit self, reason: Note) {
   claim succeeds == (old self).is_closed()
-  claim if succeeds { @closure == :reopened(reason) }
+  claim if succeeds { identical(@closure, :reopened(reason)) }
   claim identical(@tally, old @tally) and @explanations == old @explanations
 
   if not @is_closed() { fail calls.invalid("That day isn't closed.") }
@@ -141,7 +191,7 @@ pub fn Ledger.reopen_day(edit self, reason: Note) {
 pub fn Ledger.set_counts(edit self, stage: StageId, counts: Counts, stamp: Stamp) {
   claim fails == (old self).is_closed()
   claim if succeeds { @tally.counts_of(stage) == counts }
-  claim @tally.stages == old @tally.stages and @closure == old @closure
+  claim @tally.stages == old @tally.stages and identical(@closure, old @closure)
   claim every other: StageId {
     other == stage or @tally.counts.get(other) == (old @tally).counts.get(other)
   }

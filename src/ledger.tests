@@ -1,5 +1,5 @@
 import ./explanation { Amount, Status }
-import ./tally { between, inside, tally_of }
+import ./tally { tally_of }
 import ./tolerance { Setting, Tolerance, in_force }
 
 const stamp = Stamp { user_id: "ann", at: Moment.epoch() }

@@ -5,8 +5,8 @@ import ./explanation { Explanation, Stamp, Status }
 import ./ledger { Ledger }
 import ./stage { StageId }
 import ./state { State }
-import ./tally { Counts, is_step }
-import ./tolerance { tolerance_on }
+import ./tally { Counts, Place, Tally, is_step }
+import ./tolerance { Setting, Tolerances, tolerance_on }
 
 pub fn only_own_counts(was: Ledger, now: Ledger, db: State, user_id: Str) -> Bool {
   was.tally.counts.all((stage, _) => now.tally.counts.has(stage))
@@ -111,11 +111,19 @@ pub fn leaves_closed_days_alone(was: Ledger, now: Ledger) -> Bool {
 
 pub fn closes_fairly(before: State, day: Date, now: Ledger, caller: Stamp) -> Bool {
   :closed(closing) = now.closure else return true
-  if now.closure == before.ledger_for(day).closure { return true }
-  settings = before.settings.all().values()
-  day < time.date(caller.at) and closing.stamp == caller and now.tally.places().all(place => {
-    closing.tolerances.at(place) == tolerance_on(settings, day, place)
-  })
+  before.ledger_for(day).is_closed()
+    or (day < time.date(caller.at)
+      and closing.stamp == caller
+      and are_in_force(closing.tolerances, before.settings.all().values(), day, now.tally.stages))
+}
+
+fn are_in_force(tolerances: Tolerances, settings: [Setting], day: Date, stages: [StageId]) -> Bool {
+  claim result == every place: Place {
+    if is_step(stages, place) { tolerances.at(place) == tolerance_on(settings, day, place) }
+  }
+
+  Tally { stages: copy stages }.places()
+    .all(place => { tolerances.at(place) == tolerance_on(settings, day, place) })
 }
 
 // Whether no explanation was removed, and `rule` is true of each one that was added or changed.

@@ -11,6 +11,7 @@ import ./ledger { Ledger }
 import ./roles { Role }
 import ./rules as day_rules
 import ./stage { Stage, StageId }
+import ./tally { Place, is_step }
 import ./tolerance { Setting, Tolerances, in_force, tolerance_on }
 
 // A form shows the message that follows each `where`.
@@ -79,15 +80,23 @@ fn stages_kept_by(old_pipelines: [OldPipeline], day: Date) -> List<StageId>? {
 // `ledger` is that day's.
 pub fn State.tolerances_for(self, day: Date, ledger: Ledger) -> Tolerances {
   // No setting reaches a closed day.
-  claim every place in ledger.tally.places() {
-    result.at(place) == match ledger.closure {
-      :closed(closing) => closing.tolerances.at(place)
-      else => tolerance_on(@settings.all().values(), day, place)
+  claim match ledger.closure {
+    :closed(closing) => identical(result, closing.tolerances)
+    else => every place: Place {
+      if is_step(ledger.tally.stages, place) {
+        result.at(place) == tolerance_on(@settings.all().values(), day, place)
+      }
     }
   }
 
   if ledger.closure is :closed(closing) { return closing.tolerances }
   in_force(@settings.all().values(), day, ledger.tally.places())
+}
+
+// Whatever an admin sets later, the screens show a closed day as reconciled.
+pub proof fn closed_days_are_reconciled(db: State, day: Date) {
+  spec ledger = db.ledger_for(day)
+  claim if ledger.is_closed() { ledger.is_reconciled(db.tolerances_for(day, ledger)) }
 }
 
 // The first day that has had a count. No earlier one has old stages for an admin to change.

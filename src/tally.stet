@@ -130,6 +130,7 @@ fn Tally.points(self) -> List<Point> {
 }
 
 pub fn Tally.places(self) -> List<Place> {
+  claim result == @steps().map(step => step.place)
   claim every place: Place { result.has(place) == is_step(@stages, place) }
   claim if every i, stage in @stages {
     every j in 0..i { @stages[j] != stage }

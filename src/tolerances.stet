@@ -7,7 +7,7 @@ import ./account
 import ./figures
 import ./history
 import ./state { State }
-import ./tally { Place, Tally }
+import ./tally { Place, Tally, is_step }
 import ./tolerance { Setting, Tolerance, tolerance_on }
 
 // A step of the current pipeline, with the tolerance that it has today.
@@ -52,6 +52,17 @@ fn shown(db: State, number: Int, setting: Setting) -> ShownSetting {
 }
 
 export mutation set(edit db: State, edit tx: Tx, step_id: Text, tolerance: Tolerance, start: Date) {
+  claim if succeeds {
+    db.settings.row((old db).settings.count_in(:all) + 1) is some(made)
+      and made.place.id() == step_id
+      and is_step(db.pipeline, made.place)
+      and made.tolerance == tolerance
+      and made.start == start
+  }
+
+  // A tolerance changes no count or explanation, and isn't in any day's history.
+  claim identical(db, State { ..old db, settings: db.settings })
+
   access.check_may_set_tolerance(tx)
   found = current_places(db).first_where(it => it.id() == step_id)
   place = found else fail calls.invalid("That step is no longer in the pipeline.")
