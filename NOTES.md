@@ -67,7 +67,7 @@ Tolerances:
 - A known gap's limit is that percentage of its earlier count, rounded down. It's "clear" if nothing is unexplained, "within" if what's unexplained, lost or extra, is no more than the limit, and otherwise "over". What's in review is still unexplained.
 - An unknown gap has no limit or verdict, nor does a change across missing counts. A day is reconciled if every count is in and no gap is over.
 - What's unexplained is also shown as a percentage of the earlier count, rounded up to three decimals, unless that count is 0.
-- A gap that's within can still be explained. It's grey in the overview's grid, and in the charts apart from what's in review.
+- A gap that's within can still be explained. It's grey in the overview's grid, and in the charts and its day's meter apart from what's in review.
 - The CSV's last three columns are Limit, Verdict and Closed.
 
 Closing a day:
@@ -75,7 +75,7 @@ Closing a day:
 - A day is ready to close when it has ended, has stages, is reconciled and has no explanation in review, counting reopened ones. Otherwise its screen tells everyone all that stands in the way.
 - The overview offers to close all of its period's ready days together, and closes just those that the person saw.
 - A count that was changed and changed back has changed since the person saw it. A new tolerance that leaves every limit as it was isn't a change, and nor is a stage's new name.
-- A closed day keeps the tolerances that it was closed with, and its screens offer no change. Renaming a stage still reaches it.
+- A closed day keeps the tolerances that it was closed with, and its screens offer no change. Renaming a stage still reaches it. A counts form that was already open stays, and saving other counts from it is refused.
 - A closed day's rejected explanations leave "Sent back to you" and the header's number until it's reopened.
 - Reopening needs a reason of up to 2,000 characters, and is refused if the day has been closed anew since the person saw it. The day then follows the settings again, and no explanation's status changes.
 - Each closing and reopening is a line in that day's history. Days that are closed together count as a line each, and are all closed even if that goes over the allowance.
