@@ -73,3 +73,14 @@ test "only an admin sets a tolerance, and only for a step that the pipeline has 
       == ["Arrival → Auction"]
   })
 }
+
+test "a setting can start on the first day or the last, and is listed like any other" {
+  play(() => {
+    us = set_up()
+    us.admin.send(Server.tolerances.set("1-1", 1, Date.parse("0000-01-01") else never))
+    us.admin.send(Server.tolerances.set("1-1", 2, Date.parse("9999-12-31") else never))
+    tab = us.bo.open_tab("/pipeline")
+    expect todays_tolerances(tab)[0] == "1% today"
+    expect setting_rows(tab).size == 2 and setting_rows(tab)[0].contains("2% | Dec 31, 9999")
+  })
+}
