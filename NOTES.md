@@ -25,6 +25,7 @@ The figures:
 - An accepted explanation says what it said when it was accepted.
 - Only an explanation that's in review can be accepted or rejected, and a withdrawal is final.
 - A decision or a revision is refused if its explanation, or its gap's size, has changed since the person saw them.
+- A batch accepts only the explanations that the person ticked, as they saw them. It's accepted whole, or nothing changes.
 - Nobody enters counts for a day that hasn't begun.
 - From the first day that has had a count, a past day's stages change only when an admin gives that day the current pipeline.
 - Changing the pipeline never loses a count or an explanation.
@@ -59,6 +60,14 @@ The figures:
 - The overview starts no earlier than the first day that has had a count. It ends yesterday, or today once someone has entered a count for it, and leaves out a day that has no stages.
 - The overview's "Explained" is a share of the known gaps and the changes across missing counts together.
 
+Accepting several at once:
+
+- On the "In review" tab, a card has a tick box if this person may accept it and it fits its gap, even while they're writing a rejection of it. Someone with no such card sees no boxes, and none of the buttons above the queue.
+- A batch has from 1 to 200 explanations, of any days, and none twice. With 200 ticked no other can be, and "Select all" ticks just the first 200 that have a box.
+- A tick goes for good once the screen shows that its explanation has left the queue, been revised or stopped fitting, or that its gap has changed size. A newcomer isn't ticked. Ticks outlast a look at the screen's other tabs, but not a reload or another screen.
+- A batch is taken in the queue's order. A refusal gives the day and step of the first explanation that stands in the way, and why. It unticks nothing itself, so if ticked explanations compete for the same events, the person chooses which to leave out.
+- Each acceptance is its usual line in its day's history, and a batch that's begun within the allowance may go over it. It closes no day.
+
 Tolerances:
 
 - A tolerance is from 0 to 10 percent, with up to three decimals. It's given to a step of the current pipeline, with a start day that may be past or future.
@@ -66,7 +75,8 @@ Tolerances:
 - A handover's settings belong to its two stages, in that order, and outlast changes to the pipeline. Settings aren't in any day's history.
 - A known gap's limit is that percentage of its earlier count, rounded down. It's "clear" if nothing is unexplained, "within" if what's unexplained, lost or extra, is no more than the limit, and otherwise "over". What's in review is still unexplained.
 - An unknown gap has no limit or verdict, nor does a change across missing counts. A day is reconciled if every count is in and no gap is over.
-- What's unexplained is also shown as a percentage of the earlier count, rounded up to three decimals, unless that count is 0.
+- What's unexplained is also shown as a percentage of the earlier count, rounded up to three decimals, unless that count is 0 or the gap is clear.
+- The "Unexplained" total isn't red on a reconciled day, or on an overview whose days are all reconciled.
 - A gap that's within can still be explained. It's grey in the overview's grid, and in the charts and its day's meter apart from what's in review.
 - The CSV's last three columns are Limit, Verdict and Closed.
 
