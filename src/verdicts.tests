@@ -23,21 +23,20 @@ pub fn drawer(viewer: TestClient, step_id: Str, day: Date = sunday) -> List<Text
   figures
 }
 
-const clear = "clear at 0.000%"
-
 test "a tolerance turns a handover from over to within, and explains none of it" {
   play(() => {
     us = set_up_with_filtering()
     enter_usual_day(us)
     tab = us.bo.open_tab(sunday_path)
-    expect verdicts(tab) == [clear, "over at 0.050%", clear, "over at 0.050%", clear]
+    expect verdicts(tab) == ["clear", "over at 0.050%", "clear", "over at 0.050%", "clear"]
     expect drawer(us.bo, "1-2") == ["0%", "0", "over at 0.050%"]
 
     set_usual_tolerances(us.admin)
     tab.reload()
-    expect verdicts(tab) == [clear, "within at 0.050%", clear, "within at 0.050%", clear]
+    expect verdicts(tab) == ["clear", "within at 0.050%", "clear", "within at 0.050%", "clear"]
     expect drawer(us.bo, "1-2") == ["0.05%", "450", "within at 0.050%"]
     expect drawer(us.bo, "2-3") == ["0.05%", "400", "within at 0.050%"]
+    expect drawer(us.bo, "1-1") == ["0%", "0", "clear"]
     expect gap_sizes(tab)
       == ["100,000 lost", "450 lost", "99,550 lost", "400 extra", "counts agree"]
     expect stats(tab) == ["1,000,000", "800,400", "199,600 lost", "850"]
@@ -56,7 +55,7 @@ test "only an accepted explanation brings a gap within, and an unknown gap has n
 
     enter(us.cy, billing, none, 800_401)
     tab = us.bo.open_tab(sunday_path)
-    expect verdicts(tab) == [clear, "within at 0.050%", clear]
+    expect verdicts(tab) == ["clear", "within at 0.050%", "clear"]
     expect tab.texts(css(".blind-spot"))[0].starts_with("401 extra somewhere since Filtering sent")
     expect drawer(us.bo, "2-3") == ["0.05%"] and drawer(us.bo, "3-3") == ["0%"]
   })

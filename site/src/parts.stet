@@ -49,11 +49,14 @@ pub table verdict_tone(verdict: Verdict) -> Literal {
   :over   => "danger"
 }
 
-// A gap's verdict, with what's unexplained as a percentage of its earlier count.
+// A gap's verdict, with anything that's unexplained as a percentage of its earlier count.
 pub view GapVerdict(gap: GapFigures, judgment: Judgment) {
   <span class="verdict {verdict_tone(judgment.verdict)}">
     {judgment.verdict.name}
-    if percentage_text(gap.unexplained, judgment.earlier) is some(share) { " at {share}" }
+    if judgment.verdict is not :clear
+        and percentage_text(gap.unexplained, judgment.earlier) is some(share) {
+      " at {share}"
+    }
   </span>
 }
 
