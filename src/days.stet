@@ -27,6 +27,7 @@ pub data DayReport {
   difference: Int?,
   missing_counts: Int,
   remainder: Remainder,
+  is_reconciled: Bool,
   chart: Chart,
   new_route: NewRoute?,
   may_restage: Bool,
@@ -49,6 +50,12 @@ export query report(user: User, db: State, now: Now, day: Date) -> DayReport {
       and result.missing_counts == tally.missing_counts()
       and result.stages.size == tally.stages.size
       and every at, id in tally.stages { result.stages[at].counts == tally.counts_of(id) }
+  }
+
+  claim if succeeds {
+    result.is_reconciled
+      == (result.missing_counts == 0
+        and every step in result.steps { step.judgment?.verdict is not some(:over) })
   }
 
   // The gaps on the screen add up to the difference between the counts on the screen.
@@ -74,6 +81,7 @@ export query report(user: User, db: State, now: Now, day: Date) -> DayReport {
     difference: ledger.tally.difference(),
     missing_counts: ledger.tally.missing_counts(),
     remainder: figures.remainder_of(steps),
+    is_reconciled: ledger.is_reconciled(tolerances),
     chart: chart_of(steps),
     new_route: if ledger.tally.stages == db.pipeline { none } else { new_route(db, day) },
     may_restage: access.may_change_pipeline(user.role) and not ledger.is_closed(),

@@ -23,6 +23,15 @@ pub fn drawer(viewer: TestClient, step_id: Str, day: Date = sunday) -> List<Text
   figures
 }
 
+// The "Unexplained" total on a day's screen or the overview, and whether it's red.
+pub fn total_at(viewer: TestClient, path: Str) -> (Text, Bool) {
+  tab = viewer.open_tab(path)
+  total = stats(tab)[if path.starts_with("/days/") { 3 } else { 0 }]
+  is_red = tab.texts(css(".stats .danger")).has(total)
+  tab.close()
+  (total, is_red)
+}
+
 test "a tolerance turns a handover from over to within, and explains none of it" {
   play(() => {
     us = set_up_with_filtering()
@@ -58,6 +67,24 @@ test "only an accepted explanation brings a gap within, and an unknown gap has n
     expect verdicts(tab) == ["clear", "within at 0.050%", "clear"]
     expect tab.texts(css(".blind-spot"))[0].starts_with("401 extra somewhere since Filtering sent")
     expect drawer(us.bo, "2-3") == ["0.05%"] and drawer(us.bo, "3-3") == ["0%"]
+  })
+}
+
+test "what's unexplained is red only while a gap is over or a count is missing" {
+  play(() => {
+    us = usual_sunday()
+    enter_usual_day(us, day: february(27))
+    expect total_at(us.bo, sunday_path) == ("850", false)
+    expect total_at(us.bo, "/") == ("1,700", false)
+
+    enter(us.cy, billing, 800_401, 800_401)
+    expect total_at(us.bo, sunday_path) == ("851", true)
+    expect total_at(us.bo, "/") == ("1,701", true)
+    expect total_at(us.bo, "/?until=2027-02-27") == ("850", false)
+
+    enter(us.cy, billing, 800_400, none)
+    expect total_at(us.bo, sunday_path) == ("at least 850", true)
+    expect total_at(us.bo, "/") == ("at least 1,700", true)
   })
 }
 

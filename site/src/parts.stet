@@ -7,7 +7,7 @@ import ../../src/figures { GapFigures }
 import ../../src/pipeline { Colleague }
 import ../../src/tolerance { Judgment, Tolerance, Verdict }
 
-pub view RemainderStat(remainder: Remainder, is_complete: Bool) {
+pub view RemainderStat(remainder: Remainder, is_complete: Bool, is_reconciled: Bool) {
   <div>
     <dt>"Unexplained"</dt>
     match remainder.known_total(is_complete) {
@@ -20,7 +20,7 @@ pub view RemainderStat(remainder: Remainder, is_complete: Bool) {
         <dd>"fully reconciled"</dd>
       }
       some(total) => {
-        <dd class="danger">
+        <dd class.danger={not is_reconciled}>
           if not is_complete { <small>"at least "</small> }
           {total.with_commas()}
         </dd>
