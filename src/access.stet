@@ -124,12 +124,13 @@ pub fn may(user: User, action: Action, one: Explanation) -> Bool {
   refusal_for(user.id, user.role, action, one) is none
 }
 
+pub fn check_may(tx: Tx, action: Action, one: Explanation) {
+  if refusal_for(tx.user_id, tx.role, action, one) is some(reason) { fail calls.forbidden(reason) }
+}
+
 // Returns a day's ledger, if the caller may do `action` to the explanation with this number.
 pub fn ledger_to(db: State, tx: Tx, action: Action, day: Date, number: Int) -> Ledger {
   ledger = started_ledger(db, day)
-  if refusal_for(tx.user_id, tx.role, action, ledger.explanation(number)) is some(reason) {
-    fail calls.forbidden(reason)
-  }
-
+  check_may(tx, action, ledger.explanation(number))
   ledger
 }

@@ -5,6 +5,7 @@ import server/scenarios { TestClient, anonymous, wait }
 import server/two_worlds
 import ../share/reasons { Reason }
 import ./account { joined, signed_in }
+import ./batches { accept_together }
 import ./closing { DayVersion, close_days, reopen_day, standing_of }
 import ./counts
 import ./days
@@ -181,6 +182,7 @@ fn use_each_route(engineer: TestClient, lead: TestClient, leaver: TestClient, ad
   }
 
   accept(lead, seen[1])
+  accept_together(lead, gap_at(lead, step, day: day).explanations[6..8].map(it => it.version))
   lead.send(Server.review.reopen(Seen.of(gap_at(lead, step, day: day).explanations[1].version)))
   lead.send(Server.review.reject(Seen.of(seen[2]), "No."))
   close_and_reopen(lead, admin)

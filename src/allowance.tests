@@ -2,6 +2,7 @@
 import calls { Edit, Seen }
 import time { Date }
 import server/scenarios { kill, start, wait }
+import ./batches { accept_together, in_review }
 import ./closing { close_days, reopen_day }
 import ./exchange {
   Exchange, accept, arrival, billing, enter, enter_usual_counts, gap_at, propose, set_up, sunday,
@@ -74,5 +75,25 @@ test "whatever someone keeps doing is refused at their allowance, for them alone
     expect repeat(us, habit, first, habit.allowed) fails e and e.message.contains("in one day")
     wait(1h)
     repeat(us, habit, first, habit.allowed)
+  })
+}
+
+test "a batch counts as its explanations would, and goes over the allowance if it's begun within it" {
+  set_time_limit(2m)
+  play(() => {
+    us = set_up()
+    enter_usual_counts(us)
+    gap = Seen.of(gap_at(us.ann, "1-1").version)
+    for author in [us.ann, us.bo] {
+      for _ in 0..115 { author.send(Server.explain.propose(gap, longest)) }
+    }
+
+    // 222 of them use 1,998.
+    queue = in_review(us.lena)
+    accept_together(us.lena, queue[..200])
+    accept_together(us.lena, queue[200..222])
+    accept_together(us.lena, queue[222..228])
+    expect accept_together(us.lena, queue[228..]) fails e and e.message.contains("in one day")
+    expect in_review(us.lena) == queue[228..]
   })
 }

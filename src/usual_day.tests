@@ -2,6 +2,7 @@
 import time { Date }
 import server/scenarios { TestClient }
 import ./exchange { Exchange, accept, arrival, billing, enter, february, propose, set_up, sunday }
+import ./gaps { Version }
 import ./tolerances
 
 pub const filtering = 2
@@ -9,13 +10,21 @@ pub const filtering = 2
 // Bo runs Filtering.
 pub fn set_up_with_filtering() -> Exchange { set_up(second_stage: "Filtering") }
 
-// The losses inside stages are explained, which leaves handovers of 450 lost and 400 extra.
-pub fn enter_usual_day(us: Exchange, day: Date = sunday) {
+pub fn enter_usual_day_counts(us: Exchange, day: Date = sunday) {
   enter(us.ann, arrival, 1_000_000, 900_000, day: day)
   enter(us.bo, filtering, 899_550, 800_000, day: day)
   enter(us.cy, billing, 800_400, 800_400, day: day)
-  accept(us.lena, propose(us.bo, "1-1", 100_000, day: day))
-  accept(us.lena, propose(us.bo, "2-2", 99_550, day: day))
+}
+
+// Returns Bo's explanations of the losses inside stages, which are in review.
+pub fn enter_unreviewed_day(us: Exchange, day: Date = sunday) -> List<Version> {
+  enter_usual_day_counts(us, day: day)
+  [propose(us.bo, "1-1", 100_000, day: day), propose(us.bo, "2-2", 99_550, day: day)]
+}
+
+// The losses inside stages are explained, which leaves handovers of 450 lost and 400 extra.
+pub fn enter_usual_day(us: Exchange, day: Date = sunday) {
+  for seen in enter_unreviewed_day(us, day: day) { accept(us.lena, seen) }
 }
 
 // These make the handovers' limits just 450 and 400.

@@ -1,0 +1,2 @@
+// The most explanations that can be ticked, and accepted together.
+pub const largest_batch = 200
