@@ -9,6 +9,8 @@
 @media (width < 80rem) { .me .wide-only { display: none } }
 @media (48rem < width < 70rem) { .shell > header nav svg { display: none } }
 .shell nav .badge { background: var(--primary); color: var(--primary-foreground) }
+/* On a phone, the nav is along the bottom. */
+@media (width < 48rem) { .toasts { --toasts-inset: auto 1rem 4.5rem auto } }
 .short-form { max-width: 28rem }
 
 /* Signing in */
@@ -94,6 +96,8 @@ dialog.gap-sheet { width: min(34rem, 100vw); max-width: none }
 .heat.unknown { background: repeating-linear-gradient(135deg, var(--warning-soft) 0 4px, transparent 4px 8px); color: var(--warning); font-weight: 600 }
 
 /* Explanations */
+.batch { --gap: .5rem }
+.queue input[type=checkbox] { align-self: start; margin-block: .1875rem 0 }
 .queue { display: grid; gap: 1rem; margin: 0; padding: 0; list-style: none }
 .queue > li { display: grid; grid-template-columns: 19rem minmax(0, 1fr); align-items: start; gap: .5rem 2rem; margin: 0 }
 @media (width < 48rem) { .queue > li { grid-template-columns: minmax(0, 1fr) } }

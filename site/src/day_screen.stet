@@ -132,7 +132,11 @@ view DayStats(report: DayReport) {
       <dd class.muted={report.difference is none}>{gap_text(report.difference)}</dd>
       <dd>"from first to last"</dd>
     </div>
-    <RemainderStat remainder={report.remainder} is_complete={report.missing_counts == 0} is_reconciled={report.is_reconciled}/>
+    <RemainderStat
+      remainder={report.remainder}
+      is_complete={report.missing_counts == 0}
+      is_reconciled={report.is_reconciled}
+    />
   </dl>
 }
 

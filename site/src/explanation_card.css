@@ -1,6 +1,6 @@
 .explanation { display: grid; gap: .5rem; padding: .875rem 1rem; border: 1px solid var(--border); border-radius: var(--radius); background: var(--card) }
 .explanation > header { display: flex; align-items: baseline; justify-content: space-between; gap: .75rem; margin: 0 }
-h3 { margin: 0; font-size: .9375rem; font-variant-numeric: tabular-nums }
+h3 { flex: 1; margin: 0; font-size: .9375rem; font-variant-numeric: tabular-nums }
 p { margin: 0 }
 .withdrawn h3, .withdrawn .note { color: var(--muted-foreground); text-decoration: line-through }
 .note, .comment { white-space: pre-wrap; overflow-wrap: anywhere }

@@ -29,7 +29,8 @@ pub view StatusBadge(status: Status) {
 
 type OpenForm = rejection | revision
 
-pub view ExplanationCard(one: ShownExplanation) {
+// Any children go before its heading.
+pub view ExplanationCard(one: ShownExplanation, children: view()) {
   live decision = calls.deciding_on(one.version)
   live summary = "{one.details.amount.with_commas()} {one.direction.name}"
   var open_form: OpenForm? = none
@@ -42,6 +43,7 @@ pub view ExplanationCard(one: ShownExplanation) {
 
   <article class="explanation" class.withdrawn={one.status is :withdrawn} tabindex="-1">
     <header>
+      children()
       <h3>"{@summary}: {one.details.reason.label}"</h3>
       <StatusBadge status={one.status}/>
     </header>

@@ -11,6 +11,7 @@ import ./explanation_card { ExplanationCard }
 import ./explanation_table { ExplanationTable }
 import ./layout { Shell }
 import ./parts { Meter }
+import ./ticks { BatchButtons, TickBox, ticks_in }
 
 type Tab = in_review | sent_back | everything
 
@@ -21,6 +22,7 @@ view ExplanationsScreen(
 ) at "/explanations" in Shell {
   live today = await Server.days.today()
   live waiting = await Server.inbox.current()
+  live ticks = ticks_in(@waiting.in_review)
 
   <title>"Explanations"</title>
   <header>
@@ -49,20 +51,30 @@ view ExplanationsScreen(
   </tabs.Tabs>
   <tabs.Panel id="explanations" class="stack">
     match @tab {
-      :in_review => <Queue items={@waiting.in_review} empty="Nothing is waiting for a lead."/>
-      :sent_back => <Queue items={@waiting.sent_back} empty="None of yours needs rewording."/>
+      :in_review => {
+        <BatchButtons ticks={@ticks}/>
+        <Queue items={@waiting.in_review} ticks={@ticks} empty="Nothing is waiting for a lead."/>
+      }
+      :sent_back => <Queue
+        items={@waiting.sent_back}
+        ticks={@ticks}
+        empty="None of yours needs rewording."
+      />
       :everything => <ExplanationTable length={edit @length} until={edit @until} today={@today}/>
     }
   </tabs.Panel>
 }
 
-view Queue(items: List<Item>, empty: Str) {
+// What's sent back is the person's own, so none of that gets a tick box.
+view Queue(items: List<Item>, ticks: ticks_in, empty: Str) {
   if items.is_empty() { <p class="empty">{empty}</p> }
   <ul class="queue" tabindex="-1">
     for item in items {
       <li>
         <GapContext item={item}/>
-        <ExplanationCard one={item.explanation}/>
+        <ExplanationCard one={item.explanation}>
+          <TickBox ticks={ticks} one={item.explanation}/>
+        </ExplanationCard>
       </li>
     }
   </ul>

@@ -3,6 +3,7 @@ import avatar { Avatar }
 import icons { Icon }
 import router
 import widgets/dialog
+import widgets/toasts
 import widgets/tooltips
 import ../../src/account
 import ../../src/days
@@ -69,6 +70,7 @@ pub view Shell(children: view()) in Layout {
     <main class="flow">children()</main>
   </div>
   <dialog.ConfirmDialog/>
+  <toasts.ToastList/>
   <tooltips.Tooltips/>
 }
 

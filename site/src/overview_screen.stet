@@ -99,7 +99,11 @@ view PeriodStats(summary: Overview) {
   live reconciled = summary.days.count(day => day.is_reconciled)
 
   <dl class="stats">
-    <RemainderStat remainder={summary.remainder} is_complete={@missing == 0} is_reconciled={@reconciled == summary.days.size}/>
+    <RemainderStat
+      remainder={summary.remainder}
+      is_complete={@missing == 0}
+      is_reconciled={@reconciled == summary.days.size}
+    />
     <div>
       <dt>"Explained"</dt>
       <dd>

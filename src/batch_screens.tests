@@ -1,0 +1,165 @@
+// Ticking explanations in the review queue, and accepting them together.
+import calls { Seen }
+import test_tabs { BrowserTab, css }
+import server/scenarios { becomes_true, wait }
+import ./batches {
+  accept_together, backlog_since, in_review, lenas_lines, revise_to, saturday, usual_lines,
+}
+import ./days { stats, sunday_path }
+import ./exchange { arrival, enter, february, gap_at, sunday }
+import ./explain
+import ./ledger { duplicates }
+import ./main { play }
+import ./usual_day {
+  enter_usual_day_counts, set_up_with_filtering, set_usual_tolerances, usual_sunday,
+}
+import ./verdicts { total_at, verdicts }
+
+with scenarios, test_tabs
+
+const queue_path = "/explanations"
+const box = ".queue input[type=checkbox]"
+
+fn box_of_card(position: Int) -> Text {
+  css(".queue > li:nth-child({position + 1}) input[type=checkbox]")
+}
+
+// A letter for each card: "x" if it's ticked, "o" if it isn't, and "-" if it has no box.
+fn ticks(tab: BrowserTab) -> Text {
+  List
+    .filled_by(tab.count(css(".queue > li")), at => {
+      if tab.count(box_of_card(at)) == 0 {
+        "-"
+      } else if tab.is_checked(box_of_card(at)) {
+        "x"
+      } else {
+        "o"
+      }
+    })
+    .join("")
+}
+
+fn buttons(tab: BrowserTab) -> List<Text> { tab.texts(css(".batch button")) }
+
+test "a lead selects a backlog and accepts it, which closes no day" {
+  play(() => {
+    us = backlog_since(26)
+    tab = us.lena.open_tab(queue_path)
+    expect buttons(tab) == ["Select all", "Select none", "Accept 0 selected"]
+    expect tab.is_disabled("Accept 0 selected") and ticks(tab) == "oooooo"
+    tab.click("Select all")
+    tab.click("Accept 6 selected")
+    expect tab.is_visible("Accepted 6 explanations.")
+    expect tab.is_visible("Nothing is waiting for a lead.") and buttons(tab) == []
+    for day in 26..=28 { expect lenas_lines(us, february(day)) == usual_lines }
+
+    tab.visit("/")
+    expect tab.is_visible("0 of 3 days closed, and 3 ready to close.")
+    expect total_at(us.lena, "/") == ("2,550", false)
+  })
+}
+
+test "one that's unticked stays in review" {
+  play(() => {
+    us = backlog_since(26)
+    tab = us.lena.open_tab(queue_path)
+    tab.click("Select all")
+    tab.click("Select 99,550 lost, Inside Filtering, Sat, Feb 27")
+    expect ticks(tab) == "xxxoxx"
+    tab.click("Accept 5 selected")
+    expect tab.is_visible("Accepted 5 explanations.") and ticks(tab) == "o"
+    expect in_review(us.lena).map(it => (it.day, it.number)) == [(saturday, 1)]
+
+    tab.visit("/")
+    expect stats(tab)[2] == "2 of 3" and total_at(us.lena, "/") == ("102,100", true)
+    expect total_at(us.lena, "/days/2027-02-26") == ("850", false)
+    expect total_at(us.lena, "/days/2027-02-27") == ("100,400", true)
+  })
+}
+
+test "an engineer is offered no batch, and a lead can't send an empty one" {
+  play(() => {
+    us = backlog_since(28)
+    bo_tab = us.bo.open_tab(queue_path)
+    expect ticks(bo_tab) == "--" and buttons(bo_tab) == []
+    expect accept_together(us.bo, in_review(us.bo)) fails e and e.kind is :forbidden
+
+    tab = us.lena.open_tab(queue_path)
+    tab.click("Select all")
+    expect ticks(tab) == "xx"
+    tab.click("Select none")
+    expect ticks(tab) == "oo" and tab.is_disabled("Accept 0 selected")
+    expect accept_together(us.lena, []) fails e and e.kind is :invalid
+    expect in_review(us.lena).size == 2
+
+    tab.resize(each(320, 390), 800)
+    expect not tab.overflows_horizontally(css("html"))
+  })
+}
+
+test "a revision takes its tick away, and stops a batch that's sent before the screen shows it" {
+  play(() => {
+    us = backlog_since(27)
+    tab = us.lena.open_tab(queue_path)
+    for at in reverse 0..4 { tab.click(box_of_card(at)) }
+    has_heard = each(true, false)
+    if not has_heard { tab.set_network(:offline) }
+    revise_to(us.bo, in_review(us.bo)[2], 90_000)
+    wait(5s)
+    if not has_heard {
+      tab.click("Accept 4 selected")
+      tab.set_network(:ok)
+      wait(5s)
+      expect tab.screen().contains(
+        "Nothing was accepted. 2027-02-28, Inside Arrival: This explanation or its gap has changed"
+      )
+    }
+
+    expect tab.is_visible("90,000 lost: Duplicates removed") and ticks(tab) == "xxox"
+    expect lenas_lines(us, saturday) == [] and lenas_lines(us, sunday) == []
+    tab.click("Accept 3 selected")
+    expect tab.texts(css(".explanation h3")) == ["90,000 lost: Duplicates removed"]
+  })
+}
+
+test "one that a new count has reopened can be ticked" {
+  play(() => {
+    us = usual_sunday()
+    enter(us.ann, arrival, 1_000_010, 900_000)
+    tab = us.lena.open_tab(queue_path)
+    tab.click(css(box))
+    tab.click("Accept 1 selected")
+    expect tab.is_visible("Accepted 1 explanation.")
+
+    tab.visit(sunday_path)
+    expect tab.texts(css(".gap .left"))[0] == "10 unexplained"
+    expect verdicts(tab)
+      == ["over at 0.001%", "within at 0.050%", "clear", "within at 0.050%", "clear"]
+  })
+}
+
+test "no more than 200 can be ticked or accepted at once" {
+  set_time_limit(2m)
+  play(() => {
+    us = set_up_with_filtering()
+    set_usual_tolerances(us.admin)
+    enter_usual_day_counts(us)
+    gap = Seen.of(gap_at(us.bo, "1-1").version)
+    for _ in 0..201 { us.bo.send(Server.explain.propose(gap, duplicates(1))) }
+    expect accept_together(us.lena, in_review(us.lena)) fails e
+      and e.message == "Select from 1 to 200 explanations."
+
+    tab = us.lena.open_tab(queue_path)
+    tab.click(box_of_card(200))
+    tab.click("Select all")
+    expect ticks(tab) == "{"x".repeat(200)}o" and tab.is_disabled(box_of_card(200))
+    tab.click(box_of_card(0))
+    expect tab.is_enabled(box_of_card(200))
+    tab.click(box_of_card(0))
+
+    tab.click("Accept 200 selected")
+    expect tab.is_visible("Accepted 200 explanations.") and ticks(tab) == "o"
+    expect gap_at(us.bo, "1-1").step.gap?.unexplained == 99_800
+    expect in_review(us.lena).map(it => it.number) == [200]
+  })
+}
