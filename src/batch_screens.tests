@@ -6,12 +6,14 @@ import ./batches {
   accept_together, backlog_since, in_review, lenas_lines, revise_to, saturday, usual_lines,
 }
 import ./days { stats, sunday_path }
-import ./exchange { arrival, enter, february, gap_at, sunday }
+import ./exchange { accept, arrival, enter, february, gap_at, propose, sunday }
 import ./explain
 import ./ledger { duplicates }
 import ./main { play }
+import ./review
 import ./usual_day {
-  enter_usual_day_counts, set_up_with_filtering, set_usual_tolerances, usual_sunday,
+  enter_unreviewed_day, enter_usual_day_counts, set_up_with_filtering, set_usual_tolerances,
+  usual_sunday,
 }
 import ./verdicts { total_at, verdicts }
 
@@ -161,5 +163,87 @@ test "no more than 200 can be ticked or accepted at once" {
     expect tab.is_visible("Accepted 200 explanations.") and ticks(tab) == "o"
     expect gap_at(us.bo, "1-1").step.gap?.unexplained == 99_800
     expect in_review(us.lena).map(it => it.number) == [200]
+  })
+}
+
+test "a card has a box just when its Accept button can be pressed" {
+  play(() => {
+    us = backlog_since(28)
+    _ = propose(us.lena, "1-2", 50)
+    _ = propose(us.ann, "1-1", 50)
+    tab = us.lena.open_tab(queue_path)
+    tab.click("Select all")
+    expect ticks(tab) == "xx-x"
+    tab.click("Accept 3 selected")
+    expect tab.screen().contains("2027-02-28, Inside Arrival: Together, those that you selected")
+    expect ticks(tab) == "xx-x"
+
+    // Ann's no longer fits once Bo's is accepted.
+    tab.click("Accept 100,000 lost")
+    expect ticks(tab) == "x--"
+    tab.click("Accept 1 selected")
+    expect ticks(tab) == "--" and buttons(tab) == []
+  })
+}
+
+test "a tick doesn't come back when its gap does, or when its explanation returns to the queue" {
+  play(() => {
+    us = backlog_since(28)
+    tab = us.lena.open_tab(queue_path)
+    tab.click("Select all")
+    tab.click(each("In review (2)", "All"))
+    if each(true, false) {
+      enter(us.ann, arrival, 1_000_010, 900_000)
+      wait(5s)
+      enter(us.ann, arrival, 1_000_000, 900_000)
+    } else {
+      accept(us.admin, in_review(us.admin)[0])
+      wait(5s)
+      us.admin.send(Server.review.reopen(Seen.of(gap_at(us.admin, "1-1").explanations[0].version)))
+    }
+
+    wait(5s)
+    tab.click("In review (2)")
+    expect ticks(tab) == "ox" and tab.is_enabled("Accept 1 selected")
+  })
+}
+
+test "a newcomer isn't ticked, and a change that leaves a gap's size alone leaves its tick" {
+  play(() => {
+    us = backlog_since(28)
+    tab = us.lena.open_tab(queue_path)
+    tab.click("Select all")
+    _ = enter_unreviewed_day(us, day: saturday)
+    enter(us.ann, arrival, 1_000_010, 900_010)
+    expect becomes_true(5s, () => ticks(tab) == "ooxx")
+    wait(1s)
+    tab.click("Accept 2 selected")
+    expect lenas_lines(us, saturday) == [] and lenas_lines(us, sunday) == usual_lines
+  })
+}
+
+test "no tick is put back on an explanation that was revised while the person was away" {
+  play(() => {
+    us = backlog_since(28)
+    tab = us.lena.open_tab(queue_path)
+    for at in 0..2 { tab.click(box_of_card(at)) }
+    tab.click("Overview")
+    revise_to(us.bo, in_review(us.bo)[0], 90_000)
+    tab.back()
+    if each(true, false) { tab.reload() }
+    wait(5s)
+    expect ticks(tab) == "oo" and tab.is_disabled("Accept 0 selected")
+  })
+}
+
+test "a batch whose reply is lost is accepted once, and says so" {
+  play(() => {
+    us = backlog_since(28)
+    tab = us.lena.open_tab(queue_path)
+    tab.click("Select all")
+    tab.set_network(:lost_reply(1))
+    tab.click("Accept 2 selected")
+    expect becomes_true(30s, () => tab.is_visible("Accepted 2 explanations."))
+    expect lenas_lines(us, sunday) == usual_lines
   })
 }
