@@ -6,6 +6,7 @@ import random
 import time { Date }
 import server/scenarios { TestClient }
 import ../share/reasons { Reason }
+import ./batches { accept_together }
 import ./closing { close_days, reopen_day }
 import ./counts
 import ./exchange { enter, gap_at, set_up, sunday, today }
@@ -46,6 +47,7 @@ type Move =
   | revise
   | withdraw
   | accept
+  | accept_batch
   | reject
   | reopen
   | tolerate
@@ -63,6 +65,7 @@ data Call {
   number: Int,
   details: Details,
   percent: Int,
+  batch: List<(Int, Int)> = [],  // each has a day's position and an explanation's number
 }
 
 // ## The model
@@ -118,6 +121,11 @@ fn after_call(days: [Day], at: Int, call: Call) -> List<Day>? {
   if call.move is :tolerate {
     if call.person != 4 { return none }
     for later in at..days.size { changed[later].percents[call.step] = call.percent }
+  } else if call.move is :accept_batch {
+    if not (1 <= call.batch.size <= 200) { return none }
+    for (i, number) in call.batch {
+      changed[i] = try changed[i].after(Call { ..call, move: :accept, number })
+    }
   } else {
     changed[at] = try days[at].after(call)
   }
@@ -208,6 +216,12 @@ fn send(caller: TestClient, date: Date, day: Day, call: Call) {
     :count => return enter(caller, call.stage + 1, call.received, call.sent, day: date)
     :tolerate =>
       return caller.send(Server.tolerances.set(step_ids[call.step], Tolerance(call.percent), date))
+    :accept_batch => {
+      shown = caller.send(Server.inbox.of_period(both_days))
+      return accept_together(caller, call.batch.map(((i, number)) => {
+        shown.first_where(it => it.id == "{dates[i]}/{number}")?.version else never
+      }))
+    }
     :close => return close_days(caller, [date])
     :reopen_day => return reopen_day(caller, day: date)
     else => {}
@@ -229,7 +243,7 @@ fn send(caller: TestClient, date: Date, day: Day, call: Call) {
     :accept => caller.send(Server.review.accept(Seen.of(shown.version)))
     :reject => caller.send(Server.review.reject(Seen.of(shown.version), "No."))
     :reopen => caller.send(Server.review.reopen(Seen.of(shown.version)))
-    :count | :propose | :tolerate | :close | :reopen_day => never
+    :count | :propose | :accept_batch | :tolerate | :close | :reopen_day => never
   }
 }
 
@@ -333,6 +347,16 @@ const narrow_gaps = Mix {
   clears_queue: true,
 }
 
+// More is proposed than decided, so that a queue builds up.
+const backlog = Mix {
+  ..wide_gaps,
+  moves: [
+    :propose, :propose, :propose, :propose, :propose, :accept_batch, :accept_batch, :count, :revise,
+    :reject, :reopen,
+  ],
+  largest_amount: 2,
+}
+
 const some_percents = [0, 5, 9, 10, 10, 10]
 
 // Most calls come from someone who may make them, or little would ever be accepted.
@@ -350,7 +374,7 @@ fn random_call(edit rng: random.Rng, mix: Mix, day: Day) -> Call {
     :count => stage
     :propose => rng.below(5)
     :revise | :withdraw => day.claims[number].author
-    :accept | :reject | :reopen | :close | :reopen_day => 3 + rng.below(2)
+    :accept | :accept_batch | :reject | :reopen | :close | :reopen_day => 3 + rng.below(2)
     :tolerate => 4
   }
 
@@ -371,8 +395,22 @@ fn random_call(edit rng: random.Rng, mix: Mix, day: Day) -> Call {
   }
 }
 
-// Returns how many days were closed.
-fn compare_with_model(mix: Mix, edit rng: random.Rng) -> Int {
+// Most of it is in review and fits, though perhaps not all together.
+fn random_batch(edit rng: random.Rng, days: [Day]) -> List<(Int, Int)> {
+  var batch = List<(Int, Int)>()
+  for i, day in days {
+    for number, one in day.claims {
+      odds = if is_in_review(one) and day.fits(one) { 2 } else { 60 }
+      if rng.below(odds) == 0 { batch.push((i, number)) }
+    }
+  }
+
+  rng.shuffle(edit batch)
+  batch
+}
+
+// Returns the calls that were allowed.
+fn compare_with_model(mix: Mix, edit rng: random.Rng) -> List<Call> {
   us = set_up()
   clients = [copy us.ann, copy us.bo, copy us.cy, copy us.lena, copy us.admin]
   var days = dates.map(date => Day {
@@ -393,14 +431,15 @@ fn compare_with_model(mix: Mix, edit rng: random.Rng) -> Int {
     us.admin.send(Server.tolerances.set(id, Tolerance(mix.first_percent), sunday))
   }
 
-  var closings = 0
+  var allowed = List<Call>()
   for _ in 0..100 {
     i = rng.below(2)
-    call = random_call(edit rng, mix, days[i])
+    var call = random_call(edit rng, mix, days[i])
+    if call.move is :accept_batch { call.batch = random_batch(edit rng, days) }
     if after_call(days, i, call) is some(changed) {
       send(clients[call.person], dates[i], days[i], call)
       days = changed
-      if call.move is :close { closings += 1 }
+      allowed.push(call)
     } else {
       expect send(clients[call.person], dates[i], days[i], call) fails e
         and e.kind is :forbidden | :invalid
@@ -411,7 +450,7 @@ fn compare_with_model(mix: Mix, edit rng: random.Rng) -> Int {
     expect_same_lists(clients[viewer], viewer, days)
   }
 
-  closings
+  allowed
 }
 
 test "the server allows, refuses and shows what a plain model does" with scenarios {
@@ -426,9 +465,23 @@ test "it follows the model too as tolerances are set, and days are closed and re
   var closings = 0
   for seed in 1..=12 {
     var rng = random.new(seed)
-    play(() => { closings += compare_with_model(narrow_gaps, edit rng) })
+    play(() => {
+      closings += compare_with_model(narrow_gaps, edit rng).count(it => it.move is :close)
+    })
   }
 
   // Otherwise the runs would say little about closed days.
   expect closings >= 12
+}
+
+test "and as explanations are accepted in batches" with scenarios {
+  set_time_limit(2m)
+  var allowed = List<Call>()
+  for seed in 1..=8 {
+    var rng = random.new(seed)
+    play(() => { allowed += compare_with_model(backlog, edit rng) })
+  }
+
+  // Otherwise the runs would say little about batches that span both days.
+  expect allowed.count(call => Set.of(call.batch.map(it => it.0)).size == 2) >= 8
 }
