@@ -1,4 +1,4 @@
-// Starts the built server for a script, and calls it as its admin.
+// Starts the built server for a script, and calls it as whoever signed in last.
 import assert from "node:assert/strict";
 import { spawn } from "node:child_process";
 import { randomUUID } from "node:crypto";
@@ -7,13 +7,15 @@ import { setTimeout as sleep } from "node:timers/promises";
 
 const { PROGRAM, URL } = process.env;
 const admin = { email: "admin@example.com", password: "a-long-password" };
-let server, cookie = "";
+let server, cookie = "", printed = "";
 
 process.on("exit", () => server?.kill("SIGKILL"));
 
-export async function start() {
+export async function start({ printsMail = false } = {}) {
   const env = { ...process.env, ADMIN_EMAIL: admin.email, ADMIN_PASSWORD: admin.password };
-  server = spawn(PROGRAM, { env, stdio: "ignore" });
+  if (printsMail) env.SMTP = "log";
+  server = spawn(PROGRAM, { env, stdio: printsMail ? "pipe" : "ignore" });
+  for (const stream of [server.stdout, server.stderr]) stream?.on("data", text => printed += text);
   for (let tries = 0; tries < 300; tries++) {
     if (await fetch(`${URL}/healthz`).then(reply => reply.ok, () => false)) return;
     await sleep(100);
@@ -46,6 +48,16 @@ export async function call(name, args = {}) {
 export async function signIn() {
   await call("account/sign_in", admin);
   return JSON.parse(await call("people/list"))[0].id;
+}
+
+// The admin invites a lead, who then signs in. The server has to have been started with `printsMail`.
+export async function becomeLead() {
+  const [email, password] = ["lena@example.com", "another-long-password"];
+  await call("people/invite", { name: "Lena", email, role: "lead" });
+  const code = () => printed.match(/reset#(\w+)"/)?.[1];
+  for (let tries = 0; tries < 300 && !code(); tries++) await sleep(100);
+  await call("reset/set_password", { code: code(), password });
+  await call("account/sign_in", { email, password });
 }
 
 export const daysAgo = days => new Date(Date.now() - days * 86_400_000).toISOString().slice(0, 10);
