@@ -26,6 +26,10 @@ pub fn save_day(edit db: State, edit tx: Tx, day: Date, ledger: Ledger) {
   changes = changes_between(db.ledger_for(day), ledger)
   for done, change in changes {
     invariant db.history.count_in(:under(day)) == (old db).history.count_in(:under(day)) + done
+    invariant every other: Date {
+      other == day or db.history.count_in(:under(other)) == (old db).history.count_in(:under(other))
+    }
+
     invariant every earlier in changes[..done] {
       any id: Text {
         (old db).history.row((day, id)) is none and db.history.row((day, id))?.change == earlier
@@ -41,6 +45,44 @@ pub fn save_day(edit db: State, edit tx: Tx, day: Date, ledger: Ledger) {
   }
 
   db.days.put(day, ledger)
+}
+
+// Saves each of several days in that way, and touches no other.
+pub fn save_days(edit db: State, edit tx: Tx, ledgers: Map<Date, Ledger>) {
+  claim identical(db, State { ..old db, days: db.days, history: db.history })
+  claim has_only_added(old db, db, stamp(old tx))
+  claim every day: Date { is_saved_as(old db, db, day, ledgers.get(day)) }
+
+  for day, ledger in ledgers {
+    invariant identical(db, State { ..old db, days: db.days, history: db.history })
+    invariant stamp(tx) == stamp(old tx) and has_only_added(old db, db, stamp(tx))
+    invariant every other: Date {
+      is_saved_as(old db, db, other, if _rest.has(other) { none } else { ledgers.get(other) })
+    }
+
+    save_day(edit db, edit tx, day, ledger)
+  }
+}
+
+spec fn has_only_added(before: State, after: State, by: Stamp) -> Bool {
+  every key: (Date, Text) {
+    after.history.row(key) == before.history.row(key)
+      or (before.history.row(key) is none and after.history.row(key)?.stamp == by)
+  }
+}
+
+// A day that's given no ledger stays as it was.
+spec fn is_saved_as(before: State, after: State, day: Date, given: Ledger?) -> Bool {
+  lines = after.history.count_in(:under(day)) - before.history.count_in(:under(day))
+  match given {
+    none => identical(after.days.row(day), before.days.row(day)) and lines == 0
+    some(ledger) => identical(after.days.row(day), given)
+      and (lines > 0 or not changes_explanations(before, day, ledger))
+  }
+}
+
+pub spec fn changes_explanations(db: State, day: Date, ledger: Ledger) -> Bool {
+  any number, one in ledger.explanations { db.ledger_for(day).explanations.get(number) != one }
 }
 
 // `what` follows the person's name in a sentence.

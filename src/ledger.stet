@@ -28,7 +28,7 @@ pub type Ledger {
     }
   }
   // No gap is explained by more than its size.
-  // allow(slow-guard): a lead accepts each of these by hand, so a day has only tens of them.
+  // allow(slow-guard): a day usually has tens of these, and a server starts on 2,000 in a second.
   claim every one in @explanations {
     if one.status is :accepted {
       @explanations.sum(other => other.accepted_at(one.place))
