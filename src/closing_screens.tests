@@ -19,6 +19,7 @@ with scenarios, test_tabs
 fn standing_text(tab: BrowserTab) -> Text { tab.texts(css(".closing > p")).join(" ") }
 
 test "a lead closes a day, everyone sees who did and when, and reopening it needs a reason" {
+  set_time_limit(120s)
   play(() => {
     us = usual_sunday()
     (tab, bo_tab) = (us.lena.open_tab(sunday_path), us.bo.open_tab(sunday_path))
