@@ -109,7 +109,7 @@ test "an invitation can't take the name of another account, even an invited or d
   })
 }
 
-fn names(staff: TestClient) -> List<Text> { staff.send(Server.people.list()).map(it => it.name) }
+pub fn names(staff: TestClient) -> List<Text> { staff.send(Server.people.list()).map(it => it.name) }
 
 test "an admin who is added at startup takes the first name that's free" with scenarios {
   play(() => {

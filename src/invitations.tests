@@ -1,0 +1,69 @@
+// What becomes of an invitation when the admin who sent it is disabled or demoted.
+import test_tabs { css, open_tab }
+import server/scenarios { TestClient, anonymous, checkpoint, kill, start, wait }
+import ./account { mailed_code, signed_in }
+import ./main { play }
+import ./people { id_of, invited, names }
+import ./reset
+import ./roles { Role }
+
+with scenarios
+
+// Returns the code in their link.
+pub fn invite(sender: TestClient, name: Str, role: Role = :engineer) -> Text {
+  since = checkpoint()
+  sender.send(Server.people.invite(name, "{name.lower_ascii()}@example.com", role))
+  mailed_code(name, since)
+}
+
+// Returns whether the link worked.
+pub fn use_link(code: Str) -> Bool {
+  anonymous().send(Server.reset.set_password(code, "a-password")) catch e {
+    expect e.code == "bad-link"
+    return false
+  }
+
+  true
+}
+
+test "disabling an admin deletes their open invitations, and no others" with test_tabs {
+  play(() => {
+    ((ada, _), (dee, dee_id)) = (invited("Ada", :admin), invited("Dee", :admin))
+    eves_link = invite(dee, "Eve", :admin)
+    expect use_link(invite(dee, "Fay"))
+    guss_link = invite(ada, "Gus")
+    kill()
+    start([])
+
+    office = ada.open_tab("/people")
+    office.click("Disable dee@example.com")
+    expect not use_link(eves_link)
+    expect not office.screen().contains("Eve")
+
+    (visitor, since) = (open_tab("/"), checkpoint())
+    visitor.click("Forgot your password?")
+    visitor.type("Email", "eve@example.com")
+    wait(11m)  // by when a link that still worked could be sent again
+    visitor.click("Send a link")
+    wait(1m)
+    expect since.outgoing_calls("MAIL").is_empty()
+    expect signed_in("Fay").send(Server.account.me()).name == "Fay" and use_link(guss_link)
+
+    ada.send(Server.people.set_disabled(dee_id, false))
+    expect names(ada) == ["Admin", "Ada", "Dee", "Fay", "Gus"] and not use_link(eves_link)
+    expect use_link(invite(ada, "Eve"))
+  })
+}
+
+test "so does demoting one, apart from an invitation that someone else has sent again" {
+  play(() => {
+    ((ada, _), (dee, dee_id)) = (invited("Ada", :admin), invited("Dee", :admin))
+    (eves_link, old_link) = (invite(dee, "Eve"), invite(dee, "Hal"))
+    new_link = invite(ada, "Hal")
+    ada.send(Server.people.set_role(dee_id, :lead))
+    expect not use_link(eves_link)
+    ada.send(Server.people.set_role(dee_id, :admin))
+    expect names(ada) == ["Admin", "Ada", "Dee", "Hal"]
+    expect not use_link(old_link) and use_link(new_link)
+  })
+}
