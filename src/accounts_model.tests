@@ -115,7 +115,7 @@ fn Model.expect_same_people(self) {
   for person in listed {
     account = @accounts[person.name]
     expect (person.role, person.is_disabled) == (account.role, account.is_disabled)
-    expect person.is_invited == (account.sender is not none)
+    expect person.is_invited == (account.sender is not none) and person.invited_by == account.sender
   }
 }
 

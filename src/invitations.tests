@@ -36,6 +36,8 @@ test "disabling an admin deletes their open invitations, and no others" with tes
     start([])
 
     office = ada.open_tab("/people")
+    expect office.texts(css("main li small"))[3..]
+      == ["admin, invited by Dee", "engineer", "engineer, invited by Ada"]
     office.click("Disable dee@example.com")
     expect not use_link(eves_link)
     expect not office.screen().contains("Eve")

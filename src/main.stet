@@ -11,6 +11,7 @@ import server/config
 import server/earlier_pages
 import server/http
 import server/members
+import server/password_reset
 import server/saved_state
 import ./access
 import ./people
@@ -22,6 +23,10 @@ claim never uses members.as_staff except [access.account_permission]
 claim never uses members.allowed_by_app
 claim never uses members.as_self
 claim never uses members.add_account
+
+// Each new invitation has its sender recorded.
+claim never uses password_reset.invite except [people.Invitation.save]
+claim never uses password_reset.invite_by_hand
 
 fn main() {
   system.private_file_modes()  // so that this machine's other users can't read what it saves

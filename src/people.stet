@@ -45,17 +45,20 @@ pub data Person {
   email: Text,
   role: Role,
   is_invited: Bool,
+  invited_by: Text?,  // who sent their open invitation, if that's known
   is_disabled: Bool,
   may_change: Bool,
 }
 
 export query list(staff: Staff) -> List<Person> {
+  db = database.state()
   database.members().list().items.map(member => Person {
     id: member.id,
-    name: account.name_of(database.state(), member.id),
+    name: account.name_of(db, member.id),
     email: member.name,
     role: roles.with_rank(member.role),
     is_invited: member.invited,
+    invited_by: db.inviters.get(member.id).map(sender => account.name_of(db, sender)),
     is_disabled: member.disabled,
     may_change: access.may_manage_accounts(staff.role) and member.id != staff.id,
   })
@@ -83,6 +86,7 @@ Invitation is backend.Change {
     }
 
     db.names.put(member.id, @name)
+    db.inviters.put(member.id, tx.user_id)
   }
 }
 
@@ -91,6 +95,7 @@ export mutation withdraw(staff: Staff, edit db: State, edit tx: Tx, id: Text) {
   permission = access.account_permission(staff, tx)
   members.withdraw_invitation(edit tx, id, permission, database)
   db.names.remove(id)
+  db.inviters.remove(id)
 }
 
 export mutation set_role(staff: Staff, edit _db: State, edit tx: Tx, id: Text, role: Role) {

@@ -80,7 +80,7 @@ test "a lead reads the People screen, but can't invite, delete, disable or enabl
 
     tab = lena.open_tab("/people")
     expect tab.texts(css("main li small"))
-      == ["admin", "lead", "engineer", "engineer, disabled", "engineer, invited"]
+      == ["admin", "lead", "engineer", "engineer, disabled", "engineer, invited by Admin"]
     expect tab.count(css("main button, main input, main select")) == 0
   })
 }
@@ -109,7 +109,9 @@ test "an invitation can't take the name of another account, even an invited or d
   })
 }
 
-pub fn names(staff: TestClient) -> List<Text> { staff.send(Server.people.list()).map(it => it.name) }
+pub fn names(staff: TestClient) -> List<Text> {
+  staff.send(Server.people.list()).map(it => it.name)
+}
 
 test "an admin who is added at startup takes the first name that's free" with scenarios {
   play(() => {

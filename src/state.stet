@@ -50,6 +50,10 @@ pub data OldPipeline { stages: List<StageId>, first_day: Date, replaced_on: Date
 pub type State {
   // By user id. Show these to others, and not email addresses.
   pub names: store.Table<Text, UserName> = store.Table(),
+
+  // Who last sent each open invitation, by the id of whoever it's for. One that was sent before
+  // these were recorded has no row.
+  pub inviters: store.Table<Text, Text> = store.Table(),
   pub stages: store.Table<StageId, Stage> = store.Table(),
 
   // The stages that requests pass through now, in order. Any other stage is retired.
@@ -141,7 +145,7 @@ pub State is saved_state.Stored {
   // This runs after every change. If a rule is broken, nothing is saved. A rule that has a
   // `proved require` is also proved never to be broken, by any mutation.
   fn rules(before: State, after: State, edit tx: saved_state.Tx) {
-    State { names, stages, pipeline, old_pipelines, settings, days, history } = after
+    State { names, inviters, stages, pipeline, old_pipelines, settings, days, history } = after
 
     // People and the pipeline.
     only_own_name = names.all_changes(before.names, (member_id, _, _) => member_id == tx.user_id)
@@ -160,6 +164,10 @@ pub State is saved_state.Stored {
 
     kept_names = tx.keeps_rule("no account is given another's name", are_names_free)
     proved require kept_names
+
+    is_sent_by_caller = inviters.all_new_values(before.inviters, it => it, id => id == tx.user_id)
+    kept_senders = tx.keeps_rule("an invitation is in its sender's name", is_sent_by_caller)
+    proved require kept_senders
 
     is_same_pipeline = pipeline == before.pipeline
       and old_pipelines == before.old_pipelines

@@ -107,6 +107,11 @@ test "no account is given another's name, though two that already share one go o
   })
 }
 
+test "an invitation is in its sender's name" {
+  expect verdict("bo", :admin, current => current.inviters.put("eve", "ann"))
+    == "an invitation is in its sender's name"
+}
+
 test "only an admin can change the pipeline or its teams" {
   role = each(Role.engineer, Role.lead, Role.admin)
   expected = if role is :admin {

@@ -57,6 +57,7 @@ view PersonRow(person: Person) {
       <small>
         {person.role.name}
         if person.is_invited { ", invited" }
+        if person.invited_by is some(sender) { " by {sender}" }
         if person.is_disabled { ", disabled" }
       </small>
     </div>
