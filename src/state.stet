@@ -169,6 +169,15 @@ pub State is saved_state.Stored {
     kept_senders = tx.keeps_rule("an invitation is in its sender's name", is_sent_by_caller)
     proved require kept_senders
 
+    // Accounts aren't part of the State, so this can't look at just those that changed.
+    are_senders_admins = inviters.all().values().all(id => {
+      tx.members.get(id) is some(sender)
+        and sender.role >= Role.admin.rank()
+        and not sender.disabled
+    })
+
+    tx.guard_rule("an open invitation's sender is an admin who can sign in", are_senders_admins)
+
     is_same_pipeline = pipeline == before.pipeline
       and old_pipelines == before.old_pipelines
       and stages.all_changes(before.stages, (_, _, _) => false)

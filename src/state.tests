@@ -112,6 +112,15 @@ test "an invitation is in its sender's name" {
     == "an invitation is in its sender's name"
 }
 
+// Nobody has an account in these tests.
+test "an open invitation's sender is an admin who can sign in" {
+  var before = sample_state()
+  before.inviters.insert("eve", "ann")
+  expect verdict("bo", :admin, before: before, _ => {})
+    == "an open invitation's sender is an admin who can sign in"
+  expect verdict("bo", :admin, before: before, current => current.inviters.remove("eve")) == allowed
+}
+
 test "only an admin can change the pipeline or its teams" {
   role = each(Role.engineer, Role.lead, Role.admin)
   expected = if role is :admin {
