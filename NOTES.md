@@ -8,6 +8,7 @@ Who may do what:
 
 - Only people who were invited can sign in, and a visitor sees nothing. Everyone who is signed in sees every count, gap and explanation.
 - Only an admin decides who can sign in: only they invite, resend or delete an invitation, disable, enable or give a role. Leads can read the People screen.
+- No invitation gives a way in once its sender is disabled or no longer an admin, unless it's from before senders were recorded.
 - No account is given the name of another, even one that's invited or disabled. Accounts that already share a name go on working.
 - Only a stage's team can enter, correct or clear its counts. That goes for leads and admins too.
 - Anyone who is signed in can explain any gap, in their own name. Only its author can reword or withdraw an explanation.
@@ -38,7 +39,8 @@ The figures:
 ## Other things that a user would notice
 - Names of people, and of stages, are the same if they differ only in case, in the spaces around them, or in how an accent was typed.
 - Inviting an address again sends a new link, under the name that's typed then. That's refused like any invitation if another account has the name, even if the two already shared it.
-- An invitation that a lead sent, while leads still could, goes on working, and so does any account that came of one.
+- An invitation belongs to whoever sent it last, and the People screen says who that was. Disabling or demoting them deletes it in the same change, unless it's been accepted. Enabling or promoting them brings none back.
+- An invitation from before senders were recorded belongs to nobody until it's sent again. It goes on working, even if a lead sent it, and so does any account that came of one.
 - An admin who is added at startup takes the first free name of "Admin", "Admin 2" and so on.
 - A gap is the earlier count minus the later one. A positive one is shown as "lost", and a negative one as "extra".
 - Days run on UTC, for every team.

@@ -1,4 +1,5 @@
 // What becomes of an invitation when the admin who sent it is disabled or demoted.
+import tasks
 import test_tabs { css, open_tab }
 import server/scenarios { TestClient, anonymous, checkpoint, kill, start, wait }
 import ./account { mailed_code, signed_in }
@@ -40,7 +41,7 @@ test "disabling an admin deletes their open invitations, and no others" with tes
       == ["admin, invited by Dee", "engineer", "engineer, invited by Ada"]
     office.click("Disable dee@example.com")
     expect not use_link(eves_link)
-    expect not office.screen().contains("Eve")
+    expect not office.screen().contains("eve@example.com")
 
     (visitor, since) = (open_tab("/"), checkpoint())
     visitor.click("Forgot your password?")
@@ -67,5 +68,34 @@ test "so does demoting one, apart from an invitation that someone else has sent 
     ada.send(Server.people.set_role(dee_id, :admin))
     expect names(ada) == ["Admin", "Ada", "Dee", "Hal"]
     expect not use_link(old_link) and use_link(new_link)
+  })
+}
+
+test "an invitation that's sent or accepted as its sender goes is either an account or gone" {
+  play(() => {
+    (admin, (dee, dee_id)) = (signed_in("admin"), invited("Dee", :admin))
+    eves_link = invite(dee, "Eve", :admin)
+    removal = each(Server.people.set_disabled(dee_id, true), Server.people.set_role(dee_id, :lead))
+    simulate(only: [], () => {
+      replies = tasks.map_index(3, i => match i {
+        0 => anonymous().post_call(Server.reset.set_password(eves_link, "a-password"))
+        1 => dee.post_call(Server.people.invite("Hal", "hal@example.com", :admin))
+        else => admin.post_call(removal)
+      })
+
+      expect replies[2].status() == 200
+      expect names(admin).has("Eve") == (replies[0].status() == 200)
+      expect not admin.send(Server.people.list()).any(it => it.is_invited)
+    })
+  })
+}
+
+test "an admin and their invitations go together, even if the server crashes or its disk fails" {
+  play(() => {
+    (admin, (dee, dee_id)) = (signed_in("admin"), invited("Dee", :admin))
+    links = [invite(dee, "Eve"), invite(dee, "Hal")]
+    _ = simulate(() => admin.post_call(Server.people.set_disabled(dee_id, true)))
+    is_disabled = admin.send(Server.people.list()).any(it => it.is_disabled)
+    for link in links { expect use_link(link) != is_disabled }
   })
 }

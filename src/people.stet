@@ -90,23 +90,36 @@ Invitation is backend.Change {
   }
 }
 
-// Removes someone who hasn't accepted, which ends their link and frees their address.
 export mutation withdraw(staff: Staff, edit db: State, edit tx: Tx, id: Text) {
-  permission = access.account_permission(staff, tx)
+  delete_invitation(edit db, edit tx, id, access.account_permission(staff, tx))
+}
+
+// Removes someone who hasn't accepted, which ends their link and frees their name and address.
+fn delete_invitation(edit db: State, edit tx: Tx, id: Str, permission: members.Permission) {
   members.withdraw_invitation(edit tx, id, permission, database)
   db.names.remove(id)
   db.inviters.remove(id)
 }
 
-export mutation set_role(staff: Staff, edit _db: State, edit tx: Tx, id: Text, role: Role) {
-  permission = access.account_permission(staff, tx)
-  members.set_role(edit tx, id, role.rank(), permission, database)
+// Otherwise someone who is no longer an admin could come back by an address that they'd invited.
+fn delete_invitations_from(edit db: State, edit tx: Tx, id: Str, permission: members.Permission) {
+  for (invitee, sender) in db.inviters.all().to_list() {
+    if sender == id { delete_invitation(edit db, edit tx, invitee, permission) }
+  }
 }
 
-// For someone who has left. They're signed out and can't sign in, and their rows stay.
+export mutation set_role(staff: Staff, edit db: State, edit tx: Tx, id: Text, role: Role) {
+  permission = access.account_permission(staff, tx)
+  members.set_role(edit tx, id, role.rank(), permission, database)
+  if not access.may_manage_accounts(role.rank()) {
+    delete_invitations_from(edit db, edit tx, id, permission)
+  }
+}
+
+// For someone who has left. They're signed out and can't sign in, and what they entered stays.
 export mutation set_disabled(
   staff: Staff,
-  edit _db: State,
+  edit db: State,
   edit tx: Tx,
   id: Text,
   is_disabled: Bool,
@@ -114,6 +127,7 @@ export mutation set_disabled(
   permission = access.account_permission(staff, tx)
   if is_disabled {
     members.disable(edit tx, id, permission, database)
+    delete_invitations_from(edit db, edit tx, id, permission)
   } else {
     members.enable(edit tx, id, permission, database)
   }

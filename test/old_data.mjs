@@ -3,16 +3,13 @@
 // Arrival received 1,000 and sent 900, with that loss explained and accepted, Filtering has no
 // counts, and Billing received and sent 800.
 import assert from "node:assert/strict";
-import { execFileSync } from "node:child_process";
-import { mkdirSync } from "node:fs";
-import { call, signIn, start } from "./lib/server.mjs";
+import { call, signIn, start, unpack } from "./lib/server.mjs";
 
 const day = "2026-02-22";
 const period = { length: 14, until: day };
 const ask = async (name, args) => JSON.parse(await call(name, args));
 
-mkdirSync("data", { mode: 0o700 });
-execFileSync("tar", ["-xzf", `${import.meta.dirname}/lib/before_tolerances.tar.gz`, "--no-same-owner", "-C", "data"]);
+unpack("before_tolerances");
 await start();
 await signIn();
 

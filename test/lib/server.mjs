@@ -1,8 +1,9 @@
 // Starts the built server for a script, and calls it as whoever signed in last.
 import assert from "node:assert/strict";
-import { spawn } from "node:child_process";
+import { execFileSync, spawn } from "node:child_process";
 import { randomUUID } from "node:crypto";
 import { once } from "node:events";
+import { mkdirSync } from "node:fs";
 import { setTimeout as sleep } from "node:timers/promises";
 
 const { PROGRAM, URL } = process.env;
@@ -10,6 +11,12 @@ const admin = { email: "admin@example.com", password: "a-long-password" };
 let server, cookie = "", printed = "";
 
 process.on("exit", () => server?.kill("SIGKILL"));
+
+// Gives the server the data that an earlier build saved.
+export function unpack(name) {
+  mkdirSync("data", { mode: 0o700 });
+  execFileSync("tar", ["-xzf", `${import.meta.dirname}/${name}.tar.gz`, "--no-same-owner", "-C", "data"]);
+}
 
 export async function start({ printsMail = false } = {}) {
   const env = { ...process.env, ADMIN_EMAIL: admin.email, ADMIN_PASSWORD: admin.password };
