@@ -1,8 +1,11 @@
 import test_tabs { BrowserTab, css }
 import server/scenarios { kill, start }
-import ./exchange { auction, february, set_up, sunday }
+import ./closing { close_days, reopen_day }
+import ./exchange { arrival, auction, billing, enter, february, set_up, sunday }
 import ./main { play }
 import ./pipeline
+import ./usual_day { filtering, set_up_with_filtering }
+import ./verdicts { drawer }
 
 with scenarios, test_tabs
 
@@ -71,6 +74,46 @@ test "only an admin sets a tolerance, and only for a step that the pipeline has 
 
     expect us.bo.send(Server.tolerances.list()).settings.map(it => it.step_title)
       == ["Arrival → Auction"]
+  })
+}
+
+test "a wrong tolerance can be corrected after its step has left the pipeline" {
+  play(() => {
+    (us, saturday) = (set_up_with_filtering(), february(27))
+    for day in [saturday, sunday] {
+      enter(us.ann, arrival, 1_000_000, 1_000_000, day: day)
+      enter(us.bo, filtering, 960_000, 960_000, day: day)
+      enter(us.cy, billing, 960_000, 960_000, day: day)
+    }
+
+    us.admin.send(Server.tolerances.set("1-2", 5, february(1)))
+    close_days(us.lena, [saturday])
+    us.admin.send(Server.pipeline.set_retired(filtering, true))
+    expect drawer(us.lena, "1-2") == ["5%", "50,000", "within at 4.000%"]
+
+    tab = us.admin.open_tab("/pipeline")
+    tab.click("Set the tolerance for Arrival → Filtering")
+    tab.type("Percent", "0.05")
+    tab.type("From", "2027-02-01")
+    tab.click("Save")
+    expect tab.texts(css(".tolerances li > div")) == [
+      "Inside Arrival",
+      "Arrival → Billing",
+      "Inside Billing",
+      "Arrival → Filtering no longer in the pipeline",
+    ]
+    expect todays_tolerances(tab)[3] == "0.05% today"
+
+    corrected: List<Text> = ["0.05%", "500", "over at 4.000%"]
+    expect drawer(us.lena, "1-2") == corrected
+    expect close_days(us.lena, [sunday]) fails e and e.message.contains("1 gap is over its limit")
+    expect drawer(us.lena, "1-2", day: saturday)[1] == "50,000"
+    reopen_day(us.lena, day: saturday)
+    expect drawer(us.lena, "1-2", day: saturday) == corrected
+
+    expect us.admin.send(Server.tolerances.set("2-3", 1, sunday)) fails e
+      and e.message == "That step is no longer in the pipeline."
+    expect us.lena.send(Server.tolerances.set("1-2", 1, sunday)) fails e and e.kind is :forbidden
   })
 }
 
