@@ -6,6 +6,7 @@ import ./access
 import ./account
 import ./figures
 import ./history
+import ./roles { Role }
 import ./state { State }
 import ./tally { Place, Tally, is_step }
 import ./tolerance { Setting, Tolerance, tolerance_on }
@@ -25,7 +26,21 @@ pub data ShownSetting {
 // `settings` has those of steps that have left the pipeline too. The newest comes first.
 pub data ToleranceList { steps: List<CurrentStep>, settings: List<ShownSetting>, may_set: Bool }
 
+// Past days still follow the settings of a step that has left, so those have to stay correctable.
+spec fn is_settable(db: State, place: Place) -> Bool {
+  is_step(db.pipeline, place)
+    or any setting in db.settings.all().values() { setting.place == place }
+}
+
 export query list(user: User, db: State, now: Now) -> ToleranceList {
+  claim if succeeds {
+    every place: Place {
+      if is_settable(db, place) {
+        any step in result.steps { step.id == place.id() }
+      }
+    }
+  }
+
   settings = db.settings.all().values()
   ToleranceList {
     steps: current_places(db).map(place => CurrentStep {
@@ -52,6 +67,9 @@ fn shown(db: State, number: Int, setting: Setting) -> ShownSetting {
 }
 
 export mutation set(edit db: State, edit tx: Tx, step_id: Text, tolerance: Tolerance, start: Date) {
+  claim succeeds
+    == (tx.role >= Role.admin.rank()
+      and any place: Place { place.id() == step_id and is_settable(old db, place) })
   claim if succeeds {
     db.settings.row((old db).settings.count_in(:all) + 1) is some(made)
       and made.place.id() == step_id
