@@ -72,7 +72,8 @@ Accepting several at once:
 
 Tolerances:
 
-- A tolerance is from 0 to 10 percent, with up to three decimals. It's given to a step of the current pipeline, with a start day that may be past or future.
+- A tolerance is from 0 to 10 percent, with up to three decimals. It's given to a step of the current pipeline, or to one that already has a setting, with a start day that may be past or future.
+- The Pipeline screen lists the steps that have left and have a setting after the current ones, in the order that they were first set, marked "no longer in the pipeline".
 - A day uses the step's most recently made setting whose start isn't after it, or else 0. So a new setting with an early start overrides older ones with later starts.
 - A handover's settings belong to its two stages, in that order, and outlast changes to the pipeline. Settings aren't in any day's history.
 - A known gap's limit is that percentage of its earlier count, rounded down. It's "clear" if nothing is unexplained, "within" if what's unexplained, lost or extra, is no more than the limit, and otherwise "over". What's in review is still unexplained.

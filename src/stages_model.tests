@@ -17,6 +17,7 @@ import ./people { id_of }
 import ./period { Period }
 import ./pipeline { StageDetails }
 import ./spreadsheet
+import ./tolerances
 
 // Days are numbered from 22 February, so a scene starts on day 7.
 const day_count = 12
@@ -35,6 +36,7 @@ data Model {
   today: Int = 7,
   pipeline: List<Int> = [],
   stage_count: Int = 0,
+  set_steps: List<(Int, Int)> = [],  // those that have a tolerance, in the order that they got one
 }
 
 // ## The model
@@ -158,6 +160,17 @@ fn Model.restage(edit self, admin: TestClient, at: Int) {
   @days[at].stages = @pipeline
 }
 
+fn Model.set_tolerance(edit self, admin: TestClient, step: (Int, Int)) {
+  setting = Server.tolerances.set("{step.0}-{step.1}", 1, date_of(0))
+  if not steps_of(@pipeline).has(step) and not @set_steps.has(step) {
+    expect admin.send(setting) fails e and e.kind is :invalid
+    return
+  }
+
+  admin.send(setting)
+  if not @set_steps.has(step) { @set_steps.push(step) }
+}
+
 fn Model.make_random_move(edit self, admin: TestClient, edit rng: random.Rng) {
   stage = 1 + rng.below(@stage_count)
 
@@ -183,7 +196,7 @@ fn Model.make_random_move(edit self, admin: TestClient, edit rng: random.Rng) {
   }
 }
 
-// ## The test
+// ## The tests
 
 fn Model.expect_same_days(self, admin: TestClient) {
   for at, day in @days[..@today + 1] {
@@ -207,6 +220,13 @@ fn Model.expect_same_days(self, admin: TestClient) {
       .flat_map(at => @days[at].stages.map(stage => "{date_of(at)} Inside S{stage}"))
 }
 
+fn Model.expect_same_steps(self, admin: TestClient) {
+  current = steps_of(@pipeline)
+  listed = current + @set_steps.filter(step => not current.has(step))
+  expect admin.send(Server.tolerances.list()).steps.map(it => (it.id, it.has_left))
+    == listed.map(step => ("{step.0}-{step.1}", not current.has(step)))
+}
+
 test "each day has the stages that a plain model gives it" with scenarios {
   set_time_limit(2m)
   var rng = random.new(each(1..=16))
@@ -217,6 +237,20 @@ test "each day has the stages that a plain model gives it" with scenarios {
     for _ in 0..80 {
       model.make_random_move(admin, edit rng)
       model.expect_same_days(admin)
+    }
+  })
+}
+
+test "the steps that can be given a tolerance are those that the model has" with scenarios {
+  var rng = random.new(each(1..=4))
+  play(() => {
+    admin = signed_in("admin")
+    var model = Model {}
+    for _ in 0..2 { model.add_stage(admin) }
+    for _ in 0..80 {
+      model.make_random_move(admin, edit rng)
+      model.set_tolerance(admin, (1 + rng.below(4), 1 + rng.below(4)))
+      model.expect_same_steps(admin)
     }
   })
 }

@@ -11,8 +11,8 @@ import ./state { State }
 import ./tally { Place, Tally, is_step }
 import ./tolerance { Setting, Tolerance, tolerance_on }
 
-// A step of the current pipeline, with the tolerance that it has today.
-pub data CurrentStep { key id: Text, title: Text, tolerance: Tolerance }
+// A step that an admin can set, with the tolerance that it has today.
+pub data ListedStep { key id: Text, title: Text, tolerance: Tolerance, has_left: Bool }
 
 pub data ShownSetting {
   key number: Int,
@@ -23,8 +23,8 @@ pub data ShownSetting {
   at: Moment,
 }
 
-// `settings` has those of steps that have left the pipeline too. The newest comes first.
-pub data ToleranceList { steps: List<CurrentStep>, settings: List<ShownSetting>, may_set: Bool }
+// The newest setting comes first.
+pub data ToleranceList { steps: List<ListedStep>, settings: List<ShownSetting>, may_set: Bool }
 
 // Past days still follow the settings of a step that has left, so those have to stay correctable.
 spec fn is_settable(db: State, place: Place) -> Bool {
@@ -43,17 +43,28 @@ export query list(user: User, db: State, now: Now) -> ToleranceList {
 
   settings = db.settings.all().values()
   ToleranceList {
-    steps: current_places(db).map(place => CurrentStep {
+    steps: settable_places(db).map(place => ListedStep {
       id: place.id(),
       title: figures.title_of(db, place),
       tolerance: tolerance_on(settings, time.date(now), place),
+      has_left: not is_step(db.pipeline, place),
     }),
     settings: db.settings.all().reversed().to_list().map(((number, it)) => shown(db, number, it)),
     may_set: access.may_set_tolerance(user.role),
   }
 }
 
-fn current_places(db: State) -> List<Place> { Tally { stages: db.pipeline }.places() }
+// The pipeline's steps come first, and the rest are in the order that they were first set.
+fn settable_places(db: State) -> List<Place> {
+  claim every place: Place { result.has(place) == is_settable(db, place) }
+
+  var places = Tally { stages: db.pipeline }.places()
+  for setting in db.settings.all().values() {
+    if not places.has(setting.place) { places.push(setting.place) }
+  }
+
+  places
+}
 
 fn shown(db: State, number: Int, setting: Setting) -> ShownSetting {
   ShownSetting {
@@ -73,7 +84,7 @@ export mutation set(edit db: State, edit tx: Tx, step_id: Text, tolerance: Toler
   claim if succeeds {
     db.settings.row((old db).settings.count_in(:all) + 1) is some(made)
       and made.place.id() == step_id
-      and is_step(db.pipeline, made.place)
+      and is_settable(old db, made.place)
       and made.tolerance == tolerance
       and made.start == start
   }
@@ -82,7 +93,7 @@ export mutation set(edit db: State, edit tx: Tx, step_id: Text, tolerance: Toler
   claim identical(db, State { ..old db, settings: db.settings })
 
   access.check_may_set_tolerance(tx)
-  found = current_places(db).first_where(it => it.id() == step_id)
+  found = settable_places(db).first_where(it => it.id() == step_id)
   place = found else fail calls.invalid("That step is no longer in the pipeline.")
 
   // Settings are never removed, so the next number is always free.

@@ -59,7 +59,7 @@ test "a tolerance that's out of range or too fine is refused, and stays in its f
   })
 }
 
-test "only an admin sets a tolerance, and only for a step that the pipeline has now" {
+test "only an admin sets a tolerance, and only for a step that's in the pipeline or has a setting" {
   play(() => {
     us = set_up()
     for other in [us.lena, us.bo] {
@@ -68,7 +68,7 @@ test "only an admin sets a tolerance, and only for a step that the pipeline has 
 
     us.admin.send(Server.tolerances.set("1-2", 0.05, sunday))
     us.admin.send(Server.pipeline.set_retired(auction, true))
-    for gone in ["1-2", "2-2", "3-1", "9-9", ""] {
+    for gone in ["2-1", "2-2", "3-1", "9-9", ""] {
       expect us.admin.send(Server.tolerances.set(gone, 1, sunday)) fails e and e.kind is :invalid
     }
 

@@ -49,7 +49,7 @@ view PipelineScreen() at "/pipeline" in Shell {
       on.edit={@editing_id = value}
     />
   }
-  if not @tolerance_list.steps.is_empty() or not @tolerance_list.settings.is_empty() {
+  if not @tolerance_list.steps.is_empty() {
     <ToleranceSettings list={@tolerance_list} today={@today}/>
   }
   if @is_adding {

@@ -5,7 +5,7 @@ import time { Date }
 import extra/data_table { column }
 import widgets/dialog { Dialog }
 import ../../src/tolerance { Tolerance }
-import ../../src/tolerances { CurrentStep, ShownSetting, ToleranceList }
+import ../../src/tolerances { ListedStep, ShownSetting, ToleranceList }
 import ./layout { Field }
 import ./parts { tolerance_text }
 
@@ -20,7 +20,10 @@ pub view ToleranceSettings(list: ToleranceList, today: Date) {
     <ul class="list tolerances">
       for step in list.steps {
         <li>
-          <div>{step.title}</div>
+          <div>
+            {step.title}
+            if step.has_left { " " <small>"no longer in the pipeline"</small> }
+          </div>
           <span class="number">"{tolerance_text(step.tolerance)} today"</span>
           if list.may_set {
             <button aria-label="Set the tolerance for {step.title}" on.click={@step_id = step.id}>
@@ -37,7 +40,7 @@ pub view ToleranceSettings(list: ToleranceList, today: Date) {
   }
 }
 
-view SettingDialog(step: CurrentStep, today: Date, on.close) {
+view SettingDialog(step: ListedStep, today: Date, on.close) {
   <Dialog aria-label="Set a tolerance" on.close={on.close()}>
     // allow(unchecked-edit): this adds a setting, and only suggests today as its start.
     <form
