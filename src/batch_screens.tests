@@ -247,3 +247,38 @@ test "a batch whose reply is lost is accepted once, and says so" {
     expect lenas_lines(us, sunday) == usual_lines
   })
 }
+
+test "a card has no box while its rejection form is open, and a batch leaves that form alone" {
+  play(() => {
+    us = backlog_since(28)
+    tab = us.lena.open_tab(queue_path)
+    for at in 0..2 { tab.click(box_of_card(at)) }
+    tab.click("Reject 100,000 lost")
+    expect ticks(tab) == "-x" and tab.is_enabled("Accept 1 selected")
+    tab.click("Cancel")
+    expect ticks(tab) == "ox"
+
+    tab.click("Reject 100,000 lost")
+    tab.type("Why not?", "Those weren't duplicates.")
+    tab.click("Select all")
+    tab.click("Accept 1 selected")
+    expect lenas_lines(us, sunday) == usual_lines[1..] and in_review(us.lena).size == 1
+    expect ticks(tab) == "-" and tab.value("Why not?") == "Those weren't duplicates."
+  })
+}
+
+test "a card can't be rejected while a batch that has it is on its way" {
+  play(() => {
+    us = backlog_since(28)
+    tab = us.lena.open_tab(queue_path)
+    tab.click(box_of_card(0))
+    tab.set_network(:late_request(5s))
+    tab.click("Accept 1 selected")
+    expect tab.is_disabled("Reject 100,000 lost") and tab.is_enabled("Reject 99,550 lost")
+
+    // A new count has the batch refused.
+    enter(us.ann, arrival, 1_000_010, 900_000)
+    wait(10s)
+    expect lenas_lines(us, sunday) == [] and tab.is_enabled("Reject 100,000 lost")
+  })
+}
