@@ -22,12 +22,12 @@ with scenarios, test_tabs
 const queue_path = "/explanations"
 const box = ".queue input[type=checkbox]"
 
-fn box_of_card(position: Int) -> Text {
+pub fn box_of_card(position: Int) -> Text {
   css(".queue > li:nth-child({position + 1}) input[type=checkbox]")
 }
 
 // A letter for each card: "x" if it's ticked, "o" if it isn't, and "-" if it has no box.
-fn ticks(tab: BrowserTab) -> Text {
+pub fn ticks(tab: BrowserTab) -> Text {
   List
     .filled_by(tab.count(css(".queue > li")), at => {
       if tab.count(box_of_card(at)) == 0 {
