@@ -27,6 +27,7 @@ The figures:
 - Only an explanation that's in review can be accepted or rejected, and a withdrawal is final.
 - A decision or a revision is refused if its explanation, or its gap's size, has changed since the person saw them.
 - A batch accepts only the explanations that the person ticked, as they saw them. It's accepted whole, or nothing changes.
+- A batch never includes an explanation whose rejection form is open on that screen.
 - Nobody enters counts for a day that hasn't begun.
 - From the first day that has had a count, a past day's stages change only when an admin gives that day the current pipeline.
 - Changing the pipeline never loses a count or an explanation.
@@ -64,7 +65,8 @@ The figures:
 
 Accepting several at once:
 
-- On the "In review" tab, a card has a tick box if this person may accept it and it fits its gap, even while they're writing a rejection of it. Someone with no such card sees no boxes, and none of the buttons above the queue.
+- On the "In review" tab, a card has a tick box if this person may accept it and it fits its gap, unless its rejection form is open. Someone with no such card sees no boxes, and none of the buttons above the queue.
+- Opening a rejection form takes its card's tick away, and the box comes back unticked when the form goes. Accepting other cards leaves the form and its text alone. Reject can't be pressed on a card while a batch that has it is on its way.
 - A batch has from 1 to 200 explanations, of any days, and none twice. With 200 ticked no other can be, and "Select all" ticks just the first 200 that have a box.
 - A tick goes for good once the screen shows that its explanation has left the queue, been revised or stopped fitting, or that its gap has changed size. A newcomer isn't ticked. Ticks outlast a look at the screen's other tabs, but not a reload or another screen.
 - A batch is taken in the queue's order. A refusal gives the day and step of the first explanation that stands in the way, and why. It unticks nothing itself, so if ticked explanations compete for the same events, the person chooses which to leave out.

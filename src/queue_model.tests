@@ -103,28 +103,25 @@ fn make_random_move(
 
 test "a batch has just what's ticked, and never what's being rejected" with scenarios, test_tabs {
   set_time_limit(2m)
-  var batches_beside_forms = 0
-  for seed in 1..=6 {
-    var rng = random.new(seed)
-    play(() => {
-      us = backlog_since(27)
-      tab = us.lena.open_tab("/explanations")
-      var cards = List.filled(card_count, Card.plain)
-      for _ in 0..50 {
-        is_batch = make_random_move(us, tab, edit cards, edit rng)
-        if is_batch and cards.has(:rejecting) { batches_beside_forms += 1 }
-        wait(5s)
-        expect ticks(tab) == cards.map(it => it.letter()).join("")
-        for at, card in cards {
-          expect (saved(us.bo, at).status is :accepted) == (card is :accepted)
-          if card is :rejecting {
-            expect tab.value(in_card(position_of(cards, at), "textarea")) == "Reason {at}"
-          }
+  var rng = random.new(each(1..=4))
+  play(() => {
+    us = backlog_since(27)
+    tab = us.lena.open_tab("/explanations")
+    var cards = List.filled(card_count, Card.plain), batches_beside_forms = 0
+    for _ in 0..75 {
+      is_batch = make_random_move(us, tab, edit cards, edit rng)
+      if is_batch and cards.has(:rejecting) { batches_beside_forms += 1 }
+      wait(5s)
+      expect ticks(tab) == cards.map(it => it.letter()).join("")
+      for at, card in cards {
+        expect (saved(us.bo, at).status is :accepted) == (card is :accepted)
+        if card is :rejecting {
+          expect tab.value(in_card(position_of(cards, at), "textarea")) == "Reason {at}"
         }
       }
-    })
-  }
+    }
 
-  // Otherwise the runs would say little about the two together.
-  expect batches_beside_forms >= 6
+    // Otherwise the run would say little about the two together.
+    expect batches_beside_forms > 0
+  })
 }

@@ -33,6 +33,10 @@ type OpenForm = rejection | revision
 pub view ExplanationCard(one: ShownExplanation, children: view()) {
   live decision = calls.deciding_on(one.version)
   live summary = "{one.details.amount.with_commas()} {one.direction.name}"
+
+  // A batch that's on its way can't be called back, so it's too late to begin a rejection.
+  live is_in_batch =
+    Server.review.accept_batch.pending.any(it => it.args.seen.value.has(one.version))
   var open_form: OpenForm? = none
 
   fn withdraw() {
@@ -67,7 +71,12 @@ pub view ExplanationCard(one: ShownExplanation, children: view()) {
           >
             "Accept"
           </button>
-          <button class="small" aria-label="Reject {@summary}" on.click={@open_form = :rejection}>
+          <button
+            class="small"
+            aria-label="Reject {@summary}"
+            disabled={@is_in_batch}
+            on.click={@open_form = :rejection}
+          >
             "Reject"
           </button>
         }

@@ -5,9 +5,12 @@ import ../../share/batches { largest_batch }
 import ../../src/gaps { ShownExplanation, Version }
 import ../../src/inbox { Item }
 import ../../src/review
+import ./explanation_forms
 import ./parts { day_text }
 
-fn can_accept(one: ShownExplanation) -> Bool { one.may_decide and one.misfit is none }
+fn can_accept(one: ShownExplanation) -> Bool {
+  one.may_decide and one.misfit is none and not explanation_forms.being_rejected.has(one.id)
+}
 
 // A tick is on the version that the person saw, so it doesn't pass to a later one.
 pub helper ticks_in(queue: List<Item>) {
