@@ -77,12 +77,12 @@ export query of_period(user: User, db: State, now: Now, period: Period) -> Overv
   }
 }
 
-// Nobody owes counts for the days before the log began, for today until someone has started it, or
-// for a day with no stages.
+// Nobody owes counts for the days before the first that has one now, for today until someone has
+// started it, or for a day with no stages.
 spec fn is_due(day: Date, db: State, period: Period, today: Date) -> Bool {
   latest = time.epoch_day(today) - Int(db.days.row(today) is none)
   period.covers(day, latest)
-    and db.has_counted_by(day)
+    and db.still_has_count_by(day)
     and not db.ledger_for(day).tally.stages.is_empty()
 }
 

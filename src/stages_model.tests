@@ -67,7 +67,9 @@ fn Model.change_pipeline(edit self, stages: List<Int>) {
 // The newest comes first.
 fn Model.days_due(self) -> List<Int> {
   List.filled_by(@today + 1, age => @today - age).filter(at => {
-    @is_in_log(at) and not @days[at].stages.is_empty() and (at < @today or @days[at].has_had_count)
+    @days[..at + 1].any(day => not day.counted.is_empty())
+      and not @days[at].stages.is_empty()
+      and (at < @today or @days[at].has_had_count)
   })
 }
 

@@ -355,6 +355,15 @@ pub spec fn State.has_counted_by(self, day: Date) -> Bool {
   any earlier: Date { earlier <= day and @days.row(earlier) is not none }
 }
 
+// The same for the first day that has a count now. Zero is one, and one that was cleared isn't.
+pub spec fn State.still_has_count_by(self, day: Date) -> Bool {
+  any earlier: Date {
+    earlier <= day and @days.row(earlier) is some(ledger) and any _, counts in ledger.tally.counts {
+      counts.received is not none or counts.sent is not none
+    }
+  }
+}
+
 // Other rules say that only an admin can do this, and that it's in the day's history.
 spec fn is_given_current_pipeline(before: State, after: State, day: Date) -> Bool {
   after.pipeline == before.pipeline and after.days.row(day)?.tally.stages == before.pipeline
