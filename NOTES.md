@@ -60,7 +60,9 @@ The figures:
 - Stages are retired and never deleted, and no two share a name. Renaming one renames it on every day.
 - Someone who is disabled stays on their teams, and the Pipeline screen marks them. The team picker shows admins each person's address.
 - Someone may be on several teams. Whoever is on a team now can edit its counts for any day, even if its stage is retired.
-- The overview starts no earlier than the first day that has had a count. It ends yesterday, or today once someone has entered a count for it, and leaves out a day that has no stages.
+- The overview starts no earlier than the first day that has a count now, and zero is a count. If no day has one, it shows no days. A later day without counts is missing them all.
+- The overview ends yesterday, or today once someone has entered a count for it, even one that's been cleared. It leaves out a day that has no stages.
+- A day whose counts were all cleared keeps its screen, its history and its explanations.
 - The overview's "Explained" is a share of the known gaps and the changes across missing counts together.
 
 Accepting several at once:

@@ -94,9 +94,9 @@ spec fn are_days_due(days: [Date], db: State, period: Period, today: Date) -> Bo
 pub fn days_due(db: State, period: Period, today: Date) -> List<Date> {
   claim are_days_due(result, db, period, today)
 
-  first_day = db.first_day() else return []
+  first_day = db.first_day_still_counted() else return []
   latest = if db.days.has(today) { today } else { today.plus_days(-1) else today }
-  prove if db.has_counted_by(today) {
+  prove if db.still_has_count_by(today) {
     time.epoch_day(latest) == time.epoch_day(today) - Int(db.days.row(today) is none)
   } by {
     time.epoch_day_round_trip(first_day)

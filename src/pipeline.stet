@@ -8,7 +8,6 @@ import ./account
 import ./history
 import ./stage { Stage, StageId, Title }
 import ./state { database, OldPipeline, State }
-import ./tally { Counts }
 
 pub data StageDetails { name: Title, team: Title, member_ids: List<Text> = [] }
 pub data ListedStage { key id: StageId, details: StageDetails, members: List<Colleague> }
@@ -166,7 +165,7 @@ fn set_pipeline(edit db: State, edit tx: Tx, take stages: List<StageId>) {
 // itself. It stays as it is if an explanation would lose its gap.
 fn restage_if_cleared(edit db: State, edit tx: Tx, day: Date) {
   var ledger = db.days.get(day) else return
-  if ledger.tally.counts.any((_, counts) => counts != Counts {}) { return }
+  if ledger.tally.has_count() { return }
   ledger.set_stages(db.pipeline) catch _ { return }
   history.save_day(edit db, edit tx, day, ledger)
 }

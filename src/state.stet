@@ -19,11 +19,12 @@ pub type UserName = Text
   where not it.is_blank() and it.char_count() <= 100, "Enter a name of up to 100 characters."
 
 // A day is unsettled while one of its explanations waits for a lead or for its author. On a
-// closed day, a rejected one waits for nobody.
-pub data DayIndexes { unsettled: store.Index<Date> }
+// closed day, a rejected one waits for nobody. It's counted while it has a count.
+pub data DayIndexes { unsettled: store.Index<Date>, counted: store.Index<Date> }
 
 pub DayIndexes is store.Indexes<Date, Ledger> {
   fn add_keys(edit self, day: Date, ledger: Ledger) {
+    if ledger.tally.has_count() { @counted.add(day) }
     if ledger.is_closed() { return }
     if ledger.explanations.any(one => one.status.is_unsettled()) { @unsettled.add(day) }
   }
@@ -110,6 +111,15 @@ pub fn State.first_day(self) -> Date? {
   }
 
   @days.all().limit(1).keys().first()
+}
+
+// The first day that has a count now. It's later than `first_day` if that one's were cleared.
+pub fn State.first_day_still_counted(self) -> Date? {
+  claim every day: Date {
+    @still_has_count_by(day) == (result is some(first) and first <= day)
+  }
+
+  @days.all_by(it => it.counted).limit(1).keys().first()
 }
 
 // The rules and the screens' claims all start from `ledger_for`, so they'd share a mistake in it.

@@ -60,6 +60,8 @@ pub data Tally { stages: List<StageId>, counts: Map<StageId, Counts> = Map() }
 
 pub fn Tally.counts_of(self, stage: StageId) -> Counts { @counts.get(stage) else Counts {} }
 
+pub fn Tally.has_count(self) -> Bool { @counts.any((_, counts) => counts != Counts {}) }
+
 pub fn Tally.count(self, point: Point) -> Count? {
   claim match @counts.get(point.stage) {
     some(entered) => result == if point.side is :received { entered.received } else { entered.sent }
