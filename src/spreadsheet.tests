@@ -1,7 +1,11 @@
-import test_tabs
-import server/scenarios { TestClient }
-import ./exchange { accept, arrival, billing, enter, propose, set_up }
+import test_tabs { BrowserTab }
+import server/scenarios { TestClient, becomes_true, wait }
+import ./days { stats }
+import ./exchange {
+  accept, arrival, auction, billing, enter, enter_usual_counts, february, propose, set_up,
+}
 import ./main { play }
+import ./pipeline
 import ./usual_day { usual_sunday }
 
 test "the download has each step's signed gap, and leaves missing counts blank"
@@ -47,5 +51,51 @@ test "the download has each known gap's limit and verdict" with scenarios {
       "2027-02-28,Inside Billing,,800401,,,,,no",
       "2027-02-28,Across missing counts since Filtering sent,800000,800401,-401,-401,,,no",
     ]
+  })
+}
+
+// Downloads the overview's CSV, and returns the day of each of its rows. A tab that's offline comes
+// back just after the press.
+pub fn download_days(tab: BrowserTab) -> List<Text> {
+  tab.click("Download as CSV")
+  tab.set_network(:ok)
+  expect becomes_true(30s, () => not tab.downloads().is_empty())
+  [file] = tab.downloads() else never
+  file.text().replace("\"", "").lines()[1..].map(row => Text(row.cut(',').0))
+}
+
+fn five_rows_for(days: [Int]) -> List<Text> {
+  days.flat_map(day => List.filled(5, "{february(day)}"))
+}
+
+test "the download has just the overview's days, when its period ends in days with no stages"
+    with scenarios, test_tabs {
+  play(() => {
+    us = set_up()
+    for day in 22..=28 { enter_usual_counts(us, day: february(day)) }
+    for stage in [arrival, auction, billing] {
+      us.admin.send(Server.pipeline.set_retired(stage, true))
+    }
+
+    wait(72h)
+    tab = us.lena.open_tab("/")
+    tab.click("7 days")
+    expect tab.is_visible("Feb 25, 2027 to Feb 28, 2027") and stats(tab)[0] == "15,600"
+    expect download_days(tab) == five_rows_for([25, 26, 27, 28])
+    expect tab.downloads()[0].name == "gaps-2027-02-28.csv"
+  })
+}
+
+test "or when the log's first day has moved, and the screen hasn't heard yet"
+    with scenarios, test_tabs {
+  play(() => {
+    us = set_up()
+    for day in 27..=28 { enter(us.ann, arrival, 9, 5, day: february(day)) }
+    tab = us.lena.open_tab("/")
+    tab.set_network(:offline)
+    (day, count) = each((26, some(9)), (27, none))
+    enter(us.ann, arrival, count, count, day: february(day))
+    expect tab.is_visible("Feb 27, 2027 to Feb 28, 2027")
+    expect download_days(tab) == five_rows_for([27, 28])
   })
 }
