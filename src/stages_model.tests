@@ -2,6 +2,7 @@
 // compares the stages that each day has. The model calls none of the server's code.
 import calls { Seen }
 import random
+import test_tabs { css }
 import time { Date }
 import server/scenarios { TestClient, kill, start, wait }
 import ./account { signed_in }
@@ -16,7 +17,7 @@ import ./overview
 import ./people { id_of }
 import ./period { Period }
 import ./pipeline { StageDetails }
-import ./spreadsheet
+import ./spreadsheet { download_days }
 import ./tolerances
 
 // Days are numbered from 22 February, so a scene starts on day 7.
@@ -254,5 +255,37 @@ test "the steps that can be given a tolerance are those that the model has" with
       model.set_tolerance(admin, (1 + rng.below(4), 1 + rng.below(4)))
       model.expect_same_steps(admin)
     }
+  })
+}
+
+// The tab goes offline once it has the overview, and the log moves on before the download.
+test "a download has the days that were on the screen, whatever has happened since"
+    with scenarios, test_tabs {
+  set_time_limit(2m)
+  var rng = random.new(each(1..=8))
+  play(() => {
+    admin = signed_in("admin")
+    var model = Model {}, downloads = 0
+    for _ in 0..2 { model.add_stage(admin) }
+    for _ in 0..16 {
+      until = if rng.below(2) == 0 { "" } else { "&until={date_of(rng.below(day_count))}" }
+      tab = admin.open_tab("/?length={1 + rng.below(7)}{until}")
+      shown = List.filled_by(model.today + 1, at => at).filter(at => {
+        tab.count(css(".day-grid a[href='/days/{date_of(at)}']")) > 0
+      })
+
+      tab.set_network(:offline)
+      for _ in 0..5 { model.make_random_move(admin, edit rng) }
+      if not shown.is_empty() {
+        downloads += 1
+        expect download_days(tab)
+          == shown.flat_map(at => { steps_of(model.days[at].stages).map(_ => "{date_of(at)}") })
+      }
+
+      tab.set_network(:ok)
+      tab.close()
+    }
+
+    expect downloads > 0
   })
 }
