@@ -34,6 +34,7 @@ The figures:
 - A tolerance never changes a gap or what's unexplained, and never excuses a missing count.
 - A closed day is reconciled, and its stages, counts, explanations and limits don't change until it's reopened.
 - Closing is refused if a day's stages, counts, explanations or limits have changed since the person saw it. Days that are closed together are all closed, or none is.
+- The CSV has exactly the days of the overview that it was downloaded from.
 - Every change to a day is in its history, with who made it and when, and the history is never rewritten.
 - Someone who has added 2,000 lines to the history since midnight UTC can change no day until the next. A line counts once more for each 1,000 bytes of its explanation's text, or of its reason for reopening a day.
 
@@ -63,6 +64,7 @@ The figures:
 - The overview starts no earlier than the first day that has a count now, and zero is a count. If no day has one, it shows no days. A later day without counts is missing them all.
 - The overview ends yesterday, or today once someone has entered a count for it, even one that's been cleared. It leaves out a day that has no stages.
 - A day whose counts were all cleared keeps its screen, its history and its explanations.
+- The CSV's days are those on the screen when the button is pressed. Their steps and figures are as the server has them then.
 - The overview's "Explained" is a share of the known gaps and the changes across missing counts together.
 
 Accepting several at once:

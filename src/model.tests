@@ -253,7 +253,7 @@ fn expect_same_figures(viewer: TestClient, days: [Day]) {
   }
 
   // A row with a minus sign has its cells in quotes, which CSV allows anywhere.
-  sheet = viewer.send(Server.spreadsheet.of_period(both_days)).replace("\"", "")
+  sheet = viewer.send(Server.spreadsheet.of_days(dates)).replace("\"", "")
   expect sheet.lines()[1..].map(line => line.split(',').list()[2..].join(","))
     == days.flat_map(day => day.sheet_rows())
 

@@ -91,7 +91,7 @@ spec fn are_days_due(days: [Date], db: State, period: Period, today: Date) -> Bo
   (every day: Date { days.has(day) == is_due(day, db, period, today) }) and is_newest_first(days)
 }
 
-pub fn days_due(db: State, period: Period, today: Date) -> List<Date> {
+fn days_due(db: State, period: Period, today: Date) -> List<Date> {
   claim are_days_due(result, db, period, today)
 
   first_day = db.first_day_still_counted() else return []

@@ -3,6 +3,7 @@ import time { Date }
 
 // The limit keeps a query's work from growing with the log.
 pub type Length = Int where 1 <= it <= 92, "Choose a period of up to 92 days."
+pub type Days = List<Date> where it.size <= 92, "Choose up to 92 days."
 
 // With no `until`, a period runs up to now.
 pub data Period { length: Length, until: Date? = none }

@@ -1,11 +1,10 @@
 // A period's gaps as CSV.
 import csv
 import time { Date }
-import server/backend { Now, User }
+import server/backend { User }
 import ./figures
 import ./ledger { Ledger }
-import ./overview
-import ./period { Period }
+import ./period { Days }
 import ./state { State }
 import ./tally { Place, Step }
 import ./tolerance { Judgment }
@@ -14,11 +13,12 @@ const headings: List<Text> = [
   "Day", "Step", "Earlier count", "Later count", "Gap", "Unexplained", "Limit", "Verdict", "Closed",
 ]
 
-// The days are those of the overview, with the oldest first. What isn't known is left blank.
-export query of_period(_: User, db: State, now: Now, period: Period) -> Text {
+// The page sends the days that it shows, since a period may have others by the time that it asks.
+// The oldest comes first, and what isn't known is left blank.
+export query of_days(_: User, db: State, days: Days) -> Text {
   var sheet = csv.Writer.for_people(',', [:general, :words])
   sheet.write_row(headings)
-  for day in reverse overview.days_due(db, period, time.date(now)) {
+  for day in days.sorted() {
     ledger = db.ledger_for(day)
     tolerances = db.tolerances_for(day, ledger)
     for step in ledger.tally.steps() {

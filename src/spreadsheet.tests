@@ -5,6 +5,8 @@ import ./exchange {
   accept, arrival, auction, billing, enter, enter_usual_counts, february, propose, set_up,
 }
 import ./main { play }
+import ./overview
+import ./period { Period }
 import ./pipeline
 import ./usual_day { usual_sunday }
 
@@ -31,10 +33,15 @@ test "the download has each step's signed gap, and leaves missing counts blank"
   })
 }
 
+// The CSV of that period's overview, without the quotes that it may put round any cell.
+pub fn sheet_of(viewer: TestClient, period: Period) -> Text {
+  days = viewer.send(Server.overview.of_period(period)).days.map(it => it.day)
+  viewer.send(Server.spreadsheet.of_days(days)).replace("\"", "")
+}
+
 // The last week's rows, without their headings.
 pub fn sheet_rows(viewer: TestClient) -> List<Text> {
-  sheet = viewer.send(Server.spreadsheet.of_period(Period { length: 7 })).replace("\"", "")
-  sheet.lines()[1..].map(line => Text(line))
+  sheet_of(viewer, Period { length: 7 }).lines()[1..].map(line => Text(line))
 }
 
 test "the download has each known gap's limit and verdict" with scenarios {
@@ -57,10 +64,11 @@ test "the download has each known gap's limit and verdict" with scenarios {
 // Downloads the overview's CSV, and returns the day of each of its rows. A tab that's offline comes
 // back just after the press.
 pub fn download_days(tab: BrowserTab) -> List<Text> {
+  earlier = tab.downloads().size
   tab.click("Download as CSV")
   tab.set_network(:ok)
-  expect becomes_true(30s, () => not tab.downloads().is_empty())
-  [file] = tab.downloads() else never
+  expect becomes_true(30s, () => tab.downloads().size > earlier)
+  [file] = tab.downloads()[earlier..] else never
   file.text().replace("\"", "").lines()[1..].map(row => Text(row.cut(',').0))
 }
 

@@ -17,7 +17,7 @@ import ./overview
 import ./people { id_of }
 import ./period { Period }
 import ./pipeline { StageDetails }
-import ./spreadsheet { download_days }
+import ./spreadsheet { download_days, sheet_of }
 import ./tolerances
 
 // Days are numbered from 22 February, so a scene starts on day 7.
@@ -49,6 +49,12 @@ fn steps_of(stages: [Int]) -> List<(Int, Int)> {
 
 fn Day.can_take(self, stages: [Int]) -> Bool {
   @counted.all(stage => stages.has(stage)) and @explained.all(step => steps_of(stages).has(step))
+}
+
+// The CSV has a row for each step, and one for each run of stages without counts between two with.
+fn Day.row_count(self) -> Int {
+  counted_at = List.filled_by(@stages.size, i => i).filter(i => @counted.has(@stages[i]))
+  steps_of(@stages).size + counted_at.count(i => i > counted_at[0] and not counted_at.has(i - 1))
 }
 
 fn Model.is_in_log(self, at: Int) -> Bool { @days[..at + 1].any(day => day.has_had_count) }
@@ -174,7 +180,12 @@ fn Model.set_tolerance(edit self, admin: TestClient, step: (Int, Int)) {
   if not @set_steps.has(step) { @set_steps.push(step) }
 }
 
-fn Model.make_random_move(edit self, admin: TestClient, edit rng: random.Rng) {
+fn Model.make_random_move(
+  edit self,
+  admin: TestClient,
+  edit rng: random.Rng,
+  may_wait: Bool = true,
+) {
   stage = 1 + rng.below(@stage_count)
 
   // Most moves are on the latest days, so that the log's first day moves back a little at a time.
@@ -188,7 +199,7 @@ fn Model.make_random_move(edit self, admin: TestClient, edit rng: random.Rng) {
     11..=13 => @restage(admin, at)
     14 | 15 => @explain_each_gap(admin, at)
     16 | 17 => @withdraw_all(admin, at)
-    _ if @today + 1 < day_count and rng.below(3) > 0 => {
+    _ if may_wait and @today + 1 < day_count and rng.below(3) > 0 => {
       wait(24h)
       @today += 1
     }
@@ -216,7 +227,7 @@ fn Model.expect_same_days(self, admin: TestClient) {
   period = Period { length: day_count }
   expect admin.send(Server.overview.of_period(period)).days.map(it => (it.day, it.steps.size))
     == @days_due().map(at => (date_of(at), 2 * @days[at].stages.size - 1))
-  rows = admin.send(Server.spreadsheet.of_period(period)).replace("\"", "").lines()
+  rows = sheet_of(admin, period).lines()
   expect rows.filter(it => it.contains("Inside")).map(it => it.split(',').list()[..2].join(" "))
     == @days_due()
       .reversed()
@@ -258,7 +269,8 @@ test "the steps that can be given a tolerance are those that the model has" with
   })
 }
 
-// The tab goes offline once it has the overview, and the log moves on before the download.
+// The tab goes offline once it has the overview, and the log moves on before the download. Days
+// pass only between tabs, since waiting with one open is slow.
 test "a download has the days that were on the screen, whatever has happened since"
     with scenarios, test_tabs {
   set_time_limit(2m)
@@ -268,6 +280,7 @@ test "a download has the days that were on the screen, whatever has happened sin
     var model = Model {}, downloads = 0
     for _ in 0..2 { model.add_stage(admin) }
     for _ in 0..16 {
+      for _ in 0..5 { model.make_random_move(admin, edit rng) }
       until = if rng.below(2) == 0 { "" } else { "&until={date_of(rng.below(day_count))}" }
       tab = admin.open_tab("/?length={1 + rng.below(7)}{until}")
       shown = List.filled_by(model.today + 1, at => at).filter(at => {
@@ -275,11 +288,11 @@ test "a download has the days that were on the screen, whatever has happened sin
       })
 
       tab.set_network(:offline)
-      for _ in 0..5 { model.make_random_move(admin, edit rng) }
+      for _ in 0..3 { model.make_random_move(admin, edit rng, may_wait: false) }
       if not shown.is_empty() {
         downloads += 1
         expect download_days(tab)
-          == shown.flat_map(at => { steps_of(model.days[at].stages).map(_ => "{date_of(at)}") })
+          == shown.flat_map(at => List.filled(model.days[at].row_count(), "{date_of(at)}"))
       }
 
       tab.set_network(:ok)

@@ -27,10 +27,11 @@ for (let at = 0; at < dayCount; at += 10) await Promise.all(days.slice(at, at + 
 // The header of every screen shows this number.
 await call("inbox/waiting_for_me");
 await call("inbox/current");
-for (const name of ["inbox/of_period", "overview/of_period", "spreadsheet/of_period", "counts/of_my_teams"]) {
+for (const name of ["inbox/of_period", "overview/of_period", "counts/of_my_teams"]) {
   await call(name, { period: { length: 92 } });
 }
 
+await call("spreadsheet/of_days", { days: days.slice(0, 92) });
 for (const name of ["days/report", "history/of_day"]) await call(name, { day: days[0] });
 await call("gaps/report", { day: days[0], step_id: "1-1" });
 process.exit(0);

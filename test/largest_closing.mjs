@@ -42,7 +42,7 @@ await call("tolerances/set", { step_id: "1-1", tolerance: 0, start: days.at(-1) 
 await kill();
 await start();
 
-const rows = (await ask("spreadsheet/of_period", { period })).replaceAll('"', "").trim().split("\r\n").slice(1);
+const rows = (await ask("spreadsheet/of_days", { days })).replaceAll('"', "").trim().split("\r\n").slice(1);
 assert.equal(rows.filter(row => row.endsWith(",within,yes")).length, dayCount * (2 * stageCount - 1));
 assert.equal(rows.filter(row => row.endsWith(`,${limit},within,yes`)).length, dayCount * stageCount);
 

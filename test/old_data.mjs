@@ -21,7 +21,7 @@ const overview = await ask("overview/of_period", { period });
 assert.deepEqual(overview.remainder, { lost: 100, extra: 0 });
 assert.deepEqual(overview.reasons, [{ reason: "duplicates", events: 100 }]);
 
-assert.deepEqual((await ask("spreadsheet/of_period", { period })).trim().split("\r\n").slice(1), [
+assert.deepEqual((await ask("spreadsheet/of_days", { days: overview.days.map(it => it.day) })).trim().split("\r\n").slice(1), [
   `${day},Inside Arrival,1000,900,100,0,0,clear,no`,
   `${day},Arrival → Filtering,900,,,,,,no`,
   `${day},Inside Filtering,,,,,,,no`,

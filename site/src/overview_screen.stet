@@ -18,7 +18,7 @@ view OverviewScreen(edit length: Length = 14, edit until: Date? = none) at "/" i
 
   fn download() {
     last_day = @summary.days.first()?.day else return
-    text = await Server.spreadsheet.of_period(Period { length: @length, until: last_day })
+    text = await Server.spreadsheet.of_days(@summary.days.map(it => it.day))
 
     // Without the mark at the start, Excel misreads the arrows in the steps' names.
     Files.download(File(["\u{feff}{text}"], "gaps-{last_day}.csv"))
