@@ -53,7 +53,7 @@ The figures:
 - A reopened explanation needs a lead again, even if the count is changed back. A lead can also reopen one by hand.
 - Save doesn't wait for the preview of what new counts would reopen.
 - A rejection needs a reason. The author can then revise the explanation and send it again, or withdraw it.
-- An explanation, a revision or a rejection that's half written stays on that device, under its screen, until it's sent or discarded, or the person signs out.
+- An explanation, a revision or a rejection that's half written stays on that device, under its screen, until it's sent or discarded, or the person signs out. A session that runs out counts as signing out, so that text may go with it.
 - When a stage is added, moved, retired or restored, every day from the first that has had a count up to yesterday keeps the stages that it had just before, with counts or without. So does today if it has a count. Any other day takes the new stages.
 - If today's counts were entered and then all cleared, it takes the new stages too, as a change in its history, unless an explanation would lose its gap.
 - An admin can give the current pipeline to any day that has kept older stages, even one without counts, unless that would hide a count or take away a gap with an explanation that hasn't been withdrawn.
