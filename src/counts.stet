@@ -6,6 +6,7 @@ import ./access
 import ./explanation { Explanation, Stamp }
 import ./figures
 import ./history
+import ./history_entry { changes_between }
 import ./ledger { Ledger }
 import ./period { Period }
 import ./rules
@@ -36,6 +37,13 @@ export mutation save(
   counts = change.over(saved)
   if counts != saved {
     ledger.set_counts(stage_id, counts, history.stamp(tx))
+
+    // The new counts have a place, and make a line in the history.
+    spec was = db.ledger_for(day)
+    prove if rules.has_place_for_everything(was) { rules.has_place_for_everything(ledger) }
+    prove ledger.tally.stages.has(stage_id)
+      and ledger.tally.counts_of(stage_id) != was.tally.counts_of(stage_id)
+    prove if changes_between(was, ledger) returns changes { changes.size > 0 }
     history.save_day(edit db, edit tx, day, ledger)
   }
 
