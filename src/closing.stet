@@ -130,7 +130,10 @@ fn close_day(edit db: State, edit tx: Tx, day: Date) {
 
   var ledger = db.ledger_for(day)
   ledger.close(day, db.tolerances_for(day, ledger), history.stamp(tx))
+  prove db.days.row(day) is not none
   history.save_day(edit db, edit tx, day, ledger)
+  prove db.history.count_in(:under(day)) > (old db).history.count_in(:under(day))
+  prove is_newly_closed(old db, db, day, history.stamp(old tx))
 }
 
 export mutation reopen(edit db: State, edit tx: Tx, seen: Seen<DayVersion>, reason: Note) {
