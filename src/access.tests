@@ -4,7 +4,7 @@ import server/access_test { Customer }
 import server/scenarios { TestClient, anonymous, wait }
 import server/two_worlds
 import ../share/reasons { Reason }
-import ./account { joined, signed_in }
+import ./account { joined }
 import ./batches { accept_together }
 import ./closing { DayVersion, close_days, reopen_day, standing_of }
 import ./counts
@@ -14,13 +14,14 @@ import ./exchange {
 }
 import ./explain
 import ./explanation { Details }
+import ./helpers/accounts { invited, signed_in }
 import ./ledger { duplicates }
-import ./review
 import ./main { play }
 import ./overview
-import ./people { invited }
+import ./people
 import ./period { Period }
 import ./pipeline { StageDetails }
+import ./review
 import ./tally { Counts }
 import ./tolerances
 

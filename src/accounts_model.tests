@@ -3,10 +3,9 @@
 // model calls none of the server's code.
 import random
 import server/scenarios { TestClient, kill, start }
-import ./account { signed_in }
-import ./invitations { invite, use_link }
+import ./helpers/accounts { id_of, invite, signed_in, use_link }
 import ./main { play }
-import ./people { id_of }
+import ./people
 import ./roles { Role }
 
 const everyone: List<Text> = ["Admin", "Ada", "Dee", "Eve", "Fay", "Gus"]

@@ -4,13 +4,12 @@ import test_tabs { css }
 import time { Date }
 import server/scenarios { TestClient }
 import ../share/reasons { Reason }
-import ./account { signed_in }
 import ./exchange { accept, engineer_of, enter, gap_at, sunday }
 import ./explain
 import ./explanation { Amount, Details }
 import ./gaps { Version }
+import ./helpers/accounts { invited, signed_in }
 import ./main { play }
-import ./people { invited }
 
 pub data BusyExchange { lead: TestClient, engineers: List<TestClient> }
 

@@ -1,13 +1,13 @@
 import tasks
 import test_tabs { css }
 import server/scenarios { anonymous, kill, start, wait }
-import ./inbox
+import ./days
 import ./exchange {
   accept, arrival, auction, billing, enter, enter_usual_counts, propose, set_up, sunday, today,
 }
+import ./inbox
 import ./main { play }
 import ./pipeline
-import ./days
 
 with scenarios
 

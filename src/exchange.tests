@@ -2,14 +2,13 @@
 import calls { Edit, Seen }
 import time { Date }
 import server/scenarios { TestClient }
-import ./account { signed_in }
 import ./counts
 import ./days
 import ./explain
 import ./explanation { Amount }
 import ./gaps { GapReport, Version }
+import ./helpers/accounts { invited, signed_in }
 import ./ledger { duplicates }
-import ./people { invited }
 import ./pipeline { StageDetails }
 import ./review
 import ./tally { Count, Counts }

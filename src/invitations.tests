@@ -2,30 +2,13 @@
 import tasks
 import test_tabs { css, open_tab }
 import server/scenarios { TestClient, anonymous, checkpoint, kill, start, wait }
-import ./account { mailed_code, signed_in }
+import ./account
+import ./helpers/accounts { id_of, invite, invited, mailed_code, names, signed_in, use_link }
 import ./main { play }
-import ./people { id_of, invited, names }
+import ./people
 import ./reset
-import ./roles { Role }
 
 with scenarios
-
-// Returns the code in their link.
-pub fn invite(sender: TestClient, name: Str, role: Role = :engineer) -> Text {
-  since = checkpoint()
-  sender.send(Server.people.invite(name, "{name.lower_ascii()}@example.com", role))
-  mailed_code(name, since)
-}
-
-// Returns whether the link worked.
-pub fn use_link(code: Str) -> Bool {
-  anonymous().send(Server.reset.set_password(code, "a-password")) catch e {
-    expect e.code == "bad-link"
-    return false
-  }
-
-  true
-}
 
 test "disabling an admin deletes their open invitations, and no others" with test_tabs {
   play(() => {

@@ -1,24 +1,9 @@
 import test_tabs { css, open_tab }
 import server/scenarios { TestClient, anonymous, checkpoint, start, wait }
-import ./account { mailed_code, signed_in }
+import ./helpers/accounts { id_of, invited, mailed_code, names, signed_in }
 import ./main { play }
 import ./people
 import ./reset
-import ./roles { Role }
-
-// Returns someone whom the admin has invited, and their account's id.
-pub fn invited(name: Str, role: Role = :engineer) -> (TestClient, Text) {
-  (admin, since) = (signed_in("admin"), checkpoint())
-  admin.send(Server.people.invite(name, "{name.lower_ascii()}@example.com", role))
-  anonymous().send(Server.reset.set_password(mailed_code(name, since), "a-password"))
-  (signed_in(name), id_of(admin, name))
-}
-
-pub fn id_of(staff: TestClient, name: Str) -> Text {
-  everyone = staff.send(Server.people.list())
-  copy (everyone.first_where(it => it.email == "{name.lower_ascii()}@example.com")
-    else panic("not listed")).id
-}
 
 test "an admin invites someone as a lead, demotes them, and disables them"
     with scenarios, test_tabs {
@@ -107,10 +92,6 @@ test "an invitation can't take the name of another account, even an invited or d
     admin.send(second_dee)
     expect names(admin) == ["Admin", "Bo", "Dee"]
   })
-}
-
-pub fn names(staff: TestClient) -> List<Text> {
-  staff.send(Server.people.list()).map(it => it.name)
 }
 
 test "an admin who is added at startup takes the first name that's free" with scenarios {

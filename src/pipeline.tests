@@ -1,9 +1,10 @@
 import test_tabs { css, open_tab, role }
 import server/scenarios { TestClient, anonymous, becomes_true, wait }
-import ./account { join_by_form, joined, signed_in }
+import ./account { join_by_form, joined }
 import ./exchange { arrival, auction, billing, enter, enter_usual_counts, set_up }
+import ./helpers/accounts { id_of, signed_in }
 import ./main { play }
-import ./people { id_of }
+import ./people
 
 with scenarios
 

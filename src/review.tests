@@ -2,10 +2,10 @@ import calls { Edit }
 import tasks
 import server/scenarios { TestClient }
 import ./exchange { accept, arrival, enter, enter_usual_counts, gap_at, propose, set_up }
+import ./explain
 import ./explanation { Status }
 import ./ledger { duplicates }
 import ./main { play }
-import ./explain
 
 with scenarios
 

@@ -5,16 +5,15 @@ import random
 import test_tabs { css }
 import time { Date }
 import server/scenarios { TestClient, kill, start, wait }
-import ./account { signed_in }
 import ./days { NewRoute }
 import ./exchange { enter, february, propose }
 import ./explain
 import ./gaps { ShownExplanation }
+import ./helpers/accounts { id_of, signed_in }
 import ./history
 import ./inbox
 import ./main { play }
 import ./overview
-import ./people { id_of }
 import ./period { Period }
 import ./pipeline { StageDetails }
 import ./spreadsheet { download_days, sheet_of }

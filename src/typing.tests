@@ -1,9 +1,9 @@
 // What someone writes in a gap's drawer is theirs until they send it, cancel it or sign out.
 import test_tabs { BrowserTab, css }
 import server/scenarios { wait }
-import ./account { sign_in_by_form }
 import ./days { sunday_path }
 import ./exchange { accept, enter_usual_counts, propose, set_up }
+import ./helpers/accounts { sign_in_by_form }
 import ./main { play }
 
 with scenarios, test_tabs
