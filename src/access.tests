@@ -5,17 +5,17 @@ import server/scenarios { TestClient, anonymous, wait }
 import server/two_worlds
 import ../share/reasons { Reason }
 import ./account { joined }
-import ./batches { accept_together }
-import ./closing { DayVersion, close_days, reopen_day, standing_of }
+import ./closing { DayVersion }
 import ./counts
 import ./days
-import ./exchange {
-  accept, billing, engineer_of, enter, enter_usual_counts, gap_at, propose, set_up, sunday,
-}
 import ./explain
 import ./explanation { Details }
 import ./helpers/accounts { invited, signed_in }
-import ./ledger { duplicates }
+import ./helpers/actions {
+  accept, accept_together, close_days, enter, gap_at, propose, reopen_day, standing_of,
+}
+import ./helpers/exchange { billing, engineer_of, enter_usual_counts, set_up }
+import ./helpers/values { duplicates, sunday }
 import ./main { play }
 import ./overview
 import ./people

@@ -2,15 +2,14 @@
 import calls { Edit, Seen }
 import time { Date }
 import server/scenarios { kill, start, wait }
-import ./batches { accept_together, in_review }
-import ./closing { close_days, reopen_day }
-import ./exchange {
-  Exchange, accept, arrival, billing, enter, enter_usual_counts, gap_at, propose, set_up, sunday,
-}
 import ./explain
 import ./explanation { Details }
 import ./gaps { GapVersion, Version }
-import ./ledger { duplicates }
+import ./helpers/actions {
+  accept, accept_together, close_days, enter, gap_at, in_review, propose, reopen_day,
+}
+import ./helpers/exchange { Exchange, arrival, billing, enter_usual_counts, set_up }
+import ./helpers/values { duplicates, sunday }
 import ./main { play }
 import ./review
 

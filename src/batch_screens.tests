@@ -2,19 +2,18 @@
 import calls { Seen }
 import test_tabs { BrowserTab, css }
 import server/scenarios { becomes_true, wait }
-import ./batches {
-  accept_together, backlog_since, in_review, lenas_lines, revise_to, saturday, usual_lines,
-}
+import ./batches { backlog_since, lenas_lines, usual_lines }
 import ./days { stats, sunday_path }
-import ./exchange { accept, arrival, enter, february, gap_at, propose, sunday }
 import ./explain
-import ./ledger { duplicates }
-import ./main { play }
-import ./review
-import ./usual_day {
+import ./helpers/actions { accept, accept_together, enter, gap_at, in_review, propose, revise_to }
+import ./helpers/exchange { arrival }
+import ./helpers/usual_day {
   enter_unreviewed_day, enter_usual_day_counts, set_up_with_filtering, set_usual_tolerances,
   usual_sunday,
 }
+import ./helpers/values { duplicates, february, saturday, sunday }
+import ./main { play }
+import ./review
 import ./verdicts { total_at, verdicts }
 
 with scenarios, test_tabs

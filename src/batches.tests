@@ -3,19 +3,19 @@ import calls { Edit, Seen }
 import tasks
 import time { Date }
 import server/scenarios { TestClient }
-import ./exchange { Exchange, accept, arrival, enter, february, gap_at, propose, sunday }
 import ./explain
 import ./gaps { Version }
+import ./helpers/actions {
+  accept, accept_together, batch_as_seen, enter, gap_at, in_review, propose, revise_to,
+}
+import ./helpers/exchange { Exchange, arrival }
+import ./helpers/usual_day { enter_unreviewed_day, set_up_with_filtering, set_usual_tolerances }
+import ./helpers/values { duplicates, february, saturday, sunday }
 import ./history
-import ./inbox
-import ./ledger { duplicates }
 import ./main { play }
 import ./review
-import ./usual_day { enter_unreviewed_day, set_up_with_filtering, set_usual_tolerances }
 
 with scenarios
-
-pub const saturday = february(27)
 
 // February's last days are usual, from this one on, and their explanations are in review.
 pub fn backlog_since(first_day: Int) -> Exchange {
@@ -23,16 +23,6 @@ pub fn backlog_since(first_day: Int) -> Exchange {
   set_usual_tolerances(us.admin)
   for day in first_day..=28 { _ = enter_unreviewed_day(us, day: february(day)) }
   us
-}
-
-pub fn in_review(viewer: TestClient) -> List<Version> {
-  viewer.send(Server.inbox.current()).in_review.map(it => it.explanation.version)
-}
-
-pub fn as_seen(versions: [Version]) -> Seen<List<Version>> { Seen<List<Version>>.of(versions) }
-
-pub fn accept_together(caller: TestClient, versions: [Version]) {
-  caller.send(Server.review.accept_batch(as_seen(versions)))
 }
 
 // What Lena has done to a day, with the oldest first.
@@ -47,11 +37,6 @@ pub const usual_lines: List<Text> = [
   "accepted an explanation of 100,000 lost (Inside Arrival)",
   "accepted an explanation of 99,550 lost (Inside Filtering)",
 ]
-
-pub fn revise_to(author: TestClient, seen: Version, amount: Int) {
-  shown = gap_at(author, "1-1", day: seen.day).explanations[0].details
-  _ = author.send(Server.explain.revise(Seen.of(seen), Edit.of(shown, duplicates(amount))))
-}
 
 test "a batch accepts just its own explanations, in whatever order their days come" {
   play(() => {
@@ -155,8 +140,8 @@ test "of two batches that overlap and a revision that races them, none is half d
     revision = Edit.of(duplicates(100_000), duplicates(90_000))
     simulate(only: [], () => {
       _ = tasks.map_index(3, i => match i {
-        0 => us.lena.post_call(Server.review.accept_batch(as_seen(queue[..3])))
-        1 => us.admin.post_call(Server.review.accept_batch(as_seen(queue[1..])))
+        0 => us.lena.post_call(Server.review.accept_batch(batch_as_seen(queue[..3])))
+        1 => us.admin.post_call(Server.review.accept_batch(batch_as_seen(queue[1..])))
         else => us.bo.post_call(Server.explain.revise(Seen.of(queue[2]), revision))
       })
 
@@ -171,7 +156,7 @@ test "of two batches that overlap and a revision that races them, none is half d
 test "a batch is saved whole and once, even if the server crashes or its disk fails" {
   play(() => {
     us = backlog_since(27)
-    accepting = Server.review.accept_batch(as_seen(in_review(us.lena)))
+    accepting = Server.review.accept_batch(batch_as_seen(in_review(us.lena)))
     same_call = us.lena.with_header("idempotency-key", "both-days")
     _ = simulate(() => same_call.post_call(accepting))
     expect in_review(us.bo).size is 0 | 4

@@ -4,11 +4,13 @@ import test_tabs { css }
 import time { Date }
 import server/scenarios { TestClient }
 import ../share/reasons { Reason }
-import ./exchange { accept, engineer_of, enter, gap_at, sunday }
 import ./explain
 import ./explanation { Amount, Details }
 import ./gaps { Version }
 import ./helpers/accounts { invited, signed_in }
+import ./helpers/actions { accept, enter, gap_at }
+import ./helpers/exchange { engineer_of }
+import ./helpers/values { sunday }
 import ./main { play }
 
 pub data BusyExchange { lead: TestClient, engineers: List<TestClient> }

@@ -1,9 +1,11 @@
 import test_tabs { BrowserTab, css }
 import server/scenarios
 import ./days { sunday_path }
-import ./exchange { accept, arrival, billing, enter, enter_usual_counts, february, propose, set_up }
+import ./helpers/actions { accept, enter, propose }
+import ./helpers/exchange { arrival, billing, enter_usual_counts, set_up }
+import ./helpers/usual_day { enter_usual_day, usual_sunday }
+import ./helpers/values { february }
 import ./main { play }
-import ./usual_day { enter_usual_day, usual_sunday }
 
 with scenarios, test_tabs
 

@@ -3,11 +3,10 @@ import test_tabs { css }
 import time { Date }
 import server/scenarios
 import ./days { stats }
-import ./exchange {
-  Exchange, arrival, auction, billing, enter, february, gap_at, propose, set_up, sunday, today,
-}
+import ./helpers/actions { enter, gap_at, propose, sheet_rows }
+import ./helpers/exchange { Exchange, arrival, auction, billing, set_up }
+import ./helpers/values { february, sunday, today }
 import ./main { play }
-import ./spreadsheet { sheet_rows }
 import ./tally { Count }
 
 with scenarios, test_tabs

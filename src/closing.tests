@@ -2,39 +2,21 @@ import calls { CallError, Edit }
 import tasks
 import server/scenarios { TestClient, kill, start }
 import ./counts
-import ./days { restage }
-import ./exchange {
-  Exchange, accept, arrival, billing, engineer_of, enter, february, gap_at, propose, sunday, today,
-}
 import ./explanation { Status }
+import ./helpers/actions {
+  accept, close_days, days_as_seen, enter, gap_at, is_closed, propose, reopen_day, restage,
+  standing_of,
+}
+import ./helpers/exchange { Exchange, arrival, billing, engineer_of }
+import ./helpers/usual_day { enter_usual_day, filtering, set_up_with_filtering, usual_sunday }
+import ./helpers/values { february, sunday, today }
 import ./main { play }
 import ./pipeline { StageDetails }
 import ./review
 import ./tally { Counts }
 import ./tolerances
-import ./usual_day { enter_usual_day, filtering, set_up_with_filtering, usual_sunday }
 
 with scenarios
-
-pub fn standing_of(viewer: TestClient, day: Date = sunday) -> Standing {
-  viewer.send(Server.days.report(day)).standing
-}
-
-fn as_seen(viewer: TestClient, days: [Date]) -> Seen<List<DayVersion>> {
-  Seen.of(days.map(day => standing_of(viewer, day: day).version))
-}
-
-pub fn close_days(caller: TestClient, days: [Date]) {
-  caller.send(Server.closing.close(as_seen(caller, days)))
-}
-
-pub fn reopen_day(caller: TestClient, day: Date = sunday, reason: Note = "Billing has new logs.") {
-  caller.send(Server.closing.reopen(Seen.of(standing_of(caller, day: day).version), reason))
-}
-
-pub fn is_closed(viewer: TestClient, day: Date = sunday) -> Bool {
-  standing_of(viewer, day: day).closing is not none
-}
 
 fn is_for_being_closed(error: CallError) -> Bool {
   error.message.starts_with("That day is closed.")
@@ -129,7 +111,7 @@ test "no day is closed if any of them has changed since the person saw it" {
   play(() => {
     us = usual_sunday()
     enter_usual_day(us, day: february(27))
-    (seen, what) = (as_seen(us.lena, [february(27), sunday]), each(Meanwhile.all))
+    (seen, what) = (days_as_seen(us.lena, [february(27), sunday]), each(Meanwhile.all))
     happen(us, what)
     if what.is_a_change {
       expect us.lena.send(Server.closing.close(seen)) fails e and e.code == "changed_elsewhere"
@@ -147,7 +129,7 @@ test "a day isn't closed with stages that the person hasn't seen, though its lim
   play(() => {
     us = set_up_with_filtering()
     for stage, engineer in [us.ann, us.bo, us.cy] { enter(engineer, stage + 1, 5, 5) }
-    seen = as_seen(us.lena, [sunday])
+    seen = days_as_seen(us.lena, [sunday])
     us.admin.send(Server.pipeline.move_stage(billing, arrival))
     restage(us.admin)
     expect us.lena.send(Server.closing.close(seen)) fails e and e.code == "changed_elsewhere"
@@ -180,7 +162,7 @@ test "a late reopening doesn't undo a newer closing" {
 test "of a closing and a change that race, one is refused" {
   play(() => {
     us = usual_sunday()
-    closing = Server.closing.close(as_seen(us.lena, [sunday]))
+    closing = Server.closing.close(days_as_seen(us.lena, [sunday]))
     was = Counts { received: 800_400, sent: 800_400 }
     recount =
       Server.counts.save(sunday, billing, Edit.of(was, Counts { received: 800_399, sent: 800_399 }))
@@ -201,7 +183,7 @@ test "days that are closed together stay together, even if the server crashes or
   play(() => {
     us = usual_sunday()
     enter_usual_day(us, day: february(27))
-    closing = Server.closing.close(as_seen(us.lena, [february(27), sunday]))
+    closing = Server.closing.close(days_as_seen(us.lena, [february(27), sunday]))
     same_call = us.lena.with_header("idempotency-key", "both-days")
     _ = simulate(() => same_call.post_call(closing))
     expect is_closed(us.bo, day: february(27)) == is_closed(us.bo)

@@ -1,18 +1,15 @@
 import calls { Edit, Seen }
 import test_tabs { BrowserTab, css }
 import server/scenarios { becomes_true, wait }
-import ./closing { close_days, is_closed, reopen_day }
 import ./days { stats, sunday_path }
-import ./exchange {
-  Exchange, billing, engineer_of, enter, february, gap_at, propose, sunday, today,
-}
 import ./explain
+import ./helpers/actions { close_days, enter, gap_at, is_closed, propose, reopen_day, sheet_rows }
+import ./helpers/exchange { Exchange, billing, engineer_of }
+import ./helpers/usual_day { enter_usual_day, filtering, usual_sunday }
+import ./helpers/values { duplicates, february, sunday, today }
 import ./history
-import ./ledger { duplicates }
 import ./main { play }
 import ./review
-import ./spreadsheet { sheet_rows }
-import ./usual_day { enter_usual_day, filtering, usual_sunday }
 
 with scenarios, test_tabs
 

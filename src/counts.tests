@@ -2,9 +2,9 @@ import tasks
 import test_tabs { css }
 import server/scenarios { anonymous, kill, start, wait }
 import ./days
-import ./exchange {
-  accept, arrival, auction, billing, enter, enter_usual_counts, propose, set_up, sunday, today,
-}
+import ./helpers/actions { accept, enter, propose }
+import ./helpers/exchange { arrival, auction, billing, enter_usual_counts, set_up }
+import ./helpers/values { sunday, today }
 import ./inbox
 import ./main { play }
 import ./pipeline

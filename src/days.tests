@@ -1,10 +1,8 @@
 import calls { Seen }
 import test_tabs { BrowserTab, css }
 import server/scenarios { TestClient, becomes_true }
-import ./exchange {
-  accept, arrival, auction, billing, engineer_of, enter, enter_usual_counts, propose, set_up,
-  sunday,
-}
+import ./helpers/actions { accept, enter, propose, restage }
+import ./helpers/exchange { arrival, auction, billing, engineer_of, enter_usual_counts, set_up }
 import ./main { play }
 import ./pipeline
 
@@ -105,11 +103,6 @@ test "the picker moves between days, and stops at today" {
     tab.visit("/days/2027-03-02")
     expect tab.is_visible("That day hasn't begun yet. Days run on UTC.")
   })
-}
-
-pub fn restage(caller: TestClient, day: Date = sunday) {
-  route = caller.send(Server.days.report(day)).new_route else never
-  caller.send(Server.days.use_current_pipeline(Seen.of(route)))
 }
 
 test "an admin gives a day the stage that was added after its first count" {

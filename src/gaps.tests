@@ -1,7 +1,8 @@
 import test_tabs { BrowserTab, css }
 import server/scenarios { becomes_true, wait }
 import ./days { stats, sunday_path }
-import ./exchange { accept, arrival, enter, enter_usual_counts, gap_at, propose, set_up }
+import ./helpers/actions { accept, enter, gap_at, propose }
+import ./helpers/exchange { arrival, enter_usual_counts, set_up }
 import ./main { play }
 import ./review
 

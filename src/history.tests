@@ -2,9 +2,10 @@ import calls { Edit, Seen }
 import test_tabs { css }
 import server/scenarios
 import ./days { sunday_path }
-import ./exchange { accept, arrival, enter, gap_at, propose, set_up, today }
 import ./explain
-import ./ledger { duplicates }
+import ./helpers/actions { accept, enter, gap_at, propose }
+import ./helpers/exchange { arrival, set_up }
+import ./helpers/values { duplicates, today }
 import ./main { play }
 
 with scenarios, test_tabs

@@ -1,12 +1,7 @@
 import ./explanation { Amount, Status }
-import ./tally { tally_of }
-import ./tolerance { Setting, Tolerance, in_force }
+import ./helpers/values { duplicates, everywhere, tally_of }
 
 const stamp = Stamp { user_id: "ann", at: Moment.epoch() }
-
-pub fn duplicates(amount: Amount) -> Details {
-  Details { amount, reason: :duplicates, note: "Seen in the logs." }
-}
 
 // This lets a test of the rules make a change that no method would. It still has to make a valid
 // Ledger, since no other can be saved.
@@ -111,12 +106,6 @@ test "each status allows just these moves" {
 }
 
 const day_before = Date { year: 1969, month: 12, day: 31 }
-
-pub fn everywhere(ledger: Ledger, tolerance: Tolerance) -> Tolerances {
-  places = ledger.tally.places()
-  settings = places.map(place => Setting { place, tolerance, start: day_before, stamp })
-  in_force(settings, day_before, places)
-}
 
 test "everything that stands in the way of closing is named" {
   var ledger = explained_day()

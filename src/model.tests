@@ -6,12 +6,12 @@ import random
 import time { Date }
 import server/scenarios { TestClient }
 import ../share/reasons { Reason }
-import ./batches { accept_together }
-import ./closing { close_days, reopen_day }
 import ./counts
-import ./exchange { enter, gap_at, set_up, sunday, today }
 import ./explain
 import ./explanation { Details, Status }
+import ./helpers/actions { accept_together, close_days, enter, gap_at, reopen_day }
+import ./helpers/exchange { set_up }
+import ./helpers/values { sunday, today }
 import ./history
 import ./inbox
 import ./main { play }

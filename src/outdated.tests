@@ -3,15 +3,13 @@
 import calls { CallError, Edit, Seen }
 import server/scenarios { TestClient }
 import ./days
-import ./exchange {
-  Exchange, accept, arrival, auction, billing, enter, enter_usual_counts, gap_at, propose, set_up,
-  sunday,
-}
 import ./explain
 import ./explanation { Status }
 import ./gaps { GapReport, Version }
+import ./helpers/actions { accept, enter, gap_at, propose }
+import ./helpers/exchange { Exchange, arrival, auction, billing, enter_usual_counts, set_up }
+import ./helpers/values { duplicates, sunday }
 import ./history
-import ./ledger { duplicates }
 import ./main { play }
 import ./pipeline { StageDetails }
 import ./review

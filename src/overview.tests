@@ -2,18 +2,17 @@ import calls { Seen }
 import test_tabs { css }
 import server/scenarios
 import ./chart { extent_in, readings }
-import ./days { restage, stats }
-import ./exchange {
-  Exchange, accept, arrival, auction, billing, enter, enter_usual_counts, february, gap_at, propose,
-  set_up, today,
-}
+import ./days { stats }
 import ./explain
 import ./explanation { Details }
+import ./helpers/actions { accept, enter, gap_at, propose, restage }
+import ./helpers/exchange { Exchange, arrival, auction, billing, enter_usual_counts, set_up }
+import ./helpers/usual_day { enter_usual_day, set_up_with_filtering, set_usual_tolerances }
+import ./helpers/values { february, today }
 import ./main { play }
 import ./pipeline
 import ./review
 import ./tolerances
-import ./usual_day { enter_usual_day, set_up_with_filtering, set_usual_tolerances }
 
 with scenarios, test_tabs
 

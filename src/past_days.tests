@@ -5,12 +5,11 @@ import test_tabs { css }
 import time { Date }
 import server/scenarios { TestClient, kill, start, wait }
 import ./counts
-import ./days { gap_sizes, restage, stats, sunday_path }
-import ./exchange {
-  Exchange, arrival, billing, engineer_of, enter, enter_usual_counts, february, gap_at, propose,
-  set_up, today,
-}
+import ./days { gap_sizes, stats, sunday_path }
 import ./explain
+import ./helpers/actions { enter, gap_at, propose, restage }
+import ./helpers/exchange { Exchange, arrival, billing, engineer_of, enter_usual_counts, set_up }
+import ./helpers/values { february, friday, today }
 import ./main { play }
 import ./overview
 import ./period { Period }
@@ -22,7 +21,6 @@ with scenarios, test_tabs
 
 const filtering = 2
 const payout = 4
-const friday = Date { year: 2027, month: 2, day: 26 }
 const three_stages = "Arrival, Filtering, Billing"
 const four_stages = "Arrival, Filtering, Billing, Payout"
 

@@ -1,8 +1,9 @@
 import test_tabs { css, open_tab, role }
 import server/scenarios { TestClient, anonymous, becomes_true, wait }
 import ./account { join_by_form, joined }
-import ./exchange { arrival, auction, billing, enter, enter_usual_counts, set_up }
 import ./helpers/accounts { id_of, signed_in }
+import ./helpers/actions { enter }
+import ./helpers/exchange { arrival, auction, billing, enter_usual_counts, set_up }
 import ./main { play }
 import ./people
 

@@ -6,10 +6,12 @@ import test_tabs { BrowserTab, css }
 import server/scenarios { TestClient, wait }
 import ./batch_screens { box_of_card, ticks }
 import ./batches { backlog_since }
-import ./exchange { Exchange, accept, february, gap_at }
 import ./explain
 import ./explanation { Details }
 import ./gaps { ShownExplanation }
+import ./helpers/actions { accept, gap_at }
+import ./helpers/exchange { Exchange }
+import ./helpers/values { february }
 import ./main { play }
 import ./review
 

@@ -1,10 +1,11 @@
 import calls { Edit }
 import tasks
 import server/scenarios { TestClient }
-import ./exchange { accept, arrival, enter, enter_usual_counts, gap_at, propose, set_up }
 import ./explain
 import ./explanation { Status }
-import ./ledger { duplicates }
+import ./helpers/actions { accept, enter, gap_at, propose }
+import ./helpers/exchange { arrival, enter_usual_counts, set_up }
+import ./helpers/values { duplicates }
 import ./main { play }
 
 with scenarios

@@ -1,14 +1,12 @@
 import test_tabs { BrowserTab }
 import server/scenarios { TestClient, becomes_true, wait }
 import ./days { stats }
-import ./exchange {
-  accept, arrival, auction, billing, enter, enter_usual_counts, february, propose, set_up,
-}
+import ./helpers/actions { accept, enter, propose, sheet_of, sheet_rows }
+import ./helpers/exchange { arrival, auction, billing, enter_usual_counts, set_up }
+import ./helpers/usual_day { usual_sunday }
+import ./helpers/values { february }
 import ./main { play }
-import ./overview
-import ./period { Period }
 import ./pipeline
-import ./usual_day { usual_sunday }
 
 test "the download has each step's signed gap, and leaves missing counts blank"
     with scenarios, test_tabs {
@@ -31,17 +29,6 @@ test "the download has each step's signed gap, and leaves missing counts blank"
       "2027-02-28,Inside Billing,7000,7050,-50,-20,0,over,no",
     ]
   })
-}
-
-// The CSV of that period's overview, without the quotes that it may put round any cell.
-pub fn sheet_of(viewer: TestClient, period: Period) -> Text {
-  days = viewer.send(Server.overview.of_period(period)).days.map(it => it.day)
-  viewer.send(Server.spreadsheet.of_days(days)).replace("\"", "")
-}
-
-// The last week's rows, without their headings.
-pub fn sheet_rows(viewer: TestClient) -> List<Text> {
-  sheet_of(viewer, Period { length: 7 }).lines()[1..].map(line => Text(line))
 }
 
 test "the download has each known gap's limit and verdict" with scenarios {

@@ -6,17 +6,18 @@ import test_tabs { css }
 import time { Date }
 import server/scenarios { TestClient, kill, start, wait }
 import ./days { NewRoute }
-import ./exchange { enter, february, propose }
 import ./explain
 import ./gaps { ShownExplanation }
 import ./helpers/accounts { id_of, signed_in }
+import ./helpers/actions { enter, propose, sheet_of }
+import ./helpers/values { february }
 import ./history
 import ./inbox
 import ./main { play }
 import ./overview
 import ./period { Period }
 import ./pipeline { StageDetails }
-import ./spreadsheet { download_days, sheet_of }
+import ./spreadsheet { download_days }
 import ./tolerances
 
 // Days are numbered from 22 February, so a scene starts on day 7.

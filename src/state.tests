@@ -2,8 +2,9 @@
 // would notice if a rule were weakened or removed. Rules overlap, so each test names the one that
 // has to object.
 import ./explanation { Explanation, Stamp, Status }
+import ./helpers/values { duplicates, everywhere }
 import ./history_entry { Recount }
-import ./ledger { duplicates, everywhere, forged }
+import ./ledger { forged }
 import ./tally { Counts, Tally, between, inside }
 
 // The rules are run on this day.

@@ -1,13 +1,4 @@
-// Numbers the stages from 1. Each pair is what one received and sent.
-pub fn tally_of(pairs: [(Count?, Count?)]) -> Tally {
-  var tally = Tally { stages: [] }
-  for i, (received, sent) in pairs {
-    tally.stages.push(i + 1)
-    tally.counts[i + 1] = Counts { received, sent }
-  }
-
-  tally
-}
+import ./helpers/values { tally_of }
 
 fn gaps(tally: Tally) -> List<Int?> { tally.steps().map(step => step.gap) }
 

@@ -1,10 +1,11 @@
 import test_tabs { BrowserTab, css }
 import server/scenarios { kill, start }
-import ./closing { close_days, reopen_day }
-import ./exchange { arrival, auction, billing, enter, february, set_up, sunday }
+import ./helpers/actions { close_days, enter, reopen_day }
+import ./helpers/exchange { arrival, auction, billing, set_up }
+import ./helpers/usual_day { filtering, set_up_with_filtering }
+import ./helpers/values { february, sunday }
 import ./main { play }
 import ./pipeline
-import ./usual_day { filtering, set_up_with_filtering }
 import ./verdicts { drawer }
 
 with scenarios, test_tabs

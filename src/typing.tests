@@ -2,8 +2,9 @@
 import test_tabs { BrowserTab, css }
 import server/scenarios { wait }
 import ./days { sunday_path }
-import ./exchange { accept, enter_usual_counts, propose, set_up }
 import ./helpers/accounts { sign_in_by_form }
+import ./helpers/actions { accept, propose }
+import ./helpers/exchange { enter_usual_counts, set_up }
 import ./main { play }
 
 with scenarios, test_tabs

@@ -1,7 +1,7 @@
 // A table's cells are drawn by hand, so one could say "unknown" while its row holds a zero.
 import test_tabs { css }
 import server/scenarios
-import ./exchange { set_up }
+import ./helpers/exchange { set_up }
 import ./main { play }
 import ./overview { enter_four_days }
 

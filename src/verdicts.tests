@@ -3,13 +3,15 @@ import test_tabs { BrowserTab, css }
 import time { Date }
 import server/scenarios { TestClient }
 import ./days { gap_sizes, stats, sunday_path }
-import ./exchange { accept, arrival, billing, enter, february, gap_at, propose, sunday, today }
+import ./helpers/actions { accept, enter, gap_at, propose }
+import ./helpers/exchange { arrival, billing }
+import ./helpers/usual_day {
+  enter_usual_day, filtering, set_up_with_filtering, set_usual_tolerances, usual_sunday,
+}
+import ./helpers/values { february, sunday, today }
 import ./main { play }
 import ./pipeline
 import ./tolerances
-import ./usual_day {
-  enter_usual_day, filtering, set_up_with_filtering, set_usual_tolerances, usual_sunday,
-}
 
 with scenarios, test_tabs
 

@@ -1,9 +1,11 @@
 // Days on which the teams' logs nearly agree, for the scenes about tolerances and closing.
 import time { Date }
 import server/scenarios { TestClient }
-import ./exchange { Exchange, accept, arrival, billing, enter, february, propose, set_up, sunday }
-import ./gaps { Version }
-import ./tolerances
+import ../gaps { Version }
+import ../tolerances
+import ./actions { accept, enter, propose }
+import ./exchange { Exchange, arrival, billing, set_up }
+import ./values { february, sunday }
 
 pub const filtering = 2
 
