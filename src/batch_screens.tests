@@ -2,43 +2,22 @@
 import calls { Seen }
 import test_tabs { BrowserTab, css }
 import server/scenarios { becomes_true, wait }
-import ./batches { backlog_since, lenas_lines, usual_lines }
-import ./days { stats, sunday_path }
 import ./explain
 import ./helpers/actions { accept, accept_together, enter, gap_at, in_review, propose, revise_to }
-import ./helpers/exchange { arrival }
+import ./helpers/exchange { arrival, lenas_lines }
+import ./helpers/screens { box_of_card, stats, sunday_path, ticks, total_at, verdicts }
 import ./helpers/usual_day {
-  enter_unreviewed_day, enter_usual_day_counts, set_up_with_filtering, set_usual_tolerances,
-  usual_sunday,
+  backlog_since, enter_unreviewed_day, enter_usual_day_counts, set_up_with_filtering,
+  set_usual_tolerances, usual_lines, usual_sunday,
 }
 import ./helpers/values { duplicates, february, saturday, sunday }
 import ./main { play }
 import ./review
-import ./verdicts { total_at, verdicts }
 
 with scenarios, test_tabs
 
 const queue_path = "/explanations"
 const box = ".queue input[type=checkbox]"
-
-pub fn box_of_card(position: Int) -> Text {
-  css(".queue > li:nth-child({position + 1}) input[type=checkbox]")
-}
-
-// A letter for each card: "x" if it's ticked, "o" if it isn't, and "-" if it has no box.
-pub fn ticks(tab: BrowserTab) -> Text {
-  List
-    .filled_by(tab.count(css(".queue > li")), at => {
-      if tab.count(box_of_card(at)) == 0 {
-        "-"
-      } else if tab.is_checked(box_of_card(at)) {
-        "x"
-      } else {
-        "o"
-      }
-    })
-    .join("")
-}
 
 fn buttons(tab: BrowserTab) -> List<Text> { tab.texts(css(".batch button")) }
 

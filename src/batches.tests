@@ -1,42 +1,21 @@
 // What the server makes of several explanations that are sent to be accepted together.
 import calls { Edit, Seen }
 import tasks
-import time { Date }
 import server/scenarios { TestClient }
 import ./explain
 import ./gaps { Version }
 import ./helpers/actions {
   accept, accept_together, batch_as_seen, enter, gap_at, in_review, propose, revise_to,
 }
-import ./helpers/exchange { Exchange, arrival }
-import ./helpers/usual_day { enter_unreviewed_day, set_up_with_filtering, set_usual_tolerances }
+import ./helpers/exchange { Exchange, arrival, lenas_lines }
+import ./helpers/usual_day {
+  backlog_since, enter_unreviewed_day, set_up_with_filtering, set_usual_tolerances, usual_lines,
+}
 import ./helpers/values { duplicates, february, saturday, sunday }
-import ./history
 import ./main { play }
 import ./review
 
 with scenarios
-
-// February's last days are usual, from this one on, and their explanations are in review.
-pub fn backlog_since(first_day: Int) -> Exchange {
-  us = set_up_with_filtering()
-  set_usual_tolerances(us.admin)
-  for day in first_day..=28 { _ = enter_unreviewed_day(us, day: february(day)) }
-  us
-}
-
-// What Lena has done to a day, with the oldest first.
-pub fn lenas_lines(us: Exchange, day: Date) -> List<Text> {
-  us.bo.send(Server.history.of_day(day))
-    .reversed()
-    .filter(it => it.who == "lena")
-    .map(it => it.what)
-}
-
-pub const usual_lines: List<Text> = [
-  "accepted an explanation of 100,000 lost (Inside Arrival)",
-  "accepted an explanation of 99,550 lost (Inside Filtering)",
-]
 
 test "a batch accepts just its own explanations, in whatever order their days come" {
   play(() => {

@@ -1,27 +1,16 @@
 import test_tabs { BrowserTab, css }
 import server/scenarios
-import ./days { sunday_path }
 import ./helpers/actions { accept, enter, propose }
 import ./helpers/exchange { arrival, billing, enter_usual_counts, set_up }
+import ./helpers/screens { extent_in, readings, sunday_path }
 import ./helpers/usual_day { enter_usual_day, usual_sunday }
 import ./helpers/values { february }
 import ./main { play }
 
 with scenarios, test_tabs
 
-pub fn readings(tab: BrowserTab) -> List<Text> { tab.texts(css(".chart .amount")) }
-
 fn extent(tab: BrowserTab, row: Int, selector: Str) -> (Int, Int) {
   extent_in(tab, ".chart li:nth-child({row}) .track", ".chart li:nth-child({row}) {selector}")
-}
-
-// Where a bar starts and ends, in whole percents of the room that it has.
-pub fn extent_in(tab: BrowserTab, track_selector: Str, bar_selector: Str) -> (Int, Int) {
-  (track, bar) = (tab.bounding_box(css(track_selector)), tab.bounding_box(css(bar_selector)))
-  edges = [bar.x, bar.x + bar.width].map(
-    x => ((x - track.x) / track.width * 100.0).round().to_int() else never
-  )
-  (edges[0], edges[1])
 }
 
 test "the chart draws what's unexplained at every step, to one scale" {

@@ -2,9 +2,9 @@
 import test_tabs { css }
 import time { Date }
 import server/scenarios
-import ./days { stats }
 import ./helpers/actions { enter, gap_at, propose, sheet_rows }
 import ./helpers/exchange { Exchange, arrival, auction, billing, set_up }
+import ./helpers/screens { stats }
 import ./helpers/values { february, sunday, today }
 import ./main { play }
 import ./tally { Count }

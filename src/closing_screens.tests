@@ -1,10 +1,10 @@
 import calls { Edit, Seen }
 import test_tabs { BrowserTab, css }
 import server/scenarios { becomes_true, wait }
-import ./days { stats, sunday_path }
 import ./explain
 import ./helpers/actions { close_days, enter, gap_at, is_closed, propose, reopen_day, sheet_rows }
 import ./helpers/exchange { Exchange, billing, engineer_of }
+import ./helpers/screens { stats, sunday_path }
 import ./helpers/usual_day { enter_usual_day, filtering, usual_sunday }
 import ./helpers/values { duplicates, february, sunday, today }
 import ./history

@@ -3,16 +3,11 @@ import test_tabs { BrowserTab, css }
 import server/scenarios { TestClient, becomes_true }
 import ./helpers/actions { accept, enter, propose, restage }
 import ./helpers/exchange { arrival, auction, billing, engineer_of, enter_usual_counts, set_up }
+import ./helpers/screens { gap_sizes, stats, sunday_path }
 import ./main { play }
 import ./pipeline
 
 with scenarios, test_tabs
-
-pub const sunday_path = "/days/2027-02-28"
-
-pub fn stats(tab: BrowserTab) -> List<Text> { tab.texts(css(".stats dd:first-of-type")) }
-
-pub fn gap_sizes(tab: BrowserTab) -> List<Text> { tab.texts(css(".gap .size")) }
 
 test "a day shows each count and each signed gap, and that they add up" {
   play(() => {

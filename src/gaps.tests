@@ -1,8 +1,8 @@
 import test_tabs { BrowserTab, css }
 import server/scenarios { becomes_true, wait }
-import ./days { stats, sunday_path }
 import ./helpers/actions { accept, enter, gap_at, propose }
 import ./helpers/exchange { arrival, enter_usual_counts, set_up }
+import ./helpers/screens { stats, sunday_path }
 import ./main { play }
 import ./review
 

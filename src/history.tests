@@ -1,10 +1,10 @@
 import calls { Edit, Seen }
 import test_tabs { css }
 import server/scenarios
-import ./days { sunday_path }
 import ./explain
 import ./helpers/actions { accept, enter, gap_at, propose }
 import ./helpers/exchange { arrival, set_up }
+import ./helpers/screens { sunday_path }
 import ./helpers/values { duplicates, today }
 import ./main { play }
 

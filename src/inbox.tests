@@ -2,10 +2,9 @@ import calls { Seen }
 import test_tabs { BrowserTab, css }
 import server/scenarios { TestClient, wait }
 import ./helpers/actions { accept, enter, propose }
-import ./helpers/exchange { arrival, enter_usual_counts, set_up }
+import ./helpers/exchange { arrival, enter_four_days, enter_usual_counts, set_up }
 import ./helpers/values { today }
 import ./main { play }
-import ./overview { enter_four_days }
 import ./review
 
 with scenarios, test_tabs

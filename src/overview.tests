@@ -1,12 +1,12 @@
 import calls { Seen }
 import test_tabs { css }
 import server/scenarios
-import ./chart { extent_in, readings }
-import ./days { stats }
 import ./explain
-import ./explanation { Details }
 import ./helpers/actions { accept, enter, gap_at, propose, restage }
-import ./helpers/exchange { Exchange, arrival, auction, billing, enter_usual_counts, set_up }
+import ./helpers/exchange {
+  Exchange, arrival, auction, billing, enter_four_days, enter_usual_counts, set_up,
+}
+import ./helpers/screens { download_days, extent_in, readings, stats }
 import ./helpers/usual_day { enter_usual_day, set_up_with_filtering, set_usual_tolerances }
 import ./helpers/values { february, today }
 import ./main { play }
@@ -15,30 +15,6 @@ import ./review
 import ./tolerances
 
 with scenarios, test_tabs
-
-// Sunday the 28th has the usual counts, and Saturday has none. Friday has a surplus inside Arrival,
-// and Thursday is reconciled.
-pub fn enter_four_days(us: Exchange) {
-  enter_usual_counts(us)
-  accept(us.lena, propose(us.ann, "1-1", 600))
-  _ = propose(us.bo, "2-2", 2_000)
-
-  for day in [february(25), february(26)] {
-    enter(us.bo, auction, 500, 500, day: day)
-    enter(us.cy, billing, 500, 500, day: day)
-  }
-
-  enter(us.ann, arrival, 430, 500, day: february(26))
-  enter(us.ann, arrival, 1_300, 500, day: february(25))
-  gap = gap_at(us.ann, "1-1", day: february(25)).version
-  us.ann.send(Server.explain.propose(Seen.of(gap), Details {
-    amount: 800,
-    reason: :outage,
-    note: "Power cut.",
-  }))
-
-  accept(us.lena, gap_at(us.ann, "1-1", day: february(25)).explanations[0].version)
-}
 
 test "the overview adds up a period, without letting a surplus cancel a loss" {
   play(() => {
@@ -180,9 +156,7 @@ test "the overview and the CSV have every day that's due once, however long it's
     expect stats(tab)[2..] == ["0 of 60", "354"]
     expect tab.texts(css(".chart small")) == List.filled(5, Text("unknown on 59 days"))
 
-    tab.click("Download as CSV")
-    [file] = tab.downloads() else never
-    rows = file.body.utf8_lossy().replace("\"", "").lines()[1..].map(row => Text(row.cut(',').0))
+    rows = download_days(tab)
     expect rows.size == 300 and rows == due.reversed().flat_map(day => List.filled(5, "{day}"))
   })
 }

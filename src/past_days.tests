@@ -5,10 +5,10 @@ import test_tabs { css }
 import time { Date }
 import server/scenarios { TestClient, kill, start, wait }
 import ./counts
-import ./days { gap_sizes, stats, sunday_path }
 import ./explain
 import ./helpers/actions { enter, gap_at, propose, restage }
 import ./helpers/exchange { Exchange, arrival, billing, engineer_of, enter_usual_counts, set_up }
+import ./helpers/screens { gap_sizes, stats, sunday_path }
 import ./helpers/values { february, friday, today }
 import ./main { play }
 import ./overview
@@ -16,6 +16,7 @@ import ./period { Period }
 import ./pipeline
 import ./review
 import ./tally { Counts }
+import ./days
 
 with scenarios, test_tabs
 

@@ -4,13 +4,13 @@ import calls { Edit, Seen }
 import random
 import test_tabs { BrowserTab, css }
 import server/scenarios { TestClient, wait }
-import ./batch_screens { box_of_card, ticks }
-import ./batches { backlog_since }
 import ./explain
 import ./explanation { Details }
 import ./gaps { ShownExplanation }
 import ./helpers/actions { accept, gap_at }
 import ./helpers/exchange { Exchange }
+import ./helpers/screens { box_of_card, ticks }
+import ./helpers/usual_day { backlog_since }
 import ./helpers/values { february }
 import ./main { play }
 import ./review

@@ -1,8 +1,8 @@
 import test_tabs { BrowserTab }
 import server/scenarios { TestClient, becomes_true, wait }
-import ./days { stats }
 import ./helpers/actions { accept, enter, propose, sheet_of, sheet_rows }
 import ./helpers/exchange { arrival, auction, billing, enter_usual_counts, set_up }
+import ./helpers/screens { download_days, stats }
 import ./helpers/usual_day { usual_sunday }
 import ./helpers/values { february }
 import ./main { play }
@@ -46,17 +46,6 @@ test "the download has each known gap's limit and verdict" with scenarios {
       "2027-02-28,Across missing counts since Filtering sent,800000,800401,-401,-401,,,no",
     ]
   })
-}
-
-// Downloads the overview's CSV, and returns the day of each of its rows. A tab that's offline comes
-// back just after the press.
-pub fn download_days(tab: BrowserTab) -> List<Text> {
-  earlier = tab.downloads().size
-  tab.click("Download as CSV")
-  tab.set_network(:ok)
-  expect becomes_true(30s, () => tab.downloads().size > earlier)
-  [file] = tab.downloads()[earlier..] else never
-  file.text().replace("\"", "").lines()[1..].map(row => Text(row.cut(',').0))
 }
 
 fn five_rows_for(days: [Int]) -> List<Text> {

@@ -10,6 +10,7 @@ import ./explain
 import ./gaps { ShownExplanation }
 import ./helpers/accounts { id_of, signed_in }
 import ./helpers/actions { enter, propose, sheet_of }
+import ./helpers/screens { download_days }
 import ./helpers/values { february }
 import ./history
 import ./inbox
@@ -17,7 +18,6 @@ import ./main { play }
 import ./overview
 import ./period { Period }
 import ./pipeline { StageDetails }
-import ./spreadsheet { download_days }
 import ./tolerances
 
 // Days are numbered from 22 February, so a scene starts on day 7.

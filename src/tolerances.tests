@@ -2,11 +2,11 @@ import test_tabs { BrowserTab, css }
 import server/scenarios { kill, start }
 import ./helpers/actions { close_days, enter, reopen_day }
 import ./helpers/exchange { arrival, auction, billing, set_up }
+import ./helpers/screens { drawer }
 import ./helpers/usual_day { filtering, set_up_with_filtering }
 import ./helpers/values { february, sunday }
 import ./main { play }
 import ./pipeline
-import ./verdicts { drawer }
 
 with scenarios, test_tabs
 

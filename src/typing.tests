@@ -1,10 +1,10 @@
 // What someone writes in a gap's drawer is theirs until they send it, cancel it or sign out.
 import test_tabs { BrowserTab, css }
 import server/scenarios { wait }
-import ./days { sunday_path }
 import ./helpers/accounts { sign_in_by_form }
 import ./helpers/actions { accept, propose }
 import ./helpers/exchange { enter_usual_counts, set_up }
+import ./helpers/screens { sunday_path }
 import ./main { play }
 
 with scenarios, test_tabs

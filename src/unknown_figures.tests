@@ -1,9 +1,8 @@
 // A table's cells are drawn by hand, so one could say "unknown" while its row holds a zero.
 import test_tabs { css }
 import server/scenarios
-import ./helpers/exchange { set_up }
+import ./helpers/exchange { enter_four_days, set_up }
 import ./main { play }
-import ./overview { enter_four_days }
 
 test "whichever figure a table is sorted by, the days on which it isn't known come last"
     with scenarios, test_tabs {

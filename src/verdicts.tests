@@ -1,10 +1,9 @@
 // What the screens make of a gap, once its step has a tolerance.
 import test_tabs { BrowserTab, css }
-import time { Date }
 import server/scenarios { TestClient }
-import ./days { gap_sizes, stats, sunday_path }
 import ./helpers/actions { accept, enter, gap_at, propose }
 import ./helpers/exchange { arrival, billing }
+import ./helpers/screens { drawer, gap_sizes, stats, sunday_path, total_at, verdicts }
 import ./helpers/usual_day {
   enter_usual_day, filtering, set_up_with_filtering, set_usual_tolerances, usual_sunday,
 }
@@ -14,25 +13,6 @@ import ./pipeline
 import ./tolerances
 
 with scenarios, test_tabs
-
-pub fn verdicts(tab: BrowserTab) -> List<Text> { tab.texts(css(".gap .verdict")) }
-
-// A gap's tolerance, limit and verdict, as its drawer shows them.
-pub fn drawer(viewer: TestClient, step_id: Str, day: Date = sunday) -> List<Text> {
-  tab = viewer.open_tab("/days/{day}/gaps/{step_id}")
-  figures = tab.texts(css(".against-limit dd"))
-  tab.close()
-  figures
-}
-
-// The "Unexplained" total on a day's screen or the overview, and whether it's red.
-pub fn total_at(viewer: TestClient, path: Str) -> (Text, Bool) {
-  tab = viewer.open_tab(path)
-  total = stats(tab)[if path.starts_with("/days/") { 3 } else { 0 }]
-  is_red = tab.texts(css(".stats .danger")).has(total)
-  tab.close()
-  (total, is_red)
-}
 
 test "a tolerance turns a handover from over to within, and explains none of it" {
   play(() => {

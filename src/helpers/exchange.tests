@@ -2,10 +2,13 @@
 import calls { Edit, Seen }
 import time { Date }
 import server/scenarios { TestClient }
+import ../explain
+import ../explanation { Details }
+import ../history
 import ../pipeline { StageDetails }
 import ./accounts { invited, signed_in }
-import ./actions { enter, gap_at }
-import ./values { duplicates, sunday }
+import ./actions { accept, enter, gap_at, propose }
+import ./values { duplicates, february, sunday }
 
 pub const arrival = 1
 pub const auction = 2
@@ -43,4 +46,36 @@ pub fn enter_usual_counts(us: Exchange, day: Date = sunday) {
   enter(us.ann, arrival, 10_000, 9_000, day: day)
   enter(us.bo, auction, 9_200, 7_000, day: day)
   enter(us.cy, billing, 7_000, 6_500, day: day)
+}
+
+// Sunday the 28th has the usual counts, and Saturday has none. Friday has a surplus inside Arrival,
+// and Thursday is reconciled.
+pub fn enter_four_days(us: Exchange) {
+  enter_usual_counts(us)
+  accept(us.lena, propose(us.ann, "1-1", 600))
+  _ = propose(us.bo, "2-2", 2_000)
+
+  for day in [february(25), february(26)] {
+    enter(us.bo, auction, 500, 500, day: day)
+    enter(us.cy, billing, 500, 500, day: day)
+  }
+
+  enter(us.ann, arrival, 430, 500, day: february(26))
+  enter(us.ann, arrival, 1_300, 500, day: february(25))
+  gap = gap_at(us.ann, "1-1", day: february(25)).version
+  us.ann.send(Server.explain.propose(Seen.of(gap), Details {
+    amount: 800,
+    reason: :outage,
+    note: "Power cut.",
+  }))
+
+  accept(us.lena, gap_at(us.ann, "1-1", day: february(25)).explanations[0].version)
+}
+
+// What Lena has done to a day, with the oldest first.
+pub fn lenas_lines(us: Exchange, day: Date) -> List<Text> {
+  us.bo.send(Server.history.of_day(day))
+    .reversed()
+    .filter(it => it.who == "lena")
+    .map(it => it.what)
 }

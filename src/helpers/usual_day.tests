@@ -43,3 +43,16 @@ pub fn usual_sunday() -> Exchange {
   set_usual_tolerances(us.admin)
   us
 }
+
+// February's last days are usual, from this one on, and their explanations are in review.
+pub fn backlog_since(first_day: Int) -> Exchange {
+  us = set_up_with_filtering()
+  set_usual_tolerances(us.admin)
+  for day in first_day..=28 { _ = enter_unreviewed_day(us, day: february(day)) }
+  us
+}
+
+pub const usual_lines: List<Text> = [
+  "accepted an explanation of 100,000 lost (Inside Arrival)",
+  "accepted an explanation of 99,550 lost (Inside Filtering)",
+]

@@ -1,17 +1,15 @@
 // An exchange of a realistic size, for checking layouts and for taking screenshots.
 import calls { Seen }
-import test_tabs { css }
 import time { Date }
 import server/scenarios { TestClient }
-import ../share/reasons { Reason }
-import ./explain
-import ./explanation { Amount, Details }
-import ./gaps { Version }
-import ./helpers/accounts { invited, signed_in }
-import ./helpers/actions { accept, enter, gap_at }
-import ./helpers/exchange { engineer_of }
-import ./helpers/values { sunday }
-import ./main { play }
+import ../../share/reasons { Reason }
+import ../explain
+import ../explanation { Amount, Details }
+import ../gaps { Version }
+import ./accounts { invited, signed_in }
+import ./actions { accept, enter, gap_at }
+import ./exchange { engineer_of }
+import ./values { sunday }
 
 pub data BusyExchange { lead: TestClient, engineers: List<TestClient> }
 
@@ -60,28 +58,4 @@ fn explain_loss(author: TestClient, day: Date, stage: BusyStage, amount: Amount)
   details = Details { amount, reason: stage.reason, note: stage.note }
   author.send(Server.explain.propose(Seen.of(gap_at(author, step_id, day: day).version), details))
   gap_at(author, step_id, day: day).explanations[0].version
-}
-
-test "every screen fits a phone" with scenarios, test_tabs {
-  set_time_limit(2m)
-  play(() => {
-    tab = busy_exchange(2).engineers[3].open_tab("/")
-    tab.resize(390, 800)
-    for path in [
-      "/", "/days/2027-02-27", "/counts", "/explanations", "/explanations?tab=everything",
-      "/pipeline",
-    ] {
-      tab.visit(path)
-      expect tab.count(css("h1")) == 1 and not tab.overflows_horizontally(css("html"))
-    }
-  })
-}
-
-test "no screen panics as someone clicks and types at random" with scenarios, test_tabs {
-  set_time_limit(3m)
-  play(() => {
-    us = busy_exchange(2)
-    person = each(copy us.lead, copy us.engineers[3], signed_in("admin"))
-    person.open_tab(each("/days/2027-02-28/gaps/1-1", "/counts")).run_random_steps(40)
-  })
 }
