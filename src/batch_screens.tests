@@ -6,9 +6,9 @@ import ./explain
 import ./helpers/actions { accept, accept_together, enter, gap_at, in_review, propose, revise_to }
 import ./helpers/exchange { arrival, lenas_lines }
 import ./helpers/screens { box_of_card, stats, sunday_path, ticks, total_at, verdicts }
-import ./helpers/usual_day {
-  backlog_since, enter_unreviewed_day, enter_usual_day_counts, set_up_with_filtering,
-  set_usual_tolerances, usual_lines, usual_sunday,
+import ./helpers/settled_day {
+  backlog_since, both_acceptances, enter_settled_counts, enter_unreviewed_day,
+  set_handover_tolerances, set_up_with_filtering, settled_sunday,
 }
 import ./helpers/values { duplicates, february, saturday, sunday }
 import ./main { play }
@@ -31,7 +31,7 @@ test "a lead selects a backlog and accepts it, which closes no day" {
     tab.click("Accept 6 selected")
     expect tab.is_visible("Accepted 6 explanations.")
     expect tab.is_visible("Nothing is waiting for a lead.") and buttons(tab) == []
-    for day in 26..=28 { expect lenas_lines(us, february(day)) == usual_lines }
+    for day in 26..=28 { expect lenas_lines(us, february(day)) == both_acceptances }
 
     tab.visit("/")
     expect tab.is_visible("0 of 3 days closed, and 3 ready to close.")
@@ -104,7 +104,7 @@ test "a revision takes its tick away, and stops a batch that's sent before the s
 
 test "one that a new count has reopened can be ticked" {
   play(() => {
-    us = usual_sunday()
+    us = settled_sunday()
     enter(us.ann, arrival, 1_000_010, 900_000)
     tab = us.lena.open_tab(queue_path)
     tab.click(css(box))
@@ -122,8 +122,8 @@ test "no more than 200 can be ticked or accepted at once" {
   set_time_limit(2m)
   play(() => {
     us = set_up_with_filtering()
-    set_usual_tolerances(us.admin)
-    enter_usual_day_counts(us)
+    set_handover_tolerances(us.admin)
+    enter_settled_counts(us)
     gap = Seen.of(gap_at(us.bo, "1-1").version)
     for _ in 0..201 { us.bo.send(Server.explain.propose(gap, duplicates(1))) }
     expect accept_together(us.lena, in_review(us.lena)) fails e
@@ -196,7 +196,7 @@ test "a newcomer isn't ticked, and a change that leaves a gap's size alone leave
     expect becomes_true(5s, () => ticks(tab) == "ooxx")
     wait(1s)
     tab.click("Accept 2 selected")
-    expect lenas_lines(us, saturday) == [] and lenas_lines(us, sunday) == usual_lines
+    expect lenas_lines(us, saturday) == [] and lenas_lines(us, sunday) == both_acceptances
   })
 }
 
@@ -222,7 +222,7 @@ test "a batch whose reply is lost is accepted once, and says so" {
     tab.set_network(:lost_reply(1))
     tab.click("Accept 2 selected")
     expect becomes_true(30s, () => tab.is_visible("Accepted 2 explanations."))
-    expect lenas_lines(us, sunday) == usual_lines
+    expect lenas_lines(us, sunday) == both_acceptances
   })
 }
 
@@ -240,7 +240,7 @@ test "a card has no box while its rejection form is open, and a batch leaves tha
     tab.type("Why not?", "Those weren't duplicates.")
     tab.click("Select all")
     tab.click("Accept 1 selected")
-    expect lenas_lines(us, sunday) == usual_lines[1..] and in_review(us.lena).size == 1
+    expect lenas_lines(us, sunday) == both_acceptances[1..] and in_review(us.lena).size == 1
     expect ticks(tab) == "-" and tab.value("Why not?") == "Those weren't duplicates."
   })
 }

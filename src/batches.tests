@@ -8,8 +8,9 @@ import ./helpers/actions {
   accept, accept_together, batch_as_seen, enter, gap_at, in_review, propose, revise_to,
 }
 import ./helpers/exchange { Exchange, arrival, lenas_lines }
-import ./helpers/usual_day {
-  backlog_since, enter_unreviewed_day, set_up_with_filtering, set_usual_tolerances, usual_lines,
+import ./helpers/settled_day {
+  backlog_since, both_acceptances, enter_unreviewed_day, set_handover_tolerances,
+  set_up_with_filtering,
 }
 import ./helpers/values { duplicates, february, saturday, sunday }
 import ./main { play }
@@ -23,7 +24,8 @@ test "a batch accepts just its own explanations, in whatever order their days co
     queue = in_review(us.lena)
     accept_together(us.lena, [queue[3], queue[0], queue[2]])
     expect in_review(us.lena) == [queue[1]]
-    expect lenas_lines(us, saturday) == usual_lines[..1] and lenas_lines(us, sunday) == usual_lines
+    expect lenas_lines(us, saturday) == both_acceptances[..1]
+      and lenas_lines(us, sunday) == both_acceptances
   })
 }
 
@@ -61,7 +63,7 @@ test "nothing is accepted if one of them has changed since the person saw it" {
 test "a refusal names the first explanation that stands in the way, and says why" {
   play(() => {
     us = backlog_since(27)
-    usual = in_review(us.lena)
+    backlog = in_review(us.lena)
     own = propose(us.lena, "1-2", 50, day: saturday)
     rival = propose(us.ann, "2-2", 1)
     misfit = propose(us.ann, "2-3", 300)
@@ -86,7 +88,7 @@ test "a refusal names the first explanation that stands in the way, and says why
       ),
     )
 
-    expect accept_together(caller, usual + others) fails e
+    expect accept_together(caller, backlog + others) fails e
       and e.message == "Nothing was accepted. {why}"
     expect in_review(us.lena) == queue
   })
@@ -140,6 +142,7 @@ test "a batch is saved whole and once, even if the server crashes or its disk fa
     _ = simulate(() => same_call.post_call(accepting))
     expect in_review(us.bo).size is 0 | 4
     same_call.send(accepting)
-    expect lenas_lines(us, saturday) == usual_lines and lenas_lines(us, sunday) == usual_lines
+    expect lenas_lines(us, saturday) == both_acceptances
+      and lenas_lines(us, sunday) == both_acceptances
   })
 }

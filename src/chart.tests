@@ -3,7 +3,7 @@ import server/scenarios
 import ./helpers/actions { accept, enter, propose }
 import ./helpers/exchange { arrival, billing, enter_usual_counts, set_up }
 import ./helpers/screens { extent_in, readings, sunday_path }
-import ./helpers/usual_day { enter_usual_day, usual_sunday }
+import ./helpers/settled_day { enter_settled_day, settled_sunday }
 import ./helpers/values { february }
 import ./main { play }
 
@@ -54,7 +54,7 @@ test "a step with a missing count is unknown and not zero, and the loss across i
 
 test "both charts grey a gap that's within, apart from what's in review, and none that's over" {
   play(() => {
-    us = usual_sunday()
+    us = settled_sunday()
     tab = us.lena.open_tab(each("/", sunday_path))
     expect readings(tab) == ["0", "450 lost", "0", "400 extra", "0"]
     expect tab.texts(css(".chart small")) == ["450 within", "400 within"]
@@ -75,8 +75,8 @@ test "both charts grey a gap that's within, apart from what's in review, and non
 
 test "a period's bar is grey for just the days on which its gap is within" {
   play(() => {
-    us = usual_sunday()
-    enter_usual_day(us, day: february(27))
+    us = settled_sunday()
+    enter_settled_day(us, day: february(27))
     enter(us.cy, billing, 800_700, 800_700, day: february(27))
     tab = us.lena.open_tab("/")
     expect readings(tab) == ["0", "900 lost", "0", "1,100 extra", "0"]

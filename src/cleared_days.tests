@@ -5,7 +5,7 @@ import server/scenarios
 import ./helpers/actions { enter, gap_at, propose, sheet_rows }
 import ./helpers/exchange { Exchange, arrival, auction, billing, set_up }
 import ./helpers/screens { stats }
-import ./helpers/values { february, sunday, today }
+import ./helpers/values { february, friday, sunday, today }
 import ./main { play }
 import ./tally { Count }
 
@@ -51,7 +51,7 @@ test "a cleared day is missing its counts only while an earlier one has some" {
 
 test "a cleared day keeps its explanations, and the overview still ends on a cleared today" {
   play(() => {
-    (us, friday) = (set_up(), february(26))
+    us = set_up()
     enter_everywhere(us, 100, sunday)
     for day in [friday, today] { enter(us.ann, arrival, 9, 5, day: day) }
     _ = propose(us.bo, "1-1", 4, day: friday)

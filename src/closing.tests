@@ -8,7 +8,7 @@ import ./helpers/actions {
   standing_of,
 }
 import ./helpers/exchange { Exchange, arrival, billing, engineer_of }
-import ./helpers/usual_day { enter_usual_day, filtering, set_up_with_filtering, usual_sunday }
+import ./helpers/settled_day { enter_settled_day, filtering, set_up_with_filtering, settled_sunday }
 import ./helpers/values { february, sunday, today }
 import ./main { play }
 import ./pipeline { StageDetails }
@@ -28,7 +28,7 @@ fn inside_statuses(viewer: TestClient) -> List<Status> {
 
 test "a closed day refuses every change and keeps its limits, until a lead reopens it" {
   play(() => {
-    us = usual_sunday()
+    us = settled_sunday()
     expect close_days(us.bo, [sunday]) fails e and e.kind is :forbidden
     close_days(us.lena, [sunday])
     _ = engineer_of("Payout", "Treasury", "di")
@@ -72,7 +72,7 @@ fn rename_arrival(admin: TestClient) {
 
 test "renaming a stage reaches a closed day" {
   play(() => {
-    us = usual_sunday()
+    us = settled_sunday()
     close_days(us.admin, [sunday])
     rename_arrival(us.admin)
     expect gap_at(us.bo, "1-2").step.title == "Intake → Filtering" and is_closed(us.bo)
@@ -109,8 +109,8 @@ fn happen(us: Exchange, what: Meanwhile) {
 
 test "no day is closed if any of them has changed since the person saw it" {
   play(() => {
-    us = usual_sunday()
-    enter_usual_day(us, day: february(27))
+    us = settled_sunday()
+    enter_settled_day(us, day: february(27))
     (seen, what) = (days_as_seen(us.lena, [february(27), sunday]), each(Meanwhile.all))
     happen(us, what)
     if what.is_a_change {
@@ -139,8 +139,8 @@ test "a day isn't closed with stages that the person hasn't seen, though its lim
 
 test "a day that isn't ready keeps the others that are sent with it from closing" {
   play(() => {
-    us = usual_sunday()
-    enter_usual_day(us, day: today)
+    us = settled_sunday()
+    enter_settled_day(us, day: today)
     other = each(today, february(27), sunday)
     expect close_days(us.lena, [sunday, other]) fails e and e.kind is :invalid
     expect not is_closed(us.bo) and us.bo.send(Server.history.of_day(sunday)).size == 7
@@ -149,7 +149,7 @@ test "a day that isn't ready keeps the others that are sent with it from closing
 
 test "a late reopening doesn't undo a newer closing" {
   play(() => {
-    us = usual_sunday()
+    us = settled_sunday()
     close_days(us.lena, [sunday])
     seen = Seen.of(standing_of(us.lena).version)
     reopen_day(us.admin)
@@ -161,7 +161,7 @@ test "a late reopening doesn't undo a newer closing" {
 
 test "of a closing and a change that race, one is refused" {
   play(() => {
-    us = usual_sunday()
+    us = settled_sunday()
     closing = Server.closing.close(days_as_seen(us.lena, [sunday]))
     was = Counts { received: 800_400, sent: 800_400 }
     recount =
@@ -181,8 +181,8 @@ test "of a closing and a change that race, one is refused" {
 
 test "days that are closed together stay together, even if the server crashes or its disk fails" {
   play(() => {
-    us = usual_sunday()
-    enter_usual_day(us, day: february(27))
+    us = settled_sunday()
+    enter_settled_day(us, day: february(27))
     closing = Server.closing.close(days_as_seen(us.lena, [february(27), sunday]))
     same_call = us.lena.with_header("idempotency-key", "both-days")
     _ = simulate(() => same_call.post_call(closing))

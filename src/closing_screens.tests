@@ -5,7 +5,7 @@ import ./explain
 import ./helpers/actions { close_days, enter, gap_at, is_closed, propose, reopen_day, sheet_rows }
 import ./helpers/exchange { Exchange, billing, engineer_of }
 import ./helpers/screens { stats, sunday_path }
-import ./helpers/usual_day { enter_usual_day, filtering, usual_sunday }
+import ./helpers/settled_day { enter_settled_day, filtering, settled_sunday }
 import ./helpers/values { duplicates, february, sunday, today }
 import ./history
 import ./main { play }
@@ -18,7 +18,7 @@ fn standing_text(tab: BrowserTab) -> Text { tab.texts(css(".closing > p")).join(
 test "a lead closes a day, everyone sees who did and when, and reopening it needs a reason" {
   set_time_limit(120s)
   play(() => {
-    us = usual_sunday()
+    us = settled_sunday()
     (tab, bo_tab) = (us.lena.open_tab(sunday_path), us.bo.open_tab(sunday_path))
     expect standing_text(bo_tab) == "This day is reconciled, and ready to close."
     expect bo_tab.count(css(".closing button")) == 0
@@ -47,8 +47,8 @@ test "a lead closes a day, everyone sees who did and when, and reopening it need
 
 test "a day that can't be closed says why" {
   play(() => {
-    us = usual_sunday()
-    enter_usual_day(us, day: today)
+    us = settled_sunday()
+    enter_settled_day(us, day: today)
     _ = propose(us.bo, "1-2", 50)
     expect stats(us.lena.open_tab("/?until=2027-02-28"))[2] == "1 of 1"
     for (day, why) in [
@@ -67,7 +67,7 @@ test "a day that can't be closed says why" {
 
 test "a day that changes on the screen isn't closed by the next press" {
   play(() => {
-    us = usual_sunday()
+    us = settled_sunday()
     tab = us.lena.open_tab(sunday_path)
     enter(us.cy, billing, 800_399, 800_399)
     expect becomes_true(5s, () => tab.is_visible("399 extra"))
@@ -80,7 +80,7 @@ test "a day that changes on the screen isn't closed by the next press" {
 
 test "a closed day's rejected explanation waits for nobody, until the day is reopened" {
   play(() => {
-    us = usual_sunday()
+    us = settled_sunday()
     us.lena.send(Server.review.reject(Seen.of(propose(us.bo, "1-2", 50)), "No."))
     close_days(us.lena, [sunday])
     tab = us.bo.open_tab("/explanations")
@@ -99,7 +99,7 @@ test "a closed day's rejected explanation waits for nobody, until the day is reo
 
 test "a closed day's screens offer no change" {
   play(() => {
-    us = usual_sunday()
+    us = settled_sunday()
     us.lena.send(Server.review.reject(Seen.of(propose(us.bo, "1-2", 50)), "No."))
     _ = engineer_of("Payout", "Treasury", "di")
     offers = [
@@ -125,8 +125,8 @@ test "a closed day's screens offer no change" {
 
 // Thursday to Sunday are ready, apart from Saturday, whose second handover is just over.
 fn four_days() -> Exchange {
-  us = usual_sunday()
-  for day in 25..=27 { enter_usual_day(us, day: february(day)) }
+  us = settled_sunday()
+  for day in 25..=27 { enter_settled_day(us, day: february(day)) }
   enter(us.cy, billing, 800_401, 800_401, day: february(27))
   us
 }

@@ -7,7 +7,7 @@ import ./helpers/exchange {
   Exchange, arrival, auction, billing, enter_four_days, enter_usual_counts, set_up,
 }
 import ./helpers/screens { download_days, extent_in, readings, stats }
-import ./helpers/usual_day { enter_usual_day, set_up_with_filtering, set_usual_tolerances }
+import ./helpers/settled_day { enter_settled_day, set_handover_tolerances, set_up_with_filtering }
 import ./helpers/values { february, today }
 import ./main { play }
 import ./pipeline
@@ -176,11 +176,11 @@ test "the share that's explained counts the change across missing counts, and sa
 test "a day is reconciled once no gap is over, and its other figures stay as they were" {
   play(() => {
     us = set_up_with_filtering()
-    enter_usual_day(us)
+    enter_settled_day(us)
     tab = us.lena.open_tab("/")
     expect stats(tab) == ["850", "99.5%", "0 of 1", "0"] and tab.count(css(".heat.within")) == 0
 
-    set_usual_tolerances(us.admin)
+    set_handover_tolerances(us.admin)
     tab.reload()
     expect stats(tab) == ["850", "99.5%", "1 of 1", "0"]
     expect tab.texts(css(".heat.within")) == ["450", "400 extra"]

@@ -5,10 +5,12 @@ import test_tabs { css }
 import time { Date }
 import server/scenarios { TestClient, kill, start, wait }
 import ./counts
+import ./days
 import ./explain
 import ./helpers/actions { enter, gap_at, propose, restage }
 import ./helpers/exchange { Exchange, arrival, billing, engineer_of, enter_usual_counts, set_up }
 import ./helpers/screens { gap_sizes, stats, sunday_path }
+import ./helpers/settled_day { filtering, set_up_with_filtering }
 import ./helpers/values { february, friday, today }
 import ./main { play }
 import ./overview
@@ -16,17 +18,15 @@ import ./period { Period }
 import ./pipeline
 import ./review
 import ./tally { Counts }
-import ./days
 
 with scenarios, test_tabs
 
-const filtering = 2
 const payout = 4
 const three_stages = "Arrival, Filtering, Billing"
 const four_stages = "Arrival, Filtering, Billing, Payout"
 
 fn with_only_thursday_counted() -> Exchange {
-  us = set_up(second_stage: "Filtering")
+  us = set_up_with_filtering()
   enter_usual_counts(us, day: february(25))
   us
 }
@@ -106,7 +106,7 @@ test "an admin gives the current pipeline to a day that kept an empty one" {
 
 test "today takes the new stages once its counts are cleared, unless an explanation needs the old" {
   play(() => {
-    us = set_up(second_stage: "Filtering")
+    us = set_up_with_filtering()
     enter(us.bo, filtering, 9, 5, day: today)
     is_explained = each(false, true)
     if is_explained { _ = propose(us.bo, "2-2", 4, day: today) }
@@ -118,7 +118,7 @@ test "today takes the new stages once its counts are cleared, unless an explanat
 
 test "a count for the year 1 keeps every day since then from taking new stages" {
   play(() => {
-    us = set_up(second_stage: "Filtering")
+    us = set_up_with_filtering()
     enter(us.ann, arrival, 5, 5, day: Date { year: 1, month: 1, day: 1 })
     us.admin.send(Server.pipeline.set_retired(filtering, true))
     expect stages_on(us.ann, each(Date { year: 1, month: 1, day: 2 }, friday)) == three_stages
@@ -127,7 +127,7 @@ test "a count for the year 1 keeps every day since then from taking new stages" 
 
 test "a first count that races a retirement is either refused or keeps its stage" {
   play(() => {
-    us = set_up(second_stage: "Filtering")
+    us = set_up_with_filtering()
     counts = Edit.of(Counts {}, Counts { received: 9, sent: 5 })
     simulate(only: [], () => {
       replies = tasks.map_index(2, i => {
@@ -147,7 +147,7 @@ test "a first count that races a retirement is either refused or keeps its stage
 
 test "a withdrawn explanation doesn't keep a day from taking new stages, and is still listed" {
   play(() => {
-    us = set_up(second_stage: "Filtering")
+    us = set_up_with_filtering()
     us.admin.send(Server.pipeline.set_retired(filtering, true))
     enter(us.ann, arrival, 1_000, 900)
     enter(us.cy, billing, 800, 800)

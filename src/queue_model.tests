@@ -10,7 +10,7 @@ import ./gaps { ShownExplanation }
 import ./helpers/actions { accept, gap_at }
 import ./helpers/exchange { Exchange }
 import ./helpers/screens { box_of_card, ticks }
-import ./helpers/usual_day { backlog_since }
+import ./helpers/settled_day { backlog_since }
 import ./helpers/values { february }
 import ./main { play }
 import ./review

@@ -3,7 +3,7 @@ import server/scenarios { TestClient, becomes_true, wait }
 import ./helpers/actions { accept, enter, propose, sheet_of, sheet_rows }
 import ./helpers/exchange { arrival, auction, billing, enter_usual_counts, set_up }
 import ./helpers/screens { download_days, stats }
-import ./helpers/usual_day { usual_sunday }
+import ./helpers/settled_day { settled_sunday }
 import ./helpers/values { february }
 import ./main { play }
 import ./pipeline
@@ -33,7 +33,7 @@ test "the download has each step's signed gap, and leaves missing counts blank"
 
 test "the download has each known gap's limit and verdict" with scenarios {
   play(() => {
-    us = usual_sunday()
+    us = settled_sunday()
     expect sheet_rows(us.bo)[..2] == [
       "2027-02-28,Inside Arrival,1000000,900000,100000,0,0,clear,no",
       "2027-02-28,Arrival → Filtering,900000,899550,450,450,450,within,no",

@@ -1,4 +1,5 @@
 import ../share/wording { percentage_text }
+import ./helpers/values { february }
 import ./tally { between, inside }
 
 fn judged(unexplained: Int, earlier: Count, tolerance: Tolerance) -> (Int, Verdict, Text?) {
@@ -34,20 +35,18 @@ test "the percentage that's shown is above the tolerance just when the gap is ov
   expect (shown > tolerance.units) == (judge(unexplained, earlier, tolerance).verdict is :over)
 }
 
-fn date(day: Int) -> Date { Date.of(2027, 2, day) else never }
-
 test "the latest setting that has started wins, at its own step and in its own direction" {
   stamp = Stamp { user_id: "admin", at: Moment.epoch() }
   place = between(1, 2)
   settings = [
-    Setting { place, tolerance: 1, start: date(12), stamp },
-    Setting { place, tolerance: 2, start: date(11), stamp },
-    Setting { place, tolerance: 3, start: date(13), stamp },
-    Setting { place, tolerance: 4, start: date(13), stamp },
+    Setting { place, tolerance: 1, start: february(12), stamp },
+    Setting { place, tolerance: 2, start: february(11), stamp },
+    Setting { place, tolerance: 3, start: february(13), stamp },
+    Setting { place, tolerance: 4, start: february(13), stamp },
     Setting { place, tolerance: 5, start: Date { year: 9999, month: 12, day: 31 }, stamp },
   ]
-  expect [10, 11, 12, 13, 28].map(day => tolerance_on(settings, date(day), place))
+  expect [10, 11, 12, 13, 28].map(day => tolerance_on(settings, february(day), place))
     == [0, 2, 2, 4, 4]
-  expect tolerance_on(settings, date(28), each(between(2, 1), between(1, 3), inside(1))) == 0
-  expect tolerance_on([], date(28), place) == 0
+  expect tolerance_on(settings, february(28), each(between(2, 1), between(1, 3), inside(1))) == 0
+  expect tolerance_on([], february(28), place) == 0
 }

@@ -3,8 +3,8 @@ import server/scenarios { kill, start }
 import ./helpers/actions { close_days, enter, reopen_day }
 import ./helpers/exchange { arrival, auction, billing, set_up }
 import ./helpers/screens { drawer }
-import ./helpers/usual_day { filtering, set_up_with_filtering }
-import ./helpers/values { february, sunday }
+import ./helpers/settled_day { filtering, set_up_with_filtering }
+import ./helpers/values { february, saturday, sunday }
 import ./main { play }
 import ./pipeline
 
@@ -80,7 +80,7 @@ test "only an admin sets a tolerance, and only for a step that's in the pipeline
 
 test "a wrong tolerance can be corrected after its step has left the pipeline" {
   play(() => {
-    (us, saturday) = (set_up_with_filtering(), february(27))
+    us = set_up_with_filtering()
     for day in [saturday, sunday] {
       enter(us.ann, arrival, 1_000_000, 1_000_000, day: day)
       enter(us.bo, filtering, 960_000, 960_000, day: day)

@@ -4,8 +4,8 @@ import server/scenarios { TestClient }
 import ./helpers/actions { accept, enter, gap_at, propose }
 import ./helpers/exchange { arrival, billing }
 import ./helpers/screens { drawer, gap_sizes, stats, sunday_path, total_at, verdicts }
-import ./helpers/usual_day {
-  enter_usual_day, filtering, set_up_with_filtering, set_usual_tolerances, usual_sunday,
+import ./helpers/settled_day {
+  enter_settled_day, filtering, set_handover_tolerances, set_up_with_filtering, settled_sunday,
 }
 import ./helpers/values { february, sunday, today }
 import ./main { play }
@@ -17,12 +17,12 @@ with scenarios, test_tabs
 test "a tolerance turns a handover from over to within, and explains none of it" {
   play(() => {
     us = set_up_with_filtering()
-    enter_usual_day(us)
+    enter_settled_day(us)
     tab = us.bo.open_tab(sunday_path)
     expect verdicts(tab) == ["clear", "over at 0.050%", "clear", "over at 0.050%", "clear"]
     expect drawer(us.bo, "1-2") == ["0%", "0", "over at 0.050%"]
 
-    set_usual_tolerances(us.admin)
+    set_handover_tolerances(us.admin)
     tab.reload()
     expect verdicts(tab) == ["clear", "within at 0.050%", "clear", "within at 0.050%", "clear"]
     expect drawer(us.bo, "1-2") == ["0.05%", "450", "within at 0.050%"]
@@ -36,7 +36,7 @@ test "a tolerance turns a handover from over to within, and explains none of it"
 
 test "only an accepted explanation brings a gap within, and an unknown gap has no verdict" {
   play(() => {
-    us = usual_sunday()
+    us = settled_sunday()
     enter(us.cy, billing, 800_401, 800_401)
     expect drawer(us.bo, "2-3") == ["0.05%", "400", "over at 0.051%"]
     seen = propose(us.bo, "2-3", 1)
@@ -54,8 +54,8 @@ test "only an accepted explanation brings a gap within, and an unknown gap has n
 
 test "what's unexplained is red only while a gap is over or a count is missing" {
   play(() => {
-    us = usual_sunday()
-    enter_usual_day(us, day: february(27))
+    us = settled_sunday()
+    enter_settled_day(us, day: february(27))
     expect total_at(us.bo, sunday_path) == ("850", false)
     expect total_at(us.bo, "/") == ("1,700", false)
 
@@ -92,7 +92,7 @@ fn first_handover_limits(viewer: TestClient) -> List<Int?> {
 test "each day uses the latest setting that has started, which outlasts changes to the pipeline" {
   play(() => {
     us = set_up_with_filtering()
-    for day in 25..=28 { enter_usual_day(us, day: february(day)) }
+    for day in 25..=28 { enter_settled_day(us, day: february(day)) }
     us.admin.send(Server.tolerances.set("1-2", 0.05, february(26)))
     us.admin.send(Server.tolerances.set("1-2", 0.01, sunday))
     expect first_handover_limits(us.bo) == [0, 450, 450, 90]
