@@ -2,7 +2,7 @@
 // Fills the built server with the longest period, a long pipeline and the largest counts, restarts
 // it, and checks the totals against sums worked out here.
 import assert from "node:assert/strict";
-import { call, daysAgo, kill, post, signIn, start } from "./lib/server.mjs";
+import { ask, call, daysAgo, kill, post, signIn, start } from "./lib/server.mjs";
 
 const [stageCount, dayCount, largest] = [11, 92, 999_999_999_999_999];
 
@@ -29,7 +29,7 @@ const overview = await call("overview/of_period", { period: { length: dayCount, 
 const total = steps => BigInt(largest) * BigInt(dayCount * steps);
 assert.ok(overview.includes(`{"lost":${total(stageCount)},"extra":${total(stageCount - 1)}}`), overview.slice(-300));
 
-const sheet = JSON.parse(await call("spreadsheet/of_days", { days }));
+const sheet = await ask("spreadsheet/of_days", { days });
 assert.equal(sheet.trim().split("\n").length, 1 + dayCount * (2 * stageCount - 1));
 assert.equal((await post("spreadsheet/of_days", { days: [...days, daysAgo(0)] })).status, 400);
 process.exit(0);

@@ -2,10 +2,9 @@
 // Accepts the largest batches: one over 200 days with the largest counts, and one of the longest
 // explanations on a single day. Both have to be there after a restart.
 import assert from "node:assert/strict";
-import { becomeLead, call, daysAgo, kill, signIn, start } from "./lib/server.mjs";
+import { ask, becomeLead, call, daysAgo, kill, signIn, start } from "./lib/server.mjs";
 
 const [batchSize, largest] = [200, 999_999_999_999_999];
-const ask = async (name, args) => JSON.parse(await call(name, args));
 const inReview = async () => (await ask("inbox/current")).in_review.map(item => item.explanation.version);
 
 await start({ printsMail: true });

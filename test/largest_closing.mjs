@@ -2,11 +2,10 @@
 // Closes the longest period in one call, with a long pipeline, the largest counts and many settings,
 // and checks that it's still closed, with the same limits, after a new setting and a restart.
 import assert from "node:assert/strict";
-import { call, daysAgo, kill, post, signIn, start } from "./lib/server.mjs";
+import { ask, call, daysAgo, kill, post, signIn, start } from "./lib/server.mjs";
 
 const [stageCount, dayCount, settingsPerStep] = [11, 92, 50];
 const [largest, limit] = [999_999_999_999_999, 99_999_999_999_999];
-const ask = async (name, args) => JSON.parse(await call(name, args));
 
 await start();
 const me = await signIn();

@@ -3,11 +3,10 @@
 // Arrival received 1,000 and sent 900, with that loss explained and accepted, Filtering has no
 // counts, and Billing received and sent 800.
 import assert from "node:assert/strict";
-import { call, signIn, start, unpack } from "./lib/server.mjs";
+import { ask, call, signIn, start, unpack } from "./lib/server.mjs";
 
 const day = "2026-02-22";
 const period = { length: 14, until: day };
-const ask = async (name, args) => JSON.parse(await call(name, args));
 
 unpack("before_tolerances");
 await start();

@@ -2,9 +2,9 @@
 // Opens data that was saved by the last build that didn't record who sent an invitation. Dee is an
 // admin there, and has invited Eve and Hal.
 import assert from "node:assert/strict";
-import { call, signIn, start, unpack } from "./lib/server.mjs";
+import { ask, call, signIn, start, unpack } from "./lib/server.mjs";
 
-const people = async () => JSON.parse(await call("people/list"));
+const people = () => ask("people/list");
 const invitations = async () => (await people()).filter(it => it.is_invited).map(it => [it.name, it.invited_by ?? null]);
 
 unpack("before_inviters");

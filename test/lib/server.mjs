@@ -51,10 +51,12 @@ export async function call(name, args = {}) {
   return text;
 }
 
+export const ask = async (name, args) => JSON.parse(await call(name, args));
+
 // Returns the admin's id.
 export async function signIn() {
   await call("account/sign_in", admin);
-  return JSON.parse(await call("people/list"))[0].id;
+  return (await ask("people/list"))[0].id;
 }
 
 // The admin invites a lead, who then signs in. The server has to have been started with `printsMail`.
