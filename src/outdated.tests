@@ -52,8 +52,11 @@ test "nobody decides on an explanation that was reworded, or whose gap changed, 
     if each(true, false) { reword(us) } else { enter(us.ann, arrival, 11_000, 9_000) }
 
     size_before = history_size(us.bo)
-    expect decide(us, decision, seen) fails e and is_outdated(e)
+    expect decide(us, decision, seen) fails e
+      and is_outdated(e)
+      and e.message.contains("changed since you saw it")
     expect history_size(us.bo) == size_before
+    expect gap_at(us.bo, step).explanations.map(it => it.status) == [:waiting]
 
     decide(us, decision, latest(us.bo))
     expect gap_at(us.bo, step).explanations[0].status == decision.outcome

@@ -55,23 +55,6 @@ test "only a lead can take back an acceptance, and a late Accept doesn't undo th
   })
 }
 
-test "a lead doesn't accept an explanation that was reworded, or whose gap changed, unseen" {
-  play(() => {
-    us = set_up()
-    enter_usual_counts(us)
-    seen = propose(us.ann, step, 600)
-    if each(true, false) {
-      change = Edit.of(duplicates(600), duplicates(1_000))
-      _ = us.ann.send(Server.explain.revise(Seen.of(seen), change))
-    } else {
-      enter(us.ann, arrival, 11_000, 9_000)
-    }
-
-    expect accept(us.lena, seen) fails e and e.message.contains("changed since you saw it")
-    expect statuses(us.ann) == [:waiting]
-  })
-}
-
 test "an explanation of a loss isn't filed against a gap that has since become a surplus" {
   play(() => {
     us = set_up()
