@@ -5,7 +5,9 @@ import server/scenarios { becomes_true, wait }
 import ./explain
 import ./helpers/actions { accept, accept_together, enter, gap_at, in_review, propose, revise_to }
 import ./helpers/exchange { arrival, lenas_lines }
-import ./helpers/screens { box_of_card, stats, sunday_path, ticks, total_at, verdicts }
+import ./helpers/screens {
+  batch_buttons, box_of_card, stats, sunday_path, ticks, total_at, verdicts,
+}
 import ./helpers/settled_day {
   backlog_since, both_acceptances, enter_settled_counts, enter_unreviewed_day,
   set_handover_tolerances, set_up_with_filtering, settled_sunday,
@@ -19,18 +21,16 @@ with scenarios, test_tabs
 const queue_path = "/explanations"
 const box = ".queue input[type=checkbox]"
 
-fn buttons(tab: BrowserTab) -> List<Text> { tab.texts(css(".batch button")) }
-
 test "a lead selects a backlog and accepts it, which closes no day" {
   play(() => {
     us = backlog_since(26)
     tab = us.lena.open_tab(queue_path)
-    expect buttons(tab) == ["Select all", "Select none", "Accept 0 selected"]
+    expect batch_buttons(tab) == ["Select all", "Select none", "Accept 0 selected"]
     expect tab.is_disabled("Accept 0 selected") and ticks(tab) == "oooooo"
     tab.click("Select all")
     tab.click("Accept 6 selected")
     expect tab.is_visible("Accepted 6 explanations.")
-    expect tab.is_visible("Nothing is waiting for a lead.") and buttons(tab) == []
+    expect tab.is_visible("Nothing is waiting for a lead.") and batch_buttons(tab) == []
     for day in 26..=28 { expect lenas_lines(us, february(day)) == both_acceptances }
 
     tab.visit("/")
@@ -61,7 +61,7 @@ test "an engineer is offered no batch, and a lead can't send an empty one" {
   play(() => {
     us = backlog_since(28)
     bo_tab = us.bo.open_tab(queue_path)
-    expect ticks(bo_tab) == "--" and buttons(bo_tab) == []
+    expect ticks(bo_tab) == "--" and batch_buttons(bo_tab) == []
     expect accept_together(us.bo, in_review(us.bo)) fails e and e.kind is :forbidden
 
     tab = us.lena.open_tab(queue_path)
@@ -160,7 +160,7 @@ test "a card has a box just when its Accept button can be pressed" {
     tab.click("Accept 100,000 lost")
     expect ticks(tab) == "x--"
     tab.click("Accept 1 selected")
-    expect ticks(tab) == "--" and buttons(tab) == []
+    expect ticks(tab) == "--" and batch_buttons(tab) == []
   })
 }
 

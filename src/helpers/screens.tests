@@ -75,3 +75,5 @@ pub fn ticks(tab: BrowserTab) -> Text {
     })
     .join("")
 }
+
+pub fn batch_buttons(tab: BrowserTab) -> List<Text> { tab.texts(css(".batch button")) }
