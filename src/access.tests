@@ -4,7 +4,6 @@ import server/access_test { Customer }
 import server/scenarios { TestClient, anonymous, wait }
 import server/two_worlds
 import ../share/reasons { Reason }
-import ./account { joined }
 import ./closing { DayVersion }
 import ./counts
 import ./days
@@ -24,6 +23,7 @@ import ./pipeline { StageDetails }
 import ./review
 import ./tally { Counts }
 import ./tolerances
+import ./account
 
 // This fails if a user can see or change what's another's, or use what's only for staff. It finds
 // each export by itself, so keep it when you replace the example. If the app is meant to share
@@ -121,7 +121,7 @@ const only_for_admins = """
 // prints a line to add here, and a release waits for that.
 fn set_up_users(name: Str) -> Customer {
   user = engineer_of("Stage {name}", "Team {name}", name)
-  (signed_out, admin) = (joined("old-{name}"), signed_in("admin"))
+  (signed_out, admin) = (invited("old-{name}").0, signed_in("admin"))
   expect signed_out.post("/_calls/sign_out", "").status() == 204
   ((clerk, _), (leaver, leaver_id)) =
     (invited("clerk-{name}", :lead), invited("left-{name}", :admin))

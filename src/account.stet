@@ -1,10 +1,7 @@
-// Joining, signing in, and a user's own account.
+// Signing in, and a user's own account. An account begins with an invitation, in people.stet.
 import calls
-import error
 import unicode
 import server/backend { Password, Session, User }
-import ../share/joining { anyone_may_join }
-import ./account_mail
 import ./roles
 import ./roles { Role }
 import ./state { database, State }
@@ -27,12 +24,11 @@ export query me(user: User, db: State) -> Profile {
   Profile { name: name_of(db, user.id), role: roles.with_rank(user.role) }
 }
 
-// The page calls this twice: the first call mails a code, and the second brings it. Without that, a
-// stranger could take someone's address, and be given their records by staff who go by it. The
-// function that's passed last runs in the transaction that adds the user. It can refuse them or
-// save rows.
+// An exchange's volumes are confidential, so nobody can create their own account. The page never
+// calls this, and it's here to tell any other caller why.
+// allow(unread): the parameters say which calls are well formed, and so get this refusal.
 export mutation join(
-  edit session: Session,
+  edit _: Session,
   name: UserName,
   email: Text,
   password: Password,
@@ -40,15 +36,7 @@ export mutation join(
 ) by anyone {
   safe to repeat
 
-  if not anyone_may_join { fail calls.forbidden("You need an invitation to join.") }
-  account_mail.check_can_send()
-  backend.sign_up_with_code(edit session, email, password, code, database, (draft, user) => {
-    if is_name_taken(draft.state, name, by_other_than: user.id) {
-      fail error.conflict("Another account has that name.")
-    }
-
-    draft.state.names.insert(user.id, name)
-  })
+  fail calls.forbidden("You need an invitation to join.")
 }
 
 export mutation sign_in(edit session: Session, email: Text, password: Password) by anyone {

@@ -1,7 +1,6 @@
 import test_tabs { css, open_tab, role }
 import server/scenarios { TestClient, anonymous, becomes_true, wait }
-import ./account { join_by_form, joined }
-import ./helpers/accounts { id_of, signed_in }
+import ./helpers/accounts { id_of, invited, sign_in_by_form, signed_in }
 import ./helpers/actions { enter }
 import ./helpers/exchange { arrival, auction, billing, enter_usual_counts, set_up }
 import ./main { play }
@@ -16,16 +15,16 @@ fn stage_names(viewer: TestClient) -> List<Text> {
 test "a new server has no stages, and a visitor can't ask for them" with test_tabs {
   play(() => {
     expect anonymous().send(Server.pipeline.current()) fails e and e.kind is :signed_out
-    tab = open_tab("/pipeline")
-    join_by_form(tab, "ann")
+    (_, tab) = (invited("ann"), open_tab("/pipeline"))
+    sign_in_by_form(tab, "ann", "a-password")
     expect tab.is_visible("There are no stages yet.")
   })
 }
 
 test "signing out clears every tab" with test_tabs {
   play(() => {
-    tab = open_tab("/pipeline")
-    join_by_form(tab, "ann")
+    (_, tab) = (invited("ann"), open_tab("/pipeline"))
+    sign_in_by_form(tab, "ann", "a-password")
     expect tab.is_visible("Sign out")
     open_tab("/pipeline").click("Sign out")
     expect tab.is_visible("Sign in") and not tab.is_visible("Sign out")
@@ -34,7 +33,7 @@ test "signing out clears every tab" with test_tabs {
 
 test "an admin starts from the typical stages, staffs one, and adds another" with test_tabs {
   play(() => {
-    _ = joined("ann")
+    _ = invited("ann")
     tab = signed_in("admin").open_tab("/pipeline")
     tab.click("Start with five typical stages")
     tab.click("Edit Auction")
