@@ -26,8 +26,7 @@ import ./tolerances
 import ./account
 
 // This fails if a user can see or change what's another's, or use what's only for staff. It finds
-// each export by itself, so keep it when you replace the example. If the app is meant to share
-// something, list that here.
+// each export by itself. Everyone who is signed in works on the same log, so most are shared.
 test "each route keeps users apart" with scenarios {
   set_time_limit(5m)
   access_test.run(play, set_up_users, [
@@ -50,8 +49,7 @@ test "each route keeps users apart" with scenarios {
 }
 
 // The test above lets a `:shared` route send anything. This one plays a scene twice, changing only
-// a secret, and fails if any route then sends an outsider something different. Copy it for each
-// thing that your app hides, such as a private title or a bid.
+// a secret, and fails if any route then sends an outsider something different.
 test "only leads and admins can tell what someone's email address is" with scenarios {
   set_time_limit(5m)
   two_worlds.run(play, worlds => {
@@ -103,7 +101,7 @@ test "someone who has left can't use their team, their explanations or an open s
   })
 }
 
-// List what a lower role may use after `except`, so that a route that's added later is refused too.
+// These name whole files, so that a route that's added later has to be refused too.
 const only_for_leads = "/_calls/review/* /_calls/closing/*"
 
 // `leavers` may still use what's shared, which is nearly everything here, so this is tried too.
@@ -118,7 +116,7 @@ const only_for_admins = """
   """
 
 // This is called for each of two users, on one server. If the test can't make an export work, it
-// prints a line to add here, and a release waits for that.
+// prints a line to add here.
 fn set_up_users(name: Str) -> Customer {
   user = engineer_of("Stage {name}", "Team {name}", name)
   (signed_out, admin) = (invited("old-{name}").0, signed_in("admin"))

@@ -3,7 +3,7 @@ import server/scenarios
 import ./helpers/accounts { signed_in }           // so that stet eval has it
 import ./helpers/busy_exchange { busy_exchange }  // so that stet eval has it
 
-// Starts the server and runs a scene. Put any settings that the server needs here, as in "LIMIT=5".
+// Starts the server and runs a scene. It has one admin, and its mail goes to a simulated relay.
 pub fn play(scene: fn()) {
   settings: [Str] = [
     "ADMIN_EMAIL=admin@example.com",
