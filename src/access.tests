@@ -101,7 +101,7 @@ test "someone who has left can't use their team, their explanations or an open s
   })
 }
 
-// These name whole files, so that a route that's added later has to be refused too.
+// Where these name a whole file, a route that's added to it later has to be refused too.
 const only_for_leads = "/_calls/review/* /_calls/closing/*"
 
 // `leavers` may still use what's shared, which is nearly everything here, so this is tried too.

@@ -149,6 +149,6 @@ export mutation reopen(edit db: State, edit tx: Tx, seen: Seen<DayVersion>, reas
   )
 
   var ledger = db.ledger_for(day)
-  ledger.reopen_day(reason)
+  ledger.reopen(reason)
   history.save_day(edit db, edit tx, day, ledger)
 }

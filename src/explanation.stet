@@ -20,7 +20,7 @@ pub fn direction_of(gap: Int) -> Direction {
 pub type Status = waiting | reopened | accepted | rejected | withdrawn
 
 // Whether a lead has yet to decide.
-pub fn Status.is_open(self) -> Bool { self is :waiting | :reopened }
+pub fn Status.is_in_review(self) -> Bool { self is :waiting | :reopened }
 
 // Whether its author can still reword or withdraw it.
 pub fn Status.is_unsettled(self) -> Bool { self is :waiting | :reopened | :rejected }

@@ -9,7 +9,7 @@ import ./tally { Place, Point, Step }
 import ./tolerance { Judgment, Tolerance, Tolerances, judge }
 
 // `size` and `unexplained` are signed, and the other two are parts of the size without its sign.
-// `in_review` is how much of what's unexplained the open explanations would cover.
+// `in_review` is how much of what's unexplained the explanations in review would cover.
 pub data GapFigures { size: Int, explained: Int, in_review: Int, unexplained: Int }
 
 // `since` names the last count before the missing ones.
@@ -37,7 +37,7 @@ pub fn gap_figures(ledger: Ledger, place: Place) -> GapFigures? {
   claim if result is some(gap) {
     gap.in_review == min(
       gap.unexplained.abs(),
-      ledger.explanations.sum(one => open_claim(one, place, gap.size)),
+      ledger.explanations.sum(one => claimed_in_review(one, place, gap.size)),
     )
   }
 
@@ -45,14 +45,15 @@ pub fn gap_figures(ledger: Ledger, place: Place) -> GapFigures? {
   explained = ledger.explained(place)
   left = size.abs() - explained
 
-  // Open explanations may compete for the same events, so together they can claim more than is
-  // left.
+  // Those in review may compete for the same events, so together they can claim more than is left.
   var in_review = 0
   for done, one in ledger.explanations {
-    invariant in_review
-      == min(left, ledger.explanations[..done].sum(earlier => open_claim(earlier, place, size)))
+    invariant in_review == min(
+      left,
+      ledger.explanations[..done].sum(earlier => claimed_in_review(earlier, place, size)),
+    )
 
-    if one.place == place and one.status.is_open() and one.direction == direction_of(size) {
+    if one.place == place and one.status.is_in_review() and one.direction == direction_of(size) {
       in_review = min(left, in_review + one.details.amount)
     }
   }
@@ -61,7 +62,7 @@ pub fn gap_figures(ledger: Ledger, place: Place) -> GapFigures? {
 }
 
 // How much of a gap an explanation asks for, if a lead has yet to decide on it.
-spec fn open_claim(one: Explanation, place: Place, gap: Int) -> Int {
+spec fn claimed_in_review(one: Explanation, place: Place, gap: Int) -> Int {
   is_of_gap = one.place == place and (one.direction is :extra) == (gap < 0)
   if is_of_gap and one.status is :waiting | :reopened { one.details.amount } else { 0 }
 }

@@ -79,7 +79,7 @@ pub fn shown_explanations(
 
 fn shown(db: State, user: User, day: Date, ledger: Ledger, number: Int) -> ShownExplanation {
   one = ledger.explanations[number]
-  is_open = one.status.is_open()
+  is_in_review = one.status.is_in_review()
   ShownExplanation {
     id: "{day}/{number}",
     version: version_of(day, ledger, number),
@@ -93,7 +93,7 @@ fn shown(db: State, user: User, day: Date, ledger: Ledger, number: Int) -> Shown
     changed_by: account.name_of(db, one.changed.user_id),
     changed_at: one.changed.at,
     comment: one.comment,
-    misfit: if is_open {
+    misfit: if is_in_review {
       ledger.misfit(one.place, one.direction, one.details.amount)
     } else {
       none
@@ -101,7 +101,7 @@ fn shown(db: State, user: User, day: Date, ledger: Ledger, number: Int) -> Shown
     may_reword: not ledger.is_closed()
       and one.status.is_unsettled()
       and access.may(user, :reword, one),
-    may_decide: is_open and access.may(user, :decide, one),
+    may_decide: is_in_review and access.may(user, :decide, one),
     may_reopen: not ledger.is_closed()
       and one.status is :accepted
       and access.may(user, :reopen, one),

@@ -69,12 +69,12 @@ fn inbox_of(user: User, db: State, days: [Date]) -> Inbox {
     for number, one in shown_explanations(db, user, day, ledger) {
       invariant every earlier in days[..done] { has_all_in_review(inbox.in_review, db, earlier) }
       invariant every n in 0..number {
-        if ledger.explanations[n].status.is_open() { is_queued(inbox.in_review, day, n) }
+        if ledger.explanations[n].status.is_in_review() { is_queued(inbox.in_review, day, n) }
       }
 
       gap = figures.gap_figures(ledger, ledger.explanations[number].place)
       item = Item { id: one.id, explanation: one, gap }
-      if one.status.is_open() { inbox.in_review.push(item) }
+      if one.status.is_in_review() { inbox.in_review.push(item) }
       if one.may_reword and (one.status is :rejected or one.misfit is not none) {
         inbox.sent_back.push(item)
       }

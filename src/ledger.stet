@@ -138,7 +138,7 @@ fn Ledger.check_not_closed(self) {
 // Everything that keeps this from being ready to close, if it's the ledger of `day`.
 pub fn Ledger.obstacles(self, day: Date, tolerances: Tolerances, now: Moment) -> List<Text> {
   (missing, over) = (@tally.missing_counts(), @gaps_over(tolerances))
-  in_review = @explanations.count(one => one.status.is_open())
+  in_review = @explanations.count(one => one.status.is_in_review())
   var found = List<Text>()
   if day >= time.date(now) { found.push("It hasn't ended in UTC.") }
   if @tally.stages.is_empty() { found.push("It has no stages.") }
@@ -177,7 +177,7 @@ pub fn Ledger.close(edit self, day: Date, tolerances: Tolerances, stamp: Stamp) 
   @closure = :closed(Closing { stamp, tolerances })
 }
 
-pub fn Ledger.reopen_day(edit self, reason: Note) {
+pub fn Ledger.reopen(edit self, reason: Note) {
   claim succeeds == (old self).is_closed()
   claim if succeeds { identical(@closure, :reopened(reason)) }
   claim identical(@tally, old @tally) and @explanations == old @explanations
@@ -347,8 +347,8 @@ pub fn Ledger.reject(edit self, number: Int, comment: Note, stamp: Stamp) {
   @explanations[number] = was.moved_to(:rejected, stamp, comment)
 }
 
-// Takes back an acceptance.
-pub fn Ledger.reopen(edit self, number: Int, stamp: Stamp) {
+// Takes back an acceptance, which puts the explanation in review again.
+pub fn Ledger.reopen_explanation(edit self, number: Int, stamp: Stamp) {
   @check_not_closed()
   was = @explanation(number)
   if was.status is not :accepted { fail calls.invalid("That explanation isn't accepted.") }
@@ -358,7 +358,7 @@ pub fn Ledger.reopen(edit self, number: Int, stamp: Stamp) {
 // A closed day has none.
 fn Ledger.undecided(self, number: Int) -> Explanation {
   found = @explanation(number)
-  if not found.status.is_open() {
+  if not found.status.is_in_review() {
     fail calls.invalid("That explanation has already been {found.status.name}.")
   }
 

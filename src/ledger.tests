@@ -88,7 +88,7 @@ fn make_move(move: Move, from: Status) {
   match move {
     :accept => ledger.accept(0, stamp)
     :reject => ledger.reject(0, "No.", stamp)
-    :reopen => ledger.reopen(0, stamp)
+    :reopen => ledger.reopen_explanation(0, stamp)
     :revise => ledger.revise(0, duplicates(6), stamp)
     :withdraw => ledger.withdraw(0, stamp)
   }
@@ -130,7 +130,7 @@ test "a closed day refuses every change, and takes each again once it's reopened
 
   move = each(0..7)
   expect change(edit ledger, move) fails e and e.message.contains("closed")
-  ledger.reopen_day("Billing has new logs.")
+  ledger.reopen("Billing has new logs.")
   change(edit ledger, move)
 }
 
@@ -141,7 +141,7 @@ fn change(edit ledger: Ledger, move: Int) {
     2 => ledger.propose(inside(1), duplicates(1), stamp)
     3 => ledger.revise(6, duplicates(2), stamp)
     4 => ledger.withdraw(6, stamp)
-    5 => ledger.reopen(0, stamp)
+    5 => ledger.reopen_explanation(0, stamp)
     else => ledger.close(day_before, everywhere(ledger, 10), stamp)
   }
 }

@@ -93,8 +93,8 @@ fn Day.verdict(self, step: Int) -> Str {
 fn Day.grey(self, step: Int) -> Int {
   if @verdict(step) != "within" { return 0 }
   is_extra = (@gap(step) else 0) < 0
-  open = @claims.filter(it => it.step == step and is_in_review(it) and it.is_extra == is_extra)
-  max(0, @left(step) - open.sum(it => it.amount))
+  waiting = @claims.filter(it => it.step == step and is_in_review(it) and it.is_extra == is_extra)
+  max(0, @left(step) - waiting.sum(it => it.amount))
 }
 
 fn Day.fits(self, one: Claim) -> Bool {

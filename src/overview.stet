@@ -94,17 +94,17 @@ spec fn are_days_due(days: [Date], db: State, period: Period, today: Date) -> Bo
 fn days_due(db: State, period: Period, today: Date) -> List<Date> {
   claim are_days_due(result, db, period, today)
 
-  first_day = db.first_day_still_counted() else return []
+  first_still_counted = db.first_day_still_counted() else return []
   latest = if db.days.has(today) { today } else { today.plus_days(-1) else today }
   prove if db.still_has_count_by(today) {
     time.epoch_day(latest) == time.epoch_day(today) - Int(db.days.row(today) is none)
   } by {
-    time.epoch_day_round_trip(first_day)
-    time.epoch_day_is_monotonic(first_day, today)
+    time.epoch_day_round_trip(first_still_counted)
+    time.epoch_day_is_monotonic(first_still_counted, today)
   }
 
   period.days(latest)
-    .filter(day => day >= first_day and not db.ledger_for(day).tally.stages.is_empty())
+    .filter(day => day >= first_still_counted and not db.ledger_for(day).tally.stages.is_empty())
 }
 
 spec fn summarizes(shown: DaySummary, db: State) -> Bool {

@@ -149,11 +149,12 @@ export mutation set_retired(edit db: State, edit tx: Tx, id: StageId, is_retired
   }
 }
 
-// The log's days up to yesterday keep their stages, and any other day with no counts takes these.
+// The days from the first ever counted up to yesterday keep their stages, and any other day with no
+// counts takes these.
 fn set_pipeline(edit db: State, edit tx: Tx, take stages: List<StageId>) {
   if stages == db.pipeline { return }
   today = time.date(tx.now)
-  if db.first_day() is some(first_day) {
+  if db.first_day_ever_counted() is some(first_day) {
     db.old_pipelines.push(OldPipeline { stages: db.pipeline, first_day, replaced_on: today })
   }
 

@@ -147,6 +147,6 @@ export mutation reopen(edit db: State, edit tx: Tx, seen: Seen<Version>) {
   Version { day, number, .. } = seen.value
   var ledger = access.ledger_to(db, tx, :reopen, day, number)
   gaps.check_unchanged(seen, ledger)
-  ledger.reopen(number, history.stamp(tx))
+  ledger.reopen_explanation(number, history.stamp(tx))
   history.save_day(edit db, edit tx, day, ledger)
 }

@@ -70,7 +70,7 @@ test "the download has just the overview's days, when its period ends in days wi
   })
 }
 
-test "or when the log's first day has moved, and the screen hasn't heard yet"
+test "or when the first day still counted has moved, and the screen hasn't heard yet"
     with scenarios, test_tabs {
   play(() => {
     us = set_up()

@@ -57,14 +57,14 @@ fn Day.row_count(self) -> Int {
   steps_of(@stages).size + counted_at.count(i => i > counted_at[0] and not counted_at.has(i - 1))
 }
 
-fn Model.is_in_log(self, at: Int) -> Bool { @days[..at + 1].any(day => day.has_had_count) }
+fn Model.ever_had_count_by(self, at: Int) -> Bool { @days[..at + 1].any(day => day.has_had_count) }
 
 fn Model.change_pipeline(edit self, stages: List<Int>) {
   if stages == @pipeline { return }
   @pipeline = stages
   for at in 0..day_count {
     day = copy @days[at]
-    is_kept = (at < @today and @is_in_log(at)) or not day.counted.is_empty()
+    is_kept = (at < @today and @ever_had_count_by(at)) or not day.counted.is_empty()
     if is_kept or day.stages == stages or not day.can_take(stages) { continue }
     @days[at].stages = stages
     if day.has_had_count { @days[at].times_restaged += 1 }
@@ -188,7 +188,7 @@ fn Model.make_random_move(
 ) {
   stage = 1 + rng.below(@stage_count)
 
-  // Most moves are on the latest days, so that the log's first day moves back a little at a time.
+  // Most moves are on the latest days, so that the first day ever counted moves back gradually.
   at = @today - rng.below(1 + rng.below(@today + 1))
   match rng.below(19) {
     0 if @stage_count < 4 => @add_stage(admin)

@@ -43,9 +43,9 @@ pub HistoryIndexes is store.Indexes<(Date, Text), Entry> {
   }
 }
 
-// The stages that the pipeline had just before a change. They're kept by the days from the log's
-// first, as it was then, up to the day before the change. A count can be for any past year, so
-// those days don't each get a row.
+// The stages that the pipeline had just before a change. They're kept by the days from `first_day`,
+// which was then the first day ever counted, up to the day before the change. A count can be for
+// any past year, so those days don't each get a row.
 pub data OldPipeline { stages: List<StageId>, first_day: Date, replaced_on: Date }
 
 pub type State {
@@ -104,16 +104,17 @@ pub proof fn closed_days_are_reconciled(db: State, day: Date) {
   claim if ledger.is_closed() { ledger.is_reconciled(db.tolerances_for(day, ledger)) }
 }
 
-// The first day that has had a count. No earlier one has old stages for an admin to change.
-pub fn State.first_day(self) -> Date? {
+// The first day that has had a count, even if that was cleared. Days keep their stages from here
+// on, so no earlier one has old stages for an admin to change.
+pub fn State.first_day_ever_counted(self) -> Date? {
   claim every day: Date {
-    @has_counted_by(day) == (result is some(first) and first <= day)
+    @ever_had_count_by(day) == (result is some(first) and first <= day)
   }
 
   @days.all().limit(1).keys().first()
 }
 
-// The first day that has a count now. It's later than `first_day` if that one's were cleared.
+// The first day that has a count now, which is where the overview starts.
 pub fn State.first_day_still_counted(self) -> Date? {
   claim every day: Date {
     @still_has_count_by(day) == (result is some(first) and first <= day)
@@ -202,7 +203,7 @@ pub State is saved_state.Stored {
     // and isn't run.
     if not tx.skips_proof {
       proved require every day: Date {
-        if day < time.date(tx.now) and before.has_counted_by(day) {
+        if day < time.date(tx.now) and before.ever_had_count_by(day) {
           after.ledger_for(day).tally.stages == before.ledger_for(day).tally.stages
             or is_given_current_pipeline(before, after, day)
         }
@@ -360,12 +361,12 @@ pub State is saved_state.Stored {
   }
 }
 
-// Whether the first day that has had a count is no later than this one.
-pub spec fn State.has_counted_by(self, day: Date) -> Bool {
+// Whether the first day ever counted is no later than this one.
+pub spec fn State.ever_had_count_by(self, day: Date) -> Bool {
   any earlier: Date { earlier <= day and @days.row(earlier) is not none }
 }
 
-// The same for the first day that has a count now. Zero is one, and one that was cleared isn't.
+// The same for the first day still counted. Zero is a count, and one that was cleared isn't.
 pub spec fn State.still_has_count_by(self, day: Date) -> Bool {
   any earlier: Date {
     earlier <= day and @days.row(earlier) is some(ledger) and any _, counts in ledger.tally.counts {

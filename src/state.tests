@@ -8,7 +8,7 @@ import ./ledger { forged }
 import ./tally { Counts, Tally, between, inside }
 
 // The rules are run on this day.
-const first_day = Date { year: 1970, month: 1, day: 1 }
+const today = Date { year: 1970, month: 1, day: 1 }
 
 // Ann's team runs Arrival, and Bo's runs Billing. Bo has explained Arrival's gap twice, and the
 // second was accepted.
@@ -21,15 +21,15 @@ fn sample_state() -> State {
   ledger.propose(inside(1), duplicates(4), by("bo"))
   ledger.propose(inside(1), duplicates(3), by("bo"))
   ledger.accept(1, by("lena"))
-  sample.days.insert(first_day, ledger)
-  sample.history.insert((first_day, "1"), entry_by("ann"))
+  sample.days.insert(today, ledger)
+  sample.history.insert((today, "1"), entry_by("ann"))
   sample
 }
 
 fn by(user_id: Str) -> Stamp { Stamp { user_id, at: Moment.epoch() } }
 
 fn kept(stages: List<StageId>) -> OldPipeline {
-  OldPipeline { stages, first_day, replaced_on: first_day }
+  OldPipeline { stages, first_day: today, replaced_on: today }
 }
 
 fn entry_by(user_id: Str) -> Entry {
@@ -40,7 +40,7 @@ fn entry_by(user_id: Str) -> Entry {
 }
 
 // Changes a day, and adds to its history so that only the rule under test can object.
-fn change_day(edit current: State, user_id: Str, day: Date = first_day, change: fn(edit Ledger)) {
+fn change_day(edit current: State, user_id: Str, day: Date = today, change: fn(edit Ledger)) {
   current.history.put((day, "2"), entry_by(user_id))
   var ledger = current.ledger_for(day)
   change(edit ledger)
@@ -77,7 +77,7 @@ fn on_forgery(user_id: Str, role: Role, change: fn(edit List<Explanation>)) -> T
   on_change(user_id, role, ledger => forge(edit ledger, change))
 }
 
-fn on_count(user_id: Str, role: Role, stage: StageId, day: Date = first_day) -> Text {
+fn on_count(user_id: Str, role: Role, stage: StageId, day: Date = today) -> Text {
   verdict(user_id, role, current => {
     change_day(
       edit current,
@@ -151,7 +151,7 @@ test "every count and explanation has a place in its day's stages" {
 test "only a withdrawn explanation may lose its place" {
   var before = sample_state()
   status = each(Status.all)
-  _ = before.days.update(first_day, it => {
+  _ = before.days.update(today, it => {
     it.set_counts(2, Counts { received: 80 }, by("bo"))
     it.propose(between(1, 2), duplicates(1), by("bo"))
     forge(edit it, all => { all[2].status = status })
@@ -169,7 +169,7 @@ test "only a withdrawn explanation may lose its place" {
 
 test "a day that was saved with something out of place can't stay so" {
   var before = sample_state()
-  _ = before.days.update(first_day, it => {
+  _ = before.days.update(today, it => {
     it = forged(Tally { ..it.tally, stages: [2] }, it.explanations)
   })
 
@@ -191,7 +191,7 @@ test "no stage is in the pipeline twice, now or on any day" {
 }
 
 fn setting_by(user_id: Str) -> Setting {
-  Setting { place: inside(1), tolerance: 10, start: first_day, stamp: by(user_id) }
+  Setting { place: inside(1), tolerance: 10, start: today, stamp: by(user_id) }
 }
 
 test "only an admin sets a tolerance" {
@@ -247,7 +247,7 @@ test "a closed day doesn't change until it's reopened" {
   is_closed_again = each(true, false)
   move = each(0..3)
   expect rule == on_ended_day(closed_state(), :admin, it => {
-    it.reopen_day("Why.")
+    it.reopen("Why.")
     match move {
       0 => it.set_counts(1, Counts { received: 100, sent: 91 }, by("ann"))
       1 => {
@@ -279,7 +279,7 @@ test "only a lead or an admin closes or reopens a day" {
   }
 
   expect on_ended_day(ready_state(), role, it => close(edit it, "ann")) == expected
-  expect on_ended_day(closed_state(), role, it => it.reopen_day("Why.")) == expected
+  expect on_ended_day(closed_state(), role, it => it.reopen("Why.")) == expected
 }
 
 test "a day is closed once it has ended, by the caller, with the tolerances that it had" {
@@ -291,7 +291,7 @@ test "a day is closed once it has ended, by the caller, with the tolerances that
   expect on_ended_day(stricter, :lead, it => close(edit it, "ann")) == rule
 
   var unended = ready_state()
-  unended.days.put(first_day, unended.ledger_for(ended_day))
+  unended.days.put(today, unended.ledger_for(ended_day))
   expect rule == verdict("ann", :lead, before: unended, current => {
     change_day(edit current, "ann", it => close(edit it, "ann"))
   })
@@ -308,7 +308,7 @@ test "only a stage's team can change its counts" {
 test "a day is never removed" {
   expect allowed != verdict("bo", :admin, current => {
     change_day(edit current, "bo", _ => {})
-    current.days.remove(first_day)
+    current.days.remove(today)
   })
 }
 
@@ -332,7 +332,7 @@ test "a new count reopens nothing on a gap that it leaves alone, even if a lead 
   expect "a new count reopens nothing on a gap that it leaves alone"
     == on_change("ann", :lead, it => {
       it.set_counts(1, same_gap, by("ann"))
-      it.reopen(1, by("ann"))
+      it.reopen_explanation(1, by("ann"))
     })
 }
 
@@ -357,14 +357,14 @@ test "only a lead decides on an explanation, and never their own" {
   )
   expect on_change(user_id, role, it => it.accept(0, by(user_id))) == deciding
   expect on_change(user_id, role, it => it.reject(0, "No.", by(user_id))) == deciding
-  expect on_change(user_id, role, it => it.reopen(1, by(user_id))) == reopening
+  expect on_change(user_id, role, it => it.reopen_explanation(1, by(user_id))) == reopening
   expect on_change(user_id, role, it => it.accept(0, by("someone else"))) == rule
 }
 
 // The move is made by whoever has the right to give that status: its author, or else a lead.
 fn is_move_allowed(from: Status, to: Status) -> Bool {
   var before = sample_state()
-  _ = before.days.update(first_day, it => forge(edit it, all => { all[0].status = from }))
+  _ = before.days.update(today, it => forge(edit it, all => { all[0].status = from }))
   user_id = if to is :waiting | :withdrawn { "bo" } else { "lena" }
   allowed == verdict(user_id, :lead, before: before, current => {
     change_day(edit current, user_id, it => {
@@ -389,14 +389,14 @@ test "each change to an explanation is a new revision, by the caller" {
   rule = "each change to an explanation is a new revision, by the caller"
   expect on_forgery("bo", :engineer, all => { all[0].details = duplicates(5) }) == rule
   expect on_change("bo", :engineer, it => it.withdraw(0, by("ann"))) == rule
-  expect on_change("lena", :lead, it => it.reopen(1, by("ann"))) == rule
+  expect on_change("lena", :lead, it => it.reopen_explanation(1, by("ann"))) == rule
 }
 
 fn on_claim(one: Explanation) -> Text { on_forgery("bo", :engineer, all => all.push(one)) }
 
 test "an explanation claims no more than is left of a known gap" {
   rule = "an explanation claims no more than is left of a known gap"
-  first = sample_state().ledger_for(first_day).explanation(0)
+  first = sample_state().ledger_for(today).explanation(0)
   expect on_claim(Explanation { ..first, details: duplicates(7) }) == allowed
   expect on_claim(Explanation { ..first, details: duplicates(8) }) == rule
   expect on_claim(Explanation { ..first, direction: :extra }) == rule
@@ -406,14 +406,14 @@ test "an explanation claims no more than is left of a known gap" {
 test "every change to a day is in its history" {
   expect "every change to a day is in its history" == verdict("bo", :engineer, current => {
     change_day(edit current, "bo", it => it.withdraw(0, by("bo")))
-    current.history.remove((first_day, "2"))
+    current.history.remove((today, "2"))
   })
 }
 
 test "the history is only added to, with the caller and the time" {
   rule = "the history is only added to, with the caller and the time"
-  old_key = (first_day, Text("1"))
-  new_key = (first_day, Text("2"))
+  old_key = (today, Text("1"))
+  new_key = (today, Text("2"))
   expect verdict("bo", :admin, current => current.history.put(new_key, entry_by("bo"))) == allowed
   expect verdict("bo", :admin, current => current.history.put(new_key, entry_by("ann"))) == rule
   expect verdict("bo", :admin, current => current.history.put(old_key, entry_by("bo"))) == rule
@@ -426,7 +426,7 @@ test "the history is only added to, with the caller and the time" {
 test "nobody adds to the history once their daily allowance is used" {
   var before = sample_state()
   for id in 0..2_000 {
-    before.history.insert((first_day, "earlier {id}"), entry_by("bo"))
+    before.history.insert((today, "earlier {id}"), entry_by("bo"))
   }
 
   expect "You've made as many changes as anyone may in one day. You can go on at midnight UTC."

@@ -21,10 +21,10 @@ test "an admin sets tolerances, past and future, and everyone sees who set each 
     us = set_up()
     tab = us.admin.open_tab("/pipeline")
     expect todays_tolerances(tab) == List.filled(5, Text("0% today"))
-    for (percent, first_day) in [("0.05", "2027-02-01"), ("10", "2027-03-02")] {
+    for (percent, from) in [("0.05", "2027-02-01"), ("10", "2027-03-02")] {
       tab.click("Set the tolerance for Arrival → Auction")
       tab.type("Percent", percent)
-      tab.type("From", first_day)
+      tab.type("From", from)
       tab.click("Save")
     }
 
