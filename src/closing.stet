@@ -5,11 +5,11 @@ import server/backend { Tx }
 import ./access
 import ./account
 import ./explanation { Note, Stamp }
+import ./gap_limits { DayTolerances, tolerance_on }
 import ./history
 import ./ledger { Ledger }
 import ./state { State }
 import ./tally { Place, is_step }
-import ./tolerance { Tolerances, tolerance_on }
 
 // What someone saw of a day. Every change to it adds to its history, so `revision` is the size of
 // that. A new tolerance isn't in the history, so the limits are listed too.
@@ -24,7 +24,7 @@ pub fn standing(
   db: State,
   day: Date,
   ledger: Ledger,
-  tolerances: Tolerances,
+  tolerances: DayTolerances,
   now: Moment,
 ) -> Standing {
   Standing {
@@ -38,7 +38,7 @@ pub fn standing(
   }
 }
 
-fn version_of(db: State, day: Date, ledger: Ledger, tolerances: Tolerances) -> DayVersion {
+fn version_of(db: State, day: Date, ledger: Ledger, tolerances: DayTolerances) -> DayVersion {
   limits = ledger.tally.places().map(place => ledger.judgment(place, tolerances)?.limit)
   DayVersion { day, revision: db.history.count_under(day), limits }
 }

@@ -2,11 +2,11 @@
 import ../share/remainder { Remainder }
 import ./access
 import ./explanation { Explanation, direction_of }
+import ./gap_limits { DayTolerances, Judgment, Tolerance, judge }
 import ./ledger { Ledger }
 import ./stage { StageId }
 import ./state { State }
 import ./tally { Place, Point, Step }
-import ./tolerance { Judgment, Tolerance, Tolerances, judge }
 
 // `size` and `unexplained` are signed, and the other two are parts of the size without its sign.
 // `in_review` is how much of what's unexplained the explanations in review would cover.
@@ -68,13 +68,13 @@ spec fn claimed_in_review(one: Explanation, place: Place, gap: Int) -> Int {
 }
 
 // Whether these are the day's steps in order, each with its own figures.
-pub spec fn are_steps_of(shown: [ShownStep], ledger: Ledger, tolerances: Tolerances) -> Bool {
+pub spec fn are_steps_of(shown: [ShownStep], ledger: Ledger, tolerances: DayTolerances) -> Bool {
   steps = ledger.tally.steps()
   shown.size == steps.size
     and every at, step in steps { shows(shown[at], ledger, tolerances, step) }
 }
 
-pub spec fn shows(shown: ShownStep, ledger: Ledger, tolerances: Tolerances, step: Step) -> Bool {
+pub spec fn shows(shown: ShownStep, ledger: Ledger, tolerances: DayTolerances, step: Step) -> Bool {
   shown.id == step.place.id()
     and shown.gap == gap_figures(ledger, step.place)
     and shown.blind_spot?.size == step.blind_spot?.size
@@ -92,7 +92,7 @@ pub spec fn signed_change(step: ShownStep) -> Int {
   (step.gap?.size else 0) + (step.blind_spot?.size else 0)
 }
 
-pub fn shown_steps(db: State, ledger: Ledger, tolerances: Tolerances) -> List<ShownStep> {
+pub fn shown_steps(db: State, ledger: Ledger, tolerances: DayTolerances) -> List<ShownStep> {
   claim if succeeds { are_steps_of(result, ledger, tolerances) }
   claim if succeeds and ledger.tally.difference() is some(difference) {
     result.sum(signed_change) == difference
@@ -108,7 +108,7 @@ pub fn shown_steps(db: State, ledger: Ledger, tolerances: Tolerances) -> List<Sh
   shown
 }
 
-pub fn shown_step(db: State, ledger: Ledger, tolerances: Tolerances, step: Step) -> ShownStep {
+pub fn shown_step(db: State, ledger: Ledger, tolerances: DayTolerances, step: Step) -> ShownStep {
   claim if succeeds { shows(result, ledger, tolerances, step) }
 
   ShownStep {

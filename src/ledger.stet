@@ -5,12 +5,12 @@ import time { Date }
 import server/store
 import ../share/wording { gap_text }
 import ./explanation { Details, Direction, Explanation, Note, Stamp, direction_of }
+import ./gap_limits { DayTolerances, Judgment, judge }
 import ./stage { StageId }
 import ./tally { Counts, Place, Tally, between, inside, is_step }
-import ./tolerance { Judgment, Tolerances, judge }
 
 // Who closed a day and when, with the tolerances that it keeps from then on.
-pub data Closing { stamp: Stamp, tolerances: Tolerances }
+pub data Closing { stamp: Stamp, tolerances: DayTolerances }
 
 // A day that was reopened holds the reason, and is as open as any other.
 pub type Closure = never_closed | closed(Closing) | reopened(Note)
@@ -77,7 +77,7 @@ pub fn Ledger.explained(self, place: Place) -> Int {
 }
 
 // An unknown gap has no limit and no verdict, whatever its tolerance.
-pub fn Ledger.judgment(self, place: Place, tolerances: Tolerances) -> Judgment? {
+pub fn Ledger.judgment(self, place: Place, tolerances: DayTolerances) -> Judgment? {
   claim (result is none) == (@tally.gap(place) is none)
   claim if @closure is :closed(closing)
       and identical(tolerances, closing.tolerances)
@@ -93,7 +93,7 @@ pub fn Ledger.judgment(self, place: Place, tolerances: Tolerances) -> Judgment? 
   judge(unexplained, try @tally.count(place.from), tolerances.at(place))
 }
 
-pub fn Ledger.gaps_over(self, tolerances: Tolerances) -> Int {
+pub fn Ledger.gaps_over(self, tolerances: DayTolerances) -> Int {
   claim (result == 0) == every step in @tally.steps() {
     @judgment(step.place, tolerances)?.verdict is not some(:over)
   }
@@ -108,7 +108,7 @@ pub fn Ledger.gaps_over(self, tolerances: Tolerances) -> Int {
   places.count(place => @judgment(place, tolerances)?.verdict is some(:over))
 }
 
-pub fn Ledger.is_reconciled(self, tolerances: Tolerances) -> Bool {
+pub fn Ledger.is_reconciled(self, tolerances: DayTolerances) -> Bool {
   claim result == every place: Place {
     if is_step(@tally.stages, place) {
       @judgment(place, tolerances)?.verdict is some(:clear | :within)
@@ -136,7 +136,7 @@ fn Ledger.check_not_closed(self) {
 }
 
 // Everything that keeps this from being ready to close, if it's the ledger of `day`.
-pub fn Ledger.obstacles(self, day: Date, tolerances: Tolerances, now: Moment) -> List<Text> {
+pub fn Ledger.obstacles(self, day: Date, tolerances: DayTolerances, now: Moment) -> List<Text> {
   (missing, over) = (@tally.missing_counts(), @gaps_over(tolerances))
   in_review = @explanations.count(one => one.status.is_in_review())
   var found = List<Text>()
@@ -157,7 +157,7 @@ pub fn Ledger.obstacles(self, day: Date, tolerances: Tolerances, now: Moment) ->
   found
 }
 
-pub fn Ledger.close(edit self, day: Date, tolerances: Tolerances, stamp: Stamp) {
+pub fn Ledger.close(edit self, day: Date, tolerances: DayTolerances, stamp: Stamp) {
   // The claim on Ledger would hold if no day were ever closed, so this says just when one is.
   claim succeeds
     == (not (old self).is_closed()

@@ -9,6 +9,7 @@ import ../share/reasons { Reason }
 import ./counts
 import ./explain
 import ./explanation { Details, Status }
+import ./gap_limits { Tolerance }
 import ./helpers/actions { accept_together, close_days, enter, gap_at, reopen_day }
 import ./helpers/exchange { set_up }
 import ./helpers/values { sunday, today }
@@ -19,7 +20,6 @@ import ./overview
 import ./period { Period }
 import ./review
 import ./spreadsheet
-import ./tolerance { Tolerance }
 import ./tolerances
 
 // People are numbered. 0 to 2 are engineers, who each run the stage with their number, and 3 and 4

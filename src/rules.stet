@@ -2,11 +2,11 @@
 // with how it is `now`. They're written apart from the mutations, so that one slip can't fool both.
 import time { Date }
 import ./explanation { Explanation, Stamp, Status }
+import ./gap_limits { DayTolerances, Setting, tolerance_on }
 import ./ledger { Ledger }
 import ./stage { StageId }
 import ./state { State }
 import ./tally { Counts, Place, Tally, is_step }
-import ./tolerance { Setting, Tolerances, tolerance_on }
 
 pub fn only_own_counts(was: Ledger, now: Ledger, db: State, user_id: Str) -> Bool {
   was.tally.counts.all((stage, _) => now.tally.counts.has(stage))
@@ -117,7 +117,12 @@ pub fn closes_fairly(before: State, day: Date, now: Ledger, caller: Stamp) -> Bo
       and are_in_force(closing.tolerances, before.settings.all().values(), day, now.tally.stages))
 }
 
-fn are_in_force(tolerances: Tolerances, settings: [Setting], day: Date, stages: [StageId]) -> Bool {
+fn are_in_force(
+  tolerances: DayTolerances,
+  settings: [Setting],
+  day: Date,
+  stages: [StageId],
+) -> Bool {
   claim result == every place: Place {
     if is_step(stages, place) { tolerances.at(place) == tolerance_on(settings, day, place) }
   }

@@ -3,11 +3,11 @@ import csv
 import time { Date }
 import server/backend { User }
 import ./figures
+import ./gap_limits { Judgment }
 import ./ledger { Ledger }
 import ./period { Days }
 import ./state { State }
 import ./tally { Place, Step }
-import ./tolerance { Judgment }
 
 const headings: List<Text> = [
   "Day", "Step", "Earlier count", "Later count", "Gap", "Unexplained", "Limit", "Verdict", "Closed",

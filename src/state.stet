@@ -6,13 +6,13 @@ import server/members
 import server/saved_state
 import server/store
 import ./explanation { Stamp }
+import ./gap_limits { DayTolerances, Setting, in_force, tolerance_on }
 import ./history_entry { Entry }
 import ./ledger { Ledger }
 import ./roles { Role }
 import ./rules as day_rules
 import ./stage { Stage, StageId }
 import ./tally { Place, is_step }
-import ./tolerance { Setting, Tolerances, in_force, tolerance_on }
 
 // A form shows the message that follows each `where`.
 pub type UserName = Text
@@ -83,7 +83,7 @@ fn stages_kept_by(old_pipelines: [OldPipeline], day: Date) -> List<StageId>? {
 }
 
 // `ledger` is that day's.
-pub fn State.tolerances_for(self, day: Date, ledger: Ledger) -> Tolerances {
+pub fn State.tolerances_for(self, day: Date, ledger: Ledger) -> DayTolerances {
   // No setting reaches a closed day.
   claim match ledger.closure {
     :closed(closing) => identical(result, closing.tolerances)

@@ -1,15 +1,15 @@
-// The tolerances that admins have given the pipeline's steps.
+// The calls that list the steps' tolerances and set one. gap_limits.stet works out what they allow.
 import calls
 import time { Date }
 import server/backend { Now, Tx, User }
 import ./access
 import ./account
 import ./figures
+import ./gap_limits { Setting, Tolerance, tolerance_on }
 import ./history
 import ./roles { Role }
 import ./state { State }
 import ./tally { Place, Tally, is_step }
-import ./tolerance { Setting, Tolerance, tolerance_on }
 
 // A step that an admin can set, with the tolerance that it has today.
 pub data ListedStep { key id: Text, title: Text, tolerance: Tolerance, has_left: Bool }

@@ -4,8 +4,8 @@ import time { Date }
 import ../../share/remainder { Remainder }
 import ../../share/wording { percentage_text }
 import ../../src/figures { GapFigures }
+import ../../src/gap_limits { Judgment, Tolerance, Verdict }
 import ../../src/pipeline { Colleague }
-import ../../src/tolerance { Judgment, Tolerance, Verdict }
 
 pub view RemainderStat(remainder: Remainder, is_complete: Bool, is_reconciled: Bool) {
   <div>

@@ -4,7 +4,7 @@ import locale
 import time { Date }
 import extra/data_table { column }
 import widgets/dialog { Dialog }
-import ../../src/tolerance { Tolerance }
+import ../../src/gap_limits { Tolerance }
 import ../../src/tolerances { ListedStep, ShownSetting, ToleranceList }
 import ./layout { Field }
 import ./parts { tolerance_text }

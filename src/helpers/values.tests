@@ -1,9 +1,9 @@
 // Plain values, which need no server.
 import time { Date }
 import ../explanation { Amount, Details, Stamp }
+import ../gap_limits { DayTolerances, Setting, Tolerance, in_force }
 import ../ledger { Ledger }
 import ../tally { Count, Counts, Tally }
-import ../tolerance { Setting, Tolerance, Tolerances, in_force }
 
 // Every scene starts on this Monday.
 pub const today = Date { year: 2027, month: 3, day: 1 }
@@ -18,7 +18,7 @@ pub fn duplicates(amount: Amount) -> Details {
 }
 
 // Gives each of a day's steps the same tolerance.
-pub fn everywhere(ledger: Ledger, tolerance: Tolerance) -> Tolerances {
+pub fn everywhere(ledger: Ledger, tolerance: Tolerance) -> DayTolerances {
   (places, stamp) = (ledger.tally.places(), Stamp { user_id: "admin", at: Moment.epoch() })
   in_force(places.map(place => Setting { place, tolerance, start: today, stamp }), today, places)
 }

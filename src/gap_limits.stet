@@ -29,14 +29,14 @@ spec fn Setting.applies(self, day: Date, place: Place) -> Bool {
 }
 
 // The tolerance of each of a day's steps.
-pub data Tolerances { by_place: Map<Place, Tolerance> }
+pub data DayTolerances { by_place: Map<Place, Tolerance> }
 
-pub fn Tolerances.at(self, place: Place) -> Tolerance { @by_place.get(place) else 0 }
+pub fn DayTolerances.at(self, place: Place) -> Tolerance { @by_place.get(place) else 0 }
 
-pub fn in_force(settings: [Setting], day: Date, places: [Place]) -> Tolerances {
+pub fn in_force(settings: [Setting], day: Date, places: [Place]) -> DayTolerances {
   claim every place in places { result.at(place) == tolerance_on(settings, day, place) }
 
-  Tolerances { by_place: Map.of(places, place => (place, tolerance_on(settings, day, place))) }
+  DayTolerances { by_place: Map.of(places, place => (place, tolerance_on(settings, day, place))) }
 }
 
 pub type Verdict = clear | within | over
