@@ -11,9 +11,7 @@ import ./stage { Stage, StageId }
 import ./state { State }
 import ./tally { Step }
 
-pub fn stage(db: State, id: StageId) -> Stage {
-  db.stages.get(id) else fail calls.not_found("There's no such stage.")
-}
+// ## The pipeline
 
 pub fn may_change_pipeline(rank: Int) -> Bool { rank >= Role.admin.rank() }
 
@@ -26,7 +24,7 @@ pub fn check_may_change_pipeline(tx: Tx) {
 // A day that still follows the pipeline is refused, since saving it would pass for its first count.
 pub fn ledger_to_restage(db: State, tx: Tx, day: Date) -> Ledger {
   ledger = db.ledger_for(day)
-  if ledger.tally.stages == db.pipeline { return started_ledger(db, day) }
+  if ledger.tally.stages == db.pipeline { return db.started_ledger(day) }
   check_has_begun(day, tx.now)
   ledger
 }
@@ -77,7 +75,7 @@ pub fn check_has_begun(day: Date, now: Moment) {
 
 // Returns a day's ledger, if the caller may enter this stage's counts in it.
 pub fn ledger_to_count(db: State, tx: Tx, day: Date, stage_id: StageId) -> Ledger {
-  saved = stage(db, stage_id)
+  saved = db.stage(stage_id)
   if not may_count(tx.user_id, saved) {
     fail calls.forbidden("Only {saved.team} can enter {saved.name}'s counts.")
   }
@@ -93,15 +91,6 @@ pub fn ledger_to_count(db: State, tx: Tx, day: Date, stage_id: StageId) -> Ledge
 
 // ## Explanations
 // Anyone may explain any gap.
-
-pub fn started_ledger(db: State, day: Date) -> Ledger {
-  db.days.get(day) else fail calls.not_found("That day has no counts yet.")
-}
-
-pub fn step(ledger: Ledger, id: Str) -> Step {
-  found = ledger.tally.steps().first_where(it => it.place.id() == id)
-  found else fail calls.not_found("That day has no such gap.")
-}
 
 // To reword includes withdrawing, and to decide is to accept or reject.
 pub type Action = reword | decide | reopen
@@ -130,7 +119,7 @@ pub fn check_may(tx: Tx, action: Action, one: Explanation) {
 
 // Returns a day's ledger, if the caller may do `action` to the explanation with this number.
 pub fn ledger_to(db: State, tx: Tx, action: Action, day: Date, number: Int) -> Ledger {
-  ledger = started_ledger(db, day)
+  ledger = db.started_ledger(day)
   check_may(tx, action, ledger.explanation(number))
   ledger
 }

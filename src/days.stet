@@ -92,7 +92,7 @@ export query report(user: User, db: State, now: Now, day: Date) -> DayReport {
 }
 
 fn shown_stage(db: State, user: User, ledger: Ledger, id: StageId) -> ShownStage {
-  stage = access.stage(db, id)
+  stage = db.stage(id)
   ShownStage {
     id,
     name: stage.name,

@@ -21,8 +21,8 @@ export mutation propose(edit db: State, edit tx: Tx, gap: Seen<GapVersion>, deta
   }
 
   day = gap.value.day
-  var ledger = access.started_ledger(db, day)
-  place = access.step(ledger, gap.value.step_id).place
+  var ledger = db.started_ledger(day)
+  place = ledger.step(gap.value.step_id).place
   gaps.check_same_gap(gap, ledger, place)
   ledger.propose(place, details, history.stamp(tx))
   history.save_day(edit db, edit tx, day, ledger)

@@ -156,14 +156,14 @@ pub fn remainder_of(steps: [ShownStep]) -> Remainder {
 }
 
 pub fn title_of(db: State, place: Place) -> Text {
-  (from, to) = (access.stage(db, place.from.stage), access.stage(db, place.to.stage))
+  (from, to) = (db.stage(place.from.stage), db.stage(place.to.stage))
   if place.from.stage == place.to.stage { "Inside {from.name}" } else { "{from.name} → {to.name}" }
 }
 
 pub fn route_text(db: State, stages: [StageId]) -> Text {
-  stages.map(id => Text(access.stage(db, id).name)).join(" → ")
+  stages.map(id => Text(db.stage(id).name)).join(" → ")
 }
 
 pub fn point_name(db: State, point: Point) -> Text {
-  "{access.stage(db, point.stage).name} {point.side.name}"
+  "{db.stage(point.stage).name} {point.side.name}"
 }

@@ -48,7 +48,7 @@ pub data GapReport {
 
 export query report(user: User, db: State, day: Date, step_id: Text) -> GapReport {
   ledger = db.ledger_for(day)
-  step = access.step(ledger, step_id)
+  step = ledger.step(step_id)
   Place { from, to } = step.place
   GapReport {
     version: GapVersion { day, step_id, size: step.gap },

@@ -115,7 +115,7 @@ fn describe_recount(db: State, recount: Recount) -> (Text, Text) {
     count_change("Sent", was.sent, now.sent),
   ]
   verb = if is_correction { "corrected" } else { "entered" }
-  ("{verb} {access.stage(db, stage).name}'s counts", parts.filter_map(part => part).join(" "))
+  ("{verb} {db.stage(stage).name}'s counts", parts.filter_map(part => part).join(" "))
 }
 
 fn count_change(label: Str, was: Int?, now: Int?) -> Text? {

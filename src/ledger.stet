@@ -7,7 +7,7 @@ import ../share/wording { gap_text }
 import ./explanation { Details, Direction, Explanation, Note, Stamp, direction_of }
 import ./gap_limits { DayTolerances, Judgment, judge }
 import ./stage { StageId }
-import ./tally { Counts, Place, Tally, between, inside, is_step }
+import ./tally { Counts, Place, Step, Tally, between, inside, is_step }
 
 // Who closed a day and when, with the tolerances that it keeps from then on.
 pub data Closing { stamp: Stamp, tolerances: DayTolerances }
@@ -67,6 +67,11 @@ spec fn Closing.tolerates(self, tally: Tally, place: Place, explained: Int) -> B
 }
 
 pub fn Ledger.new(stages: [StageId]) -> Ledger { Ledger { tally: Tally { stages: copy stages } } }
+
+pub fn Ledger.step(self, id: Str) -> Step {
+  found = @tally.steps().first_where(it => it.place.id() == id)
+  found else fail calls.not_found("That day has no such gap.")
+}
 
 pub fn Ledger.explanation(self, number: Int) -> Explanation {
   copy (@explanations.get(number) else fail calls.not_found("There's no such explanation."))

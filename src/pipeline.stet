@@ -35,7 +35,7 @@ export query current(user: User) -> Pipeline {
 }
 
 fn listed(db: State, user: User, id: StageId) -> ListedStage {
-  details = details_of(db, access.stage(db, id))
+  details = details_of(db, db.stage(id))
   members = details.member_ids.map(member_id => colleague(db, user, member_id))
   ListedStage { id, details, members }
 }
@@ -95,8 +95,8 @@ export mutation update_stage(
   change: Edit<StageDetails>,
 ) -> StageDetails {
   access.check_may_change_pipeline(tx)
-  save_stage(edit db, id, change.over(details_of(db, access.stage(db, id))))
-  details_of(db, access.stage(db, id))
+  save_stage(edit db, id, change.over(details_of(db, db.stage(id))))
+  details_of(db, db.stage(id))
 }
 
 fn save_stage(edit db: State, id: StageId, details: StageDetails) {
@@ -141,7 +141,7 @@ fn position_of(order: [StageId], id: StageId) -> Size {
 // Takes a stage out of the pipeline, or puts it back at the end.
 export mutation set_retired(edit db: State, edit tx: Tx, id: StageId, is_retired: Bool) {
   access.check_may_change_pipeline(tx)
-  _ = access.stage(db, id)
+  _ = db.stage(id)
   if is_retired {
     set_pipeline(edit db, edit tx, db.pipeline.filter(other => other != id))
   } else if not db.pipeline.has(id) {

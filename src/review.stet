@@ -91,7 +91,7 @@ fn ledgers_after(db: State, tx: Tx, batch: [Version]) -> Map<Date, Ledger> {
     invariant are_after(ledgers, db, tx, batch[..done])
 
     day = version.day
-    if not ledgers.has(day) { ledgers[day] = access.started_ledger(db, day) }
+    if not ledgers.has(day) { ledgers[day] = db.started_ledger(day) }
     accept_next(db, tx, edit ledgers[day], version)
   }
 

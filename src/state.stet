@@ -1,5 +1,6 @@
 // What the server saves, and the rules that it follows. Rows are held in memory, and each change is
 // synced to a log on disk before the reply is sent.
+import calls
 import time { Date }
 import unicode
 import server/members
@@ -71,10 +72,18 @@ pub type State {
   pub history: store.Table<(Date, Text), Entry, store.InMemory, HistoryIndexes> = store.Table(),
 }
 
+pub fn State.stage(self, id: StageId) -> Stage {
+  @stages.get(id) else fail calls.not_found("There's no such stage.")
+}
+
 // A day is saved at its first count, or when an admin changes its stages. Until then it follows the
 // pipeline, unless it has kept an old one.
 pub fn State.ledger_for(self, day: Date) -> Ledger {
   @days.get(day) else Ledger(stages_kept_by(@old_pipelines, day) else @pipeline)
+}
+
+pub fn State.started_ledger(self, day: Date) -> Ledger {
+  @days.get(day) else fail calls.not_found("That day has no counts yet.")
 }
 
 // The oldest wins, since the day had already kept that one when the others were replaced.
