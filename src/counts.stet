@@ -3,13 +3,13 @@ import calls { Edit }
 import time { Date }
 import server/backend { Now, Tx, User }
 import ./access
+import ./checked_rules { has_no_repeats, has_place_for_everything }
 import ./explanation { Explanation, Stamp }
 import ./figures
 import ./history
 import ./history_entry { changes_between }
 import ./ledger { Ledger }
 import ./period { Period }
-import ./rules
 import ./stage { StageId }
 import ./state { State }
 import ./tally { Counts, Place, Tally, inside }
@@ -40,7 +40,7 @@ export mutation save(
 
     // The new counts have a place, and make a line in the history.
     spec was = db.ledger_for(day)
-    prove if rules.has_place_for_everything(was) { rules.has_place_for_everything(ledger) }
+    prove if has_place_for_everything(was) { has_place_for_everything(ledger) }
     prove ledger.tally.stages.has(stage_id)
       and ledger.tally.counts_of(stage_id) != was.tally.counts_of(stage_id)
     prove if changes_between(was, ledger) returns changes { changes.size > 0 }
@@ -88,8 +88,8 @@ export query preview(
   // conditions true.
   claim every stamp: Stamp {
     if succeeds
-        and rules.has_no_repeats(was.tally.stages)
-        and rules.has_place_for_everything(was)
+        and has_no_repeats(was.tally.stages)
+        and has_place_for_everything(was)
         and after_saving(was, stage_id, counts, stamp) returns now {
       result.sum(change => change.reopened) == reopened_count(now) - reopened_count(was)
     }
@@ -111,7 +111,7 @@ export query preview(
       == changed[..n].sum(place => accepted_count(ledger.explanations, place))
   }
 
-  prove if rules.has_no_repeats(was.tally.stages) and rules.has_place_for_everything(was) {
+  prove if has_no_repeats(was.tally.stages) and has_place_for_everything(was) {
     changes.sum(change => change.reopened) == was.explanations.count(
       one => one.status is :accepted and recounted.gap(one.place) != was.tally.gap(one.place)
     )

@@ -2,16 +2,16 @@
 // synced to a log on disk before the reply is sent.
 import calls
 import time { Date }
-import unicode
 import server/members
 import server/saved_state
 import server/store
+import ./checked_rules
 import ./explanation { Stamp }
 import ./gap_limits { DayTolerances, Setting, in_force, tolerance_on }
 import ./history_entry { Entry }
 import ./ledger { Ledger }
+import ./proved_rules
 import ./roles { Role }
-import ./rules as day_rules
 import ./stage { Stage, StageId }
 import ./tally { Place, is_step }
 
@@ -30,10 +30,6 @@ pub DayIndexes is store.Indexes<Date, Ledger> {
     if ledger.explanations.any(one => one.status.is_unsettled()) { @unsettled.add(day) }
   }
 }
-
-// Nothing is ever removed from the log, so one account could otherwise add more than the screens
-// can load.
-const daily_allowance = 2_000
 
 // By who made a change and on which date, whichever day it's about.
 pub data HistoryIndexes { allowance_used: store.Index<(Text, Date)> }
@@ -162,211 +158,70 @@ pub State is saved_state.Stored {
   keeps_jobs = true
   staff_role = Role.lead.rank()  // The lowest rank for an export that takes `Staff`.
 
-  // This runs after every change. If a rule is broken, nothing is saved. A rule that has a
-  // `proved require` is also proved never to be broken, by any mutation.
+  // This runs after every change. If a rule is broken, nothing is saved, and the log names the
+  // first that was. Those in proved_rules are also proved never to be broken, by any mutation.
   fn rules(before: State, after: State, edit tx: saved_state.Tx) {
-    State { names, inviters, stages, pipeline, old_pipelines, settings, days, history } = after
+    // A new table won't compile until it's listed here, so that its rules aren't forgotten.
+    State {
+      names: _,
+      inviters: _,
+      stages: _,
+      pipeline: _,
+      old_pipelines: _,
+      settings: _,
+      days: _,
+      history: _,
+    } = after
 
-    // People and the pipeline.
-    only_own_name = names.all_changes(before.names, (member_id, _, _) => member_id == tx.user_id)
-    tx.guard_rule(
-      "only an admin can set someone else's name",
-      only_own_name or tx.role >= Role.admin.rank(),
-    )
+    // People.
+    checked_rules.only_admins_name_others(before, after, edit tx)
+    proved_rules.names_are_free(before, after, edit tx)
+    proved_rules.invitations_name_their_sender(before, after, edit tx)
+    checked_rules.senders_are_still_admins(after, edit tx)
 
-    // This isn't an invariant, since accounts that already share a name have to go on working.
-    are_names_free = names.all_changes(before.names, (member_id, _, given) => {
-      name = given else return true
-      names.all().to_list().all(((other_id, other)) => {
-        other_id == member_id or unicode.name_key(other) != unicode.name_key(name)
-      })
-    })
+    // The pipeline.
+    proved_rules.only_admins_change_pipeline(before, after, edit tx)
+    proved_rules.no_stage_is_deleted(before, after, edit tx)
+    proved_rules.nothing_loses_its_place(before, after, edit tx)
 
-    kept_names = tx.keeps_rule("no account is given another's name", are_names_free)
-    proved require kept_names
-
-    is_sent_by_caller = inviters.all_new_values(before.inviters, it => it, id => id == tx.user_id)
-    kept_senders = tx.keeps_rule("an invitation is in its sender's name", is_sent_by_caller)
-    proved require kept_senders
-
-    // Accounts aren't part of the State, so this can't look at just those that changed.
-    are_senders_admins = inviters.all().values().all(id => {
-      tx.members.get(id) is some(sender)
-        and sender.role >= Role.admin.rank()
-        and not sender.disabled
-    })
-
-    tx.guard_rule("an open invitation's sender is an admin who can sign in", are_senders_admins)
-
-    is_same_pipeline = pipeline == before.pipeline
-      and old_pipelines == before.old_pipelines
-      and stages.all_changes(before.stages, (_, _, _) => false)
-      and all_days(before, after, (was, now) => was.tally.stages == now.tally.stages)
-    kept_pipeline = tx.keeps_rule(
-      "only an admin can change the pipeline or its teams",
-      is_same_pipeline or tx.role >= Role.admin.rank(),
-    )
-    proved require kept_pipeline
-
-    // A past day keeps its stages. This covers the days that aren't saved too, so it's only proved,
-    // and isn't run.
+    // This one is never run. Its `proved require` has to be here, since a function only passes its
+    // callees' on to the mutations if it has one of its own.
     if not tx.skips_proof {
-      proved require every day: Date {
-        if day < time.date(tx.now) and before.ever_had_count_by(day) {
-          after.ledger_for(day).tally.stages == before.ledger_for(day).tally.stages
-            or is_given_current_pipeline(before, after, day)
-        }
-      }
+      proved require proved_rules.past_days_keep_stages(before, after, tx.now)
     }
 
-    keeps_stages = stages.all_changes(before.stages, (_, _, saved) => saved is not none)
-    kept_stages = tx.keeps_rule("a stage is never deleted", keeps_stages)
-    proved require kept_stages
-
-    // A proof starts from any rows at all. `invariants` refuses those that fail this already.
-    keeps_places = all_days(before, after, (was, now) => {
-      day_rules.has_place_for_everything(now) or not day_rules.has_place_for_everything(was)
-    })
-
-    kept_places =
-      tx.keeps_rule("every count and explanation has a place in its day's stages", keeps_places)
-    proved require kept_places
-
     // Tolerances.
-    only_admins_set =
-      settings.all_changes(before.settings, (_, _, _) => tx.role >= Role.admin.rank())
-    kept_tolerances = tx.keeps_rule("only an admin sets a tolerance", only_admins_set)
-    proved require kept_tolerances
+    proved_rules.only_admins_set_tolerances(before, after, edit tx)
+    proved_rules.settings_are_only_added_to(before, after, edit tx)
 
-    keeps_settings = settings.all_changes(before.settings, (_, was, now) => {
-      was is none and now?.stamp.user_id == tx.user_id and now?.stamp.at == tx.now
-    })
+    // Closed days.
+    proved_rules.closed_days_stay_as_they_are(before, after, edit tx)
+    proved_rules.only_leads_close_or_reopen(before, after, edit tx)
+    proved_rules.days_are_closed_fairly(before, after, edit tx)
 
-    kept_settings =
-      tx.keeps_rule("the settings are only added to, with the caller and the time", keeps_settings)
-    proved require kept_settings
+    // Counts.
+    proved_rules.only_teams_count(before, after, edit tx)
+    proved_rules.changed_gaps_are_reopened(before, after, edit tx)
+    proved_rules.counts_reopen_no_others(before, after, edit tx)
 
-    // Closed days. A claim on Ledger says that each is reconciled.
-    is_frozen = all_days(before, after, day_rules.leaves_closed_days_alone)
-    kept_closed = tx.keeps_rule("a closed day doesn't change until it's reopened", is_frozen)
-    proved require kept_closed
+    // Explanations.
+    proved_rules.only_authors_write(before, after, edit tx)
+    proved_rules.only_leads_decide(before, after, edit tx)
+    proved_rules.statuses_move_in_order(before, after, edit tx)
+    proved_rules.each_change_is_a_revision(before, after, edit tx)
+    proved_rules.claims_fit_known_gaps(before, after, edit tx)
 
-    only_leads_close = all_days(before, after, (was, now) => now.closure == was.closure)
-    kept_closers = tx.keeps_rule(
-      "only a lead or an admin closes or reopens a day",
-      only_leads_close or tx.role >= Role.lead.rank(),
-    )
-    proved require kept_closers
-
-    closes_fairly = days.all_changes(before.days, (day, _, saved) => {
-      now = saved else return true
-      day_rules.closes_fairly(before, day, now, Stamp { user_id: tx.user_id, at: tx.now })
-    })
-
-    kept_closings = tx.keeps_rule(
-      "a day is closed once it has ended, by the caller, with the tolerances that it had",
-      closes_fairly,
-    )
-    proved require kept_closings
-
-    // Counts and explanations.
-    only_own_counts = all_days(before, after, (was, now) => {
-      day_rules.only_own_counts(was, now, before, tx.user_id)
-    })
-
-    kept_counts = tx.keeps_rule("only a stage's team can change its counts", only_own_counts)
-    proved require kept_counts
-
-    is_reopened = all_days(before, after, day_rules.reopens_changed_gaps)
-    kept_reopening =
-      tx.keeps_rule("no explanation stays accepted when its gap changes", is_reopened)
-    proved require kept_reopening
-
-    reopens_no_others = all_days(before, after, day_rules.reopens_no_others)
-    kept_others =
-      tx.keeps_rule("a new count reopens nothing on a gap that it leaves alone", reopens_no_others)
-    proved require kept_others
-
-    only_authors_write =
-      all_days(before, after, (was, now) => { day_rules.only_authors_write(was, now, tx.user_id) })
-    kept_wording = tx.keeps_rule(
-      "only its author can word an explanation, until it's accepted",
-      only_authors_write,
-    )
-    proved require kept_wording
-
-    only_leads_decide = all_days(before, after, (was, now) => {
-      day_rules.only_leads_decide(was, now, tx.user_id, is_lead: tx.role >= Role.lead.rank())
-    })
-
-    kept_decisions =
-      tx.keeps_rule("only a lead decides on an explanation, and never their own", only_leads_decide)
-    proved require kept_decisions
-
-    moves_in_order = all_days(before, after, day_rules.moves_in_order)
-    kept_order = tx.keeps_rule(
-      "a withdrawal is final, and only an explanation in review is accepted or rejected",
-      moves_in_order,
-    )
-    proved require kept_order
-
-    is_marked =
-      all_days(before, after, (was, now) => day_rules.marks_each_change(was, now, tx.user_id))
-    kept_marks =
-      tx.keeps_rule("each change to an explanation is a new revision, by the caller", is_marked)
-    proved require kept_marks
-
-    claims_fit = all_days(before, after, day_rules.claims_fit_known_gaps)
-    kept_claims =
-      tx.keeps_rule("an explanation claims no more than is left of a known gap", claims_fit)
-    proved require kept_claims
-
-    has_begun = days.all_changes(before.days, (day, was, _) => {
-      was is not none or day <= time.date(tx.now)
-    })
-
-    kept_dates = tx.keeps_rule("a day that hasn't begun has no counts", has_begun)
-    proved require kept_dates
-
-    // The history.
-    is_recorded = days.all_changes(before.days, (day, _, _) => {
-      history.count_under(day) > before.history.count_under(day)
-    })
-
-    kept_record = tx.keeps_rule("every change to a day is in its history", is_recorded)
-    proved require kept_record
-
-    is_only_added_to = history.all_changes(before.history, (_, was, now) => {
-      was is none and now?.stamp.user_id == tx.user_id and now?.stamp.at == tx.now
-    })
-
-    kept_history =
-      tx.keeps_rule("the history is only added to, with the caller and the time", is_only_added_to)
-    proved require kept_history
-
-    // The change that goes over is allowed, so that a count is saved whatever it reopens.
-    used = before.history.sum_by(it => it.allowance_used, (tx.user_id, time.date(tx.now)))
-    tx.guard_rule(
-      "nobody adds to the history once their daily allowance is used",
-      used < daily_allowance or history.size() == before.history.size(),
-      message: "You've made as many changes as anyone may in one day. You can go on at midnight UTC.",
-    )
+    // Days and their history.
+    proved_rules.saved_days_have_begun(before, after, edit tx)
+    proved_rules.changes_are_in_history(before, after, edit tx)
+    proved_rules.history_is_only_added_to(before, after, edit tx)
+    checked_rules.history_is_within_allowance(before, after, edit tx)
   }
 
   // This runs after every change too, and at a start on the rows that another release saved.
   fn invariants(before: State, after: State, edit checks: saved_state.Checks) {
-    has_places =
-      after.days.all_new_values(before.days, it => it, day_rules.has_place_for_everything)
-    checks.guard_rule("no saved count or explanation is out of place", has_places)
-
-    has_each_once = day_rules.has_no_repeats(after.pipeline)
-      and after.old_pipelines.all(it => day_rules.has_no_repeats(it.stages))
-      and after.days.all_new_values(
-        before.days,
-        it => it.tally.stages,
-        it => day_rules.has_no_repeats(it),
-      )
-    checks.guard_rule("no stage is in the pipeline twice, now or on any day", has_each_once)
+    checked_rules.everything_has_a_place(before, after, edit checks)
+    checked_rules.no_stage_comes_twice(before, after, edit checks)
   }
 }
 
@@ -382,16 +237,4 @@ pub spec fn State.still_has_count_by(self, day: Date) -> Bool {
       counts.received is not none or counts.sent is not none
     }
   }
-}
-
-// Other rules say that only an admin can do this, and that it's in the day's history.
-spec fn is_given_current_pipeline(before: State, after: State, day: Date) -> Bool {
-  after.pipeline == before.pipeline and after.days.row(day)?.tally.stages == before.pipeline
-}
-
-// Whether no day was removed, and `rule` is true of each one that was added or changed.
-inline fn all_days(before: State, after: State, rule: fn(Ledger, Ledger) -> Bool) -> Bool {
-  after.days.all_changes(before.days, (day, _, saved) => {
-    saved is some(now) and rule(before.ledger_for(day), now)
-  })
 }
