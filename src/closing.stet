@@ -59,7 +59,7 @@ spec fn is_up_to_date(db: State, seen: DayVersion) -> Bool {
     }
 }
 
-// A refusal takes back the days that were closed before it, so it's all of them or none.
+// Nothing is saved until every day has been closed, so it's all of them or none.
 export mutation close(edit db: State, edit tx: Tx, seen: Seen<List<DayVersion>>) {
   claim if succeeds {
     every version in seen.value {
@@ -67,9 +67,14 @@ export mutation close(edit db: State, edit tx: Tx, seen: Seen<List<DayVersion>>)
     }
   }
 
-  // No day is closed that the person didn't see.
+  claim if fails { identical(db, old db) }
+
+  // It does nothing but close, and no day that the person didn't see.
   claim every day: Date {
-    db.days.row(day) == (old db).days.row(day) or any version in seen.value { version.day == day }
+    identical(db.days.row(day), (old db).days.row(day))
+      or (db.days.row(day) is some(ledger)
+        and is_newly_closed(old db, day, ledger, history.stamp(old tx))
+        and any version in seen.value { version.day == day })
   }
 
   access.check_may_close_days(tx)
@@ -78,36 +83,12 @@ export mutation close(edit db: State, edit tx: Tx, seen: Seen<List<DayVersion>>)
     message: "A day has changed since you saw it, so nothing was closed. Look again before you close.",
   )
 
-  for done, version in seen.value {
-    invariant has_only_closed(old db, db, history.stamp(tx))
-    invariant every earlier in seen.value[..done] { db.days.row(earlier.day)?.is_closed() == true }
-    invariant every day: Date {
-      identical(db.days.row(day), (old db).days.row(day))
-        or any earlier in seen.value[..done] { earlier.day == day }
-    }
-
-    close_day(edit db, edit tx, version.day)
-  }
+  history.save_days(edit db, edit tx, closed_ledgers(db, seen.value, history.stamp(tx)))
 }
 
-// Whether nothing has changed but that some days were closed, each with a line in its history.
-spec fn has_only_closed(before: State, after: State, stamp: Stamp) -> Bool {
-  identical(after, State { ..before, days: after.days, history: after.history })
-    and (every key: (Date, Text) {
-      after.history.row(key) == before.history.row(key)
-        or (before.history.row(key) is none and after.history.row(key)?.stamp == stamp)
-    })
-    and every day: Date {
-      lines = after.history.count_in(:under(day)) - before.history.count_in(:under(day))
-      lines >= 0
-        and (identical(after.days.row(day), before.days.row(day))
-          or (lines > 0 and is_newly_closed(before, after, day, stamp)))
-    }
-}
-
-spec fn is_newly_closed(before: State, after: State, day: Date, stamp: Stamp) -> Bool {
-  before.days.row(day) is some(was)
-    and after.days.row(day) is some(now)
+// Whether `now` is the saved day, but closed once it has ended, with the tolerances that it had.
+spec fn is_newly_closed(db: State, day: Date, now: Ledger, stamp: Stamp) -> Bool {
+  db.days.row(day) is some(was)
     and not was.is_closed()
     and identical(now.tally, was.tally)
     and now.explanations == was.explanations
@@ -116,24 +97,39 @@ spec fn is_newly_closed(before: State, after: State, day: Date, stamp: Stamp) ->
     and closing.stamp == stamp
     and every place: Place {
       if is_step(was.tally.stages, place) {
-        closing.tolerances.at(place) == tolerance_on(before.settings.all().values(), day, place)
+        closing.tolerances.at(place) == tolerance_on(db.settings.all().values(), day, place)
       }
     }
 }
 
-fn close_day(edit db: State, edit tx: Tx, day: Date) {
-  claim if succeeds {
-    has_only_closed(old db, db, history.stamp(old tx))
-      and db.days.row(day)?.is_closed() == true
-      and db.days.differs_only_at((old db).days, day)
+// Whether these are just the days that were sent, each newly closed.
+spec fn are_closed(
+  ledgers: Map<Date, Ledger>,
+  db: State,
+  sent: [DayVersion],
+  stamp: Stamp,
+) -> Bool {
+  (every day, ledger in ledgers {
+    is_newly_closed(db, day, ledger, stamp) and any version in sent { version.day == day }
+  }) and every version in sent { ledgers.has(version.day) }
+}
+
+// Those days, as they'd be once they're closed.
+fn closed_ledgers(db: State, sent: [DayVersion], stamp: Stamp) -> Map<Date, Ledger> {
+  claim if succeeds { are_closed(result, db, sent, stamp) }
+
+  var ledgers = Map<Date, Ledger>()
+  for done, version in sent {
+    invariant are_closed(ledgers, db, sent[..done], stamp)
+
+    // A day that's sent twice is refused the second time, as already closed.
+    day = version.day
+    if not ledgers.has(day) { ledgers[day] = db.ledger_for(day) }
+    edit ledger = ledgers[day]
+    ledger.close(day, db.tolerances_for(day, ledger), stamp)
   }
 
-  var ledger = db.ledger_for(day)
-  ledger.close(day, db.tolerances_for(day, ledger), history.stamp(tx))
-  prove db.days.row(day) is not none
-  history.save_day(edit db, edit tx, day, ledger)
-  prove db.history.count_in(:under(day)) > (old db).history.count_in(:under(day))
-  prove is_newly_closed(old db, db, day, history.stamp(old tx))
+  ledgers
 }
 
 export mutation reopen(edit db: State, edit tx: Tx, seen: Seen<DayVersion>, reason: Note) {

@@ -47,7 +47,8 @@ pub fn save_day(edit db: State, edit tx: Tx, day: Date, ledger: Ledger) {
   db.days.put(day, ledger)
 }
 
-// Saves each of several days in that way, and touches no other.
+// Saves each of several days in that way, and touches no other. Whatever changes several days
+// works out all their ledgers first, so that a refusal comes before anything is saved.
 pub fn save_days(edit db: State, edit tx: Tx, ledgers: Map<Date, Ledger>) {
   claim identical(db, State { ..old db, days: db.days, history: db.history })
   claim has_only_added(old db, db, stamp(old tx))
@@ -77,12 +78,16 @@ spec fn is_saved_as(before: State, after: State, day: Date, given: Ledger?) -> B
   match given {
     none => identical(after.days.row(day), before.days.row(day)) and lines == 0
     some(ledger) => identical(after.days.row(day), given)
-      and (lines > 0 or not changes_explanations(before, day, ledger))
+      and (lines > 0 or not (changes_explanations(before, day, ledger) or closes(before, day, ledger)))
   }
 }
 
 pub spec fn changes_explanations(db: State, day: Date, ledger: Ledger) -> Bool {
   any number, one in ledger.explanations { db.ledger_for(day).explanations.get(number) != one }
+}
+
+spec fn closes(db: State, day: Date, ledger: Ledger) -> Bool {
+  ledger.is_closed() and not db.ledger_for(day).is_closed()
 }
 
 // `what` follows the person's name in a sentence.
