@@ -1,12 +1,17 @@
-// How counts and gaps are put into words, on the page and in the server's refusals.
+// How counts and gaps are put into words, on the page and in the server's refusals and history.
+import ./directions { Direction, direction_of }
 
 pub fn count_text(count: Int?) -> Text { count?.with_commas() else "missing" }
+
+pub fn events_text(amount: Int, direction: Direction) -> Text {
+  "{amount.with_commas()} {direction.name}"
+}
 
 pub fn gap_text(gap: Int?) -> Text {
   match gap {
     none => "unknown"
     some(0) => "0"
-    some(size) => "{size.abs().with_commas()} {if size > 0 { "lost" } else { "extra" }}"
+    some(size) => events_text(size.abs(), direction_of(size))
   }
 }
 

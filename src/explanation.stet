@@ -1,4 +1,5 @@
 // An engineer's claim on part of a gap.
+import ../share/directions { Direction }
 import ../share/reasons { Reason }
 import ./tally { Place }
 
@@ -10,12 +11,6 @@ pub type Note = Text
 
 // What its author writes.
 pub data Details { amount: Amount, reason: Reason, note: Note }
-
-pub type Direction = lost | extra
-
-pub fn direction_of(gap: Int) -> Direction {
-  if gap < 0 { :extra } else { :lost }
-}
 
 pub type Status = waiting | reopened | accepted | rejected | withdrawn
 

@@ -1,7 +1,8 @@
 // How much of each gap has been explained. Every screen gets its figures from here.
+import ../share/directions { direction_of }
 import ../share/remainder { Remainder }
 import ./access
-import ./explanation { Explanation, direction_of }
+import ./explanation { Explanation }
 import ./gap_limits { DayTolerances, Judgment, Tolerance, judge }
 import ./ledger { Ledger }
 import ./stage { StageId }

@@ -2,9 +2,10 @@
 import calls { Seen }
 import time { Date }
 import server/backend { User }
+import ../share/directions { Direction }
 import ./access
 import ./account
-import ./explanation { Details, Direction, Explanation, Status }
+import ./explanation { Details, Explanation, Status }
 import ./figures { ShownStep }
 import ./ledger { Ledger }
 import ./state { State }

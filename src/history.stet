@@ -1,7 +1,7 @@
 // Who has done what to a day.
 import time { Date }
 import server/backend { Tx, User }
-import ../share/wording { count_text }
+import ../share/wording { count_text, events_text }
 import ./access
 import ./account
 import ./explanation { Explanation, Stamp }
@@ -78,7 +78,8 @@ spec fn is_saved_as(before: State, after: State, day: Date, given: Ledger?) -> B
   match given {
     none => identical(after.days.row(day), before.days.row(day)) and lines == 0
     some(ledger) => identical(after.days.row(day), given)
-      and (lines > 0 or not (changes_explanations(before, day, ledger) or closes(before, day, ledger)))
+      and (lines > 0
+        or not (changes_explanations(before, day, ledger) or closes(before, day, ledger)))
   }
 }
 
@@ -142,6 +143,6 @@ fn describe_explanation(db: State, one: Explanation) -> (Text, Text) {
     else => ("{one.status.name} an explanation of", one.comment)
   }
 
-  amount = "{one.details.amount.with_commas()} {one.direction.name}"
+  amount = events_text(one.details.amount, one.direction)
   ("{verb} {amount} ({figures.title_of(db, one.place)})", detail)
 }

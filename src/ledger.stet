@@ -3,8 +3,9 @@
 import calls
 import time { Date }
 import server/store
+import ../share/directions { Direction, direction_of }
 import ../share/wording { gap_text }
-import ./explanation { Details, Direction, Explanation, Note, Stamp, direction_of }
+import ./explanation { Details, Explanation, Note, Stamp }
 import ./gap_limits { DayTolerances, Judgment, judge }
 import ./stage { StageId }
 import ./tally { Counts, Place, Step, Tally, between, inside, is_step }

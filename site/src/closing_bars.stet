@@ -7,6 +7,10 @@ import ../../src/closing { DayVersion, ShownClosing, Standing }
 import ../../src/overview { DaySummary }
 import ./parts { day_text }
 
+fn is_ready(standing: Standing) -> Bool {
+  standing.closing is none and standing.obstacles.is_empty()
+}
+
 pub view DayClosing(standing: Standing, may_close: Bool) {
   live versions: List<DayVersion> = [standing.version]
   live decision = calls.deciding_on(@versions)
@@ -14,7 +18,7 @@ pub view DayClosing(standing: Standing, may_close: Bool) {
   <div class="closing">
     if standing.closing is some(closed) {
       <ClosedDay closed={closed} version={standing.version} may_reopen={may_close}/>
-    } else if standing.obstacles.is_empty() {
+    } else if is_ready(standing) {
       <p>"This day is reconciled, and ready to close."</p>
       if may_close {
         <button class="primary small" on.click={await Server.closing.close(@decision.seen)}>
@@ -63,9 +67,7 @@ view ReopenDialog(seen: Seen<DayVersion>, on.close) {
 
 pub view PeriodClosing(days: List<DaySummary>, may_close: Bool) {
   live closed = days.count(it => it.standing.closing is not none)
-  live ready = days
-    .filter(it => it.standing.closing is none and it.standing.obstacles.is_empty())
-    .map(it => it.standing.version)
+  live ready = days.filter(it => is_ready(it.standing)).map(it => it.standing.version)
   live decision = calls.deciding_on(@ready)
 
   fn close_all() {

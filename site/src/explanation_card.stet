@@ -2,6 +2,7 @@
 import calls
 import widgets/dialog
 import widgets/relative_time { RelativeTime }
+import ../../share/wording { events_text }
 import ../../src/explain
 import ../../src/explanation { Status }
 import ../../src/gaps { ShownExplanation }
@@ -32,7 +33,7 @@ type OpenForm = rejection | revision
 // Any children go before its heading.
 pub view ExplanationCard(one: ShownExplanation, children: view()) {
   live decision = calls.deciding_on(one.version)
-  live summary = "{one.details.amount.with_commas()} {one.direction.name}"
+  live summary = events_text(one.details.amount, one.direction)
 
   // A batch that's on its way can't be called back, so it's too late to begin a rejection.
   live is_in_batch =

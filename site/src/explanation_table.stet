@@ -2,6 +2,8 @@
 import fields
 import time { Date }
 import extra/data_table { DataTable, FilterOption, column }
+import ../../share/directions { Direction }
+import ../../share/wording { events_text }
 import ../../src/explanation { Status }
 import ../../src/gaps { ShownExplanation }
 import ../../src/inbox
@@ -16,7 +18,7 @@ data Row {
   step_id: Text?,
   step: Text,
   events: Int,
-  direction: Text,
+  direction: Direction,
   reason: Text,
   note: Text,
   author: Text,
@@ -32,7 +34,7 @@ fn row_of(one: ShownExplanation) -> Row {
     step_id: if one.has_step { one.step_id } else { none },
     step: one.step_title,
     events: one.details.amount,
-    direction: one.direction.name,
+    direction: one.direction,
     reason: one.details.reason.label,
     note: one.details.note,
     author: one.author,
@@ -66,7 +68,7 @@ pub view ExplanationTable(edit length: Length, edit until: Date?, today: Date) {
       view cell(row, field) {
         match field {
           "day" => <a class="row-link" href={link_for(row)}>{day_text(row.day)}</a>
-          "events" => <span class="events">"{row.events.with_commas()} {row.direction}"</span>
+          "events" => <span class="events">{events_text(row.events, row.direction)}</span>
           "reason" => <div>{row.reason}<small class="excerpt">{row.note}</small></div>
           "status" => <StatusBadge status={row.status}/>
           else => "{@table.cell_text(row, field)}"

@@ -2,6 +2,7 @@
 import calls { Seen }
 import widgets/toasts
 import ../../share/batches { largest_batch }
+import ../../share/wording { events_text }
 import ../../src/gaps { ShownExplanation, Version }
 import ../../src/inbox { Item }
 import ../../src/review
@@ -41,7 +42,7 @@ pub helper ticks_in(queue: List<Item>) {
 
 pub view TickBox(ticks: ticks_in, one: ShownExplanation) {
   live is_ticked = ticks.ticked.has(one.version)
-  live summary = "{one.details.amount.with_commas()} {one.direction.name}"
+  live summary = events_text(one.details.amount, one.direction)
 
   // It isn't stored, since after a reload it could be put back on an explanation that has changed.
   if can_accept(one) {
