@@ -217,3 +217,21 @@ test "a rejection is stopped once if the gap changed while its reason was being 
     expect badges(tab) == ["Rejected"] and tab.texts(css(".comment")) == ["Too many."]
   })
 }
+
+test "a rejection form belongs to its card, and lasts for as long as that's on the screen" {
+  play(() => {
+    us = set_up()
+    enter_usual_counts(us)
+    seen = propose(us.bo, "1-1", 600)
+    tab = us.lena.open_tab("/explanations")
+    tab.click("Reject 600 lost")
+    tab.click("Inside Arrival")
+    expect tab.address() == gap_path and not tab.is_visible("Reject it")
+
+    tab.click("Reject 600 lost")
+    accept(us.admin, seen)
+    expect becomes_true(3s, () => badges(tab) == ["Accepted"]) and not tab.is_visible("Reject it")
+    us.admin.send(Server.review.reopen(Seen.of(gap_at(us.admin, "1-1").explanations[0].version)))
+    expect becomes_true(3s, () => tab.is_visible("Reject it"))
+  })
+}
