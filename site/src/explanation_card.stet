@@ -8,6 +8,7 @@ import ../../src/explanation { Status }
 import ../../src/gaps { ShownExplanation }
 import ../../src/review
 import ./explanation_forms { RejectionForm, RevisionForm }
+import ./reviewing { reviewing }
 
 pub table status_label(status: Status) -> Str {
   :waiting   => "In review"
@@ -28,17 +29,27 @@ pub view StatusBadge(status: Status) {
   <span class="badge {status_tone(status)}">{status_label(status)}</span>
 }
 
-type OpenForm = rejection | revision
-
 // Any children go before its heading.
-pub view ExplanationCard(one: ShownExplanation, children: view()) {
+pub view ExplanationCard(one: ShownExplanation, reviews: reviewing, children: view()) {
   live decision = calls.deciding_on(one.version)
   live summary = events_text(one.details.amount, one.direction)
 
   // A batch that's on its way can't be called back, so it's too late to begin a rejection.
   live is_in_batch =
     Server.review.accept_batch.pending.any(it => it.args.seen.value.has(one.version))
-  var open_form: OpenForm? = none
+  live is_rejecting = reviews.is_rejecting(one.id)
+  var is_revising = false
+
+  // A card can go with its form still open, as when it leaves the queue.
+  task end_rejection_with_card {
+    run while @is_rejecting
+
+    id = copy one.id
+
+    // allow(stops-itself): this runs only once the task has been stopped.
+    on_exit(() => reviews.stop_rejecting(id))
+    await until false
+  }
 
   fn withdraw() {
     if await dialog.confirm("Withdraw your explanation of {@summary}?", accept: "Withdraw") {
@@ -57,17 +68,22 @@ pub view ExplanationCard(one: ShownExplanation, children: view()) {
     if one.misfit is some(why) {
       <p class="alert warning">"This can't be accepted as it stands. {why}"</p>
     }
-    if @open_form is some(:revision) and one.may_reword {
-      <RevisionForm key={one.id} one={one} on.close={@open_form = none}/>
-    } else if @open_form is some(:rejection) and one.may_decide {
-      <RejectionForm key={one.id} id={one.id} seen={@decision.seen} on.close={@open_form = none}/>
+    if @is_revising and one.may_reword {
+      <RevisionForm key={one.id} one={one} on.close={@is_revising = false}/>
+    } else if @is_rejecting and one.may_decide {
+      <RejectionForm
+        key={one.id}
+        id={one.id}
+        seen={@decision.seen}
+        on.close={reviews.stop_rejecting(one.id)}
+      />
     } else if one.may_decide or one.may_reopen or one.may_reword {
       <div class="row actions">
         if one.may_decide {
           <button
             class="primary small"
             aria-label="Accept {@summary}"
-            disabled={one.misfit is not none}
+            disabled={not reviews.can_accept(one)}
             on.click={await Server.review.accept(@decision.seen)}
           >
             "Accept"
@@ -76,7 +92,7 @@ pub view ExplanationCard(one: ShownExplanation, children: view()) {
             class="small"
             aria-label="Reject {@summary}"
             disabled={@is_in_batch}
-            on.click={@open_form = :rejection}
+            on.click={reviews.start_rejecting(one.id)}
           >
             "Reject"
           </button>
@@ -91,7 +107,7 @@ pub view ExplanationCard(one: ShownExplanation, children: view()) {
           </button>
         }
         if one.may_reword {
-          <button class="small" aria-label="Revise {@summary}" on.click={@open_form = :revision}>
+          <button class="small" aria-label="Revise {@summary}" on.click={@is_revising = true}>
             "Revise"
           </button>
           <button class="ghost small" aria-label="Withdraw {@summary}" on.click={await withdraw()}>

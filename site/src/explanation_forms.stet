@@ -101,19 +101,8 @@ view DetailFields(edit details: Draft<Details>, is_loss: Bool) {
   </div>
 }
 
-// The ids of the explanations whose rejection forms are on the screen.
-pub var being_rejected = Set<Text>()
-
 pub view RejectionForm(id: Str, seen: Seen<Version>, on.close) {
   var draft = Draft<Note>.blank()
-
-  // A form can go without being closed, as when its card leaves the queue.
-  task mark_while_open {
-    own_id = Text(id)
-    @being_rejected.add(own_id)
-    on_exit(() => { _ = @being_rejected.swap_remove(own_id) })
-    await until false
-  }
 
   <form
     edits={edit @draft}

@@ -11,6 +11,7 @@ import ./explanation_card { ExplanationCard }
 import ./explanation_table { ExplanationTable }
 import ./layout { Shell }
 import ./parts { Meter }
+import ./reviewing { reviewing }
 import ./ticks { BatchButtons, TickBox, ticks_in }
 
 type Tab = in_review | sent_back | everything
@@ -22,7 +23,8 @@ view ExplanationsScreen(
 ) at "/explanations" in Shell {
   live today = await Server.days.today()
   live waiting = await Server.inbox.current()
-  live ticks = ticks_in(@waiting.in_review)
+  live reviews = reviewing()
+  live ticks = ticks_in(@waiting.in_review, @reviews)
 
   <title>"Explanations"</title>
   <header>
@@ -53,10 +55,16 @@ view ExplanationsScreen(
     match @tab {
       :in_review => {
         <BatchButtons ticks={@ticks}/>
-        <Queue items={@waiting.in_review} ticks={@ticks} empty="Nothing is waiting for a lead."/>
+        <Queue
+          items={@waiting.in_review}
+          reviews={@reviews}
+          ticks={@ticks}
+          empty="Nothing is waiting for a lead."
+        />
       }
       :sent_back => <Queue
         items={@waiting.sent_back}
+        reviews={@reviews}
         ticks={@ticks}
         empty="None of yours needs rewording."
       />
@@ -66,14 +74,14 @@ view ExplanationsScreen(
 }
 
 // What's sent back is the person's own, so none of that gets a tick box.
-view Queue(items: List<Item>, ticks: ticks_in, empty: Str) {
+view Queue(items: List<Item>, reviews: reviewing, ticks: ticks_in, empty: Str) {
   if items.is_empty() { <p class="empty">{empty}</p> }
   <ul class="queue" tabindex="-1">
     for item in items {
       <li>
         <GapContext item={item}/>
-        <ExplanationCard one={item.explanation}>
-          <TickBox ticks={ticks} one={item.explanation}/>
+        <ExplanationCard one={item.explanation} reviews={reviews}>
+          <TickBox ticks={ticks} reviews={reviews} one={item.explanation}/>
         </ExplanationCard>
       </li>
     }

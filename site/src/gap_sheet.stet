@@ -12,9 +12,11 @@ import ./day_screen { DayLayout }
 import ./explanation_card { ExplanationCard }
 import ./explanation_forms { NewExplanationForm }
 import ./parts { GapVerdict, Meter, tolerance_text }
+import ./reviewing { reviewing }
 
 view GapSheet(day: Date, step_id: Text) at "/days/{day}/gaps/{step_id}" in DayLayout {
   live report = await Server.gaps.report(day, step_id)
+  live reviews = reviewing()
 
   fn close() { router.return_to("/days/{day}") }
 
@@ -30,7 +32,7 @@ view GapSheet(day: Date, step_id: Text) at "/days/{day}/gaps/{step_id}" in DayLa
       <Workings report={@report}/>
       <drafts.UnsavedDrafts/>
       <div class="stack" tabindex="-1">
-        for one in @report.explanations { <ExplanationCard one={one}/> }
+        for one in @report.explanations { <ExplanationCard one={one} reviews={@reviews}/> }
       </div>
       match @report.step.gap {
         _ if @report.is_closed => <p class="alert">

@@ -6,20 +6,16 @@ import ../../share/wording { events_text }
 import ../../src/gaps { ShownExplanation, Version }
 import ../../src/inbox { Item }
 import ../../src/review
-import ./explanation_forms
 import ./parts { day_text }
-
-fn can_accept(one: ShownExplanation) -> Bool {
-  one.may_decide and one.misfit is none and not explanation_forms.being_rejected.has(one.id)
-}
+import ./reviewing { reviewing }
 
 // A tick is on the version that the person saw, so it doesn't pass to a later one.
-pub helper ticks_in(queue: List<Item>) {
+pub helper ticks_in(queue: List<Item>, reviews: reviewing) {
   var chosen = List<Version>()
 
   // Both are in the queue's order.
   pub live offered =
-    queue.filter(it => can_accept(it.explanation)).map(it => it.explanation.version)
+    queue.filter(it => reviews.can_accept(it.explanation)).map(it => it.explanation.version)
 
   pub live ticked = @offered.filter(it => @chosen.has(it))
 
@@ -40,12 +36,12 @@ pub helper ticks_in(queue: List<Item>) {
   pub fn select_none() { @chosen = [] }
 }
 
-pub view TickBox(ticks: ticks_in, one: ShownExplanation) {
+pub view TickBox(ticks: ticks_in, reviews: reviewing, one: ShownExplanation) {
   live is_ticked = ticks.ticked.has(one.version)
   live summary = events_text(one.details.amount, one.direction)
 
   // It isn't stored, since after a reload it could be put back on an explanation that has changed.
-  if can_accept(one) {
+  if reviews.can_accept(one) {
     <input
       type="checkbox"
       aria-label="Select {@summary}, {one.step_title}, {day_text(one.version.day)}"
