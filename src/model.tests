@@ -1,4 +1,4 @@
-// Plays random calls on the server and on a plain model of NOTES.md, and compares the two. The
+// Plays random calls on the server and on a plain model of its rules, and compares the two. The
 // proofs would pass a server that refused everything, and stop short of the review queue, a team's
 // log and the CSV. The model calls none of the server's code, so that one slip can't change both.
 import calls { Edit, Seen }
